@@ -1,0 +1,40 @@
+// Helpers for comparing Numbers with the library's integers, which share no code with them.
+import big { Integer }
+import ./number { Number }
+
+// Carries and borrows go wrong in runs of nines and zeros, so those are made common.
+pub type Group = nines | zeros | one | mixed(u32)
+pub data Sample { is_negative: Bool, groups: List<Group> }
+
+pub fn Sample.integer(self) -> Integer {
+  var value = Integer.from_int(0)
+  for group in @groups {
+    digits = match group {
+      :nines => 999_999_999
+      :zeros => 0
+      :one => 1
+      :mixed(n) => Int(n) % 1_000_000_000
+    }
+
+    value = value.mul_int(1_000_000_000).add_int(digits)
+  }
+
+  if @is_negative { value.neg() } else { value }
+}
+
+pub fn to_number(value: Integer) -> Number {
+  Number.parse(value.decimal()) else panic("the library writes plain digits")
+}
+
+pub fn to_integer(value: Number) -> Integer {
+  digits = value.digits()
+  magnitude = Integer.parse_decimal(digits, digits.size) else panic("a Number writes plain digits")
+  if value.is_negative { magnitude.neg() } else { magnitude }
+}
+
+pub fn power_of_ten(places: Int) -> Integer { Integer.from_int(10).pow(places) }
+
+// Rounds toward zero.
+pub fn quotient(a: Integer, b: Integer) -> Integer {
+  (a.div_rem_truncated(b) else panic("the divisor is zero")).quotient
+}
