@@ -1,5 +1,6 @@
 // The huge signed integers that the fractions are made of.
 import ./limbs { Limb, digits_per_limb }
+import ./product
 
 // Each value has one form, so `==` compares values.
 pub type Number { pub readonly is_negative: Bool, limbs: List<Limb> }
@@ -74,11 +75,7 @@ pub fn Number.minus(take self, take other: Number) -> Number { @plus(other.negat
 
 pub fn Number.times(self, other: Number) -> Number {
   if @is_zero() or other.is_zero() { return Number(0) }
-  normalized(@is_negative != other.is_negative, multiply(@limbs, other.limbs))
-}
-
-fn multiply(a: [Limb], b: [Limb]) -> List<Limb> {
-  if a.size < b.size { limbs.multiply_by_columns(b, a) } else { limbs.multiply_by_columns(a, b) }
+  normalized(@is_negative != other.is_negative, product.multiply(@limbs, other.limbs))
 }
 
 // Multiplies by 10^places. If `places` is negative, the result is cut toward zero.
