@@ -35,6 +35,13 @@ pub fn Number.parse(text: Str) -> Number? {
 
 pub fn Number.is_zero(self) -> Bool { @limbs.is_empty() }
 
+// Returns none if it has more than 18 digits.
+pub fn Number.to_int(self) -> Int? {
+  if @limbs.size > 1 { return none }
+  magnitude = @limbs.first() else return 0
+  if @is_negative { -magnitude } else { magnitude }
+}
+
 // The magnitude is less than 10^result, and unless it's zero, at least a tenth of that.
 pub fn Number.digit_count(self) -> Int {
   top = @limbs.last() else return 0
