@@ -1,0 +1,175 @@
+// Polynomials in n with whole coefficients. These use the library's integers and not Number, since
+// speed doesn't matter here, and the library's exact claims let the tail bound be proved.
+import big { Integer }
+
+// The constant comes first, and the last coefficient is never zero.
+pub type Polynomial { pub readonly coefficients: List<Integer> }
+
+spec fn horner(coefficients: [Integer], n: Int) -> Int {
+  if coefficients.is_empty() { return 0 }
+  coefficients[0].value() + n * horner(coefficients[1..], n)
+}
+
+pub spec fn Polynomial.value(self, n: Int) -> Int { horner(@coefficients, n) }
+
+spec fn coefficient(coefficients: [Integer], power: Int) -> Int {
+  if 0 <= power < coefficients.size { coefficients[power].value() } else { 0 }
+}
+
+spec fn after_first(coefficients: [Integer]) -> [Integer] {
+  if coefficients.is_empty() { coefficients } else { coefficients[1..] }
+}
+
+proof fn horner_is_linear(sum: [Integer], a: [Integer], factor: Int, b: [Integer], n: Int) {
+  require every i in 0..sum.size + a.size + b.size {
+    coefficient(sum, i) == coefficient(a, i) + factor * coefficient(b, i)
+  }
+
+  claim horner(sum, n) == horner(a, n) + factor * horner(b, n)
+  decreases sum.size + a.size + b.size
+
+  if sum.size + a.size + b.size > 0 {
+    prove every i in 0..sum.size + a.size + b.size - 1 {
+      coefficient(after_first(sum), i)
+        == coefficient(after_first(a), i) + factor * coefficient(after_first(b), i)
+    } by {
+      prove coefficient(sum, i + 1) == coefficient(a, i + 1) + factor * coefficient(b, i + 1)
+    }
+
+    horner_is_linear(after_first(sum), after_first(a), factor, after_first(b), n)
+    prove coefficient(sum, 0) == coefficient(a, 0) + factor * coefficient(b, 0)
+  }
+}
+
+fn trimmed(coefficients: [Integer]) -> Polynomial {
+  claim every n: Int { result.value(n) == horner(coefficients, n) }
+
+  size = (coefficients.find_last_where(c => not c.is_zero()) else -1) + 1
+  kept = copy coefficients[..size]
+  prove every n: Int { horner(kept, n) == horner(coefficients, n) } by {
+    horner_is_linear(kept, coefficients, 0, [], n)
+  }
+
+  Polynomial { coefficients: kept }
+}
+
+// `Polynomial([1, 2])` is 1 + 2n.
+pub fn Polynomial.new(coefficients: [Int]) -> Polynomial {
+  trimmed(coefficients.map(c => Integer.from_int(c)))
+}
+
+pub fn Polynomial.constant(value: Integer) -> Polynomial {
+  claim every n: Int { result.value(n) == value.value() }
+
+  trimmed([value])
+}
+
+pub fn Polynomial.is_zero(self) -> Bool { @coefficients.is_empty() }
+
+// Zero has degree -1.
+pub fn Polynomial.degree(self) -> Int { @coefficients.size - 1 }
+
+// Returns the coefficient of n^power.
+pub fn Polynomial.coefficient(self, power: Int) -> Integer {
+  claim result.value() == coefficient(@coefficients, power)
+
+  if 0 <= power < @coefficients.size { @coefficients[power] } else { Integer.from_int(0) }
+}
+
+pub fn Polynomial.leading(self) -> Integer { @coefficient(@degree()) }
+
+pub fn Polynomial.at(self, n: Int) -> Integer {
+  claim result.value() == @value(n)
+
+  var total = Integer.from_int(0)
+  for i, c in reverse @coefficients {
+    invariant total.value() == horner(@coefficients[i..], n)
+
+    total = total.mul_int(n).add(c)
+  }
+
+  total
+}
+
+// Returns self + factor * other.
+pub fn Polynomial.plus_multiple(self, factor: Integer, other: Polynomial) -> Polynomial {
+  claim every n: Int {
+    result.value(n) == @value(n) + factor.value() * other.value(n)
+  }
+
+  var sum = List<Integer>()
+  for i in 0..max(@coefficients.size, other.coefficients.size) {
+    invariant sum.size == i
+    invariant every j in 0..i {
+      sum[j].value()
+        == coefficient(@coefficients, j) + factor.value() * coefficient(other.coefficients, j)
+    }
+
+    sum.push(@coefficient(i).add(factor.mul(other.coefficient(i))))
+  }
+
+  prove every n: Int {
+    horner(sum, n) == @value(n) + factor.value() * other.value(n)
+  } by {
+    horner_is_linear(sum, @coefficients, factor.value(), other.coefficients, n)
+  }
+
+  trimmed(sum)
+}
+
+pub fn Polynomial.plus(self, other: Polynomial) -> Polynomial {
+  claim every n: Int { result.value(n) == @value(n) + other.value(n) }
+
+  @plus_multiple(Integer.from_int(1), other)
+}
+
+pub fn Polynomial.minus(self, other: Polynomial) -> Polynomial {
+  claim every n: Int { result.value(n) == @value(n) - other.value(n) }
+
+  @plus_multiple(Integer.from_int(-1), other)
+}
+
+pub fn Polynomial.scaled(self, factor: Integer) -> Polynomial {
+  claim every n: Int { result.value(n) == factor.value() * @value(n) }
+
+  Polynomial { coefficients: [] }.plus_multiple(factor, self)
+}
+
+// Returns constant + n * self, which is one step of Horner's rule.
+fn Polynomial.raised(self, constant: Integer) -> Polynomial {
+  claim every n: Int { result.value(n) == constant.value() + n * @value(n) }
+
+  var coefficients: List<Integer> = [constant]
+  coefficients.extend(@coefficients)
+  prove coefficients[1..] == @coefficients
+  trimmed(coefficients)
+}
+
+pub fn Polynomial.times(self, other: Polynomial) -> Polynomial {
+  claim every n: Int { result.value(n) == @value(n) * other.value(n) }
+
+  var product = Polynomial { coefficients: [] }
+  for i, c in reverse @coefficients {
+    invariant every n: Int {
+      product.value(n) == horner(@coefficients[i..], n) * other.value(n)
+    }
+
+    product = product.raised(Integer.from_int(0)).plus_multiple(c, other)
+  }
+
+  product
+}
+
+// Returns the polynomial whose value at n is this one's at n + offset.
+pub fn Polynomial.shifted(self, offset: Int) -> Polynomial {
+  claim every n: Int { result.value(n) == @value(n + offset) }
+
+  var moved = Polynomial { coefficients: [] }
+  for i, c in reverse @coefficients {
+    invariant every n: Int { moved.value(n) == horner(@coefficients[i..], n + offset) }
+
+    moved = moved.raised(c).plus_multiple(Integer.from_int(offset), moved)
+  }
+
+  moved
+}
