@@ -1,4 +1,5 @@
 // The huge signed integers that the fractions are made of.
+import big { Integer }
 import ./limbs { Limb, digits_per_limb }
 import ./product
 
@@ -18,19 +19,16 @@ pub fn Number.new(value: i128) -> Number {
   normalized(value < 0, [low, middle, Int(high)])
 }
 
-// Reads decimal digits, after a minus sign if there is one.
-pub fn Number.parse(text: Str) -> Number? {
-  digits = text.trim_prefix("-").bytes
-  if digits.is_empty() { return none }
-
+pub fn Number.from_integer(value: Integer) -> Number {
+  digits = value.magnitude.decimal()
   var magnitude = List<Limb>(), end = digits.size
   while end > 0 {
     start = max(end - digits_per_limb, 0)
-    magnitude.push(Int(try digits[start..end].parse_digits(10)))
+    magnitude.push(digits[start..end].to_int() else panic("the library writes plain digits"))
     end = start
   }
 
-  normalized(text.starts_with("-"), magnitude)
+  normalized(value.negative, magnitude)
 }
 
 pub fn Number.is_zero(self) -> Bool { @limbs.is_empty() }

@@ -33,4 +33,3 @@ test "the tallest column of the largest limbs doesn't overflow" {
 
 expect Number(42).digits(width: 5) == "00042"
 expect Number(0).digits() == "0"
-expect Number.parse(each("", "-", "1x", "--1")) is none

@@ -22,9 +22,7 @@ pub fn Sample.integer(self) -> Integer {
   if @is_negative { value.neg() } else { value }
 }
 
-pub fn to_number(value: Integer) -> Number {
-  Number.parse(value.decimal()) else panic("the library writes plain digits")
-}
+pub fn to_number(value: Integer) -> Number { Number.from_integer(value) }
 
 pub fn to_integer(value: Number) -> Integer {
   digits = value.digits()

@@ -1,0 +1,17 @@
+import ./formula { Ratio }
+import ./polynomial { Polynomial }
+
+// The sum of weight(n) * term(n) for n from 0, where term(0) is `first`, and each later term(n) is
+// term(n - 1) * ratio(n).
+pub data Series { first: Ratio, ratio: Ratio, weight: Polynomial }
+
+// For series that are written in the source.
+pub fn Series.known(ratio: Str, first: Str = "1", weight: Str = "1") -> Series {
+  Series {
+    first: formula.parse_ratio(first),
+    ratio: formula.parse_ratio(ratio),
+    weight: formula.parse_polynomial(weight),
+  } catch e {
+    panic("a formula in the source is wrong")
+  }
+}
