@@ -173,3 +173,77 @@ pub fn Polynomial.shifted(self, offset: Int) -> Polynomial {
 
   moved
 }
+
+proof fn horner_is_nonnegative(coefficients: [Integer], n: Int) {
+  require every c in coefficients { c.value() >= 0 }
+  claim if n >= 0 { horner(coefficients, n) >= 0 }
+}
+
+// Returns true only if the value is at least 0 at `start` and at every n after it. It may miss that
+// for a start that's close to a root.
+pub fn Polynomial.is_nonnegative_from(self, start: Size) -> Bool {
+  claim if result {
+    every n: Int {
+      if n >= start { @value(n) >= 0 }
+    }
+  }
+
+  moved = @shifted(start)
+  if moved.coefficients.any(c => c.negative) { return false }
+  prove every n: Int {
+    if n >= start { @value(n) >= 0 }
+  } by {
+    horner_is_nonnegative(moved.coefficients, n - start)
+  }
+
+  true
+}
+
+proof fn horner_is_enveloped(coefficients: [Integer], magnitudes: [Integer], n: Int) {
+  require n >= 0, magnitudes.size == coefficients.size
+  require every i in 0..coefficients.size {
+    magnitudes[i].value() == max(coefficients[i].value(), -coefficients[i].value())
+  }
+
+  claim -horner(magnitudes, n) <= horner(coefficients, n) <= horner(magnitudes, n)
+
+  if not coefficients.is_empty() { horner_is_enveloped(coefficients[1..], magnitudes[1..], n) }
+}
+
+// Returns a polynomial that's at least as large in magnitude, and has no roots above 0.
+pub fn Polynomial.envelope(self) -> Polynomial {
+  claim every n: Int {
+    if n >= 0 { -result.value(n) <= @value(n) <= result.value(n) }
+  }
+
+  magnitudes = @coefficients.map(c => c.abs())
+  prove every n: Int {
+    if n >= 0 { -horner(magnitudes, n) <= @value(n) <= horner(magnitudes, n) }
+  } by {
+    horner_is_enveloped(@coefficients, magnitudes, n)
+  }
+
+  trimmed(magnitudes)
+}
+
+// Returns the first whole number from `low + 1` to `high` at which the value is zero.
+pub fn Polynomial.first_root(self, low: Size, high: Size) -> Int? {
+  require low < high
+  claim if result is some(root) { low < root <= high and @value(root) == 0 }
+
+  if @at(low + 1).is_zero() { return low + 1 }
+
+  // By Budan's theorem, each root in the range takes away a change of sign.
+  if high == low + 1 or @shifted(low).sign_changes() == @shifted(high).sign_changes() {
+    return none
+  }
+
+  middle = low + (high - low) / 2
+  @first_root(low, middle) else @first_root(middle, high)
+}
+
+fn Polynomial.sign_changes(self) -> Int {
+  var signs = @coefficients.filter(c => not c.is_zero()).map(c => c.negative)
+  signs.dedup()
+  max(signs.size - 1, 0)
+}

@@ -9,3 +9,20 @@ expect Polynomial([1, 2, 0]).degree() == 1
 expect Polynomial([1, 2, 3]).at(10) == Integer.from_int(321)
 expect Polynomial([1, 1]).times(Polynomial([-1, 1])) == Polynomial([-1, 0, 1])
 expect Polynomial([0, 0, 1]).shifted(3) == Polynomial([9, 6, 1])
+
+test "the first root is the one that a scan finds" (roots: [i8; 3], rest: [i8; 3]) {
+  var polynomial = small(rest)
+  for root in roots { polynomial = polynomial.times(Polynomial([-Int(root), 1])) }
+  scanned = List.filled_by(100, i => i + 1).first_where(n => polynomial.at(n).is_zero())
+  expect polynomial.first_root(0, 100) == scanned
+}
+
+test "a distant double root is found, and a near miss isn't" {
+  line = Polynomial([-1_000_000_000_000, 1])
+  expect line.times(line).first_root(0, 1 << 50) == 1_000_000_000_000
+  expect line.times(line).plus(Polynomial([1])).first_root(0, 1 << 50) is none
+}
+
+expect Polynomial([-5, 1]).is_nonnegative_from(5)
+expect not Polynomial([-5, 1]).is_nonnegative_from(4)
+expect Polynomial([-5, 0, 2]).envelope() == Polynomial([5, 0, 2])

@@ -11,7 +11,7 @@ pub fn Series.known(ratio: Str, first: Str = "1", weight: Str = "1") -> Series {
     first: formula.parse_ratio(first),
     ratio: formula.parse_ratio(ratio),
     weight: formula.parse_polynomial(weight),
-  } catch e {
+  } catch _ {
     panic("a formula in the source is wrong")
   }
 }

@@ -1,0 +1,125 @@
+// Bounds what a sum leaves out when it stops, or refuses the series.
+//
+// The bound is geometric. If from some term on each is at most 1 - 10^-9 of the one before, then
+// all that follow a term add up to less than 10^9 times that term. So loose a ratio only costs nine
+// digits, and lets the bound start almost as soon as the terms stop growing.
+import big { Integer }
+import ./formula { Ratio }
+import ./polynomial { Polynomial }
+import ./refusal { Refusal, max_terms }
+import ./series { Series }
+
+pub const slack_digits = 9
+const slack = 1_000_000_000
+
+// At least one of the two is known.
+pub type Tail {
+  pub readonly ends_at: Int?,        // This term and all later ones are zero.
+  pub readonly shrinks_after: Int?,  // The geometric bound holds from this term on.
+  // It stands in for the weight, which may pass through zero.
+  pub readonly weight_bound: Polynomial,
+} where ends_at is not none or shrinks_after is not none
+
+spec fn magnitude(x: Int) -> Int { max(x, -x) }
+
+// With `bound` for its weight, term n is at most 0.999999999 of the term before, in magnitude.
+spec fn shrinks_at(ratio: Ratio, bound: Polynomial, n: Int) -> Bool {
+  1_000_000_000 * magnitude(bound.value(n) * ratio.numerator.value(n))
+    <= 999_999_999 * magnitude(bound.value(n - 1) * ratio.denominator.value(n))
+}
+
+pub fn bound(series: Series) -> Tail {
+  // No term that the bound covers ever grows again, however far out it is.
+  claim if succeeds {
+    if result.shrinks_after is some(start) {
+      every n: Int {
+        if n > start { shrinks_at(series.ratio, result.weight_bound, n) }
+      }
+    }
+  }
+
+  claim if succeeds {
+    every n: Int {
+      if n >= 0 {
+        magnitude(series.weight.value(n)) <= result.weight_bound.value(n)
+      }
+    }
+  }
+
+  // A series is only cut short at a factor of zero, or if all of its terms are zero.
+  claim if succeeds {
+    if result.ends_at is some(end) {
+      series.ratio.numerator.value(end) == 0
+        or series.first.numerator.value(0) == 0
+        or every n: Int { series.weight.value(n) == 0 }
+    }
+  }
+
+  if series.first.denominator.at(0).is_zero() { fail Refusal.divides_by_zero(0) }
+  ends_at = if series.first.numerator.at(0).is_zero() or series.weight.is_zero() {
+    1
+  } else {
+    series.ratio.numerator.first_root(0, max_terms)
+  }
+
+  // A root beyond this search is a place where the terms don't shrink, so it's refused below.
+  if series.ratio.denominator.first_root(0, ends_at else max_terms + 1) is some(term) {
+    fail Refusal.divides_by_zero(term)
+  }
+
+  weight_bound = series.weight.envelope()
+  shrinks_after = start_of_shrinking(series.ratio, weight_bound)
+  if ends_at is none and shrinks_after is none { fail why_unbounded(series.ratio) }
+  Tail { ends_at, shrinks_after, weight_bound }
+}
+
+// Returns the first term after which the rest can be shown to shrink.
+fn start_of_shrinking(ratio: Ratio, bound: Polynomial) -> Int? {
+  claim if result is some(start) {
+    every n: Int {
+      if n > start { shrinks_at(ratio, bound, n) }
+    }
+  }
+
+  // |later| <= |earlier| wherever both margins are at least 0.
+  sign = if ratio.denominator.leading().negative { -1 } else { 1 }
+  later = bound.times(ratio.numerator).scaled(Integer.from_int(slack))
+  earlier = bound.shifted(-1).times(ratio.denominator).scaled(Integer.from_int(sign * (slack - 1)))
+  (upper_margin, lower_margin) = (earlier.minus(later), earlier.plus(later))
+
+  start = max(try first_safe_term(upper_margin), try first_safe_term(lower_margin))
+  start - 1
+}
+
+// Returns a term, from 1 on, from which the margin is never negative. What can be shown from one
+// term can be shown from every later one, so bisection finds the first.
+fn first_safe_term(margin: Polynomial) -> Int? {
+  claim if result is some(start) {
+    every n: Int {
+      if n >= start { margin.value(n) >= 0 }
+    }
+  }
+
+  if not margin.is_nonnegative_from(max_terms) { return none }
+  var too_early = 0, safe = max_terms
+  while too_early + 1 < safe {
+    invariant every n: Int {
+      if n >= safe { margin.value(n) >= 0 }
+    }
+
+    middle = (too_early + safe) / 2
+    if margin.is_nonnegative_from(middle) { safe = middle } else { too_early = middle }
+  }
+
+  safe
+}
+
+fn why_unbounded(ratio: Ratio) -> Refusal {
+  degree = ratio.denominator.degree()
+  if ratio.numerator.degree() > degree { return :ratio_is_unbounded }
+  match ratio.numerator.coefficient(degree).abs().compare(ratio.denominator.leading().abs()) {
+    1 => :ratio_tends_above_one
+    0 => :ratio_tends_to_one
+    else => :shrinks_too_late
+  }
+}

@@ -1,0 +1,54 @@
+import ./model { Description }
+
+expect bound(Series.known("1/n")).shrinks_after == 1
+expect bound(Series.known("1000/n")).shrinks_after == 1_000
+expect bound(Series.known("-1/(-2)")).shrinks_after == 0
+
+// These terms fall below 10^-100, and then grow again while n is near 1000.
+expect bound(Series.known("100/(2n-2001)")).shrinks_after == 1_050
+
+// The weight's root doesn't delay the bound.
+expect bound(Series.known("1/n", weight: "n-10^15")).shrinks_after == 1
+
+test "a series that ends is accepted, however its terms grow" {
+  expect bound(Series.known("(11-n)n^2")).ends_at == 11
+  expect bound(Series.known("(n-3)/(n-4)")).ends_at == 3
+  expect bound(Series.known("0")).ends_at == 1
+  expect bound(Series.known("2", first: "0")).ends_at == 1
+  expect bound(Series.known("2", weight: "0")).ends_at == 1
+}
+
+test "each refusal has its reason" {
+  expect bound(Series.known("1/n", first: "1/0")) fails :divides_by_zero(0)
+  expect bound(Series.known("1/0")) fails :divides_by_zero(1)
+  expect bound(Series.known("(n-3)/(2n-6)")) fails :divides_by_zero(3)
+  expect bound(Series.known("1/(n-10^9)")) fails :divides_by_zero(1_000_000_000)
+  expect bound(Series.known("n/10^50")) fails :ratio_is_unbounded
+  expect bound(Series.known("-3/2")) fails :ratio_tends_above_one
+  expect bound(
+    Series.known(each("1", "-1", "n^2/(n+1)^2", "(1-2n)/(2n+1)"))
+  ) fails :ratio_tends_to_one
+  expect bound(
+    Series.known(each("10^10/n", "1/(n-10^30)", "(10^10-1)/10^10"))
+  ) fails :shrinks_too_late
+}
+
+test "a series is accepted if its ratio tends below 1, and never divides by zero" (
+  description: Description,
+) {
+  series = description.series()
+  _ = bound(series) catch refusal {
+    if refusal is :divides_by_zero(term) {
+      expect series.ratio.denominator.at(term).is_zero()
+    } else {
+      far = 1_000_000_000
+      above = series.ratio.numerator.at(far).abs().mul_int(100)
+      expect above.compare(series.ratio.denominator.at(far).abs().mul_int(99)) > 0
+    }
+
+    return
+  }
+
+  end = bound(series).ends_at else 20
+  for n in 1..=end { expect not series.ratio.denominator.at(n).is_zero() }
+}
