@@ -20,6 +20,10 @@ pub type Tail {
   pub readonly weight_bound: Polynomial,
 } where ends_at is not none or shrinks_after is not none
 
+pub fn Tail.is_shrinking_after(self, n: Int) -> Bool {
+  @shrinks_after is some(start) and n >= start
+}
+
 spec fn magnitude(x: Int) -> Int { max(x, -x) }
 
 // With `bound` for its weight, term n is at most 0.999999999 of the term before, in magnitude.

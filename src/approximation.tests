@@ -1,0 +1,30 @@
+import big { Integer }
+import ./samples { Sample, power_of_ten, quotient, to_integer, to_number }
+
+fn fraction(a: Integer, b: Integer, accuracy: Int?) -> Approximation {
+  Approximation { numerator: to_number(a), denominator: to_number(b), accuracy }
+}
+
+test "trimming moves a fraction by a tenth of the accuracy at most" (
+  first: Sample,
+  second: Sample,
+  accuracy: u8,
+) {
+  (a, b) = (first.integer(), second.integer())
+  if b.is_zero() { return }
+  short = fraction(a, b, Int(accuracy) + 1).trimmed(accuracy)
+  (c, d) = (to_integer(short.numerator), to_integer(short.denominator))
+  moved = a.mul(d).sub(c.mul(b)).abs()
+  expect moved.mul(power_of_ten(Int(accuracy) + 1)).compare(b.mul(d).abs()) <= 0
+}
+
+test "an exact fraction is rounded toward zero" (first: Sample, second: Sample, places: u8) {
+  (a, b) = (first.integer(), second.integer())
+  if b.is_zero() { return }
+  expect fraction(a, b, none).expanded(places) == Expansion {
+    is_negative: a.sign() * b.sign() < 0,
+    units: to_number(quotient(a.mul(power_of_ten(places)), b).abs()),
+    places,
+    is_exact: true,
+  }
+}

@@ -1,0 +1,67 @@
+// Chooses how many terms to sum, and says how close their sum is to the whole series'.
+import ./approximation { Approximation }
+import ./number { Number }
+import ./polynomial { Polynomial }
+import ./refusal { Refusal, max_digits }
+import ./series { Series }
+import ./splitting
+import ./tail { Tail, slack_digits }
+
+// `partial_sum` takes sizes from digit counts, which can cost it three digits. The fourth covers
+// the rounding of the floats here.
+const margin_digits = 4
+
+// Returns how many terms leave a tail below 10^-accuracy. This works in floats, so the digits don't
+// rest on it: `partial_sum` bounds the tail again from the exact fraction.
+pub fn terms_needed(series: Series, tail: Tail, accuracy: Int) -> Int {
+  (numerator, denominator) = (Gauge(series.ratio.numerator), Gauge(series.ratio.denominator))
+  weight = Gauge(tail.weight_bound)
+  target = F64(-accuracy - slack_digits - margin_digits)
+
+  // Both are logarithms: of term n without its weight, and of the fraction up to that term.
+  var term = Gauge(series.first.numerator).log10_at(0) - Gauge(series.first.denominator).log10_at(0)
+  var fraction = 0.0, n = 0
+  loop {
+    if tail.ends_at == n + 1 { return n + 1 }
+    is_small = term <= target and term + weight.log10_at(n) <= target
+    if is_small and tail.is_shrinking_after(n) { return n + 1 }
+
+    n += 1
+    (above, below) = (numerator.log10_at(n), denominator.log10_at(n))
+    term += above - below
+    fraction += max(above, below)
+    if fraction > F64(max_digits) { fail Refusal.fraction_too_large }
+  }
+}
+
+// `count` has to reach the series' end, or the part where its terms shrink.
+pub fn partial_sum(series: Series, tail: Tail, count: Int) -> Approximation {
+  require tail.ends_at == count or tail.is_shrinking_after(count - 1)
+
+  run = splitting.sum_terms(series, count)
+  weight = Number.from_integer(tail.weight_bound.at(count - 1))
+
+  // The last term is less than 10^last_term, and the tail is less than 10^slack_digits times that.
+  last_term = weight.digit_count() + run.product.digit_count() - (run.denominator.digit_count() - 1)
+  accuracy = if tail.ends_at == count { none } else { -(last_term + slack_digits) }
+  Approximation { numerator: take run.sum, denominator: take run.denominator, accuracy }
+}
+
+// Measures a polynomial's values quickly, to about eight digits.
+type Gauge { exact: Polynomial, coefficients: List<F64> }
+
+fn Gauge.new(exact: Polynomial) -> Gauge {
+  Gauge { exact, coefficients: exact.coefficients.map(c => c.to_float() else panic("it's small")) }
+}
+
+fn Gauge.log10_at(self, n: Int) -> F64 {
+  var value = 0.0, envelope = 0.0
+  for c in reverse @coefficients {
+    value = value * F64(n) + c
+    envelope = envelope * F64(n) + c.abs()
+  }
+
+  // Near a root the parts cancel, and may leave nothing but rounding error.
+  if value.abs() < envelope * 1e-6 { value = @exact.at(n).to_float() else panic("it's small") }
+  value.abs().log10()
+}
