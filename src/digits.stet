@@ -1,0 +1,85 @@
+// Decides whether the digits are certain, and writes them out.
+import ./approximation { Expansion }
+import ./number { Number }
+
+spec fn value(digits: [u8]) -> Int {
+  last = digits.last() else return 0
+  10 * value(digits[..digits.size - 1]) + (last - '0')
+}
+
+spec fn ten_to(n: Int) -> Int {
+  if n <= 0 { 1 } else { 10 * ten_to(n - 1) }
+}
+
+spec fn are_digits(digits: [u8]) -> Bool {
+  every digit in digits { '0' <= digit <= '9' }
+}
+
+proof fn extremes(digits: [u8]) {
+  require are_digits(digits)
+  claim 0 <= value(digits) < ten_to(digits.size)
+  claim (value(digits) == 0) == every digit in digits { digit == '0' }
+  claim (value(digits) == ten_to(digits.size) - 1) == every digit in digits { digit == '9' }
+
+  if not digits.is_empty() { extremes(digits[..digits.size - 1]) }
+}
+
+proof fn splits(digits: [u8], kept: Int) {
+  require 0 <= kept <= digits.size
+  claim value(digits) == value(digits[..kept]) * ten_to(digits.size - kept) + value(digits[kept..])
+
+  if kept < digits.size {
+    splits(digits[..digits.size - 1], kept)
+    prove digits[..digits.size - 1][..kept] == digits[..kept]
+    prove digits[..digits.size - 1][kept..] == digits[kept..][..digits.size - kept - 1]
+  }
+}
+
+// Every number from value(digits) - 1 up to value(digits) + 2 begins with the same `kept` digits.
+spec fn error_fits(digits: [u8], kept: Int) -> Bool {
+  unit = ten_to(digits.size - kept)
+  value(digits[..kept]) * unit <= value(digits) - 1
+    and value(digits) + 2 <= (value(digits[..kept]) + 1) * unit
+}
+
+// Returns true if an expansion's error could reach the first `kept` of its digits.
+fn straddles_boundary(digits: [u8], kept: Size) -> Bool {
+  require kept <= digits.size
+  claim if are_digits(digits) { result == not error_fits(digits, kept) }
+
+  guard = digits[kept..]
+  proof splits(digits, kept)
+  proof if are_digits(digits) { extremes(guard) }
+  guard.all(digit => digit == '0') or guard.all(digit => digit == '9')
+}
+
+// Returns the constant cut off after `places` places, or none if that isn't certain yet. It's never
+// rounded, since then more digits could change the last of these.
+pub fn settled(expansion: Expansion, places: Size) -> Text? {
+  require places <= expansion.places
+
+  digits = expansion.units.digits(width: expansion.places + 1)
+  kept = digits.size - (expansion.places - places)
+  if not expansion.is_exact and straddles_boundary(digits, kept) { return none }
+  written(expansion.is_negative, digits[..kept], places)
+}
+
+// Returns the boundary that an unsettled expansion straddles, with no trailing zeros. The constant
+// is within 10^-(expansion.places - 1) of it.
+pub fn nearby_boundary(expansion: Expansion, places: Size) -> Text {
+  boundary = expansion.units.plus(Number(1)).shifted(places - expansion.places)
+  digits = boundary.digits(width: places + 1)
+  var zeros = 0
+  while zeros < places and digits[digits.size - 1 - zeros] == '0' { zeros += 1 }
+  written(
+    expansion.is_negative and not boundary.is_zero(),
+    digits[..digits.size - zeros],
+    places - zeros,
+  )
+}
+
+fn written(is_negative: Bool, digits: Str, places: Size) -> Text {
+  sign = if is_negative { "-" } else { "" }
+  point = digits.size - places
+  if places == 0 { "{sign}{digits}" } else { "{sign}{digits[..point]}.{digits[point..]}" }
+}
