@@ -1,0 +1,37 @@
+// Computes a constant's digits, adding precision until they're certain.
+import ./approximation { Expansion }
+import ./digits
+import ./series { Series }
+import ./summation
+import ./tail { Tail }
+
+pub const e = Series.known("1/n")
+
+// How many digits to compute beyond the ones that are printed: at first, and at most.
+pub data Guard { first: Size = 20, most: Size }
+
+// The constant is within 10^-closeness of `boundary`. If it's exactly that, no precision would
+// settle its digits.
+pub data Undecided { boundary: Text, closeness: Int }
+
+pub fn compute(series: Series, places: Size, guard: Guard) -> Text {
+  require guard.first >= 1
+
+  known_tail = tail.bound(series)
+  var guard_digits = min(guard.first, guard.most)
+  loop {
+    expansion = expand(series, known_tail, places + guard_digits)
+    if digits.settled(expansion, places) is some(text) { return text }
+    if guard_digits == guard.most {
+      boundary = digits.nearby_boundary(expansion, places)
+      fail Undecided { boundary, closeness: expansion.places - 1 }
+    }
+
+    guard_digits = min(4 * guard_digits, guard.most)
+  }
+}
+
+fn expand(series: Series, known_tail: Tail, places: Size) -> Expansion {
+  count = summation.terms_needed(series, known_tail, places + 1)
+  summation.partial_sum(series, known_tail, count).expanded(places)
+}

@@ -1,0 +1,53 @@
+import ./model { Description, plain_sum }
+import ./refusal { Refusal }
+import ./samples { power_of_ten, quotient }
+
+const usual = Guard { most: 400 }
+
+// With one guard digit, a fifth of all runs straddle a boundary at first.
+const tight = Guard { first: 1, most: 400 }
+
+expect compute(e, 50, usual) == "2.71828182845904523536028747135266249775724709369995"
+expect compute(e, 0, usual) == "2"
+
+test "more digits of e never change the earlier ones" {
+  longest = compute(e, 200, usual)
+  for places in 1..200 { expect compute(e, places, tight) == longest[..places + 2] }
+}
+
+type Places = Int where 1 <= it <= 20
+
+// The slowest of these series shrinks by 8/9, so its first 900 terms give over 30 places.
+test "the digits are those of a long sum, taken a term at a time" (
+  description: Description,
+  places: Places,
+) {
+  series = description.series()
+  text = compute(series, places, Guard { first: 1, most: 8 }) catch _ { return }
+  (sum, denominator) = plain_sum(series, 900)
+  units =
+    quotient(sum.mul(power_of_ten(places)), denominator).abs().decimal().pad_start(places + 1, '0')
+  sign = if sum.sign() * denominator.sign() < 0 { "-" } else { "" }
+  expect text == "{sign}{units[..units.size - places]}.{units[units.size - places..]}"
+}
+
+test "precision is added to see which side of a boundary a sum is on" {
+  expect compute(Series.known("1/(10^90n)"), 5, usual) == "1.00000"
+  expect compute(Series.known("-1/(10^90n)"), 5, usual) == "0.99999"
+  expect compute(Series.known("1/n", first: "-1/10^90"), 5, usual) == "-0.00000"
+}
+
+test "a series that ends is exact, even on a boundary" {
+  expect compute(Series.known("(6-n)/(10n)"), 8, usual) == "1.61051000"  // 1.1^5
+  expect compute(Series.known("(n-6)/n"), 2, usual) == "0.00"            // (1 - 1)^5
+}
+
+test "an endless sum that's on a boundary is given up" {
+  // This is 1 / sqrt(1 - 3/4).
+  expect compute(Series.known("3(2n-1)/(8n)"), 5, Guard { most: 50 }) fails Undecided {
+    boundary: "2",
+    closeness: 54,
+  }
+}
+
+expect compute(Series.known("2"), 5, usual) fails Refusal.ratio_tends_above_one
