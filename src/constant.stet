@@ -1,11 +1,21 @@
 // Computes a constant's digits, adding precision until they're certain.
 import ./approximation { Expansion }
 import ./digits
+import ./pi
 import ./series { Series }
 import ./summation
 import ./tail { Tail }
 
-pub const e = Series.known("1/n")
+pub type Constant = pi | sum(Series)
+
+pub const e = Constant.sum(Series.known("1/n"))
+
+fn Constant.series(self) -> Series {
+  match self {
+    :pi => pi.chudnovsky
+    :sum(series) => series
+  }
+}
 
 // How many digits to compute beyond the ones that are printed: at first, and at most.
 pub data Guard { first: Size = 20, most: Size }
@@ -14,13 +24,13 @@ pub data Guard { first: Size = 20, most: Size }
 // settle its digits.
 pub data Undecided { boundary: Text, closeness: Int }
 
-pub fn compute(series: Series, places: Size, guard: Guard) -> Text {
+pub fn compute(constant: Constant, places: Size, guard: Guard) -> Text {
   require guard.first >= 1
 
-  known_tail = tail.bound(series)
+  known_tail = tail.bound(constant.series())
   var guard_digits = min(guard.first, guard.most)
   loop {
-    expansion = expand(series, known_tail, places + guard_digits)
+    expansion = expand(constant, known_tail, places + guard_digits)
     if digits.settled(expansion, places) is some(text) { return text }
     if guard_digits == guard.most {
       boundary = digits.nearby_boundary(expansion, places)
@@ -31,7 +41,11 @@ pub fn compute(series: Series, places: Size, guard: Guard) -> Text {
   }
 }
 
-fn expand(series: Series, known_tail: Tail, places: Size) -> Expansion {
-  count = summation.terms_needed(series, known_tail, places + 1)
-  summation.partial_sum(series, known_tail, count).expanded(places)
+fn expand(constant: Constant, known_tail: Tail, places: Size) -> Expansion {
+  // Making pi from the sum, and dividing, each take a digit of accuracy.
+  series = constant.series()
+  count = summation.terms_needed(series, known_tail, places + 2)
+  var fraction = summation.partial_sum(series, known_tail, count)
+  if constant is :pi { fraction = pi.from_sum(fraction, places + 1) }
+  fraction.expanded(places)
 }

@@ -1,3 +1,4 @@
+import big { Integer }
 import ./model { Description, plain_sum }
 import ./refusal { Refusal }
 import ./samples { power_of_ten, quotient }
@@ -7,6 +8,41 @@ const usual = Guard { most: 400 }
 // With one guard digit, a fifth of all runs straddle a boundary at first.
 const tight = Guard { first: 1, most: 400 }
 
+fn sum_of(ratio: Str, first: Str = "1") -> Constant { :sum(Series.known(ratio, first)) }
+
+// Returns 10^places * arctan(1/x), to within the number of terms.
+fn arctan_of_inverse(x: Int, places: Int) -> Integer {
+  var power = quotient(power_of_ten(places), Integer.from_int(x))
+  var total = Integer.from_int(0)
+  var n = 1
+  while not power.is_zero() {
+    total = total.add(quotient(power, Integer.from_int(n)))
+    power = quotient(power, Integer.from_int(-x * x))
+    n += 2
+  }
+
+  total
+}
+
+// Machin's formula, which has nothing in common with the program's.
+fn machin_pi(places: Int) -> Text {
+  scaled = arctan_of_inverse(5, places + 20)
+    .mul_int(16)
+    .sub(arctan_of_inverse(239, places + 20).mul_int(4))
+  "3.{scaled.decimal()[1..=places]}"
+}
+
+test "pi agrees with Machin's formula" { expect compute(:pi, 4_000, usual) == machin_pi(4_000) }
+
+// Places 762 to 767 are all nines.
+test "more digits of pi never change the earlier ones" {
+  longest = machin_pi(800)
+  places = each(0, 700) + each(1..100)
+  expect compute(:pi, places, tight) == longest[..places + 2]
+}
+
+expect compute(:pi, 761, Guard { most: 5 }) fails Undecided { closeness: 765, .. }
+expect compute(:pi, 0, usual) == "3"
 expect compute(e, 50, usual) == "2.71828182845904523536028747135266249775724709369995"
 expect compute(e, 0, usual) == "2"
 
@@ -23,7 +59,7 @@ test "the digits are those of a long sum, taken a term at a time" (
   places: Places,
 ) {
   series = description.series()
-  text = compute(series, places, Guard { first: 1, most: 8 }) catch _ { return }
+  text = compute(:sum(series), places, Guard { first: 1, most: 8 }) catch _ { return }
   (sum, denominator) = plain_sum(series, 900)
   units =
     quotient(sum.mul(power_of_ten(places)), denominator).abs().decimal().pad_start(places + 1, '0')
@@ -32,22 +68,22 @@ test "the digits are those of a long sum, taken a term at a time" (
 }
 
 test "precision is added to see which side of a boundary a sum is on" {
-  expect compute(Series.known("1/(10^90n)"), 5, usual) == "1.00000"
-  expect compute(Series.known("-1/(10^90n)"), 5, usual) == "0.99999"
-  expect compute(Series.known("1/n", first: "-1/10^90"), 5, usual) == "-0.00000"
+  expect compute(sum_of("1/(10^90n)"), 5, usual) == "1.00000"
+  expect compute(sum_of("-1/(10^90n)"), 5, usual) == "0.99999"
+  expect compute(sum_of("1/n", first: "-1/10^90"), 5, usual) == "-0.00000"
 }
 
 test "a series that ends is exact, even on a boundary" {
-  expect compute(Series.known("(6-n)/(10n)"), 8, usual) == "1.61051000"  // 1.1^5
-  expect compute(Series.known("(n-6)/n"), 2, usual) == "0.00"            // (1 - 1)^5
+  expect compute(sum_of("(6-n)/(10n)"), 8, usual) == "1.61051000"  // 1.1^5
+  expect compute(sum_of("(n-6)/n"), 2, usual) == "0.00"            // (1 - 1)^5
 }
 
 test "an endless sum that's on a boundary is given up" {
   // This is 1 / sqrt(1 - 3/4).
-  expect compute(Series.known("3(2n-1)/(8n)"), 5, Guard { most: 50 }) fails Undecided {
+  expect compute(sum_of("3(2n-1)/(8n)"), 5, Guard { most: 50 }) fails Undecided {
     boundary: "2",
     closeness: 54,
   }
 }
 
-expect compute(Series.known("2"), 5, usual) fails Refusal.ratio_tends_above_one
+expect compute(sum_of("2"), 5, usual) fails Refusal.ratio_tends_above_one

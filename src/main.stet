@@ -2,7 +2,7 @@ import cli
 import io
 import scan
 import system
-import ./constant { Guard, Undecided }
+import ./constant { Constant, Guard, Undecided }
 import ./formula
 import ./refusal { Refusal, max_digits }
 import ./series { Series }
@@ -15,6 +15,7 @@ data Options {
 }
 
 type Command =
+  | pi                   // the ratio of a circle's circumference to its diameter
   | e                    // the base of natural logarithms
   | series(Description)  // the sum of weight(n) * term(n), for n = 0, 1, 2 and so on
 
@@ -66,12 +67,13 @@ fn Description.series(self) -> Series {
 }
 
 fn run(options: Options) {
-  series = match options.command {
+  chosen: Constant = match options.command {
+    :pi => :pi
     :e => constant.e
-    :series(description) => description.series()
+    :series(description) => :sum(description.series())
   }
 
-  text = constant.compute(series, options.digits, Guard { most: options.max_extra_digits })
+  text = constant.compute(chosen, options.digits, Guard { most: options.max_extra_digits })
   io.write_stdout(text + "\n")
 }
 

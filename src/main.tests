@@ -14,6 +14,7 @@ fn expect_complaint(arguments: Str, exit_code: u8, message: Str) {
 
 test "built-in and described series print their digits" with scenarios {
   with_tool(() => {
+    expect_digits("pi --digits 4", "3.1415")
     expect_digits("e -d 10", "2.7182818284")
     expect_digits("series --ratio -1/n -d 10", "0.3678794411")
     expect_digits("series --first 3/4 --ratio -n/(8n+4) -d 20", "0.69314718055994530941")
