@@ -1,8 +1,9 @@
 // Computes a constant's digits, adding precision until they're certain.
-import ./approximation { Expansion }
+import ./approximation { Approximation, Expansion }
 import ./digits
 import ./pi
 import ./series { Series }
+import ./stages { Stages }
 import ./summation
 import ./tail { Tail }
 
@@ -24,14 +25,19 @@ pub data Guard { first: Size = 20, most: Size }
 // settle its digits.
 pub data Undecided { boundary: Text, closeness: Int }
 
-pub fn compute(constant: Constant, places: Size, guard: Guard) -> Text {
+pub fn compute(constant: Constant, places: Size, guard: Guard, edit stages: Stages) -> Text {
   require guard.first >= 1
 
   known_tail = tail.bound(constant.series())
   var guard_digits = min(guard.first, guard.most)
   loop {
-    expansion = expand(constant, known_tail, places + guard_digits)
-    if digits.settled(expansion, places) is some(text) { return text }
+    expansion = expand(constant, known_tail, places + guard_digits, edit stages)
+    if digits.settled(expansion, places) is some(text) {
+      stages.finish("digits", text.size, places.with_noun("certain place", "certain places"))
+      return text
+    }
+
+    stages.finish("digits", 0, "the error bound straddles a digit boundary")
     if guard_digits == guard.most {
       boundary = digits.nearby_boundary(expansion, places)
       fail Undecided { boundary, closeness: expansion.places - 1 }
@@ -41,11 +47,26 @@ pub fn compute(constant: Constant, places: Size, guard: Guard) -> Text {
   }
 }
 
-fn expand(constant: Constant, known_tail: Tail, places: Size) -> Expansion {
+fn expand(constant: Constant, known_tail: Tail, places: Size, edit stages: Stages) -> Expansion {
   // Making pi from the sum, and dividing, each take a digit of accuracy.
   series = constant.series()
   count = summation.terms_needed(series, known_tail, places + 2)
+  stages.finish("bound", 0, count.with_noun("term", "terms"))
+
   var fraction = summation.partial_sum(series, known_tail, count)
-  if constant is :pi { fraction = pi.from_sum(fraction, places + 1) }
-  fraction.expanded(places)
+  finish_fraction(edit stages, "merge", fraction)
+  if constant is :pi {
+    fraction = pi.from_sum(fraction, places + 1)
+    finish_fraction(edit stages, "root", fraction)
+  }
+
+  expansion = fraction.expanded(places)
+  stages.finish("divide", expansion.units.byte_size(), places.with_noun("place", "places"))
+  expansion
+}
+
+fn finish_fraction(edit stages: Stages, name: Str, fraction: Approximation) {
+  (above, below) = (fraction.numerator.digit_count(), fraction.denominator.digit_count())
+  bytes = fraction.numerator.byte_size() + fraction.denominator.byte_size()
+  stages.finish(name, bytes, "{above.with_noun("digit", "digits")} over {below.with_commas()}")
 }

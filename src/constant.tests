@@ -1,12 +1,21 @@
 import big { Integer }
+import ./fakes { FakeMemory }
 import ./model { Description, plain_sum }
 import ./refusal { Refusal }
 import ./samples { power_of_ten, quotient }
+import ./stages { Memory }
+
+with Memory = FakeMemory {}
 
 const usual = Guard { most: 400 }
 
 // With one guard digit, a fifth of all runs straddle a boundary at first.
 const tight = Guard { first: 1, most: 400 }
+
+fn digits_of(constant: Constant, places: Size, guard: Guard) -> Text {
+  var stages = Stages.start()
+  compute(constant, places, guard, edit stages)
+}
 
 fn sum_of(ratio: Str, first: Str = "1") -> Constant { :sum(Series.known(ratio, first)) }
 
@@ -32,23 +41,23 @@ fn machin_pi(places: Int) -> Text {
   "3.{scaled.decimal()[1..=places]}"
 }
 
-test "pi agrees with Machin's formula" { expect compute(:pi, 4_000, usual) == machin_pi(4_000) }
+test "pi agrees with Machin's formula" { expect digits_of(:pi, 4_000, usual) == machin_pi(4_000) }
 
 // Places 762 to 767 are all nines.
 test "more digits of pi never change the earlier ones" {
   longest = machin_pi(800)
   places = each(0, 700) + each(1..100)
-  expect compute(:pi, places, tight) == longest[..places + 2]
+  expect digits_of(:pi, places, tight) == longest[..places + 2]
 }
 
-expect compute(:pi, 761, Guard { most: 5 }) fails Undecided { closeness: 765, .. }
-expect compute(:pi, 0, usual) == "3"
-expect compute(e, 50, usual) == "2.71828182845904523536028747135266249775724709369995"
-expect compute(e, 0, usual) == "2"
+expect digits_of(:pi, 761, Guard { most: 5 }) fails Undecided { closeness: 765, .. }
+expect digits_of(:pi, 0, usual) == "3"
+expect digits_of(e, 50, usual) == "2.71828182845904523536028747135266249775724709369995"
+expect digits_of(e, 0, usual) == "2"
 
 test "more digits of e never change the earlier ones" {
-  longest = compute(e, 200, usual)
-  for places in 1..200 { expect compute(e, places, tight) == longest[..places + 2] }
+  longest = digits_of(e, 200, usual)
+  for places in 1..200 { expect digits_of(e, places, tight) == longest[..places + 2] }
 }
 
 type Places = Int where 1 <= it <= 20
@@ -59,7 +68,7 @@ test "the digits are those of a long sum, taken a term at a time" (
   places: Places,
 ) {
   series = description.series()
-  text = compute(:sum(series), places, Guard { first: 1, most: 8 }) catch _ { return }
+  text = digits_of(:sum(series), places, Guard { first: 1, most: 8 }) catch _ { return }
   (sum, denominator) = plain_sum(series, 900)
   units =
     quotient(sum.mul(power_of_ten(places)), denominator).abs().decimal().pad_start(places + 1, '0')
@@ -68,22 +77,22 @@ test "the digits are those of a long sum, taken a term at a time" (
 }
 
 test "precision is added to see which side of a boundary a sum is on" {
-  expect compute(sum_of("1/(10^90n)"), 5, usual) == "1.00000"
-  expect compute(sum_of("-1/(10^90n)"), 5, usual) == "0.99999"
-  expect compute(sum_of("1/n", first: "-1/10^90"), 5, usual) == "-0.00000"
+  expect digits_of(sum_of("1/(10^90n)"), 5, usual) == "1.00000"
+  expect digits_of(sum_of("-1/(10^90n)"), 5, usual) == "0.99999"
+  expect digits_of(sum_of("1/n", first: "-1/10^90"), 5, usual) == "-0.00000"
 }
 
 test "a series that ends is exact, even on a boundary" {
-  expect compute(sum_of("(6-n)/(10n)"), 8, usual) == "1.61051000"  // 1.1^5
-  expect compute(sum_of("(n-6)/n"), 2, usual) == "0.00"            // (1 - 1)^5
+  expect digits_of(sum_of("(6-n)/(10n)"), 8, usual) == "1.61051000"  // 1.1^5
+  expect digits_of(sum_of("(n-6)/n"), 2, usual) == "0.00"            // (1 - 1)^5
 }
 
 test "an endless sum that's on a boundary is given up" {
   // This is 1 / sqrt(1 - 3/4).
-  expect compute(sum_of("3(2n-1)/(8n)"), 5, Guard { most: 50 }) fails Undecided {
+  expect digits_of(sum_of("3(2n-1)/(8n)"), 5, Guard { most: 50 }) fails Undecided {
     boundary: "2",
     closeness: 54,
   }
 }
 
-expect compute(sum_of("2"), 5, usual) fails Refusal.ratio_tends_above_one
+expect digits_of(sum_of("2"), 5, usual) fails Refusal.ratio_tends_above_one

@@ -6,11 +6,13 @@ import ./constant { Constant, Guard, Undecided }
 import ./formula
 import ./refusal { Refusal, max_digits }
 import ./series { Series }
+import ./stages { Stages, report }
 
 // Prints the digits of a constant, cut off and not rounded.
 data Options {
   digits: DigitCount = 100,                    // how many digits to print after the point
   max_extra_digits: ExtraDigitCount = 10_000,  // how much precision to add at a digit boundary
+  quiet: Bool,                                 // leave out each stage's time and memory
   command: Command,
 }
 
@@ -29,7 +31,10 @@ type DigitCount = Int where 0 <= it <= max_digits
 type ExtraDigitCount = Int where 1 <= it <= max_digits
 
 Options is cli.Cli {
-  digits as "-d --digits N", max_extra_digits as "--max-extra-digits N", command as "COMMAND"
+  digits as "-d --digits N",
+  max_extra_digits as "--max-extra-digits N",
+  quiet as "-q --quiet",
+  command as "COMMAND"
 }
 
 Description is cli.Cli {
@@ -73,8 +78,11 @@ fn run(options: Options) {
     :series(description) => :sum(description.series())
   }
 
-  text = constant.compute(chosen, options.digits, Guard { most: options.max_extra_digits })
+  var stages = Stages.start()
+  guard = Guard { most: options.max_extra_digits }
+  text = constant.compute(chosen, options.digits, guard, edit stages)
   io.write_stdout(text + "\n")
+  if not options.quiet { io.print_error(report(stages.finished)) }
 }
 
 fn undecided_message(undecided: Undecided) -> Text {

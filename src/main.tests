@@ -4,8 +4,7 @@ import server/scenarios { CommandResult, run_command, start_command }
 fn with_tool(scene: fn()) { scenarios.run(main, autostart: false, scene) }
 
 fn expect_digits(arguments: Str, digits: Str) {
-  result = run_command(arguments)
-  expect (result.exit_code, result.stdout) == (0, "{digits}\n")
+  expect run_command("{arguments} -q") == CommandResult { stdout: "{digits}\n" }
 }
 
 fn expect_complaint(arguments: Str, exit_code: u8, message: Str) {
@@ -20,6 +19,18 @@ test "built-in and described series print their digits" with scenarios {
     expect_digits("series --first 3/4 --ratio -n/(8n+4) -d 20", "0.69314718055994530941")
     expect_digits("series --ratio 1/n --weight -n^2 -d 10", "-5.4365636569")
     expect run_command("e").stdout.size == 103
+  })
+}
+
+fn stage_names(arguments: Str) -> Text {
+  run_command(arguments).stderr.lines().map(line => line.cut(' ').0).join(" ")
+}
+
+test "the report has every stage, and again after precision is added" with scenarios {
+  with_tool(() => {
+    expect stage_names("pi") == "stage bound merge root divide digits total"
+    expect stage_names("series --ratio 1/(10^50n) -d 5")
+      == "stage bound merge divide digits bound merge divide digits total"
   })
 }
 

@@ -33,6 +33,8 @@ pub fn Number.from_integer(value: Integer) -> Number {
 
 pub fn Number.is_zero(self) -> Bool { @limbs.is_empty() }
 
+pub fn Number.byte_size(self) -> Int { 8 * @limbs.size }
+
 // Returns none if it has more than 18 digits.
 pub fn Number.to_int(self) -> Int? {
   if @limbs.size > 1 { return none }

@@ -1,0 +1,52 @@
+// Measures the stages of a run, each of which begins where the one before it ended.
+import printf
+import unicode
+import unix { Process }
+
+pub port Memory {
+  // The most that the process has held so far, or none if the system won't say.
+  peak_bytes() -> Int?
+}
+
+pub data SystemMemory {}
+
+pub SystemMemory is Memory {
+  fn peak_bytes(self) -> Int? {
+    if Process.resource_usage() is :ok(_, _, peak) { peak } else { none }
+  }
+}
+
+default Memory = SystemMemory {}
+
+pub data Stage { name: Text, time: Duration, peak_bytes: Int?, result_bytes: Int, result: Text }
+
+pub type Stages { pub readonly finished: List<Stage>, last_end: MonotonicTime }
+
+pub fn Stages.start() -> Stages { Stages { finished: [], last_end: Clock.monotonic() } }
+
+pub fn Stages.finish(edit self, name: Str, result_bytes: Int, result: Str) {
+  time = Clock.monotonic() - @last_end
+  @finished.push(Stage { name, time, peak_bytes: Memory.peak_bytes(), result_bytes, result })
+  @last_end += time
+}
+
+pub fn report(stages: [Stage]) -> Text {
+  var rows: List<List<Text>> = [["stage", "time", "peak memory", "result size", "result"]]
+  var total = 0s
+  for stage in stages {
+    peak = if stage.peak_bytes is some(bytes) {
+      printf.format_size(bytes, :decimal)
+    } else {
+      "unknown"
+    }
+
+    size = printf.format_size(stage.result_bytes, :decimal)
+    rows.push([stage.name, milliseconds(stage.time), peak, size, stage.result])
+    total += stage.time
+  }
+
+  rows.push(["total", milliseconds(total)])
+  unicode.format_table(rows, [:left, :right, :right, :right]).trim_end()
+}
+
+fn milliseconds(time: Duration) -> Text { "{(time.float_seconds() * 1000.0).to_fixed(2)} ms" }
