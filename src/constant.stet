@@ -6,6 +6,7 @@ import ./series { Series }
 import ./stages { Stages }
 import ./summation
 import ./tail { Tail }
+import ./telescoping
 
 pub type Constant = pi | sum(Series)
 
@@ -49,12 +50,7 @@ pub fn compute(constant: Constant, places: Size, guard: Guard, edit stages: Stag
 
 fn expand(constant: Constant, known_tail: Tail, places: Size, edit stages: Stages) -> Expansion {
   // Making pi from the sum, and dividing, each take a digit of accuracy.
-  series = constant.series()
-  count = summation.terms_needed(series, known_tail, places + 2)
-  stages.finish("bound", 0, count.with_noun("term", "terms"))
-
-  var fraction = summation.partial_sum(series, known_tail, count)
-  finish_fraction(edit stages, "merge", fraction)
+  var fraction = sum_to_accuracy(constant.series(), known_tail, places + 2, edit stages)
   if constant is :pi {
     fraction = pi.from_sum(fraction, places + 1)
     finish_fraction(edit stages, "root", fraction)
@@ -63,6 +59,24 @@ fn expand(constant: Constant, known_tail: Tail, places: Size, edit stages: Stage
   expansion = fraction.expanded(places)
   stages.finish("divide", expansion.units.byte_size(), places.with_noun("place", "places"))
   expansion
+}
+
+fn sum_to_accuracy(
+  series: Series,
+  known_tail: Tail,
+  accuracy: Size,
+  edit stages: Stages,
+) -> Approximation {
+  if known_tail.ends_at is none and telescoping.exact_sum(series) is some(exact) {
+    finish_fraction(edit stages, "telescope", exact)
+    return exact
+  }
+
+  count = summation.terms_needed(series, known_tail, accuracy)
+  stages.finish("bound", 0, count.with_noun("term", "terms"))
+  sum = summation.partial_sum(series, known_tail, count)
+  finish_fraction(edit stages, "merge", sum)
+  sum
 }
 
 fn finish_fraction(edit stages: Stages, name: Str, fraction: Approximation) {

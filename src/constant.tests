@@ -62,17 +62,19 @@ test "more digits of e never change the earlier ones" {
 
 type Places = Int where 1 <= it <= 20
 
-// The slowest of these series shrinks by 8/9, so its first 900 terms give over 30 places.
+// The slowest of these series shrinks by 8/9, so its first 1,100 terms give over 32 places. Their
+// sum is rounded to that many, since the series may reach a boundary that no partial sum does.
 test "the digits are those of a long sum, taken a term at a time" (
   description: Description,
   places: Places,
 ) {
   series = description.series()
   text = digits_of(:sum(series), places, Guard { first: 1, most: 8 }) catch _ { return }
-  (sum, denominator) = plain_sum(series, 900)
-  units =
-    quotient(sum.mul(power_of_ten(places)), denominator).abs().decimal().pad_start(places + 1, '0')
-  sign = if sum.sign() * denominator.sign() < 0 { "-" } else { "" }
+  (sum, denominator) = plain_sum(series, 1_100)
+  rounded =
+    sum.mul(power_of_ten(32)).div_rounded(denominator, :half_even) else panic("it's bounded")
+  units = quotient(rounded.abs(), power_of_ten(32 - places)).decimal().pad_start(places + 1, '0')
+  sign = if rounded.negative { "-" } else { "" }
   expect text == "{sign}{units[..units.size - places]}.{units[units.size - places..]}"
 }
 
@@ -86,6 +88,9 @@ test "a series that ends is exact, even on a boundary" {
   expect digits_of(sum_of("(6-n)/(10n)"), 8, usual) == "1.61051000"  // 1.1^5
   expect digits_of(sum_of("(n-6)/n"), 2, usual) == "0.00"            // (1 - 1)^5
 }
+
+expect digits_of(sum_of("1/2"), 5, usual) == "2.00000"
+expect digits_of(sum_of("1/10", first: "-9/10"), 5, usual) == "-1.00000"
 
 test "an endless sum that's on a boundary is given up" {
   // This is 1 / sqrt(1 - 3/4).

@@ -64,6 +64,11 @@ pub fn Polynomial.constant(value: Integer) -> Polynomial {
   trimmed([value])
 }
 
+// Returns value * n^power.
+pub fn Polynomial.monomial(value: Integer, power: Size) -> Polynomial {
+  trimmed(List.filled(power, Integer.from_int(0)) + [value])
+}
+
 pub fn Polynomial.is_zero(self) -> Bool { @coefficients.is_empty() }
 
 // Zero has degree -1.
