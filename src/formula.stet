@@ -93,6 +93,10 @@ fn parse_atom(edit input: Scanner) -> Polynomial {
   written = input.eat_word(digits)
   value = Integer.parse_decimal(written, written.size)
     else fail input.error("expected a whole number, n or (")
+  if input.peek_byte() == '.' {
+    fail input.error("write a fraction in place of a decimal point")
+  }
+
   if_small(input, Polynomial.constant(value))
 }
 

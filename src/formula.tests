@@ -63,6 +63,7 @@ test "mistakes are named, with their columns" {
   expect complaint("1/2n") == "4: put all that's below the / in one pair of parentheses"
   expect complaint("n+1/n") == "4: put the sum above the / in parentheses"
   expect complaint("(1/2)") == "3: a / can't be inside parentheses"
+  expect complaint("0.5") == "2: write a fraction in place of a decimal point"
   expect complaint("1/x") == "3: expected a whole number, n or ("
   expect complaint("") == "1: expected a whole number, n or ("
   expect complaint("2^-1") == "3: expected an exponent from 0 to 332"

@@ -23,7 +23,7 @@ expect_text out 2.7182818284
 grep -Eq '^merge +[0-9.]+ ms +[0-9.]+ MB ' err || { echo "no time or memory in: $(cat err)"; exit 1; }
 
 expect_exit 1 series --ratio '3/2'
-expect_text err 'the terms grow'
+expect_text err 'tends to more than 1'
 
 expect_exit 1 series --ratio '10^90/(10^90 + 10^83 + n)' -d 1000
 expect_text err 'would have over 1,000,000,000 digits'
