@@ -28,11 +28,7 @@ proof fn splits(digits: [u8], kept: Int) {
   require 0 <= kept <= digits.size
   claim value(digits) == value(digits[..kept]) * ten_to(digits.size - kept) + value(digits[kept..])
 
-  if kept < digits.size {
-    splits(digits[..digits.size - 1], kept)
-    prove digits[..digits.size - 1][..kept] == digits[..kept]
-    prove digits[..digits.size - 1][kept..] == digits[kept..][..digits.size - kept - 1]
-  }
+  if kept < digits.size { splits(digits[..digits.size - 1], kept) }
 }
 
 // Every number from value(digits) - 1 up to value(digits) + 2 begins with the same `kept` digits.

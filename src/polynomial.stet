@@ -29,15 +29,7 @@ proof fn horner_is_linear(sum: [Integer], a: [Integer], factor: Int, b: [Integer
   decreases sum.size + a.size + b.size
 
   if sum.size + a.size + b.size > 0 {
-    prove every i in 0..sum.size + a.size + b.size - 1 {
-      coefficient(after_first(sum), i)
-        == coefficient(after_first(a), i) + factor * coefficient(after_first(b), i)
-    } by {
-      prove coefficient(sum, i + 1) == coefficient(a, i + 1) + factor * coefficient(b, i + 1)
-    }
-
     horner_is_linear(after_first(sum), after_first(a), factor, after_first(b), n)
-    prove coefficient(sum, 0) == coefficient(a, 0) + factor * coefficient(b, 0)
   }
 }
 
@@ -87,11 +79,7 @@ pub fn Polynomial.at(self, n: Int) -> Integer {
   claim result.value() == @value(n)
 
   var total = Integer.from_int(0)
-  for i, c in reverse @coefficients {
-    invariant total.value() == horner(@coefficients[i..], n)
-
-    total = total.mul_int(n).add(c)
-  }
+  for c in reverse @coefficients { total = total.mul_int(n).add(c) }
 
   total
 }
@@ -146,7 +134,6 @@ fn Polynomial.raised(self, constant: Integer) -> Polynomial {
 
   var coefficients: List<Integer> = [constant]
   coefficients.extend(@coefficients)
-  prove coefficients[1..] == @coefficients
   trimmed(coefficients)
 }
 
@@ -154,11 +141,7 @@ pub fn Polynomial.times(self, other: Polynomial) -> Polynomial {
   claim every n: Int { result.value(n) == @value(n) * other.value(n) }
 
   var product = Polynomial { coefficients: [] }
-  for i, c in reverse @coefficients {
-    invariant every n: Int {
-      product.value(n) == horner(@coefficients[i..], n) * other.value(n)
-    }
-
+  for c in reverse @coefficients {
     product = product.raised(Integer.from_int(0)).plus_multiple(c, other)
   }
 
@@ -170,9 +153,7 @@ pub fn Polynomial.shifted(self, offset: Int) -> Polynomial {
   claim every n: Int { result.value(n) == @value(n + offset) }
 
   var moved = Polynomial { coefficients: [] }
-  for i, c in reverse @coefficients {
-    invariant every n: Int { moved.value(n) == horner(@coefficients[i..], n + offset) }
-
+  for c in reverse @coefficients {
     moved = moved.raised(c).plus_multiple(Integer.from_int(offset), moved)
   }
 

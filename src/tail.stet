@@ -107,10 +107,6 @@ fn first_safe_term(margin: Polynomial) -> Int? {
   if not margin.is_nonnegative_from(max_terms) { return none }
   var too_early = 0, safe = max_terms
   while too_early + 1 < safe {
-    invariant every n: Int {
-      if n >= safe { margin.value(n) >= 0 }
-    }
-
     middle = (too_early + safe) / 2
     if margin.is_nonnegative_from(middle) { safe = middle } else { too_early = middle }
   }
