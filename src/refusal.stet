@@ -16,10 +16,18 @@ pub type Refusal =
 pub fn Refusal.reason(self) -> Text {
   match self {
     :divides_by_zero(term) => "term {term} divides by zero"
-    :ratio_is_unbounded => "can't bound the tail: the ratio grows without limit, since its numerator has the higher degree"
-    :ratio_tends_above_one => "can't bound the tail: the ratio's magnitude tends to more than 1"
-    :ratio_tends_to_one => "can't bound the tail: the ratio's magnitude tends to 1, so the series converges too slowly or not at all"
-    :shrinks_too_late => "can't bound the tail: the terms aren't shown to keep shrinking by a billionth each, from any of the first {max_terms.with_commas()}"
-    :fraction_too_large => "this needs so many terms that their fraction would have over {max_digits.with_commas()} digits"
+    :ratio_is_unbounded =>
+      no_bound("the ratio grows without limit, since its numerator has the higher degree")
+    :ratio_tends_above_one => no_bound("the ratio's magnitude tends to more than 1")
+    :ratio_tends_to_one =>
+      no_bound("the ratio's magnitude tends to 1, so the series converges too slowly or not at all")
+    :shrinks_too_late => no_bound(
+      "the terms aren't shown to keep shrinking by a billionth each, "
+        + "from any of the first {max_terms.with_commas()}"
+    )
+    :fraction_too_large => "this needs so many terms that their fraction would have "
+      + "over {max_digits.with_commas()} digits"
   }
 }
+
+fn no_bound(why: Str) -> Text { "can't bound the tail: {why}" }
