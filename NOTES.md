@@ -2,8 +2,9 @@
 
 ## Open questions
 - **What should a sum that lies exactly on a digit boundary print?** No precision tells 1.999… from
-  2.000…, so adding precision would never end. For now the command gives up at a limit that the user
-  can raise, prints no digits, and says which boundary the sum is close to.
+  2.000…, so adding precision would never end. For now a series that ends or telescopes is summed
+  exactly. For any other, the command gives up at a limit that the user can raise, prints no digits,
+  and says which boundary the sum is close to.
 - **What is "the memory a stage took"?** The system only keeps one peak for the whole process. For
   now each stage shows that peak as it ends, and the size of what the stage hands on.
 
@@ -13,3 +14,14 @@
 3. While the error bound straddles a digit boundary, I'm shown nothing. Precision is added first.
 4. If my series' tail can't be bounded, I get the reason and no digits.
 5. Terms that look negligible and then grow again are never left out of my sum.
+
+## Other rules
+- Digits are cut toward zero. A negative sum keeps its sign even if every digit shown is 0.
+- With `-d 0` there's no decimal point. Without `-d`, there are 100 places.
+- A run starts with 20 extra digits, and takes four times as many after each straddle. The report
+  lists the stages of every attempt, and is only printed along with digits.
+- A ratio whose magnitude tends to exactly 1 is refused even if the series converges, as 1/n^2 does.
+- A series is refused if its terms can't be shown to shrink by a billionth each, from some term
+  among the first four billion.
+- Common factors of a ratio aren't canceled, so 0/0 at any term up to the series' end is refused.
+- `1/2n` and `n+1/n` are refused as unclear, and need parentheses.
