@@ -8,7 +8,7 @@ pub data Approximation { numerator: Number, denominator: Number, accuracy: Int? 
 pub fn Approximation.is_exact(self) -> Bool { @accuracy is none }
 
 pub fn Approximation.is_negative(self) -> Bool {
-  not @numerator.is_zero() and @numerator.is_negative != @denominator.is_negative
+  not @numerator.is_zero() and @numerator.is_negative() != @denominator.is_negative()
 }
 
 // Drops the low digits that the given accuracy doesn't need. An exact fraction stays exact.

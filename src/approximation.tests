@@ -21,10 +21,8 @@ test "trimming moves a fraction by a tenth of the accuracy at most" (
 test "an exact fraction is rounded toward zero" (first: Sample, second: Sample, places: u8) {
   (a, b) = (first.integer(), second.integer())
   if b.is_zero() { return }
-  expect fraction(a, b, none).expanded(places) == Expansion {
-    is_negative: a.sign() * b.sign() < 0,
-    units: to_number(quotient(a.mul(power_of_ten(places)), b).abs()),
-    places,
-    is_exact: true,
-  }
+  expansion = fraction(a, b, none).expanded(places)
+  expect expansion.is_negative == (a.sign() * b.sign() < 0)
+  expect to_integer(expansion.units) == quotient(a.mul(power_of_ten(places)), b).abs()
+  expect expansion.places == places and expansion.is_exact
 }

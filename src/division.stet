@@ -6,9 +6,9 @@ const seed_precision = 15
 
 // Returns the largest whole number that's at most dividend / divisor.
 pub fn floor_quotient(dividend: Number, divisor: Number) -> Number {
-  require not dividend.is_negative, not divisor.is_negative, not divisor.is_zero()
+  require not dividend.is_negative(), not divisor.is_negative(), not divisor.is_zero()
 
-  if dividend.is_smaller_in_magnitude(divisor) { return Number(0) }
+  if dividend.compare(divisor) < 0 { return Number(0) }
 
   // With three digits to spare, and the dividend cut to match, the guess is off by one at most.
   precision = dividend.digit_count() - divisor.digit_count() + 3
@@ -22,15 +22,15 @@ pub fn floor_quotient(dividend: Number, divisor: Number) -> Number {
 // digit.
 fn corrected(take guess: Number, dividend: Number, divisor: Number) -> Number {
   var remainder = dividend.minus(guess.times(divisor))
-  if remainder.is_negative {
+  if remainder.is_negative() {
     guess = guess.minus(Number(1))
     remainder = remainder.plus(divisor)
-  } else if not remainder.is_smaller_in_magnitude(divisor) {
+  } else if remainder.compare(divisor) >= 0 {
     guess = guess.plus(Number(1))
     remainder = remainder.minus(divisor)
   }
 
-  if remainder.is_negative or not remainder.is_smaller_in_magnitude(divisor) {
+  if remainder.is_negative() or remainder.compare(divisor) >= 0 {
     panic("the reciprocal is less accurate than it should be")
   }
 

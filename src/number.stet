@@ -1,95 +1,189 @@
 // The huge signed integers that the fractions are made of.
 import big { Integer }
-import ./limbs { Limb, digits_per_limb }
+import parallel
+import ./cells { Cell }
+import ./pieces { Piece, base, chunk_size, digits_per_piece }
 import ./product
+import ./residue { Residue }
 
-// Each value has one form, so `==` compares values.
-pub type Number { pub readonly is_negative: Bool, limbs: List<Limb> }
-  where if limbs.is_empty() { not is_negative } else { limbs[limbs.size - 1] != 0 }
+// The last piece isn't zero. A value has several forms, so `==` doesn't compare values.
+pub type Number { pub readonly pieces: List<Piece>, pub readonly residue: Residue }
 
-fn normalized(is_negative: Bool, take magnitude: List<Limb>) -> Number {
-  while magnitude.last() == 0 { _ = magnitude.pop() }
-  Number { is_negative: is_negative and not magnitude.is_empty(), limbs: magnitude }
+// A number that's borrowed, and may be just the top of a longer one.
+pub data Span { pieces: [Piece], residue: Residue }
+
+pub fn Number.of(take list: List<Piece>) -> Number {
+  list.truncate(pieces.significant(list).size)
+  Number { residue: residue.of(list), pieces: list }
 }
 
-pub fn Number.new(value: i128) -> Number {
-  (upper, low) = limbs.split(value.abs())
-  if upper == 0 { return normalized(value < 0, [low]) }
-  (high, middle) = limbs.split(upper)
-  normalized(value < 0, [low, middle, Int(high)])
+pub fn Number.new(take value: i128) -> Number {
+  var list = List<Piece>()
+  while value != 0 {
+    rest = value % base
+    carry = if rest.abs() > base / 2 { rest.sign() } else { 0 }
+    list.push(F32(Int(rest - carry * base)))
+    value = value / base + carry
+  }
+
+  Number.of(list)
 }
 
 pub fn Number.from_integer(value: Integer) -> Number {
   digits = value.magnitude.decimal()
-  var magnitude = List<Limb>(), end = digits.size
-  while end > 0 {
-    start = max(end - digits_per_limb, 0)
-    magnitude.push(digits[start..end].to_int() else panic("the library writes plain digits"))
-    end = start
+  var list = List<Piece>.filled(digits.size / digits_per_piece + 2, 0.0)
+  for i in 0..digits.size.ceil_div(digits_per_piece) {
+    end = digits.size - i * digits_per_piece
+    group = digits[max(end - digits_per_piece, 0)..end].to_int()
+      else panic("the library writes plain digits")
+    _ = pieces.ripple(edit list[i..], F64(group * value.sign()))
   }
 
-  normalized(value.negative, magnitude)
+  Number.of(list)
 }
 
-pub fn Number.is_zero(self) -> Bool { @limbs.is_empty() }
+pub fn Number.size(self) -> Size { @pieces.size }
 
-pub fn Number.byte_size(self) -> Int { 8 * @limbs.size }
+pub fn Number.byte_size(self) -> Int { 4 * @size() }
+
+pub fn Number.is_zero(self) -> Bool { @pieces.is_empty() }
+
+pub fn Number.is_negative(self) -> Bool { (@pieces.last() else 0.0) < 0.0 }
+
+pub fn Number.whole(self) -> Span { Span { pieces: @pieces, residue: @residue } }
+
+// Returns the highest `count` pieces. Leaving out the others rounds it, by 0.52 at most.
+pub fn Number.leading(self, count: Size) -> Span {
+  if count >= @size() { return @whole() }
+  top = @pieces.last_items(count)
+  Span { pieces: top, residue: residue.of(top) }
+}
+
+// Divides by base^count, to within 0.52.
+pub fn Number.without_lowest(self, count: Size) -> Number {
+  Number.of(copy @pieces[min(count, @size())..])
+}
 
 // Returns none if it has more than 18 digits.
 pub fn Number.to_int(self) -> Int? {
-  if @limbs.size > 1 { return none }
-  magnitude = @limbs.first() else return 0
-  if @is_negative { -magnitude } else { magnitude }
+  if @digit_count() > 18 { return none }
+  var total = 0
+  for piece in reverse @pieces { total = total * base + pieces.value(piece) }
+  total
 }
 
 // The magnitude is less than 10^result, and unless it's zero, at least a tenth of that.
 pub fn Number.digit_count(self) -> Int {
-  top = @limbs.last() else return 0
-  (@limbs.size - 1) * digits_per_limb + u64(top).ilog10() + 1
+  if @is_zero() { return 0 }
+
+  // The top two pieces decide, unless they're a power of ten that the rest takes something from.
+  rest = @pieces[..max(@size() - 2, 0)]
+  var top = 0
+  for piece in reverse @pieces[rest.size..] { top = top * base + pieces.value(piece) }
+  magnitude = top.abs() - Int(pieces.sign(rest) == -top.sign())
+  rest.size * digits_per_piece + u64(magnitude).ilog10() + 1
 }
 
 // Returns the digits of the magnitude, with zeros in front if there are fewer than `width`.
 pub fn Number.digits(self, width: Int = 1) -> Text {
-  var text = "0".repeat(max(width - @digit_count(), 0))
-  for i, limb in reverse @limbs {
-    text.add(limb.zero_pad(if i == @limbs.size - 1 { 1 } else { digits_per_limb }))
+  var digits = List<u8>.filled(max(width, @digit_count()), 0)
+  @write_digits(edit digits)
+  digits.into_text() else panic("digits are text")
+}
+
+// Fills `digits` with the magnitude's lowest digits.
+pub fn Number.write_digits(self, edit digits: [u8]) {
+  sign = if @is_negative() { -1 } else { 1 }
+  count = digits.size / digits_per_piece
+
+  // A piece lends one to those below it if they're negative, and the highest of them that isn't
+  // zero tells that.
+  var loans = List.filled(count / chunk_size + 2, 0)
+  for i in 1..loans.size {
+    start = min((i - 1) * chunk_size, @size())
+    below = sign * pieces.sign(@pieces[start..min(i * chunk_size, count).clamp(start, @size())])
+    loans[i] = if below == 0 { loans[i - 1] } else { Int(below < 0) }
   }
 
-  text
+  odd = digits.size % digits_per_piece
+  var top = [u8(0); digits_per_piece]
+  write_groups(@pieces[min(count, @size())..], sign, loans[loans.size - 1], edit top)
+  digits[..odd].copy_from(top.last_items(odd))
+
+  // The chunks of pieces are counted from the end of the digits.
+  chunks = count.ceil_div(chunk_size)
+  bounds = List.filled_by(chunks + 1, i => {
+    max(digits.size - (chunks - i) * chunk_size * digits_per_piece, odd)
+  })
+
+  parallel.parts(edit digits, bounds, (i, edit part) => {
+    chunk = chunks - 1 - i
+    write_groups(@pieces[min(chunk * chunk_size, @size())..], sign, loans[chunk], edit part)
+  })
 }
 
-pub fn Number.negated(take self) -> Number { normalized(not @is_negative, take @limbs) }
+const three_digits: List<u64> = List.filled_by(1_000, n => {
+  u64(n / 100 + n / 10 % 10 * 0x100 + n % 10 * 0x1_0000 + 0x30_3030)
+})
 
-pub fn Number.abs(take self) -> Number { normalized(false, take @limbs) }
-
-pub fn Number.is_smaller_in_magnitude(self, other: Number) -> Bool {
-  limbs.is_less(@limbs, other.limbs)
+fn write_groups(list: [Piece], sign: Int, take loan: Int, edit digits: [u8]) {
+  count = digits.size / digits_per_piece
+  for i in 0..count {
+    signed = sign * pieces.value(list.get(i) else 0.0) - loan
+    loan = Int(signed < 0)
+    group = u32(signed + loan * base)
+    bytes = (three_digits[group / 1_000] | (three_digits[group % 1_000] << 24)).le_bytes()
+    digits.chunk(count - 1 - i, digits_per_piece).copy_from(bytes[..digits_per_piece])
+  }
 }
 
-pub fn Number.plus(take self, take other: Number) -> Number {
-  if @is_smaller_in_magnitude(other) { swap(edit self, edit other) }
-  var magnitude = take @limbs
-  if @is_negative == other.is_negative {
-    limbs.add(edit magnitude, other.limbs)
-  } else {
-    limbs.subtract(edit magnitude, other.limbs)
+pub fn Number.abs(take self) -> Number {
+  if @is_negative() { @scaled(-1) } else { self }
+}
+
+// Returns the sign of self - other.
+pub fn Number.compare(self, other: Number) -> Int { pieces.compare(@pieces, other.pieces) }
+
+// Adds factor * other * base^shift. The factor is at most a million in magnitude.
+pub fn Number.plus(take self, other: Number, factor: Int = 1, shift: Size = 0) -> Number {
+  @pieces.grow_to(max(@size(), shift + other.size()), 0.0)
+  carry = pieces.add(edit @pieces[shift..], other.pieces, factor)
+  @residue = @residue.plus(other.residue.times(Residue(factor)).shifted(shift))
+  @with_carry(carry)
+}
+
+pub fn Number.minus(take self, other: Number) -> Number { @plus(other, factor: -1) }
+
+// The factor is at most a million in magnitude.
+pub fn Number.scaled(take self, factor: Int) -> Number {
+  carry = pieces.scale(edit @pieces, factor)
+  @residue = @residue.times(Residue(factor))
+  @with_carry(carry)
+}
+
+fn Number.with_carry(take self, take carry: F64) -> Number {
+  while carry != 0.0 {
+    (above, kept) = pieces.split(carry)
+    @pieces.push(F32(kept))
+    carry = above
   }
 
-  normalized(@is_negative, magnitude)
+  @pieces.truncate(pieces.significant(@pieces).size)
+  self
 }
-
-pub fn Number.minus(take self, take other: Number) -> Number { @plus(other.negated()) }
 
 pub fn Number.times(self, other: Number) -> Number {
-  if @is_zero() or other.is_zero() { return Number(0) }
-  normalized(@is_negative != other.is_negative, product.multiply(@limbs, other.limbs))
+  var no_space = List<Cell>()
+  product.multiply(@whole(), other.whole(), edit no_space)
 }
 
 // Multiplies by 10^places. If `places` is negative, the result is cut toward zero.
-pub fn Number.shifted(self, places: Int) -> Number {
-  if places < 0 {
-    return normalized(@is_negative, limbs.drop_digits(@limbs, -places))
-  }
+pub fn Number.shifted(take self, places: Int) -> Number {
+  count = places.floor_div(digits_per_piece)
+  scaled = @scaled(10.pow(places.floor_mod(digits_per_piece)))
+  if count >= 0 { return Number(0).plus(scaled, shift: count) }
 
-  normalized(@is_negative, limbs.append_zeros(@limbs, places))
+  sign = pieces.sign(scaled.pieces)
+  was_rounded_away = pieces.sign(scaled.pieces.first_items(-count)) == -sign
+  scaled.without_lowest(-count).minus(Number(if was_rounded_away { sign } else { 0 }))
 }

@@ -1,34 +1,53 @@
 import big { Integer }
+import ./piece_samples { Kind, from_kinds, integer, random_pieces }
 import ./samples { Sample, power_of_ten, quotient, to_integer, to_number }
+
+fn is_exactly(number: Number, value: Integer) -> Bool {
+  integer(number.pieces) == value and number == Number.of(number.pieces)
+}
 
 test "a number's digits read back" (sample: Sample) {
   value = sample.integer()
+  expect is_exactly(to_number(value), value)
   expect to_integer(to_number(value)) == value
   expect to_number(value).digit_count() == value.abs().decimal().trim_prefix("0").size
 }
 
+test "every form of a value has the same digits" (kinds: List<Kind>) {
+  number = Number.of(from_kinds(kinds))
+  value = integer(number.pieces)
+  expect number.digits() == value.abs().decimal()
+  expect number.digit_count() == value.abs().decimal().trim_prefix("0").size
+  expect number.is_negative() == value.negative
+}
+
+test "digits borrow across the chunks of different cores" {
+  count = 2 * chunk_size + each(0, 1)
+  nines = Number(-1).plus(Number(1), shift: count)
+  expect nines.digits() == "9".repeat(6 * count)
+  expect nines.plus(Number(2)).digits() == "1{"0".repeat(6 * count - 1)}1"
+}
+
 test "machine integers convert exactly" (value: i128) {
-  if value == i128.min_value() { return }
-  expect Number(value) == to_number(Integer.from_i128(value))
+  expect is_exactly(Number(value), Integer.from_i128(value))
 }
 
 test "sums, differences and products match the library's" (first: Sample, second: Sample) {
   (a, b) = (first.integer(), second.integer())
-  expect to_number(a).plus(to_number(b)) == to_number(a.add(b))
-  expect to_number(a).minus(to_number(b)) == to_number(a.sub(b))
-  expect to_number(a).times(to_number(b)) == to_number(a.mul(b))
+  expect is_exactly(to_number(a).plus(to_number(b)), a.add(b))
+  expect is_exactly(to_number(a).minus(to_number(b)), a.sub(b))
+  expect is_exactly(to_number(a).times(to_number(b)), a.mul(b))
+  expect is_exactly(to_number(a).abs(), a.abs())
+  expect is_exactly(
+    to_number(a).plus(to_number(b), factor: -base, shift: 2),
+    a.sub(b.mul(power_of_ten(18))),
+  )
 }
 
 test "a shift multiplies or divides by a power of ten" (sample: Sample, places: u8) {
   value = sample.integer()
-  expect to_number(value).shifted(places) == to_number(value.mul(power_of_ten(places)))
-  expect to_number(value).shifted(-Int(places)) == to_number(quotient(value, power_of_ten(places)))
-}
-
-test "the tallest column of the largest limbs doesn't overflow" {
-  nines = List<Limb>.filled(limbs.max_column_height, limbs.base - 1)
-  value = to_integer(normalized(false, nines))
-  expect normalized(false, limbs.multiply_by_columns(nines, nines)) == to_number(value.mul(value))
+  expect is_exactly(to_number(value).shifted(places), value.mul(power_of_ten(places)))
+  expect is_exactly(to_number(value).shifted(-Int(places)), quotient(value, power_of_ten(places)))
 }
 
 expect Number(42).digits(width: 5) == "00042"

@@ -1,111 +1,138 @@
-// Multiplies magnitudes of any size. Large ones are convolved modulo three primes, whose residues
-// together fix each column's exact sum.
-import parallel
-import ./convolution { Field }
-import ./limbs { Limb, base }
-import ./modular { Modulus, Row, lanes }
+// Multiplies numbers of any size. Long ones go through a transform in floats, whose rounding errors
+// stay far below a half for all but very long or very regular pieces. So the transform only
+// proposes: every product is checked by its residue, and redone with smaller pieces if it's wrong.
+//
+// The transforms work in the `space` that's passed in, which saves clearing and mapping new memory
+// each time. If that's too small, they allocate their own.
+import ./cells { Cell, nearest }
+import ./number { Number, Span }
+import ./pieces { Piece, max_short }
+import ./residue { Residue }
+import ./transform { Shape, Steps }
 
-const prime_1 = 0x1_fffe_0000_0001
-const prime_2 = 0x1_fffc_0000_0001
-const prime_3 = 0x1_ffe7_0000_0001
-const fields: List<Field> = [Field(prime_1, 11), Field(prime_2, 3), Field(prime_3, 3)]
+// If both factors are longer than this, some rounding error is likely to pass a half.
+const max_quick_pieces = 4_000_000
 
-// A taller column's sum could exceed the product of the primes.
-pub const max_limbs = 1 << 27
+pub fn multiply(a: Span, b: Span, edit space: [Cell]) -> Number {
+  if a.pieces.size < b.pieces.size { return multiply(b, a, edit space) }
+  if b.pieces.size <= max_short { return Number.of(pieces.short_product(a.pieces, b.pieces)) }
 
-// These were found by timing.
-const min_transform_limbs = 100
-const min_parallel_rows = 1 << 10
-
-pub fn multiply(a: [Limb], b: [Limb]) -> List<Limb> {
-  require 1 <= min(a.size, b.size) <= max_limbs
-
-  if a.size < b.size { return multiply(b, a) }
-  if b.size < min_transform_limbs { limbs.multiply_by_columns(a, b) } else { by_transform(a, b) }
+  shape = Shape.holding(product_size(a, b))
+  with_factor(b, shape, edit space, (factor, edit rest) => factor.times_modulo(a, edit rest))
 }
 
-fn by_transform(a: [Limb], b: [Limb]) -> List<Limb> {
-  size = a.size + b.size
-  row_count = max(1 << u64((size - 1) / lanes).bit_width(), 4)
-  var residues = if row_count >= min_parallel_rows {
-    parallel.map(fields, field => columns_modulo(field, a, b, row_count))
-  } else {
-    fields.map(field => columns_modulo(field, a, b, row_count))
+// This leaves room for the carries of a sum of two products.
+pub fn product_size(a: Span, b: Span) -> Int { a.pieces.size + b.pieces.size + 1 }
+
+pub inline fn with_room<R: Owned>(edit space: [Cell], size: Int, f: fn(edit [Cell]) -> R) -> R {
+  var own = List.filled(if space.size < size { size } else { 0 }, cells.zero)
+  f(edit if space.size < size { own[..] } else { space[..] })
+}
+
+// A number that several products share, and its spectrum, unless a transform doesn't suit it.
+pub data Factor { span: Span, shape: Shape, spectrum: [Cell] }
+
+pub fn suits_transform(span: Span) -> Bool { max_short < span.pieces.size <= max_quick_pieces }
+
+// Passes the factor to `f`, along with the space that's left.
+pub inline fn with_factor<R: Owned>(
+  span: Span,
+  shape: Shape,
+  edit space: [Cell],
+  f: fn(Factor, edit [Cell]) -> R,
+) -> R {
+  size = if suits_transform(span) { shape.cells() } else { 0 }
+  with_room(edit space, size, (edit room) => room.edit_split(size, (edit spectrum, edit rest) => {
+    if size > 0 { shape.transform(span.pieces, Steps {}, edit spectrum) }
+    f(Factor { span, shape, spectrum }, edit rest)
+  }))
+}
+
+pub fn Factor.times(self, other: Span, edit space: [Cell]) -> Number {
+  // Starting afresh takes three transforms in place of two, which pays if they're much smaller.
+  size = product_size(@span, other)
+  if @is_short(other)
+      or size > @shape.size()
+      or 3 * Shape.holding(size).size() < 2 * @shape.size() {
+    return multiply(@span, other, edit space)
   }
 
-  used = size.ceil_div(lanes)
-  residues.edit_three(0, 1, 2, (first, second, third) => {
-    to_mixed_radix(first[..used], edit second[..used], edit third[..used])
+  @times_modulo(other, edit space)
+}
+
+fn Factor.is_short(self, other: Span) -> Bool {
+  min(@span.pieces.size, other.pieces.size) <= max_short
+}
+
+fn Factor.times_modulo(self, other: Span, edit space: [Cell]) -> Number {
+  @checked_product(other, @span.residue.times(other.residue), edit space, (edit _) => {})
+}
+
+// Multiplies modulo base^size + 1, and lets `adjust` change the pieces. The result has to have the
+// expected residue.
+fn Factor.checked_product(
+  self,
+  other: Span,
+  expected: Residue,
+  edit space: [Cell],
+  adjust: fn(edit [Piece]),
+) -> Number {
+  if not @spectrum.is_empty() {
+    var proposed = rounded(@shape, other.pieces, Steps { factor: @spectrum }, edit space)
+    adjust(edit proposed)
+    product = Number.of(proposed)
+    if product.residue == expected { return product }
+  }
+
+  var redone = cautious_product(@shape, @span.pieces, other.pieces, edit space)
+  adjust(edit redone)
+  product = Number.of(redone)
+  if product.residue != expected { panic("a product has the wrong residue") }
+  product
+}
+
+fn rounded(shape: Shape, list: [Piece], steps: Steps, edit space: [Cell]) -> List<Piece> {
+  with_room(edit space, shape.cells(), (edit room) => {
+    edit block = room[..shape.cells()]
+    shape.transform(list, Steps { ..steps, goes_back: true }, edit block)
+    pieces.from_coefficients(block, shape.scale())
+  })
+}
+
+// Cuts each piece into two of three digits, which makes the rounding errors a million times
+// smaller. That's enough for any pieces, up to several billion digits.
+fn cautious_product(shape: Shape, a: [Piece], b: [Piece], edit space: [Cell]) -> List<Piece> {
+  var total = List<Piece>.filled(shape.size(), 0.0)
+  with_room(edit space, shape.cells(), (edit room) => {
+    room.edit_split(shape.cells(), (edit spectrum, edit rest) => {
+      for a_weight in [1, 1_000] {
+        shape.transform(three_digits(a, a_weight), Steps {}, edit spectrum)
+        for b_weight in [1, 1_000] {
+          part = rounded(shape, three_digits(b, b_weight), Steps { factor: spectrum }, edit rest)
+          pieces.wrap_around(edit total, pieces.add(edit total, part, a_weight * b_weight))
+        }
+      }
+    })
   })
 
-  carry_columns(residues[0], residues[1], residues[2], size)
+  total
 }
 
-fn columns_modulo(field: Field, a: [Limb], b: [Limb], row_count: Size) -> List<Row> {
-  var a_rows = to_rows(field.modulus, a, row_count), b_rows = to_rows(field.modulus, b, row_count)
-  field.convolve(edit a_rows, edit b_rows)
-  a_rows
+// Returns each piece's units if the weight is 1, and otherwise its thousands.
+fn three_digits(list: [Piece], weight: Int) -> List<Piece> {
+  var parts = List<Piece>.filled(list.size, 0.0)
+  parts.parallel_chunks(pieces.chunk_size, (start, edit chunk) => {
+    copy_three_digits(list[start..start + chunk.size], weight, edit chunk)
+  })
+
+  parts
 }
 
-// A limb has more bits than a float, so it's converted in two halves.
-inline fn residue(modulus: Modulus, limb: Limb) -> F64 {
-  modulus.reduce(F64(i32(limb >> 30)) * F64(1 << 30)) + F64(i32(limb & ((1 << 30) - 1)))
-}
+simd fn copy_three_digits(list: [Piece], weight: Int, edit parts: [Piece]) {
+  require list.size == parts.size
 
-simd fn to_rows(modulus: Modulus, magnitude: [Limb], row_count: Size) -> List<Row> {
-  var rows = List.filled(row_count, [0.0; lanes])
-  whole_rows = magnitude.size / lanes
-  for i in 0..whole_rows {
-    group = magnitude.chunk(i, lanes)
-    var row = [0.0; lanes]
-    for k in 0..lanes { row[k] = residue(modulus, group[k]) }
-    rows[i] = row
+  for i, piece in list {
+    thousands = nearest(F64(piece), 0.001)
+    parts[i] = F32(if weight == 1 { F64(piece) - 1_000.0 * thousands } else { thousands })
   }
-
-  for k, limb in magnitude[whole_rows * lanes..] { rows[whole_rows][k] = residue(modulus, limb) }
-  rows
-}
-
-const modulus_2 = Modulus(prime_2)
-const modulus_3 = Modulus(prime_3)
-const inverse_1_modulo_2 = modulus_2.reduce(F64(modular.inverse(prime_1, prime_2)))
-const inverse_1_modulo_3 = modulus_3.reduce(F64(modular.inverse(prime_1, prime_3)))
-const inverse_2_modulo_3 = modulus_3.reduce(F64(modular.inverse(prime_2, prime_3)))
-
-// Garner's method. Afterward each column's sum is first + prime_1 * (second + prime_2 * third).
-simd fn to_mixed_radix(first: [Row], edit second: [Row], edit third: [Row]) {
-  require second.size == first.size, third.size == first.size
-
-  for i, x in first {
-    var y = second[i], z = third[i]
-    for k in 0..lanes {
-      y[k] = modulus_2.nonnegative(modulus_2.multiply(y[k] - x[k], inverse_1_modulo_2))
-      rest = modulus_3.multiply(z[k] - x[k], inverse_1_modulo_3)
-      z[k] = modulus_3.nonnegative(modulus_3.multiply(rest - y[k], inverse_2_modulo_3))
-    }
-
-    (second[i], third[i]) = (y, z)
-  }
-}
-
-// prime_1 * prime_2, as two limbs.
-const weight_low = Int(i128(prime_1) * prime_2 % base)
-const weight_high = Int(i128(prime_1) * prime_2 / base)
-
-inline fn column(rows: [Row], i: Int) -> i128 {
-  rows[i / lanes][i % lanes].to_int(0, 1 << 49) else panic("a residue is below its prime")
-}
-
-fn carry_columns(first: [Row], second: [Row], third: [Row], size: Size) -> List<Limb> {
-  var product = List<Limb>.filled(size, 0), carry = i128(0)
-  for i in 0..size {
-    top = column(third, i)
-    low_part = column(first, i) + column(second, i) * prime_1 + top * weight_low
-    (carry, product[i]) = limbs.split(low_part + carry)
-    carry += top * weight_high
-  }
-
-  // A column that came out wrong near the top would almost always show here.
-  if carry != 0 { panic("a product has more limbs than its factors") }
-  product
 }

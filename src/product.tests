@@ -1,72 +1,52 @@
-import big { Integer }
-import random
+import ./piece_samples { Kind, from_kinds, integer, prime, random_pieces, remainder }
+import ./pieces { max_piece }
 
-// The plain version: one row of long multiplication after another.
-fn plain_product(a: [Limb], b: [Limb]) -> List<Limb> {
-  var product = List<Limb>.filled(a.size + b.size, 0)
-  for i, x in a {
-    var carry = i128(0)
-    for j, y in b {
-      sum = i128(x) * y + product[i + j] + carry
-      (carry, product[i + j]) = (sum / base, Int(sum % base))
-    }
-
-    product[i + b.size] = Int(carry)
-  }
-
-  product
+fn product_of(a: [Piece], b: [Piece], space_size: Int = 0) -> List<Piece> {
+  var space = List.filled(space_size, cells.zero)
+  multiply(Number.of(copy a).whole(), Number.of(copy b).whole(), edit space).pieces
 }
 
-fn random_limbs(size: Size, seed: u64) -> List<Limb> {
-  var rng = random.new(seed), magnitude = List<Limb>()
-  for _ in 0..size { magnitude.push(rng.below(base)) }
-  magnitude
+test "every method matches the library's" (first: List<Kind>, second: List<Kind>, space: u8) {
+  (a, b) = (from_kinds(first).repeat(4), from_kinds(second).repeat(4))
+  expected = integer(a).mul(integer(b))
+  expect integer(product_of(a, b, space)) == expected
+
+  var no_space = List<Cell>()
+  expect integer(cautious_product(Shape.holding(a.size + b.size + 1), a, b, edit no_space))
+    == expected
 }
 
-fn remainder(magnitude: [Limb], divisor: Int) -> i128 {
-  var rest = i128(0)
-  for limb in reverse magnitude { rest = (rest * base + limb) % divisor }
-  rest
+test "sizes around the change of method, and around a shape's size" {
+  a = random_pieces(each(max_short, max_short + 1, 127, 128, 129), 1)
+  b = random_pieces(each(1, max_short + 1, 127, 128, 383), 2)
+  expect integer(product_of(a, b)) == integer(a).mul(integer(b))
 }
 
-type Magnitude = List<Limb> where not it.is_empty()
-
-test "both methods match the plain version" (a: Magnitude, b: Magnitude) {
-  expect multiply(a, b) == plain_product(a, b)
-  expect by_transform(a, b) == plain_product(a, b)
-}
-
-test "sizes around the change of method, and around a power of two" {
-  a = random_limbs(each(99, 100, 127, 128, 129), 1)
-  b = random_limbs(each(1, 100, 128, 385), 2)
-  expect multiply(a, b) == plain_product(a, b)
-}
-
-// These sizes reach the depth-first passes, with an even and an odd number of levels.
+// These sizes reach the passes that cores share.
 test "a large product has the right remainder by an unrelated prime" {
-  size = each(5_000, 9_000)
-  (a, b) = (random_limbs(size, 3), random_limbs(size + 1, 4))
-  prime = (1 << 61) - 1
-  expect remainder(multiply(a, b), prime) == remainder(a, prime) * remainder(b, prime) % prime
+  size = each(9_000, 17_000)
+  (a, b) = (random_pieces(size, 3), random_pieces(size + 1, 4))
+  expect remainder(product_of(a, b)) == remainder(a) * remainder(b) % prime
 }
 
-test "the largest limbs give 99…9800…01" {
-  nines = List<Limb>.filled(2_048, base - 1)
-  var expected = List<Limb>.filled(2_048, 0) + nines
-  (expected[0], expected[2_048]) = (1, base - 2)
-  expect multiply(nines, nines) == expected
+test "the largest pieces defeat the quick transform, and are multiplied again" {
+  largest = List.filled(20_000, F32(max_piece))
+  shape = Shape.holding(2 * largest.size + 1)
+  var space = List.filled(shape.cells(), cells.zero), no_space = List<Cell>()
+  shape.transform(largest, Steps {}, edit space)
+  proposed = rounded(shape, largest, Steps { factor: space }, edit no_space)
+  expected = remainder(largest) * remainder(largest) % prime
+  expect remainder(proposed) != expected
+  expect remainder(product_of(largest, largest)) == expected
 }
 
-test "the primes can tell apart all the sums that a column can have" {
-  range = Integer.from_int(prime_1).mul_int(prime_2).mul_int(prime_3)
-  expect Integer.from_int(base).pow(2).mul_int(max_limbs).compare(range) < 0
-}
+test "a shared factor suits products of any size" {
+  a = Number.of(random_pieces(each(0, 3, 200), 1))
+  b = Number.of(random_pieces(each(0, 3, 50, 311, 312, 900), 2))
+  var space = List.filled(each(0, 32, 64), cells.zero)
+  product = with_factor(a.whole(), Shape.holding(512), edit space, (factor, edit rest) => {
+    factor.times(b.whole(), edit rest)
+  })
 
-// The factors range as widely as they do in any pass.
-test "a modular product is exact, and within its bound" (a: Int, b: Int) {
-  prime = each(prime_1, prime_2, prime_3)
-  (x, y) = (6 * prime - a.floor_mod(12 * prime), prime / 2 - b.floor_mod(prime))
-  answer = Modulus(prime).multiply(F64(x), F64(y)).to_int() else panic("it's finite")
-  expect (i128(x) * y - answer) % prime == 0
-  expect answer.abs() <= prime / 8 * 7
+  expect integer(product.pieces) == integer(a.pieces).mul(integer(b.pieces))
 }

@@ -27,7 +27,7 @@ pub fn to_number(value: Integer) -> Number { Number.from_integer(value) }
 pub fn to_integer(value: Number) -> Integer {
   digits = value.digits()
   magnitude = Integer.parse_decimal(digits, digits.size) else panic("a Number writes plain digits")
-  if value.is_negative { magnitude.neg() } else { magnitude }
+  if value.is_negative() { magnitude.neg() } else { magnitude }
 }
 
 pub fn power_of_ten(places: Int) -> Integer { Integer.from_int(10).pow(places) }

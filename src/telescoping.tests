@@ -4,7 +4,7 @@ import ./tail
 
 fn sums_to(series: Series, numerator: Int, denominator: Int) -> Bool {
   sum = exact_sum(series) else return false
-  sum.numerator.times(Number(denominator)) == sum.denominator.times(Number(numerator))
+  to_integer(sum.numerator).mul_int(denominator) == to_integer(sum.denominator).mul_int(numerator)
 }
 
 expect sums_to(Series.known("1/2"), 2, 1)
