@@ -1,87 +1,88 @@
 // Binary splitting: sums a series' first terms exactly, by merging halves in a balanced tree. That
 // keeps the factors of each multiplication about the same size, which is where a transform pays.
 import parallel
-import ./formula { Ratio }
+import ./batch { Terms }
+import ./gauge { Gauge }
+import ./merging { Run, merged }
 import ./number { Number }
-import ./polynomial { Polynomial }
+import ./pieces { digits_per_piece }
 import ./series { Series }
 
-// A shorter run isn't worth handing to another core.
-const min_parallel_terms = 512
-
-// A run of terms. Their ratios multiply to product / denominator. Taking the term before the run as
-// 1, they add up to sum / denominator. The fractions aren't reduced, and any part may be negative.
-pub data Run { product: Number, sum: Number, denominator: Number }
+// Runs of up to this many pieces are summed side by side. It was found by timing.
+const max_lane_pieces = 190
 
 // Returns the run of the terms from 0 to count - 1.
 pub fn sum_terms(series: Series, count: Int) -> Run {
   require count >= 1
 
-  terms = Terms {
-    first: Quotient(series.first),
-    ratio: Quotient(series.ratio),
-    weight: Evaluator(series.weight),
-  }
-
-  terms.run(0, count)
+  if count <= batch.width { return few_terms(series, 0, count) }
+  Tree(series, count).run(0, 0)
 }
 
-type Terms { first: Quotient, ratio: Quotient, weight: Evaluator }
-
-fn Terms.run(self, start: Int, end: Int) -> Run {
-  if end - start == 1 { return @single(start) }
-
-  middle = start + (end - start) / 2
-  (left, right) = if end - start >= min_parallel_terms {
-    parallel.both_complete(() => @run(start, middle), () => @run(middle, end))
-  } else {
-    (@run(start, middle), @run(middle, end))
+fn few_terms(series: Series, start: Int, end: Int) -> Run {
+  if end - start > 1 {
+    middle = start + (end - start) / 2
+    return merged(few_terms(series, start, middle), few_terms(series, middle, end))
   }
+
+  factor = if start == 0 { series.first } else { series.ratio }
+  product = factor.numerator.at(start)
+  Run {
+    product: Number.from_integer(product),
+    sum: Number.from_integer(product.mul(series.weight.at(start))),
+    denominator: Number.from_integer(factor.denominator.at(start)),
+  }
+}
+
+// The terms after the first are shared out evenly among the 2^depth runs at each depth. The first
+// has a ratio of its own, and is put in front of the leftmost leaf.
+type Tree { first: Run, terms: Terms, later_terms: Int, batch_depth: Int }
+
+fn Tree.new(series: Series, count: Int) -> Tree {
+  later_terms = count - 1
+  var leaf_depth = batch.levels
+  while later_terms >> leaf_depth > 1
+      and estimated_size(series, count, later_terms >> leaf_depth) > max_lane_pieces {
+    leaf_depth += 1
+  }
+
+  Tree {
+    first: few_terms(series, 0, 1),
+    terms: Terms(series),
+    later_terms,
+    batch_depth: leaf_depth - batch.levels,
+  }
+}
+
+// Returns about how many pieces the longest number has in the last `length` of `count` terms.
+fn estimated_size(series: Series, count: Int, length: Int) -> Int {
+  above = Gauge(series.ratio.numerator.envelope()).log10_at(count)
+  below = Gauge(series.ratio.denominator.envelope()).log10_at(count)
+  (F64(length) * max(max(above, below), 1.0) / F64(digits_per_piece)).to_int()
+    else panic("it's finite")
+}
+
+fn Tree.start(self, depth: Int, index: Int) -> Int {
+  1 + Int((i128(@later_terms) * index) >> depth)
+}
+
+fn Tree.run(self, depth: Int, index: Int) -> Run {
+  if depth == @batch_depth { return @batch(index) }
+
+  (left, right) =
+    parallel.both_complete(() => @run(depth + 1, 2 * index), () => @run(depth + 1, 2 * index + 1))
 
   merged(left, right)
 }
 
-fn Terms.single(self, n: Int) -> Run {
-  factor = if n == 0 { @first } else { @ratio }
-  product = factor.numerator.at(n)
-  Run { sum: product.times(@weight.at(n)), product, denominator: factor.denominator.at(n) }
-}
-
-fn merged(left: Run, right: Run) -> Run {
-  Run {
-    product: left.product.times(right.product),
-    sum: left.sum.times(right.denominator).plus(left.product.times(right.sum)),
-    denominator: left.denominator.times(right.denominator),
+fn Tree.batch(self, index: Int) -> Run {
+  leaf_depth = @batch_depth + batch.levels
+  bounds = List.filled_by(batch.width + 1, k => @start(leaf_depth, batch.width * index + k))
+  var runs = @terms.runs(bounds)
+  if index == 0 { runs[0] = merged(@first, runs[0]) }
+  while runs.size > 1 {
+    runs = List.filled_by(runs.size / 2, i => merged(runs[2 * i], runs[2 * i + 1]))
   }
-}
 
-type Quotient { numerator: Evaluator, denominator: Evaluator }
-
-fn Quotient.new(ratio: Ratio) -> Quotient {
-  Quotient { numerator: Evaluator(ratio.numerator), denominator: Evaluator(ratio.denominator) }
-}
-
-// A polynomial that's evaluated in machine integers for as long as they hold its value.
-type Evaluator { coefficients: List<Number>, narrow: List<i128?> }
-
-fn Evaluator.new(polynomial: Polynomial) -> Evaluator {
-  Evaluator {
-    coefficients: polynomial.coefficients.map(c => Number.from_integer(c)),
-    narrow: polynomial.coefficients.map(c => c.to_i128()),
-  }
-}
-
-fn Evaluator.narrow_at(self, n: Int) -> i128? {
-  var total = i128(0)
-  for c in reverse @narrow { total = try (try total.checked_mul(n)).checked_add(try c) }
-  total
-}
-
-fn Evaluator.at(self, n: Int) -> Number {
-  if @narrow_at(n) is some(value) and value != i128.min_value() { return Number(value) }
-
-  variable = Number(n)
-  var total = Number(0)
-  for c in reverse @coefficients { total = total.times(variable).plus(c) }
-  total
+  runs.remove(0)
 }

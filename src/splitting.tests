@@ -7,7 +7,7 @@ fn matches_plain_sum(series: Series, count: Int) -> Bool {
   to_integer(run.sum).mul(denominator) == sum.mul(to_integer(run.denominator))
 }
 
-type Count = Int where 1 <= it <= 40
+type Count = Int where 1 <= it <= 150
 
 test "the tree gives the same fraction as a term at a time" (
   description: Description,
@@ -22,7 +22,7 @@ test "values on both sides of the largest machine integer" {
 }
 
 test "a run that's long enough to share between cores" {
-  expect matches_plain_sum(Series.known("-n/(4n+2)"), 2 * min_parallel_terms + 1)
+  expect matches_plain_sum(Series.known("-n/(4n+2)"), 10_000)
 }
 
 // 1 + 1 + 1/2 + 1/6

@@ -1,7 +1,7 @@
 // Chooses how many terms to sum, and says how close their sum is to the whole series'.
 import ./approximation { Approximation }
+import ./gauge { Gauge }
 import ./number { Number }
-import ./polynomial { Polynomial }
 import ./refusal { Refusal, max_digits }
 import ./series { Series }
 import ./splitting
@@ -45,23 +45,4 @@ pub fn partial_sum(series: Series, tail: Tail, count: Int) -> Approximation {
   last_term = weight.digit_count() + run.product.digit_count() - (run.denominator.digit_count() - 1)
   accuracy = if tail.ends_at == count { none } else { -(last_term + slack_digits) }
   Approximation { numerator: take run.sum, denominator: take run.denominator, accuracy }
-}
-
-// Measures a polynomial's values quickly, to about eight digits.
-type Gauge { exact: Polynomial, coefficients: List<F64> }
-
-fn Gauge.new(exact: Polynomial) -> Gauge {
-  Gauge { exact, coefficients: exact.coefficients.map(c => c.to_float() else panic("it's small")) }
-}
-
-fn Gauge.log10_at(self, n: Int) -> F64 {
-  var value = 0.0, envelope = 0.0
-  for c in reverse @coefficients {
-    value = value * F64(n) + c
-    envelope = envelope * F64(n) + c.abs()
-  }
-
-  // Near a root the parts cancel, and may leave nothing but rounding error.
-  if value.abs() < envelope * 1e-6 { value = @exact.at(n).to_float() else panic("it's small") }
-  value.abs().log10()
 }
