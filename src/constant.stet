@@ -1,5 +1,6 @@
 // Computes a constant's digits, adding precision until they're certain.
 import ./approximation { Approximation, Expansion }
+import ./cells { Cell }
 import ./digits
 import ./pi
 import ./series { Series }
@@ -50,7 +51,8 @@ pub fn compute(constant: Constant, places: Size, guard: Guard, edit stages: Stag
 
 fn expand(constant: Constant, known_tail: Tail, places: Size, edit stages: Stages) -> Expansion {
   // Making pi from the sum, and dividing, each take a digit of accuracy.
-  var fraction = sum_to_accuracy(constant.series(), known_tail, places + 2, edit stages)
+  var space = List<Cell>()
+  var fraction = sum_to_accuracy(constant.series(), known_tail, places + 2, edit space, edit stages)
   if constant is :pi {
     fraction = pi.from_sum(fraction, places + 1)
     finish_fraction(edit stages, "root", fraction)
@@ -65,6 +67,7 @@ fn sum_to_accuracy(
   series: Series,
   known_tail: Tail,
   accuracy: Size,
+  edit space: List<Cell>,
   edit stages: Stages,
 ) -> Approximation {
   if known_tail.ends_at is none and telescoping.exact_sum(series) is some(exact) {
@@ -74,7 +77,7 @@ fn sum_to_accuracy(
 
   count = summation.terms_needed(series, known_tail, accuracy)
   stages.finish("bound", 0, count.with_noun("term", "terms"))
-  sum = summation.partial_sum(series, known_tail, count)
+  sum = summation.partial_sum(series, known_tail, count, edit space)
   finish_fraction(edit stages, "merge", sum)
   sum
 }

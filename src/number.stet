@@ -84,6 +84,14 @@ pub fn Number.digit_count(self) -> Int {
   rest.size * digits_per_piece + u64(magnitude).ilog10() + 1
 }
 
+// Returns the logarithm of the magnitude, as closely as a float can.
+pub fn Number.log10(self) -> F64 {
+  top = @pieces.last_items(4)
+  var total = 0.0
+  for piece in reverse top { total = total * F64(base) + F64(piece) }
+  total.abs().log10() + F64((@size() - top.size) * digits_per_piece)
+}
+
 // Returns the digits of the magnitude, with zeros in front if there are fewer than `width`.
 pub fn Number.digits(self, width: Int = 1) -> Text {
   var digits = List<u8>.filled(max(width, @digit_count()), 0)

@@ -24,7 +24,14 @@ pub fn multiply(a: Span, b: Span, edit space: [Cell]) -> Number {
 // This leaves room for the carries of a sum of two products.
 pub fn product_size(a: Span, b: Span) -> Int { a.pieces.size + b.pieces.size + 1 }
 
-pub inline fn with_room<R: Owned>(edit space: [Cell], size: Int, f: fn(edit [Cell]) -> R) -> R {
+// Makes sure that the space has `size` cells. The system only maps those that get used.
+pub fn make_room(edit space: List<Cell>, size: Int) {
+  if space.size >= size { return }
+  space = []
+  space = List.filled(size, cells.zero)
+}
+
+inline fn with_room<R: Owned>(edit space: [Cell], size: Int, f: fn(edit [Cell]) -> R) -> R {
   var own = List.filled(if space.size < size { size } else { 0 }, cells.zero)
   f(edit if space.size < size { own[..] } else { space[..] })
 }
@@ -58,6 +65,26 @@ pub fn Factor.times(self, other: Span, edit space: [Cell]) -> Number {
   }
 
   @times_modulo(other, edit space)
+}
+
+// The product of a and b, which hasn't been transformed back yet.
+pub data Started { a: Span, b: Span, spectrum: [Cell] }
+
+pub fn Factor.start_product(self, other: Span, edit spectrum: [Cell]) {
+  require not @spectrum.is_empty(), product_size(@span, other) <= @shape.size()
+
+  @shape.transform(other.pieces, Steps { factor: @spectrum }, edit spectrum)
+}
+
+// Returns self * other, plus a product that was started in the same shape.
+pub fn Factor.times_plus(self, other: Span, started: Started, edit space: [Cell]) -> Number {
+  require not @spectrum.is_empty(), product_size(@span, other) <= @shape.size()
+
+  steps = Steps { factor: @spectrum, addend: started.spectrum }
+  sum = Number.of(rounded(@shape, other.pieces, steps, edit space))
+  expected = @span.residue.times(other.residue).plus(started.a.residue.times(started.b.residue))
+  if sum.residue == expected { return sum }
+  @times(other, edit space).plus(multiply(started.a, started.b, edit space))
 }
 
 fn Factor.is_short(self, other: Span) -> Bool {

@@ -40,6 +40,20 @@ test "the largest pieces defeat the quick transform, and are multiplied again" {
   expect remainder(product_of(largest, largest)) == expected
 }
 
+test "a sum of two products is right, even if it defeats the quick transform" {
+  a = Number.of(each(random_pieces(200, 1), List.filled(20_000, F32(max_piece))))
+  b = Number.of(random_pieces(150, 2))
+  shape = Shape.holding(product_size(a.whole(), a.whole()))
+  var held = List.filled(shape.cells(), cells.zero), no_space = List<Cell>()
+  sum = with_factor(a.whole(), shape, edit no_space, (factor, edit rest) => {
+    factor.start_product(b.whole(), edit held)
+    factor.times_plus(a.whole(), Started { a: a.whole(), b: b.whole(), spectrum: held }, edit rest)
+  })
+
+  expect remainder(sum.pieces)
+    == remainder(a.pieces) * (remainder(a.pieces) + remainder(b.pieces)) % prime
+}
+
 test "a shared factor suits products of any size" {
   a = Number.of(random_pieces(each(0, 3, 200), 1))
   b = Number.of(random_pieces(each(0, 3, 50, 311, 312, 900), 2))

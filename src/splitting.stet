@@ -2,87 +2,160 @@
 // keeps the factors of each multiplication about the same size, which is where a transform pays.
 import parallel
 import ./batch { Terms }
+import ./cells { Cell }
 import ./gauge { Gauge }
-import ./merging { Run, merged }
+import ./merging { Run, merged, spectra }
 import ./number { Number }
 import ./pieces { digits_per_piece }
+import ./product
 import ./series { Series }
+import ./transform { Shape }
 
 // Runs of up to this many pieces are summed side by side. It was found by timing.
 const max_lane_pieces = 190
 
-// Returns the run of the terms from 0 to count - 1.
-pub fn sum_terms(series: Series, count: Int) -> Run {
+// Sharing out runs down to this depth keeps the cores evenly busy.
+const max_parallel_depth = 6
+
+// Returns the run of the terms from 0 to count - 1, which may leave out its product. It adds to the
+// space if the last merge needs more.
+pub fn sum_terms(series: Series, count: Int, edit space: List<Cell>) -> Run {
   require count >= 1
 
-  if count <= batch.width { return few_terms(series, 0, count) }
-  Tree(series, count).run(0, 0)
+  if count <= batch.width { return few_terms(series, 0, count, edit space) }
+  tree = Tree(series, count)
+  product.make_room(edit space, 2 * tree.cells_at(0))
+  tree.run(0, 0, edit space)
 }
 
-fn few_terms(series: Series, start: Int, end: Int) -> Run {
-  if end - start > 1 {
-    middle = start + (end - start) / 2
-    return merged(few_terms(series, start, middle), few_terms(series, middle, end))
-  }
+fn few_terms(series: Series, start: Int, end: Int, edit space: [Cell]) -> Run {
+  if end - start == 1 { return single(series, start) }
+  middle = start + (end - start) / 2
+  left = few_terms(series, start, middle, edit space)
+  merged(left, few_terms(series, middle, end, edit space), is_last: false, edit space)
+}
 
-  factor = if start == 0 { series.first } else { series.ratio }
-  product = factor.numerator.at(start)
+fn single(series: Series, n: Int) -> Run {
+  factor = if n == 0 { series.first } else { series.ratio }
+  above = factor.numerator.at(n)
   Run {
-    product: Number.from_integer(product),
-    sum: Number.from_integer(product.mul(series.weight.at(start))),
-    denominator: Number.from_integer(factor.denominator.at(start)),
+    product: Number.from_integer(above),
+    sum: Number.from_integer(above.mul(series.weight.at(n))),
+    denominator: Number.from_integer(factor.denominator.at(n)),
   }
 }
 
 // The terms after the first are shared out evenly among the 2^depth runs at each depth. The first
 // has a ratio of its own, and is put in front of the leftmost leaf.
-type Tree { first: Run, terms: Terms, later_terms: Int, batch_depth: Int }
+type Tree {
+  first: Run,
+  terms: Terms,
+  later_terms: Int,
+  // About how many pieces the longest number has, at each depth down to the leaves.
+  sizes: List<Int>,
+}
 
 fn Tree.new(series: Series, count: Int) -> Tree {
+  first = single(series, 0)
   later_terms = count - 1
-  var leaf_depth = batch.levels
-  while later_terms >> leaf_depth > 1
-      and estimated_size(series, count, later_terms >> leaf_depth) > max_lane_pieces {
-    leaf_depth += 1
+  growth = Growth(series)
+  var sizes = List<Int>()
+  for depth in 0..u64(later_terms).bit_width() {
+    size = growth.pieces(count - later_terms.ceil_div(1 << depth), count)
+    sizes.push(size + max(first.sum.size(), first.denominator.size()))
+    if depth >= batch.levels and size <= max_lane_pieces { break }
   }
 
-  Tree {
-    first: few_terms(series, 0, 1),
-    terms: Terms(series),
-    later_terms,
-    batch_depth: leaf_depth - batch.levels,
+  Tree { first, terms: Terms(series), later_terms, sizes }
+}
+
+// Estimates how long a run's numbers are.
+type Growth { numerator: Gauge, denominator: Gauge, weight: Gauge }
+
+fn Growth.new(series: Series) -> Growth {
+  Growth {
+    numerator: Gauge(series.ratio.numerator.envelope()),
+    denominator: Gauge(series.ratio.denominator.envelope()),
+    weight: Gauge(series.weight.envelope()),
   }
 }
 
-// Returns about how many pieces the longest number has in the last `length` of `count` terms.
-fn estimated_size(series: Series, count: Int, length: Int) -> Int {
-  above = Gauge(series.ratio.numerator.envelope()).log10_at(count)
-  below = Gauge(series.ratio.denominator.envelope()).log10_at(count)
-  (F64(length) * max(max(above, below), 1.0) / F64(digits_per_piece)).to_int()
-    else panic("it's finite")
+fn Growth.pieces(self, start: Int, end: Int) -> Int {
+  samples = if start < end / 2 { 16 } else { 1 }
+  var per_term = 0.0
+  for i in 0..samples {
+    n = start + ((end - start) * (2 * i + 1)).ceil_div(2 * samples)
+    per_term += max(max(@numerator.log10_at(n), @denominator.log10_at(n)), 0.3) / F64(samples)
+  }
+
+  digits = per_term * F64(end - start) + max(@weight.log10_at(end), 0.0)
+  ((digits / F64(digits_per_piece)).to_int() else panic("it's finite")) + 4
 }
+
+// Returns about how many cells a spectrum has, in a merge that makes a run at this depth.
+fn Tree.cells_at(self, depth: Int) -> Int { Shape.holding(@sizes[depth]).cells() }
 
 fn Tree.start(self, depth: Int, index: Int) -> Int {
   1 + Int((i128(@later_terms) * index) >> depth)
 }
 
-fn Tree.run(self, depth: Int, index: Int) -> Run {
-  if depth == @batch_depth { return @batch(index) }
+// The halves are summed at the same time if each has enough space to itself. Otherwise they take
+// turns, and the cores share each transform.
+fn Tree.run(self, depth: Int, index: Int, edit space: [Cell]) -> Run {
+  if depth + batch.levels == @sizes.size - 1 { return @batch(depth, index, edit space) }
 
-  (left, right) =
-    parallel.both_complete(() => @run(depth + 1, 2 * index), () => @run(depth + 1, 2 * index + 1))
-
-  merged(left, right)
-}
-
-fn Tree.batch(self, index: Int) -> Run {
-  leaf_depth = @batch_depth + batch.levels
-  bounds = List.filled_by(batch.width + 1, k => @start(leaf_depth, batch.width * index + k))
-  var runs = @terms.runs(bounds)
-  if index == 0 { runs[0] = merged(@first, runs[0]) }
-  while runs.size > 1 {
-    runs = List.filled_by(runs.size / 2, i => merged(runs[2 * i], runs[2 * i + 1]))
+  (below, first, half) = (depth + 1, 2 * index, space.size / 2)
+  (left, right) = if depth < max_parallel_depth and half >= spectra * @cells_at(below) {
+    space.edit_split(
+      half,
+      (edit low, edit high) => parallel.both_complete(
+        () => @run(below, first, edit low),
+        () => @run(below, first + 1, edit high),
+      ),
+    )
+  } else {
+    (@run(below, first, edit space), @run(below, first + 1, edit space))
   }
 
-  runs.remove(0)
+  @joined(depth, index, left, right, edit space)
+}
+
+fn Tree.batch(self, depth: Int, index: Int, edit space: [Cell]) -> Run {
+  bounds =
+    List.filled_by(batch.width + 1, k => @start(depth + batch.levels, batch.width * index + k))
+  var leaves = @terms.runs(bounds)
+  if index == 0 {
+    leaves[0] = merged(@first, copy leaves[0], is_last: false, edit space)
+  }
+
+  leaves.reverse()
+  @run_of_leaves(depth, index, edit leaves, edit space)
+}
+
+// Takes the leaves that it needs from the end of the list.
+fn Tree.run_of_leaves(
+  self,
+  depth: Int,
+  index: Int,
+  edit leaves: List<Run>,
+  edit space: [Cell],
+) -> Run {
+  if depth == @sizes.size - 1 {
+    return leaves.pop() else panic("a batch has a leaf for each lane")
+  }
+
+  left = @run_of_leaves(depth + 1, 2 * index, edit leaves, edit space)
+  right = @run_of_leaves(depth + 1, 2 * index + 1, edit leaves, edit space)
+  @joined(depth, index, left, right, edit space)
+}
+
+fn Tree.joined(
+  self,
+  depth: Int,
+  index: Int,
+  take left: Run,
+  take right: Run,
+  edit space: [Cell],
+) -> Run {
+  merged(left, right, is_last: index + 1 == 1 << depth, edit space)
 }

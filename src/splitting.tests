@@ -1,8 +1,13 @@
 import ./model { Description, plain_sum }
 import ./samples { to_integer }
 
-fn matches_plain_sum(series: Series, count: Int) -> Bool {
-  run = sum_terms(series, count)
+fn run_of(series: Series, count: Int, space_size: Int = 0) -> Run {
+  var space = List.filled(space_size, cells.zero)
+  sum_terms(series, count, edit space)
+}
+
+fn matches_plain_sum(series: Series, count: Int, space_size: Int = 0) -> Bool {
+  run = run_of(series, count, space_size)
   (sum, denominator) = plain_sum(series, count)
   to_integer(run.sum).mul(denominator) == sum.mul(to_integer(run.denominator))
 }
@@ -22,9 +27,15 @@ test "values on both sides of the largest machine integer" {
 }
 
 test "a run that's long enough to share between cores" {
-  expect matches_plain_sum(Series.known("-n/(4n+2)"), 10_000)
+  expect matches_plain_sum(Series.known("-n/(4n+2)"), 10_000, each(0, 5_000))
+}
+
+test "the last run knows its ratio's size without its product" {
+  count = each(5, 2_000)
+  run = run_of(Series.known("-2/1000", first: "100"), count)
+  expect run.log10_of_ratio().is_near(2.0 + F64(count - 1) * 0.002.log10(), 1e-6)
 }
 
 // 1 + 1 + 1/2 + 1/6
-expect sum_terms(Series.known("1/n"), 4)
+expect run_of(Series.known("1/n"), 4)
   == Run { product: Number(1), sum: Number(16), denominator: Number(6) }

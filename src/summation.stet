@@ -1,13 +1,15 @@
 // Chooses how many terms to sum, and says how close their sum is to the whole series'.
 import ./approximation { Approximation }
+import ./cells { Cell }
 import ./gauge { Gauge }
+import ./merging { Run }
 import ./number { Number }
 import ./refusal { Refusal, max_digits }
 import ./series { Series }
 import ./splitting
 import ./tail { Tail, slack_digits }
 
-// `partial_sum` takes sizes from digit counts, which can cost it three digits. The fourth covers
+// `partial_sum` rounds two logarithms up, which can cost it two digits. The others cover
 // the rounding of the floats here.
 const margin_digits = 4
 
@@ -35,14 +37,25 @@ pub fn terms_needed(series: Series, tail: Tail, accuracy: Int) -> Int {
 }
 
 // `count` has to reach the series' end, or the part where its terms shrink.
-pub fn partial_sum(series: Series, tail: Tail, count: Int) -> Approximation {
+pub fn partial_sum(
+  series: Series,
+  tail: Tail,
+  count: Int,
+  edit space: List<Cell>,
+) -> Approximation {
   require tail.ends_at == count or tail.is_shrinking_after(count - 1)
 
-  run = splitting.sum_terms(series, count)
+  run = splitting.sum_terms(series, count, edit space)
+  accuracy: Int? = if tail.ends_at == count { none } else { accuracy_after(run, tail, count) }
+  Approximation { numerator: take run.sum, denominator: take run.denominator, accuracy }
+}
+
+fn accuracy_after(run: Run, tail: Tail, count: Int) -> Int {
+  // The logarithm comes from the exact numbers, and is good to a thousandth with room to spare.
+  ratio = (run.log10_of_ratio() + 0.001).ceil().to_int() else panic("the series hasn't ended")
   weight = Number.from_integer(tail.weight_bound.at(count - 1))
 
   // The last term is less than 10^last_term, and the tail is less than 10^slack_digits times that.
-  last_term = weight.digit_count() + run.product.digit_count() - (run.denominator.digit_count() - 1)
-  accuracy = if tail.ends_at == count { none } else { -(last_term + slack_digits) }
-  Approximation { numerator: take run.sum, denominator: take run.denominator, accuracy }
+  last_term = weight.digit_count() + ratio
+  -(last_term + slack_digits)
 }

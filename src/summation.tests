@@ -6,7 +6,8 @@ import ./tail { bound }
 fn keeps_its_promise(series: Series, accuracy: Int) -> Bool {
   known = bound(series)
   count = terms_needed(series, known, accuracy)
-  sum = partial_sum(series, known, count)
+  var space = List<Cell>()
+  sum = partial_sum(series, known, count, edit space)
   (a, b) = (to_integer(sum.numerator), to_integer(sum.denominator))
   (c, d) = plain_sum(series, 2 * count + 100)
   error = a.mul(d).sub(c.mul(b)).abs()
