@@ -14,26 +14,61 @@ import ./tail { Tail, slack_digits }
 const margin_digits = 4
 
 // Returns how many terms leave a tail below 10^-accuracy. This works in floats, so the digits don't
-// rest on it: `partial_sum` bounds the tail again from the exact fraction.
+// rest on it: `partial_sum` bounds the tail again from the exact numbers.
 pub fn terms_needed(series: Series, tail: Tail, accuracy: Int) -> Int {
   (numerator, denominator) = (Gauge(series.ratio.numerator), Gauge(series.ratio.denominator))
-  weight = Gauge(tail.weight_bound)
-  target = F64(-accuracy - slack_digits - margin_digits)
+  radius = max(numerator.root_radius(), denominator.root_radius())
+  target = Target {
+    log: F64(-accuracy - slack_digits - margin_digits),
+    weight: Gauge(tail.weight_bound),
+  }
 
   // Both are logarithms: of term n without its weight, and of the fraction up to that term.
   var term = Gauge(series.first.numerator).log10_at(0) - Gauge(series.first.denominator).log10_at(0)
-  var fraction = 0.0, n = 0
+  var fraction = 0.0, n = 0, last_needed = (tail.ends_at else Int.max_value()) - 1
   loop {
     if tail.ends_at == n + 1 { return n + 1 }
-    is_small = term <= target and term + weight.log10_at(n) <= target
-    if is_small and tail.is_shrinking_after(n) { return n + 1 }
+    is_shrinking = tail.is_shrinking_after(n)
+    if is_shrinking and target.is_met(term, n) { return n + 1 }
 
-    n += 1
-    (above, below) = (numerator.log10_at(n), denominator.log10_at(n))
+    // Once the terms only shrink, many are taken at a time, and a stride that goes too far is
+    // halved.
+    stride = if is_shrinking {
+      min(longest_stride(F64(n) - radius), (last_needed - n) / 2)
+    } else {
+      1
+    }
+
+    (above, below) = if stride > 1 {
+      (numerator.log10_sum(n, stride), denominator.log10_sum(n, stride))
+    } else {
+      (numerator.log10_at(n + 1), denominator.log10_at(n + 1))
+    }
+
+    if stride > 1 and target.is_met(term + above - below, n + stride) {
+      last_needed = n + stride
+      continue
+    }
+
+    n += max(stride, 1)
     term += above - below
     fraction += max(above, below)
     if fraction > F64(max_digits) { fail Refusal.fraction_too_large }
   }
+}
+
+// How small a term has to be, with its weight and without.
+data Target { log: F64, weight: Gauge }
+
+fn Target.is_met(self, term: F64, n: Int) -> Bool {
+  term <= @log and term + @weight.log10_at(n) <= @log
+}
+
+// At this distance from the nearest root, a stride's error is at most
+// degree * stride^5 / (1,600 * distance^4). Over any series, that adds up to under 0.01.
+fn longest_stride(distance: F64) -> Int {
+  if distance < 32.0 { return 1 }
+  (distance.pow(0.8) / 8.0).to_int() else panic("it's less than a term's number")
 }
 
 // `count` has to reach the series' end, or the part where its terms shrink.

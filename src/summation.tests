@@ -39,6 +39,39 @@ test "a ratio whose parts cancel to nothing in floats" {
   expect keeps_its_promise(Series.known("(2n-61)^16/(10n)^16"), 1_200)
 }
 
+// The plain version, which takes every term by itself.
+fn plain_terms_needed(series: Series, tail: Tail, accuracy: Int) -> Int {
+  (numerator, denominator) = (Gauge(series.ratio.numerator), Gauge(series.ratio.denominator))
+  (weight, target) = (Gauge(tail.weight_bound), F64(-accuracy - 13))
+  var term = Gauge(series.first.numerator).log10_at(0) - Gauge(series.first.denominator).log10_at(0)
+  var n = 0
+  while tail.ends_at != n + 1
+      and not (tail.is_shrinking_after(n)
+        and term <= target
+        and term + weight.log10_at(n) <= target) {
+    n += 1
+    term += numerator.log10_at(n) - denominator.log10_at(n)
+  }
+
+  n + 1
+}
+
+// The strides' error may move the target by a hundredth of a digit.
+test "strides give the count that a term at a time does" (description: Description, accuracy: u8) {
+  series = description.series()
+  known = bound(series) catch _ { return }
+  digits = 10 * Int(accuracy)
+  expect plain_terms_needed(series, known, digits - 1)
+    <= terms_needed(series, known, digits)
+    <= plain_terms_needed(series, known, digits + 1)
+}
+
+test "strides give the same count for long series" {
+  series = Series.known(each("1/n", "-n/(8n+4)", "(n^2-50n+700)^10/(3n+1)^20", "(9001-n)/(10^6n)"))
+  expect terms_needed(series, bound(series), 100_000)
+    == plain_terms_needed(series, bound(series), 100_000)
+}
+
 test "the count is close to the least that would do" {
   series = Series.known("1/n")
   expect terms_needed(series, bound(series), 1_000) == 456  // 1/450! is the first below 10^-1000.

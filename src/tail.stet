@@ -104,8 +104,13 @@ fn first_safe_term(margin: Polynomial) -> Int? {
     }
   }
 
-  if not margin.is_nonnegative_from(max_terms) { return none }
-  var too_early = 0, safe = max_terms
+  // Most series are safe from the start, so the range is found by doubling.
+  var too_early = 0, safe = 1
+  while not margin.is_nonnegative_from(safe) {
+    if safe == max_terms { return none }
+    (too_early, safe) = (safe, min(2 * safe, max_terms))
+  }
+
   while too_early + 1 < safe {
     middle = (too_early + safe) / 2
     if margin.is_nonnegative_from(middle) { safe = middle } else { too_early = middle }
