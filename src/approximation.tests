@@ -10,7 +10,7 @@ test "trimming moves a fraction by a tenth of the accuracy at most" (
   second: Sample,
   accuracy: u8,
 ) {
-  (a, b) = (first.integer(), second.integer())
+  (a, b) = (first.integer().pow(3), second.integer().pow(3))
   if b.is_zero() { return }
   short = fraction(a, b, Int(accuracy) + 1).trimmed(accuracy)
   (c, d) = (to_integer(short.numerator), to_integer(short.denominator))
@@ -21,7 +21,8 @@ test "trimming moves a fraction by a tenth of the accuracy at most" (
 test "an exact fraction is rounded toward zero" (first: Sample, second: Sample, places: u8) {
   (a, b) = (first.integer(), second.integer())
   if b.is_zero() { return }
-  expansion = fraction(a, b, none).expanded(places)
+  var no_space = List<Cell>()
+  expansion = fraction(a, b, none).expanded(places, edit no_space)
   expect expansion.is_negative == (a.sign() * b.sign() < 0)
   expect to_integer(expansion.units) == quotient(a.mul(power_of_ten(places)), b).abs()
   expect expansion.places == places and expansion.is_exact

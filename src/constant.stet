@@ -2,7 +2,10 @@
 import ./approximation { Approximation, Expansion }
 import ./cells { Cell }
 import ./digits
+import ./division
 import ./pi
+import ./pieces { digits_per_piece }
+import ./product
 import ./series { Series }
 import ./stages { Stages }
 import ./summation
@@ -50,15 +53,17 @@ pub fn compute(constant: Constant, places: Size, guard: Guard, edit stages: Stag
 }
 
 fn expand(constant: Constant, known_tail: Tail, places: Size, edit stages: Stages) -> Expansion {
-  // Making pi from the sum, and dividing, each take a digit of accuracy.
   var space = List<Cell>()
+  product.make_room(edit space, division.room_for(places / digits_per_piece))
+
+  // Making pi from the sum, and dividing, each take a digit of accuracy.
   var fraction = sum_to_accuracy(constant.series(), known_tail, places + 2, edit space, edit stages)
   if constant is :pi {
-    fraction = pi.from_sum(fraction, places + 1)
+    fraction = pi.from_sum(fraction, places + 1, edit space)
     finish_fraction(edit stages, "root", fraction)
   }
 
-  expansion = fraction.expanded(places)
+  expansion = fraction.expanded(places, edit space)
   stages.finish("divide", expansion.units.byte_size(), places.with_noun("place", "places"))
   expansion
 }

@@ -1,59 +1,105 @@
 // Exact division of huge numbers, by a Newton reciprocal.
-import ./number { Number }
+import ./cells { Cell }
+import ./number { Number, Span }
+import ./pieces { base }
+import ./product { Factor, with_factor }
+import ./transform { Shape }
 
-// The reciprocal's first guess comes from one machine division, which gives this many digits.
-const seed_precision = 15
+// The reciprocal's first guess comes from machine divisions, which give this many pieces.
+const seed_precision = 2
 
-// Returns the largest whole number that's at most dividend / divisor.
-pub fn floor_quotient(dividend: Number, divisor: Number) -> Number {
+// How many more pieces a reciprocal has than a quotient that's estimated by it.
+pub const guard_pieces = 2
+
+// How many more pieces a transform has than a remainder that's found by it.
+const spare_pieces = 4
+
+// Returns how many cells it takes to find a quotient of this many pieces, by a divisor as long.
+pub fn room_for(size: Int) -> Int { 3 * Shape.holding(size + 24).cells() }
+
+// Returns the largest whole number that's at most dividend * base^shift / divisor.
+//
+// It's long division with two huge digits, so the reciprocal only needs half of the precision.
+pub fn floor_quotient(
+  take dividend: Number,
+  shift: Size,
+  divisor: Number,
+  edit space: [Cell],
+) -> Number {
   require not dividend.is_negative(), not divisor.is_negative(), not divisor.is_zero()
 
-  if dividend.compare(divisor) < 0 { return Number(0) }
+  size = max(dividend.size() + shift - divisor.size() + 1, 1)
+  low_size = min(size / 2, shift)
+  precision = size - low_size + guard_pieces
+  inverse = reciprocal(divisor, precision, edit space)
+  remainder_shape = Shape.holding(max(divisor.size(), precision) + spare_pieces)
+  with_factor(inverse.whole(), estimate_shape(precision), edit space, (factor, edit rest) => {
+    by_inverse = Reciprocal { factor, precision, divisor_size: divisor.size() }
+    with_factor(divisor.whole(), remainder_shape, edit rest, (by_divisor, edit work) => {
+      high = by_inverse.estimate(dividend, shift - low_size, edit work)
+      dividend = by_divisor.excess(high.whole(), dividend, shift - low_size, edit work)
 
-  // With three digits to spare, and the dividend cut to match, the guess is off by one at most.
-  precision = dividend.digit_count() - divisor.digit_count() + 3
-  dropped = max(divisor.digit_count() - 3, 0)
-  scaled = dividend.shifted(-dropped).times(reciprocal(divisor, precision))
-  guess = scaled.shifted(dropped - divisor.digit_count() - precision)
-  corrected(guess, dividend, divisor)
+      // What's left to divide is how far `high` overshoots, so its quotient is subtracted.
+      low = by_inverse.estimate(dividend, low_size, edit work)
+      dividend = by_divisor.excess(low.whole(), dividend, low_size, edit work)
+      corrected(Number(0).plus(high, shift: low_size).minus(low), dividend, divisor)
+    })
+  })
 }
 
 // The remainder has the last word, so a slip in the analysis of Newton's method can't change a
-// digit.
-fn corrected(take guess: Number, dividend: Number, divisor: Number) -> Number {
-  var remainder = dividend.minus(guess.times(divisor))
-  if remainder.is_negative() {
-    guess = guess.minus(Number(1))
-    remainder = remainder.plus(divisor)
-  } else if remainder.compare(divisor) >= 0 {
-    guess = guess.plus(Number(1))
-    remainder = remainder.minus(divisor)
-  }
-
-  if remainder.is_negative() or remainder.compare(divisor) >= 0 {
+// digit. A guess is rounded to the nearest, and so is either right or one too large.
+fn corrected(take guess: Number, remainder: Number, divisor: Number) -> Number {
+  if remainder.compare_magnitudes(divisor) >= 0 {
     panic("the reciprocal is less accurate than it should be")
   }
 
-  guess
+  if remainder.is_negative() { guess.minus(Number(1)) } else { guess }
 }
 
-// Returns 10^(divisor.digit_count() + precision) / divisor, to within 2.
-fn reciprocal(divisor: Number, precision: Int) -> Number {
-  // The digits that are cut off would change the answer by a tenth at most.
-  head = divisor.shifted(min(precision + 3 - divisor.digit_count(), 0))
-  if precision <= seed_precision {
-    small = head.to_int() else panic("it has 18 digits at most")
-    return Number(i128(10.pow(head.digit_count())) * 10.pow(precision) / small)
+// A divisor's reciprocal to some precision, ready to multiply by.
+pub data Reciprocal { factor: Factor, precision: Int, divisor_size: Int }
+
+pub fn estimate_shape(precision: Int) -> Shape { Shape.holding(2 * precision + 4) }
+
+// Returns dividend * base^shift / divisor, to within 0.53, if that has at most
+// precision - guard_pieces pieces.
+pub fn Reciprocal.estimate(self, dividend: Number, shift: Size, edit space: [Cell]) -> Number {
+  top = dividend.leading(@precision + 1)
+  dropped = dividend.size() - top.pieces.size
+  @factor.times(top, edit space).without_lowest(@divisor_size + @precision - shift - dropped)
+}
+
+// Returns base^(divisor.size() + precision) / divisor, to within 2.
+pub fn reciprocal(divisor: Number, precision: Int, edit space: [Cell]) -> Number {
+  // The pieces that are left out would change the answer by a few millionths.
+  head = divisor.leading(precision + 3)
+  if precision <= seed_precision { return seed(head, precision) }
+
+  // Newton's step takes r to r - r(head * r - 1), which squares its relative error.
+  half = precision / 2 + 1
+  rough = reciprocal(divisor, half, edit space)
+  one = head.pieces.size + half
+  shape = Shape.holding(precision + 3 + spare_pieces)
+  step = with_factor(rough.whole(), shape, edit space, (factor, edit work) => {
+    excess = factor.excess(head, Number(1), one, edit work)
+
+    // Only the excess's leading pieces reach the answer.
+    top = excess.leading(precision - half + 3)
+    dropped = excess.size() - top.pieces.size
+    factor.times(top, edit work).without_lowest(one + half - precision - dropped)
+  })
+
+  Number(0).plus(rough, shift: precision - half).minus(step)
+}
+
+// Long division of a power of the base, a piece at a time.
+fn seed(head: Span, precision: Int) -> Number {
+  var divisor = i128(0), quotient = i128(0), rest = i128(1)
+  for piece in reverse head.pieces { divisor = divisor * base + pieces.value(piece) }
+  for _ in 0..head.pieces.size + precision {
+    (quotient, rest) = (quotient * base + rest * base / divisor, rest * base % divisor)
   }
 
-  // Newton's step takes r to r + r(1 - head * r), which squares its relative error.
-  half = precision / 2 + 2
-  rough = reciprocal(head, half)
-  shortfall = Number(1).shifted(head.digit_count() + half).minus(head.times(rough))
-
-  // Only the shortfall's leading digits reach the answer.
-  dropped = max(head.digit_count() + half - precision - 2, 0)
-  step = rough.times(shortfall.shifted(-dropped))
-  rough.shifted(precision - half)
-    .plus(step.shifted(precision + dropped - head.digit_count() - 2 * half))
+  Number(quotient)
 }

@@ -61,15 +61,15 @@ pub fn Number.leading(self, count: Size) -> Span {
 
 // Divides by base^count, to within 0.52.
 pub fn Number.without_lowest(self, count: Size) -> Number {
-  Number.of(copy @pieces[min(count, @size())..])
-}
+  kept = @pieces[min(count, @size())..]
+  if kept.size < 2 * chunk_size { return Number.of(copy kept) }
 
-// Returns none if it has more than 18 digits.
-pub fn Number.to_int(self) -> Int? {
-  if @digit_count() > 18 { return none }
-  var total = 0
-  for piece in reverse @pieces { total = total * base + pieces.value(piece) }
-  total
+  var list = List<Piece>.filled(kept.size, 0.0)
+  list.parallel_chunks(
+    chunk_size,
+    (start, edit chunk) => chunk.copy_from(kept[start..start + chunk.size]),
+  )
+  Number.of(list)
 }
 
 // The magnitude is less than 10^result, and unless it's zero, at least a tenth of that.
@@ -149,8 +149,10 @@ pub fn Number.abs(take self) -> Number {
   if @is_negative() { @scaled(-1) } else { self }
 }
 
-// Returns the sign of self - other.
-pub fn Number.compare(self, other: Number) -> Int { pieces.compare(@pieces, other.pieces) }
+// Returns the sign of |self| - |other|.
+pub fn Number.compare_magnitudes(self, other: Number) -> Int {
+  pieces.compare_magnitudes(@pieces, other.pieces)
+}
 
 // Adds factor * other * base^shift. The factor is at most a million in magnitude.
 pub fn Number.plus(take self, other: Number, factor: Int = 1, shift: Size = 0) -> Number {

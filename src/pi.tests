@@ -1,9 +1,16 @@
 import big { Integer }
 import ./samples { to_integer }
 
-test "the root solves Pell's equation, and is as accurate as was asked" (accuracy: u8) {
-  root = square_root(accuracy)
+test "the root's halves solve Pell's equation, and it's as accurate as was asked" (accuracy: u8) {
+  var no_space = List<Cell>()
+  root = square_root(accuracy, edit no_space)
   (x, y) = (to_integer(root.numerator), to_integer(root.denominator))
-  expect x.pow(2).sub(y.pow(2).mul_int(10_005)) == Integer.from_int(1)
+  expect x.pow(2).sub(y.pow(2).mul_int(10_005)) == Integer.from_int(4)
   expect root.accuracy is some(reached) and reached >= accuracy
+}
+
+test "an exponent that's rounded up is accurate enough" {
+  var no_space = List<Cell>()
+  accuracy = each(7_980, 7_990, 16_001)
+  expect square_root(accuracy, edit no_space).accuracy is some(reached) and reached >= accuracy
 }

@@ -34,11 +34,13 @@ pub fn significant(pieces: [Piece]) -> [Piece] {
 
 pub fn sign(pieces: [Piece]) -> Int { value(significant(pieces).last() else 0.0).sign() }
 
-// Returns the sign of a - b.
-pub fn compare(a: [Piece], b: [Piece]) -> Int {
+// Returns the sign of |a| - |b|.
+pub fn compare_magnitudes(a: [Piece], b: [Piece]) -> Int {
+  (a_sign, b_sign) = (sign(a), sign(b))
   var difference = 0
   for i in reverse 0..max(a.size, b.size) {
-    difference = difference * base + value(a.get(i) else 0.0) - value(b.get(i) else 0.0)
+    difference =
+      difference * base + a_sign * value(a.get(i) else 0.0) - b_sign * value(b.get(i) else 0.0)
     if difference.abs() > 1 { break }  // The rest can only make up 1.02.
   }
 

@@ -11,11 +11,11 @@ fn with_room(list: [Piece], size: Int) -> List<Piece> {
 test "signs and comparisons match the library's" (first: List<Kind>, second: List<Kind>) {
   (a, b) = (from_kinds(first), from_kinds(second))
   expect sign(a) == integer(a).sign()
-  expect compare(a, b) == integer(a).compare(integer(b))
-  expect compare(a + b, b + b) == integer(a + b).compare(integer(b + b))
+  expect compare_magnitudes(a, b) == integer(a).abs().compare(integer(b).abs())
+  expect compare_magnitudes(a + b, b + b) == integer(a + b).abs().compare(integer(b + b).abs())
 }
 
-expect compare([F32(-500_000), 1.0], [F32(500_000)]) == 0
+expect compare_magnitudes([F32(-500_000), 1.0], [F32(500_000)]) == 0
 
 test "sums and multiples match the library's" (
   first: List<Kind>,

@@ -67,6 +67,27 @@ pub fn Factor.times(self, other: Span, edit space: [Cell]) -> Number {
   @times_modulo(other, edit space)
 }
 
+// Returns self * other - target * base^shift, which has to fit the shape with two pieces to spare.
+// So the product may wrap around, and only needs half of the usual size. The residue confirms that.
+pub fn Factor.excess(self, other: Span, target: Number, shift: Size, edit space: [Cell]) -> Number {
+  if @is_short(other) {
+    return multiply(@span, other, edit space).plus(target, -1, shift)
+  }
+
+  expected =
+    @span.residue.times(other.residue).plus(target.residue.times(Residue(-1)).shifted(shift))
+  @checked_product(other, expected, edit space, (edit product) => {
+    var done = 0
+    while done < target.size() {
+      (laps, start) = ((shift + done) / product.size, (shift + done) % product.size)
+      part = target.pieces[done..].first_items(product.size - start)
+      carry = pieces.add(edit product[start..], part, if laps % 2 == 0 { -1 } else { 1 })
+      pieces.wrap_around(edit product, carry)
+      done += part.size
+    }
+  })
+}
+
 // The product of a and b, which hasn't been transformed back yet.
 pub data Started { a: Span, b: Span, spectrum: [Cell] }
 

@@ -54,6 +54,23 @@ test "a sum of two products is right, even if it defeats the quick transform" {
     == remainder(a.pieces) * (remainder(a.pieces) + remainder(b.pieces)) % prime
 }
 
+test "a product wraps around when only its excess over a target is needed" {
+  a = Number.of(
+    each(random_pieces(3, 1), random_pieces(250, 1), List.filled(20_000, F32(max_piece)))
+  )
+  (shift, whole) = (each(0, 100), a.times(a))
+  target = whole.without_lowest(shift)
+  var no_space = List<Cell>()
+  excess = with_factor(
+    a.whole(),
+    Shape.holding(max(a.size(), shift) + 2),
+    edit no_space,
+    (factor, edit rest) => { factor.excess(a.whole(), target, shift, edit rest) },
+  )
+
+  expect integer(excess.pieces) == integer(whole.pieces.first_items(shift))
+}
+
 test "a shared factor suits products of any size" {
   a = Number.of(random_pieces(each(0, 3, 200), 1))
   b = Number.of(random_pieces(each(0, 3, 50, 311, 312, 900), 2))
