@@ -1,19 +1,5 @@
-import big { Integer }
-import ./model { Description }
+import ./model { Description, plain_run }
 import ./samples { to_integer }
-
-// The plain version, a term at a time. It returns the product, the sum and the denominator.
-fn plain_run(series: Series, start: Int, end: Int) -> (Integer, Integer, Integer) {
-  var product = Integer.from_int(1), sum = Integer.from_int(0), denominator = Integer.from_int(1)
-  for n in start..end {
-    below = series.ratio.denominator.at(n)
-    product = product.mul(series.ratio.numerator.at(n))
-    sum = sum.mul(below).add(product.mul(series.weight.at(n)))
-    denominator = denominator.mul(below)
-  }
-
-  (product, sum, denominator)
-}
 
 fn expect_plain_runs(series: Series, start: Int, count: Int) {
   bounds = List.filled_by(width + 1, k => start + count * k / width)

@@ -38,3 +38,16 @@ pub fn plain_sum(series: Series, count: Int) -> (Integer, Integer) {
 
   (sum, denominator)
 }
+
+// Returns the product, the sum and the denominator of the terms from `start` up to `end`.
+pub fn plain_run(series: Series, start: Int, end: Int) -> (Integer, Integer, Integer) {
+  var product = Integer.from_int(1), sum = Integer.from_int(0), denominator = Integer.from_int(1)
+  for n in start..end {
+    below = series.ratio.denominator.at(n)
+    product = product.mul(series.ratio.numerator.at(n))
+    sum = sum.mul(below).add(product.mul(series.weight.at(n)))
+    denominator = denominator.mul(below)
+  }
+
+  (product, sum, denominator)
+}
