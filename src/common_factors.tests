@@ -1,4 +1,3 @@
-import big { Integer }
 import ./model { Coefficient, plain_run }
 import ./samples { to_integer }
 import ./series { Series }

@@ -6,7 +6,8 @@ import ./product { Started, product_size, suits_transform, with_factor }
 import ./transform { Shape }
 
 // A run of terms. Their ratios multiply to product / denominator. Taking the term before the run as
-// 1, they add up to sum / denominator. The fractions aren't reduced, and any part may be negative.
+// 1, they add up to sum / denominator. The fractions may not be in lowest terms, and any part may
+// be negative.
 //
 // Nothing follows the last run of a series, so only its ratio's size matters. It may have that in
 // `log_ratio`, and zero for its product.

@@ -11,7 +11,7 @@ import ./residue { Residue }
 import ./transform { Shape, Steps }
 
 // If both factors are longer than this, some rounding error is likely to pass a half.
-const max_quick_pieces = 4_000_000
+pub const max_quick_pieces = 4_000_000
 
 pub fn multiply(a: Span, b: Span, edit space: [Cell]) -> Number {
   if a.pieces.size < b.pieces.size { return multiply(b, a, edit space) }
@@ -58,7 +58,8 @@ pub inline fn with_factor<R: Owned>(
 pub fn Factor.times(self, other: Span, edit space: [Cell]) -> Number {
   // Starting afresh takes three transforms in place of two, which pays if they're much smaller.
   size = product_size(@span, other)
-  if @is_short(other)
+  if @spectrum.is_empty()
+      or @is_short(other)
       or size > @shape.size()
       or 3 * Shape.holding(size).size() < 2 * @shape.size() {
     return multiply(@span, other, edit space)

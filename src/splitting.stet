@@ -3,11 +3,13 @@
 import parallel
 import ./batch { Terms }
 import ./cells { Cell }
+import ./common_factors { CommonFactors }
 import ./gauge { Gauge }
 import ./merging { Run, merged, spectra }
 import ./number { Number }
 import ./pieces { digits_per_piece }
 import ./product
+import ./reduction { Reduction }
 import ./series { Series }
 import ./transform { Shape }
 
@@ -51,6 +53,7 @@ type Tree {
   first: Run,
   terms: Terms,
   later_terms: Int,
+  reductions: List<Reduction>,
   // About how many pieces the longest number has, at each depth down to the leaves.
   sizes: List<Int>,
 }
@@ -66,7 +69,14 @@ fn Tree.new(series: Series, count: Int) -> Tree {
     if depth >= batch.levels and size <= max_lane_pieces { break }
   }
 
-  Tree { first, terms: Terms(series), later_terms, sizes }
+  reductions = reduction.plan(CommonFactors(series.ratio), later_terms, sizes)
+  for done in reductions {
+    for depth in 0..done.depth {
+      sizes[depth] -= max(done.divisor.size() - 1, 0) << (done.depth - depth)
+    }
+  }
+
+  Tree { first, terms: Terms(series), later_terms, reductions, sizes }
 }
 
 // Estimates how long a run's numbers are.
@@ -157,5 +167,10 @@ fn Tree.joined(
   take right: Run,
   edit space: [Cell],
 ) -> Run {
-  merged(left, right, is_last: index + 1 == 1 << depth, edit space)
+  var run = merged(left, right, is_last: index + 1 == 1 << depth, edit space)
+  if @reductions.first_where(r => r.depth == depth) is some(planned) {
+    planned.apply(edit run, edit space)
+  }
+
+  run
 }

@@ -39,3 +39,13 @@ test "the last run knows its ratio's size without its product" {
 // 1 + 1 + 1/2 + 1/6
 expect run_of(Series.known("1/n"), 4)
   == Run { product: Number(1), sum: Number(16), denominator: Number(6) }
+
+test "runs that are divided by their common factors give the same fraction" {
+  series = each(
+    Series.known("-n^5/(32(2n+1)^5)", first: "-1/64", weight: "205n^2+250n+77"),
+    Series.known("(2n-1999)n^11/(2(2n-2001)(n+1)^11)"),
+  )
+
+  expect not Tree(series, 1_500).reductions.is_empty()
+  expect matches_plain_sum(series, 1_500)
+}

@@ -1,0 +1,16 @@
+import ./piece_samples { integer, random_pieces }
+
+test "a multiple of any length is divided exactly" {
+  divisor = Number.of(random_pieces(each(1, 90), 1)).abs()
+  quotient = Number.of(random_pieces(each(0, 1, 60, 290, 297, 298, 400), each(2, 3)))
+  var no_space = List<Cell>()
+  found = Reduction(1, divisor, 300).quotient(quotient.times(divisor), edit no_space)
+  expect integer(found.pieces) == integer(quotient.pieces)
+}
+
+test "reductions are only planned where they save enough" {
+  sizes = List.filled_by(14, depth => F64(1 << (20 - depth)))
+  expect best_depths(sizes, sizes.map(_ => 0.0)).is_empty()
+  expect best_depths(sizes, sizes.map(size => size / 100.0)).is_empty()
+  expect best_depths(sizes, sizes.map(size => size / 2.0)) == [12]
+}
