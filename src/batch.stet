@@ -1,5 +1,6 @@
 // Sums 32 short runs of terms side by side, one in each lane. Their numbers are too small to fill
 // a vector by themselves, but their trees all have the same shape.
+import ./cells { Row, lanes }
 import ./merging { Run }
 import ./number { Number }
 import ./pieces { split }
@@ -132,8 +133,9 @@ inline fn multiply(a: [Lanes], b: [Lanes], edit columns: Numbers) {
 simd fn add_product(a: [Lanes], b: [Lanes], edit columns: Numbers) {
   while columns.size < a.size + b.size - 1 { columns.push(zeros) }
   (short, long) = if a.size <= b.size { (a, b) } else { (b, a) }
-  for i in 0..short.size - 2 by 3 { add_rows<3>(short[i..], long, edit columns[i..]) }
-  done = short.size / 3 * 3
+  for i in 0..short.size - 3 by 4 { add_rows<4>(short[i..], long, edit columns[i..]) }
+  done = short.size / 4 * 4
+  if short.size - done == 3 { add_rows<3>(short[done..], long, edit columns[done..]) }
   if short.size - done == 2 { add_rows<2>(short[done..], long, edit columns[done..]) }
   if short.size - done == 1 { add_rows<1>(short[done..], long, edit columns[done..]) }
 }
@@ -142,20 +144,38 @@ simd fn add_product(a: [Lanes], b: [Lanes], edit columns: Numbers) {
 inline fn add_rows<count>(short: [Lanes], long: [Lanes], edit columns: [Lanes]) {
   require short.size >= count, columns.size >= long.size + count - 1
 
-  var factors = [zeros; count], open = [zeros; count]
-  for i in 0..count { factors[i] = short[i] }
-  for i in 1..count { open[i] = columns[i - 1] }
-  for j, piece in long {
-    for i in 1..count { open[i - 1] = open[i] }
-    open[count - 1] = columns[j + count - 1]
-    for i in 0..count {
-      for k in 0..width { open[i][k] = factors[i][k].mul_add(piece[k], open[i][k]) }
+  for start in 0..width by 2 * lanes {
+    var factors = [[0.0; lanes]; 2 * count], open = [[0.0; lanes]; 2 * count]
+    for i in 0..2 * count { factors[i] = row(short[i / 2], start, i % 2) }
+    for i in 2..2 * count { open[i] = row(columns[i / 2 - 1], start, i % 2) }
+    for j, piece in long {
+      for i in 2..2 * count { open[i - 2] = open[i] }
+      for half in 0..2 {
+        open[2 * count - 2 + half] = row(columns[j + count - 1], start, half)
+      }
+
+      for i in 0..2 * count {
+        x = row(piece, start, i % 2)
+        for k in 0..lanes { open[i][k] = factors[i][k].mul_add(x[k], open[i][k]) }
+      }
+
+      for half in 0..2 {
+        for k in 0..lanes { columns[j][start + half * lanes + k] = open[half][k] }
+      }
     }
 
-    columns[j] = open[0]
+    for i in 2..2 * count {
+      for k in 0..lanes {
+        columns[long.size + i / 2 - 1][start + i % 2 * lanes + k] = open[i][k]
+      }
+    }
   }
+}
 
-  for i in 1..count { columns[long.size + i - 1] = open[i] }
+inline fn row(piece: Lanes, start: Int, half: Int) -> Row {
+  var part = [0.0; lanes]
+  for k in 0..lanes { part[k] = piece[start + half * lanes + k] }
+  part
 }
 
 // Turns columns into pieces, as many as the longest lane needs.

@@ -11,7 +11,11 @@ import ./cells { Cell, Row, fixed_powers, lanes, root_powers, transposed, zero }
 
 // These were found by timing, and count cells.
 const min_parallel_cells = 1 << 10
-const strip_cells = 1 << 7
+const strip_cells = 1 << 9
+const min_uncached_stride = 1 << 9
+const prefetch_distance = 4
+
+type Count = Int where 0 <= it < 1 << 48
 
 // A transform of `run << levels` cells.
 pub type Shape { run: Int, levels: Int } where 1 <= run <= 7 and 3 <= levels <= 40
@@ -57,7 +61,7 @@ pub fn Shape.transform(self, coefficients: [F32], steps: Steps, edit block: [Cel
 const first_angle = 0.25
 
 // Coefficients that go on as zeros, and where the imaginary parts start among them.
-type Source { coefficients: [F32], last_row: Row, half: Int }
+type Source { coefficients: [F32], last_row: Row, half: Count }
 
 fn Source.new(coefficients: [F32], half: Int) -> Source {
   var last_row = [0.0; lanes]
@@ -65,7 +69,7 @@ fn Source.new(coefficients: [F32], half: Int) -> Source {
   Source { coefficients, last_row, half }
 }
 
-inline fn Source.row(self, at: Int) -> Row {
+inline fn Source.row(self, at: Size) -> Row {
   var row = [0.0; lanes]
   if at <= @coefficients.size - lanes {
     part = @coefficients[at..at + lanes]
@@ -77,7 +81,7 @@ inline fn Source.row(self, at: Int) -> Row {
   row
 }
 
-inline fn Source.cell(self, index: Int) -> Cell {
+inline fn Source.cell(self, index: Size) -> Cell {
   Cell { re: @row(lanes * index), im: @row(lanes * index + @half) }
 }
 
@@ -201,8 +205,8 @@ fn Pass.run_in_strips(
 simd fn Pass.run_strip(
   self,
   angle: F64,
-  start: Int,
-  stride: Int,
+  start: Count,
+  stride: Count,
   edit a: [Cell],
   edit b: [Cell],
   edit c: [Cell],
@@ -216,23 +220,30 @@ simd fn Pass.run_strip(
   require f.size == a.size, g.size == a.size, h.size == a.size
 
   powers = root_powers(angle)
-  match self {
-    :load(source) => for i in 0..a.size {
-      x = split(j => source.cell(start + i + j * stride), j => powers.spread(j))
-      (a[i], b[i], c[i], d[i], e[i], f[i], g[i], h[i]) =
-        (x[0], x[1], x[2], x[3], x[4], x[5], x[6], x[7])
+  for i in 0..a.size {
+    if stride >= min_uncached_stride {
+      ahead = i + prefetch_distance
+      a.prefetch(ahead)
+      b.prefetch(ahead)
+      c.prefetch(ahead)
+      d.prefetch(ahead)
+      e.prefetch(ahead)
+      f.prefetch(ahead)
+      g.prefetch(ahead)
+      h.prefetch(ahead)
     }
-    :forward => for i in 0..a.size {
-      y = [a[i], b[i], c[i], d[i], e[i], f[i], g[i], h[i]]
-      x = split(j => y[j], j => powers.spread(j))
-      (a[i], b[i], c[i], d[i], e[i], f[i], g[i], h[i]) =
-        (x[0], x[1], x[2], x[3], x[4], x[5], x[6], x[7])
+
+    x = match self {
+      :load(source) => split(j => source.cell(start + i + j * stride), j => powers.spread(j))
+      :forward => {
+        y = [a[i], b[i], c[i], d[i], e[i], f[i], g[i], h[i]]
+        split(j => y[j], j => powers.spread(j))
+      }
+      :backward => joined([a[i], b[i], c[i], d[i], e[i], f[i], g[i], h[i]], j => powers.spread(j))
     }
-    :backward => for i in 0..a.size {
-      x = joined([a[i], b[i], c[i], d[i], e[i], f[i], g[i], h[i]], j => powers.spread(j))
-      (a[i], b[i], c[i], d[i], e[i], f[i], g[i], h[i]) =
-        (x[0], x[1], x[2], x[3], x[4], x[5], x[6], x[7])
-    }
+
+    (a[i], b[i], c[i], d[i], e[i], f[i], g[i], h[i]) =
+      (x[0], x[1], x[2], x[3], x[4], x[5], x[6], x[7])
   }
 }
 
@@ -303,11 +314,13 @@ simd fn finish_runs<run>(steps: Steps, edit block: [Cell], start: Int, angle: F6
   for j in 1..8 { powers[j] = fixed_powers(j).times(inner.spread(j)) }
 
   for i in 0..run {
+    prefetch(steps.factor, start + 8 * i)
     x = transposed(split(j => block[i + run * j], j => outer.spread(j)))
     for j in 0..8 { block[i + run * j] = x[j] }
   }
 
   for i in 0..run {
+    prefetch(steps.addend, start + 8 * i)
     x = split(j => block[place<run>(i + run * j)], j => powers[j])
     for j in 0..8 { block[place<run>(i + run * j)] = x[j] }
   }
@@ -334,6 +347,12 @@ simd fn finish_runs<run>(steps: Steps, edit block: [Cell], start: Int, angle: F6
     y = joined(transposed(x), j => outer.spread(j))
     for j in 0..8 { block[i + run * j] = y[j] }
   }
+}
+
+// Another spectrum is seldom in a cache, so eight of its cells are fetched while others are split.
+inline fn prefetch(spectrum: [Cell], start: Int) {
+  if spectrum.is_empty() { return }
+  for i in 0..8 { spectrum.prefetch(start + i) }
 }
 
 // Where the swap leaves a coefficient.
