@@ -54,28 +54,37 @@ fn straddles_boundary(digits: [u8], kept: Size) -> Bool {
 pub fn settled(expansion: Expansion, places: Size) -> Text? {
   require places <= expansion.places
 
-  digits = expansion.units.digits(width: expansion.places + 1)
-  kept = digits.size - (expansion.places - places)
-  if not expansion.is_exact and straddles_boundary(digits, kept) { return none }
-  written(expansion.is_negative, digits[..kept], places)
+  var text = written(expansion.is_negative, expansion.units, expansion.places)
+  if not expansion.is_exact and straddles_boundary(text.last_items(expansion.places), places) {
+    return none
+  }
+
+  text.truncate(text.size - (expansion.places - places))
+  finished(text)
 }
 
 // Returns the boundary that an unsettled expansion straddles, with no trailing zeros. The constant
 // is within 10^-(expansion.places - 1) of it.
 pub fn nearby_boundary(expansion: Expansion, places: Size) -> Text {
   boundary = expansion.units.plus(Number(1)).shifted(places - expansion.places)
-  digits = boundary.digits(width: places + 1)
-  var zeros = 0
-  while zeros < places and digits[digits.size - 1 - zeros] == '0' { zeros += 1 }
-  written(
-    expansion.is_negative and not boundary.is_zero(),
-    digits[..digits.size - zeros],
-    places - zeros,
-  )
+  var text = written(expansion.is_negative and not boundary.is_zero(), boundary, places)
+  while text.last() == '0' { _ = text.pop() }
+  finished(text)
 }
 
-fn written(is_negative: Bool, digits: Str, places: Size) -> Text {
-  sign = if is_negative { "-" } else { "" }
-  point = digits.size - places
-  if places == 0 { "{sign}{digits}" } else { "{sign}{digits[..point]}.{digits[point..]}" }
+// Always has a point. The digits are written where they'll stay, except those in front of it.
+fn written(is_negative: Bool, units: Number, places: Size) -> List<u8> {
+  start = Int(is_negative)
+  whole_digits = max(units.digit_count() - places, 1)
+  var text = List<u8>.filled(start + whole_digits + 1 + places, 0)
+  units.write_digits(edit text[start + 1..])
+  text.copy_items(start + 1, start, whole_digits)
+  text[start + whole_digits] = '.'
+  if is_negative { text[0] = '-' }
+  text
+}
+
+fn finished(take text: List<u8>) -> Text {
+  if text.last() == '.' { _ = text.pop() }
+  text.into_text() else panic("digits are text")
 }

@@ -81,7 +81,8 @@ fn run(options: Options) {
   var stages = Stages.start()
   guard = Guard { most: options.max_extra_digits }
   text = constant.compute(chosen, options.digits, guard, edit stages)
-  io.write_stdout(text + "\n")
+  io.write_stdout(text)
+  io.write_stdout("\n")
   if not options.quiet { io.print_error(report(stages.finished)) }
 }
 

@@ -130,8 +130,9 @@ pub fn Number.write_digits(self, edit digits: [u8]) {
   })
 }
 
-const three_digits: List<u64> = List.filled_by(1_000, n => {
-  u64(n / 100 + n / 10 % 10 * 0x100 + n % 10 * 0x1_0000 + 0x30_3030)
+// The text of each number below 1,000, with its first digit in the lowest byte.
+const three_digits: List<u32> = List.filled_by(1_000, n => {
+  u32(n / 100 + n / 10 % 10 * 0x100 + n % 10 * 0x1_0000 + 0x30_3030)
 })
 
 fn write_groups(list: [Piece], sign: Int, take loan: Int, edit digits: [u8]) {
@@ -140,8 +141,10 @@ fn write_groups(list: [Piece], sign: Int, take loan: Int, edit digits: [u8]) {
     signed = sign * pieces.value(list.get(i) else 0.0) - loan
     loan = Int(signed < 0)
     group = u32(signed + loan * base)
-    bytes = (three_digits[group / 1_000] | (three_digits[group % 1_000] << 24)).le_bytes()
-    digits.chunk(count - 1 - i, digits_per_piece).copy_from(bytes[..digits_per_piece])
+    (high, low) = (three_digits[group / 1_000], three_digits[group % 1_000])
+    edit text = digits.chunk(count - 1 - i, digits_per_piece)
+    text.store_le32(0, high | (low <<% 24))
+    text.store_le16(4, u16.wrap(low >> 8))
   }
 }
 

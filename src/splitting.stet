@@ -14,7 +14,7 @@ import ./series { Series }
 import ./transform { Shape }
 
 // Runs of up to this many pieces are summed side by side. It was found by timing.
-const max_lane_pieces = 190
+const max_lane_pieces = 230
 
 // Sharing out runs down to this depth keeps the cores evenly busy.
 const max_parallel_depth = 6

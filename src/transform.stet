@@ -10,7 +10,7 @@ import parallel
 import ./cells { Cell, Row, fixed_powers, lanes, root_powers, transposed, zero }
 
 // These were found by timing, and count cells.
-const min_parallel_cells = 1 << 10
+const min_parallel_cells = 1 << 12
 const strip_cells = 1 << 9
 const min_uncached_stride = 1 << 9
 const prefetch_distance = 4
