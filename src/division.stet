@@ -42,7 +42,7 @@ pub fn floor_quotient(
       // What's left to divide is how far `high` overshoots, so its quotient is subtracted.
       low = by_inverse.estimate(dividend, low_size, edit work)
       dividend = by_divisor.excess(low.whole(), dividend, low_size, edit work)
-      corrected(Number(0).plus(high, shift: low_size).minus(low), dividend, divisor)
+      corrected(high.raised(low_size).minus(low), dividend, divisor)
     })
   })
 }
@@ -90,7 +90,7 @@ pub fn reciprocal(divisor: Number, precision: Int, edit space: [Cell]) -> Number
     factor.times(top, edit work).without_lowest(one + half - precision - dropped)
   })
 
-  Number(0).plus(rough, shift: precision - half).minus(step)
+  rough.raised(precision - half).minus(step)
 }
 
 // Long division of a power of the base, a piece at a time.

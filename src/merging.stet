@@ -2,7 +2,9 @@
 import ./cells { Cell }
 import ./number { Number }
 import ./pieces
-import ./product { Started, product_size, suits_transform, with_factor }
+import ./product {
+  Started, column_height, max_column_height, product_size, suits_transform, with_factor,
+}
 import ./transform { Shape }
 
 // A run of terms. Their ratios multiply to product / denominator. Taking the term before the run as
@@ -29,9 +31,11 @@ pub fn merged(take left: Run, take right: Run, is_last: Bool, edit space: [Cell]
     max(product_size(left.sum.whole(), below), product_size(left.denominator.whole(), below))
   above_size = product_size(above, right.sum.whole())
   shape = Shape.holding(max(below_size, above_size))
+  height =
+    column_height(left.sum.whole(), below, shape) + column_height(above, right.sum.whole(), shape)
   is_balanced =
     3 * above_size > 2 * below_size and suits_transform(above) and suits_transform(below)
-  run = if is_balanced and space.size >= spectra * shape.cells() {
+  run = if is_balanced and height <= max_column_height and space.size >= spectra * shape.cells() {
     in_one_shape(left, right, shape, edit space)
   } else {
     in_two_shapes(left, right, Shape.holding(below_size), Shape.holding(above_size), edit space)
@@ -48,14 +52,15 @@ fn in_one_shape(left: Run, right: Run, shape: Shape, edit space: [Cell]) -> Run 
       below.times(left.denominator.whole(), edit work)
     })
 
-    with_factor(left.product.whole(), shape, edit rest, (above, edit work) => {
+    (sum, product) = with_factor(left.product.whole(), shape, edit rest, (above, edit work) => {
       started = Started { a: left.sum.whole(), b: right.denominator.whole(), spectrum: held }
-      Run {
-        sum: above.times_plus(right.sum.whole(), started, edit work),
-        product: above.times(right.product.whole(), edit work),
-        denominator,
-      }
+      (
+        above.times_plus(right.sum.whole(), started, edit work),
+        above.times(right.product.whole(), edit work),
+      )
     })
+
+    Run { product, sum, denominator }
   })
 }
 
@@ -79,8 +84,7 @@ fn in_two_shapes(
     })
   }
 
-  left.product = take right.product
-  right.product = Number(0)
+  left.product = replace(edit right.product, Number(0))
   with_factor(right.denominator.whole(), below_shape, edit space, (below, edit work) => {
     left.sum = below.times(left.sum.whole(), edit work)
     left.sum = left.sum.plus(replace(edit right.sum, Number(0)), factor)

@@ -62,14 +62,7 @@ pub fn Number.leading(self, count: Size) -> Span {
 // Divides by base^count, to within 0.52.
 pub fn Number.without_lowest(self, count: Size) -> Number {
   kept = @pieces[min(count, @size())..]
-  if kept.size < 2 * chunk_size { return Number.of(copy kept) }
-
-  var list = List<Piece>.filled(kept.size, 0.0)
-  list.parallel_chunks(
-    chunk_size,
-    (start, edit chunk) => chunk.copy_from(kept[start..start + chunk.size]),
-  )
-  Number.of(list)
+  Number.of(if kept.size < 8 * chunk_size { copy kept } else { parallel.map(kept, piece => piece) })
 }
 
 // The magnitude is less than 10^result, and unless it's zero, at least a tenth of that.
@@ -157,6 +150,14 @@ pub fn Number.compare_magnitudes(self, other: Number) -> Int {
   pieces.compare_magnitudes(@pieces, other.pieces)
 }
 
+// Multiplies by base^shift, and leaves room for a carry.
+pub fn Number.raised(self, shift: Size) -> Number {
+  var list = pieces.zeros(shift + @size() + 1)
+  list[shift..][..@size()].copy_from(@pieces)
+  list.truncate(if @is_zero() { 0 } else { list.size - 1 })
+  Number { pieces: list, residue: @residue.shifted(shift) }
+}
+
 // Adds factor * other * base^shift. The factor is at most a million in magnitude.
 pub fn Number.plus(take self, other: Number, factor: Int = 1, shift: Size = 0) -> Number {
   @pieces.grow_to(max(@size(), shift + other.size()), 0.0)
@@ -194,7 +195,7 @@ pub fn Number.times(self, other: Number) -> Number {
 pub fn Number.shifted(take self, places: Int) -> Number {
   count = places.floor_div(digits_per_piece)
   scaled = @scaled(10.pow(places.floor_mod(digits_per_piece)))
-  if count >= 0 { return Number(0).plus(scaled, shift: count) }
+  if count >= 0 { return scaled.raised(count) }
 
   sign = pieces.sign(scaled.pieces)
   was_rounded_away = pieces.sign(scaled.pieces.first_items(-count)) == -sign

@@ -27,6 +27,11 @@ pub inline fn split(column: F64) -> (F64, F64) {
   (carry, carry.mul_add(-F64(base), column))
 }
 
+// Clearing a long list takes a while, so the cores share it.
+pub fn zeros(size: Int) -> List<Piece> {
+  if size < 8 * chunk_size { List.filled(size, 0.0) } else { parallel.filled_by(size, _ => F32(0)) }
+}
+
 // Leaves out the zeros at the top.
 pub fn significant(pieces: [Piece]) -> [Piece] {
   pieces[..(pieces.find_last_where(piece => piece != 0.0) else -1) + 1]
@@ -158,21 +163,38 @@ simd fn scale_chunk(edit pieces: [Piece], factor: F64) -> F64 {
   rewrite(edit pieces, (piece, _) => F64(piece) * factor)
 }
 
-// Rounds the coefficients that a transform has left, and returns their pieces modulo base^size + 1.
-pub fn from_coefficients(block: [Cell], scale: F64) -> List<Piece> {
+// Rounds the coefficients that a transform has left, and returns their pieces modulo
+// base^(2 * half) + 1. If only the lowest `size` aren't zero, it may leave out the others.
+pub fn from_coefficients(block: [Cell], scale: F64, size: Int) -> List<Piece> {
   half = lanes * block.size
-  var pieces = List<Piece>.filled(2 * half, 0.0)
+  var pieces = zeros(size.clamp(half, 2 * half).round_up(lanes))
+  paired = pieces.size - half
   carry = pieces.edit_split(half, (edit low, edit high) => {
-    (middle, top) = round_halves(block, scale, edit low, edit high)
-    top + ripple(edit high, middle)
+    (inner, top) = round_pairs(block[..paired / lanes], scale, edit low[..paired], edit high)
+    middle = by_chunks(edit low[paired..], (start, edit chunk) => {
+      round_reals(block[(paired + start) / lanes..], scale, edit chunk)
+    })
+
+    top + ripple(edit high, middle + ripple(edit low[paired..], inner))
   })
 
   wrap_around(edit pieces, carry)
   pieces
 }
 
-fn round_halves(block: [Cell], scale: F64, edit low: [Piece], edit high: [Piece]) -> (F64, F64) {
-  if low.size < chunk_size { return round_chunks(block, scale, edit low, edit high) }
+simd fn round_reals(block: [Cell], scale: F64, edit pieces: [Piece]) -> F64 {
+  var carries = Carries {}
+  for i, cell in block[..pieces.size / lanes] {
+    rounded = cells.by_lane(k => (nearest(cell.re[k], scale), 0.0))
+    carries.write(rounded.re, edit pieces.chunk(i, lanes))
+  }
+
+  carries.out()
+}
+
+// The real and the imaginary parts are done together, so that the cells are only fetched once.
+fn round_pairs(block: [Cell], scale: F64, edit low: [Piece], edit high: [Piece]) -> (F64, F64) {
+  if low.size < 2 * chunk_size { return round_chunks(block, scale, edit low, edit high) }
 
   size = chunk_size / 4
   count = low.size.ceil_div(size)
@@ -218,7 +240,7 @@ const stretch = 4 * group
 pub fn short_product(long: [Piece], short: [Piece]) -> List<Piece> {
   require short.size <= max_short
 
-  var product = List<Piece>.filled((long.size + short.size + 1).round_up(group), 0.0)
+  var product = zeros((long.size + short.size + 1).round_up(group))
   carry =
     by_chunks(edit product, (start, edit chunk) => sum_columns(long, short, start, edit chunk))
   if carry != 0.0 { panic("a product has more pieces than its factors") }

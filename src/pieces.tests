@@ -68,5 +68,19 @@ test "coefficients are rounded and carried, with the top one wrapped around" {
   expected = integer([F32(0), 5.0])
     .add_int(1_234_567_890_123 * base)
     .add(integer(with_room([], 8) + [F32(3)]))
-  expect integer(from_coefficients(block, 0.5)) == expected
+  expect integer(from_coefficients(block, 0.5, 2 * lanes * block.size)) == expected
+}
+
+test "leaving out the zeros at the top changes nothing else" {
+  var block = List.filled(each(3, 5_000, 9_000), cells.zero)
+  half = lanes * block.size
+  size = each(half - 5, half + 9, 2 * half - 20)
+  for i, piece in random_pieces(size - 2, 1) {
+    edit cell = block[i % half / lanes]
+    edit row = if i < half { cell.re } else { cell.im }
+    row[i % lanes] = F64(piece) * 999_999.0
+  }
+
+  expect remainder(from_coefficients(block, 1.0, size))
+    == remainder(random_pieces(size - 2, 1)) * 999_999 % prime
 }

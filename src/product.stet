@@ -10,15 +10,16 @@ import ./pieces { Piece, max_short }
 import ./residue { Residue }
 import ./transform { Shape, Steps }
 
-// If both factors are longer than this, some rounding error is likely to pass a half.
-pub const max_quick_pieces = 4_000_000
+// The rounding errors grow with how many products of pieces a column adds up. Beyond this many on
+// average, one of them is likely to pass a half.
+pub const max_column_height = 2_300_000
 
 pub fn multiply(a: Span, b: Span, edit space: [Cell]) -> Number {
   if a.pieces.size < b.pieces.size { return multiply(b, a, edit space) }
   if b.pieces.size <= max_short { return Number.of(pieces.short_product(a.pieces, b.pieces)) }
 
   shape = Shape.holding(product_size(a, b))
-  with_factor(b, shape, edit space, (factor, edit rest) => factor.times_modulo(a, edit rest))
+  with_factor(b, shape, edit space, (factor, edit rest) => factor.whole_product(a, edit rest))
 }
 
 // This leaves room for the carries of a sum of two products.
@@ -36,10 +37,14 @@ inline fn with_room<R: Owned>(edit space: [Cell], size: Int, f: fn(edit [Cell]) 
   f(edit if space.size < size { own[..] } else { space[..] })
 }
 
-// A number that several products share, and its spectrum, unless a transform doesn't suit it.
+// A number that several products share, and its spectrum, unless it's too short for a transform.
 pub data Factor { span: Span, shape: Shape, spectrum: [Cell] }
 
-pub fn suits_transform(span: Span) -> Bool { max_short < span.pieces.size <= max_quick_pieces }
+pub fn suits_transform(span: Span) -> Bool { span.pieces.size > max_short }
+
+pub fn column_height(a: Span, b: Span, shape: Shape) -> Int {
+  a.pieces.size * b.pieces.size / shape.size()
+}
 
 // Passes the factor to `f`, along with the space that's left.
 pub inline fn with_factor<R: Owned>(
@@ -65,7 +70,7 @@ pub fn Factor.times(self, other: Span, edit space: [Cell]) -> Number {
     return multiply(@span, other, edit space)
   }
 
-  @times_modulo(other, edit space)
+  @whole_product(other, edit space)
 }
 
 // Returns self * other - target * base^shift, which has to fit the shape with two pieces to spare.
@@ -77,7 +82,7 @@ pub fn Factor.excess(self, other: Span, target: Number, shift: Size, edit space:
 
   expected =
     @span.residue.times(other.residue).plus(target.residue.times(Residue(-1)).shifted(shift))
-  @checked_product(other, expected, edit space, (edit product) => {
+  @checked_product(other, @shape.size(), expected, edit space, (edit product) => {
     var done = 0
     while done < target.size() {
       (laps, start) = ((shift + done) / product.size, (shift + done) % product.size)
@@ -103,7 +108,8 @@ pub fn Factor.times_plus(self, other: Span, started: Started, edit space: [Cell]
   require not @spectrum.is_empty(), product_size(@span, other) <= @shape.size()
 
   steps = Steps { factor: @spectrum, addend: started.spectrum }
-  sum = Number.of(rounded(@shape, other.pieces, steps, edit space))
+  size = max(product_size(@span, other), product_size(started.a, started.b))
+  sum = Number.of(rounded(@shape, other.pieces, steps, size, edit space))
   expected = @span.residue.times(other.residue).plus(started.a.residue.times(started.b.residue))
   if sum.residue == expected { return sum }
   @times(other, edit space).plus(multiply(started.a, started.b, edit space))
@@ -113,63 +119,78 @@ fn Factor.is_short(self, other: Span) -> Bool {
   min(@span.pieces.size, other.pieces.size) <= max_short
 }
 
-fn Factor.times_modulo(self, other: Span, edit space: [Cell]) -> Number {
-  @checked_product(other, @span.residue.times(other.residue), edit space, (edit _) => {})
+fn Factor.whole_product(self, other: Span, edit space: [Cell]) -> Number {
+  expected = @span.residue.times(other.residue)
+  @checked_product(other, product_size(@span, other), expected, edit space, (edit _) => {})
 }
 
-// Multiplies modulo base^size + 1, and lets `adjust` change the pieces. The result has to have the
-// expected residue.
+// Finds the lowest `size` pieces of the product modulo base^shape.size() + 1, and lets `adjust`
+// change them. It cuts the pieces of neither factor, then one, then both, until the residue is
+// right.
 fn Factor.checked_product(
   self,
   other: Span,
+  size: Int,
   expected: Residue,
   edit space: [Cell],
   adjust: fn(edit [Piece]),
 ) -> Number {
-  if not @spectrum.is_empty() {
-    var proposed = rounded(@shape, other.pieces, Steps { factor: @spectrum }, edit space)
+  for cuts in Int(column_height(@span, other, @shape) > max_column_height)..=2 {
+    var proposed = match cuts {
+      0 => rounded(@shape, other.pieces, Steps { factor: @spectrum }, size, edit space)
+      1 => with_one_cut(@shape, @spectrum, other.pieces, edit space)
+      else => with_both_cut(@shape, @span.pieces, other.pieces, edit space)
+    }
+
     adjust(edit proposed)
     product = Number.of(proposed)
     if product.residue == expected { return product }
   }
 
-  var redone = cautious_product(@shape, @span.pieces, other.pieces, edit space)
-  adjust(edit redone)
-  product = Number.of(redone)
-  if product.residue != expected { panic("a product has the wrong residue") }
-  product
+  panic("a product has the wrong residue")
 }
 
-fn rounded(shape: Shape, list: [Piece], steps: Steps, edit space: [Cell]) -> List<Piece> {
+fn rounded(
+  shape: Shape,
+  list: [Piece],
+  steps: Steps,
+  size: Int,
+  edit space: [Cell],
+) -> List<Piece> {
   with_room(edit space, shape.cells(), (edit room) => {
     edit block = room[..shape.cells()]
     shape.transform(list, Steps { ..steps, goes_back: true }, edit block)
-    pieces.from_coefficients(block, shape.scale())
+    pieces.from_coefficients(block, shape.scale(), size)
   })
 }
 
-// Cuts each piece into two of three digits, which makes the rounding errors a million times
-// smaller. That's enough for any pieces, up to several billion digits.
-fn cautious_product(shape: Shape, a: [Piece], b: [Piece], edit space: [Cell]) -> List<Piece> {
-  var total = List<Piece>.filled(shape.size(), 0.0)
-  with_room(edit space, shape.cells(), (edit room) => {
-    room.edit_split(shape.cells(), (edit spectrum, edit rest) => {
-      for a_weight in [1, 1_000] {
-        shape.transform(three_digits(a, a_weight), Steps {}, edit spectrum)
-        for b_weight in [1, 1_000] {
-          part = rounded(shape, three_digits(b, b_weight), Steps { factor: spectrum }, edit rest)
-          pieces.wrap_around(edit total, pieces.add(edit total, part, a_weight * b_weight))
-        }
-      }
-    })
-  })
+// Cutting a factor's pieces into two of three digits makes the errors a thousand times smaller.
+fn with_one_cut(shape: Shape, spectrum: [Cell], list: [Piece], edit space: [Cell]) -> List<Piece> {
+  by_cutting(
+    list,
+    half => rounded(shape, half, Steps { factor: spectrum }, shape.size(), edit space),
+  )
+}
 
+// This is enough for any pieces, up to several billion digits.
+fn with_both_cut(shape: Shape, a: [Piece], b: [Piece], edit space: [Cell]) -> List<Piece> {
+  var spectrum = List.filled(shape.cells(), cells.zero)
+  by_cutting(a, half => {
+    shape.transform(half, Steps {}, edit spectrum)
+    with_one_cut(shape, spectrum, b, edit space)
+  })
+}
+
+fn by_cutting(list: [Piece], multiplied: fn([Piece]) -> List<Piece>) -> List<Piece> {
+  var total = multiplied(three_digits(list, 1))
+  thousands = multiplied(three_digits(list, 1_000))
+  pieces.wrap_around(edit total, pieces.add(edit total, thousands, 1_000))
   total
 }
 
 // Returns each piece's units if the weight is 1, and otherwise its thousands.
 fn three_digits(list: [Piece], weight: Int) -> List<Piece> {
-  var parts = List<Piece>.filled(list.size, 0.0)
+  var parts = pieces.zeros(list.size)
   parts.parallel_chunks(pieces.chunk_size, (start, edit chunk) => {
     copy_three_digits(list[start..start + chunk.size], weight, edit chunk)
   })

@@ -12,8 +12,7 @@ test "every method matches the library's" (first: List<Kind>, second: List<Kind>
   expect integer(product_of(a, b, space)) == expected
 
   var no_space = List<Cell>()
-  expect integer(cautious_product(Shape.holding(a.size + b.size + 1), a, b, edit no_space))
-    == expected
+  expect integer(with_both_cut(Shape.holding(a.size + b.size + 1), a, b, edit no_space)) == expected
 }
 
 test "sizes around the change of method, and around a shape's size" {
@@ -24,7 +23,7 @@ test "sizes around the change of method, and around a shape's size" {
 
 // These sizes reach the passes that cores share.
 test "a large product has the right remainder by an unrelated prime" {
-  size = each(9_000, 17_000)
+  size = each(9_000, 17_000, 36_000)
   (a, b) = (random_pieces(size, 3), random_pieces(size + 1, 4))
   expect remainder(product_of(a, b)) == remainder(a) * remainder(b) % prime
 }
@@ -34,7 +33,7 @@ test "the largest pieces defeat the quick transform, and are multiplied again" {
   shape = Shape.holding(2 * largest.size + 1)
   var space = List.filled(shape.cells(), cells.zero), no_space = List<Cell>()
   shape.transform(largest, Steps {}, edit space)
-  proposed = rounded(shape, largest, Steps { factor: space }, edit no_space)
+  proposed = rounded(shape, largest, Steps { factor: space }, shape.size(), edit no_space)
   expected = remainder(largest) * remainder(largest) % prime
   expect remainder(proposed) != expected
   expect remainder(product_of(largest, largest)) == expected

@@ -7,7 +7,7 @@ import ./division { Reciprocal, estimate_shape, guard_pieces }
 import ./merging { Run }
 import ./number { Number }
 import ./pieces { digits_per_piece }
-import ./product { Factor, max_quick_pieces }
+import ./product { Factor, max_column_height }
 import ./transform { Steps }
 
 // All runs at a depth are divided by one number, so its reciprocal is found and transformed once.
@@ -75,8 +75,8 @@ fn best_depths(sizes: [F64], removed: [F64]) -> List<Int> {
 }
 
 fn transform_cost(size: F64) -> F64 {
-  cautious = if size > 2.0 * F64(max_quick_pieces) { 3.0 } else { 1.0 }
-  cautious * max(size, 128.0) * (max(size, 128.0).log2() - 4.0)
+  repeats = if size > 4.0 * F64(max_column_height) { 2.0 } else { 1.0 }
+  repeats * max(size, 128.0) * (max(size, 128.0).log2() - 4.0)
 }
 
 fn Reduction.new(depth: Int, take divisor: Number, precision: Int) -> Reduction {

@@ -1,4 +1,4 @@
-// Any number stays well within what a multiplication can handle exactly (product.cautious_product).
+// Any number stays well within what a multiplication can handle exactly (product.with_both_cut).
 pub const max_digits = 1_000_000_000
 
 // More terms than this would make a fraction of over `max_digits`, even at one bit each.

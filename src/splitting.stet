@@ -27,7 +27,12 @@ pub fn sum_terms(series: Series, count: Int, edit space: List<Cell>) -> Run {
   if count <= batch.width { return few_terms(series, 0, count, edit space) }
   tree = Tree(series, count)
   product.make_room(edit space, 2 * tree.cells_at(0))
-  tree.run(0, 0, edit space)
+  if tree.is_batch(0) { return tree.batch(0, 0, edit space) }
+
+  // The last merge needs the most memory, so the tree's reciprocals are freed before it.
+  (left, right) = tree.halves(0, 0, edit space)
+  _ = take tree
+  merged(left, right, is_last: true, edit space)
 }
 
 fn few_terms(series: Series, start: Int, end: Int, edit space: [Cell]) -> Run {
@@ -109,25 +114,28 @@ fn Tree.start(self, depth: Int, index: Int) -> Int {
   1 + Int((i128(@later_terms) * index) >> depth)
 }
 
+fn Tree.is_batch(self, depth: Int) -> Bool { depth + batch.levels == @sizes.size - 1 }
+
+fn Tree.run(self, depth: Int, index: Int, edit space: [Cell]) -> Run {
+  if @is_batch(depth) { return @batch(depth, index, edit space) }
+  (left, right) = @halves(depth, index, edit space)
+  @joined(depth, index, left, right, edit space)
+}
+
 // The halves are summed at the same time if each has enough space to itself. Otherwise they take
 // turns, and the cores share each transform.
-fn Tree.run(self, depth: Int, index: Int, edit space: [Cell]) -> Run {
-  if depth + batch.levels == @sizes.size - 1 { return @batch(depth, index, edit space) }
-
+fn Tree.halves(self, depth: Int, index: Int, edit space: [Cell]) -> (Run, Run) {
   (below, first, half) = (depth + 1, 2 * index, space.size / 2)
-  (left, right) = if depth < max_parallel_depth and half >= spectra * @cells_at(below) {
-    space.edit_split(
-      half,
-      (edit low, edit high) => parallel.both_complete(
-        () => @run(below, first, edit low),
-        () => @run(below, first + 1, edit high),
-      ),
-    )
-  } else {
-    (@run(below, first, edit space), @run(below, first + 1, edit space))
+  if depth >= max_parallel_depth or half < spectra * @cells_at(below) {
+    return (@run(below, first, edit space), @run(below, first + 1, edit space))
   }
 
-  @joined(depth, index, left, right, edit space)
+  space.edit_split(half, (edit low, edit high) => {
+    parallel.both_complete(
+      () => @run(below, first, edit low),
+      () => @run(below, first + 1, edit high),
+    )
+  })
 }
 
 fn Tree.batch(self, depth: Int, index: Int, edit space: [Cell]) -> Run {

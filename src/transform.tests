@@ -44,7 +44,7 @@ test "a product is close to the plain one, for every length of run" {
 }
 
 test "a product is close to the plain one, for every mix of passes" {
-  expect matches_plain_product(Shape { run: 2, levels: each(5..11) })
+  expect matches_plain_product(Shape { run: 2, levels: each(5..12) })
 }
 
 test "two products are added before they go back" {
