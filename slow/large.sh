@@ -1,6 +1,6 @@
 #!/bin/sh
 # Checks 100 million places of pi against their published ending, and against a shorter run.
-# It takes about a minute and 2 GB. Run it as: PROGRAM=tmp/main slow/large.sh
+# It takes about ten seconds and 1.2 GB. Run it as: PROGRAM=tmp/main slow/large.sh
 set -eu
 
 folder=$(mktemp -d)

@@ -85,14 +85,7 @@ pub fn Number.log10(self) -> F64 {
   total.abs().log10() + F64((@size() - top.size) * digits_per_piece)
 }
 
-// Returns the digits of the magnitude, with zeros in front if there are fewer than `width`.
-pub fn Number.digits(self, width: Int = 1) -> Text {
-  var digits = List<u8>.filled(max(width, @digit_count()), 0)
-  @write_digits(edit digits)
-  digits.into_text() else panic("digits are text")
-}
-
-// Fills `digits` with the magnitude's lowest digits.
+// Fills `digits` with the magnitude's lowest digits, and zeros in front if it has fewer.
 pub fn Number.write_digits(self, edit digits: [u8]) {
   sign = if @is_negative() { -1 } else { 1 }
   count = digits.size / digits_per_piece

@@ -1,6 +1,6 @@
 import big { Integer }
 import ./piece_samples { Kind, from_kinds, integer, random_pieces }
-import ./samples { Sample, power_of_ten, quotient, to_integer, to_number }
+import ./samples { Sample, digits_of, power_of_ten, quotient, to_integer, to_number }
 
 fn is_exactly(number: Number, value: Integer) -> Bool {
   integer(number.pieces) == value and number == Number.of(number.pieces)
@@ -16,7 +16,7 @@ test "a number's digits read back" (sample: Sample) {
 test "every form of a value has the same digits" (kinds: List<Kind>) {
   number = Number.of(from_kinds(kinds))
   value = integer(number.pieces)
-  expect number.digits() == value.abs().decimal()
+  expect digits_of(number) == value.abs().decimal()
   expect number.digit_count() == value.abs().decimal().trim_prefix("0").size
   expect number.is_negative() == value.negative
 }
@@ -24,8 +24,8 @@ test "every form of a value has the same digits" (kinds: List<Kind>) {
 test "digits borrow across the chunks of different cores" {
   count = 2 * chunk_size + each(0, 1)
   nines = Number(-1).plus(Number(1), shift: count)
-  expect nines.digits() == "9".repeat(6 * count)
-  expect nines.plus(Number(2)).digits() == "1{"0".repeat(6 * count - 1)}1"
+  expect digits_of(nines) == "9".repeat(6 * count)
+  expect digits_of(nines.plus(Number(2))) == "1{"0".repeat(6 * count - 1)}1"
 }
 
 test "machine integers convert exactly" (value: i128) {
@@ -50,5 +50,5 @@ test "a shift multiplies or divides by a power of ten" (sample: Sample, places: 
   expect is_exactly(to_number(value).shifted(-Int(places)), quotient(value, power_of_ten(places)))
 }
 
-expect Number(42).digits(width: 5) == "00042"
-expect Number(0).digits() == "0"
+expect digits_of(Number(42), width: 5) == "00042"
+expect digits_of(Number(0)) == "0"

@@ -24,8 +24,15 @@ pub fn Sample.integer(self) -> Integer {
 
 pub fn to_number(value: Integer) -> Number { Number.from_integer(value) }
 
+// Returns the digits of the magnitude, with zeros in front if there are fewer than `width`.
+pub fn digits_of(value: Number, width: Int = 1) -> Text {
+  var digits = List<u8>.filled(max(width, value.digit_count()), 0)
+  value.write_digits(edit digits)
+  digits.into_text() else panic("digits are text")
+}
+
 pub fn to_integer(value: Number) -> Integer {
-  digits = value.digits()
+  digits = digits_of(value)
   magnitude = Integer.parse_decimal(digits, digits.size) else panic("a Number writes plain digits")
   if value.is_negative() { magnitude.neg() } else { magnitude }
 }

@@ -39,9 +39,26 @@ def term_by_term_e():
     return total
 
 
-def check_constant(scaled, *arguments):
-    expected = written(scaled // 10**SPARE, PLACES)
-    for places in (1, 17, 18, 19, 761, 762, 4_321, 36_864, PLACES):
+def inverse_tanh_ln2(places):
+    """Twice the inverse hyperbolic tangent of a third."""
+    total, power, n = 0, 2 * 10 ** (places + SPARE) // 3, 1
+    while power:
+        total, power, n = total + power // n, power // 9, n + 2
+    return total
+
+
+def apery_zeta3(places):
+    total, term, n = 0, 5 * 10 ** (places + SPARE) // 4, 1
+    while term:
+        total += term if n % 2 else -term
+        term = term * n**3 // ((n + 1) ** 2 * (4 * n + 2))
+        n += 1
+    return total
+
+
+def check_constant(scaled, *arguments, longest=PLACES):
+    expected = written(scaled // 10**SPARE, longest)
+    for places in (1, 17, 18, 19, 761, 762, 4_321, 36_864, longest):
         assert run(places, *arguments) == expected[: places + 2], (arguments, places)
 
 
@@ -65,6 +82,11 @@ def check_random_series(rng):
 check_constant(gauss_legendre_pi(), "pi")
 check_constant(term_by_term_e(), "e")
 check_constant(math.isqrt(2 * ONE * ONE), "series", "--first", "7/5", "--ratio", "(2n-1)/(100n)")
+
+# These two have common factors taken out of their runs.
+check_constant(inverse_tanh_ln2(40_000), "series", "--first", "3/4", "--ratio", "-n/(8n+4)", longest=40_000)
+zeta3 = ("--first", "1/64", "--ratio", "-n^5/(32(2n+1)^5)", "--weight", "205n^2+250n+77")
+check_constant(apery_zeta3(40_000), "series", *zeta3, longest=40_000)
 
 rng = random.Random(1)
 for _ in range(100):
