@@ -1,13 +1,16 @@
 #!/bin/sh
-# Checks millions of places from the built program, $PROGRAM, which reaches the code that cores
-# share. The hashes are from an earlier version, which multiplied exactly, modulo three primes.
+# Checks millions of places, where a transform's rounding errors are at their largest. The hashes
+# are from an earlier version, which multiplied exactly. Run it as: PROGRAM=tmp/main slow/millions.sh
 set -eu
+
+digits=$(mktemp)
+trap 'rm "$digits"' EXIT
 
 expect_hash() {
   expected=$1
   shift
-  "$PROGRAM" "$@" -q > digits
-  [ "$(sha256sum < digits | cut -c 1-32)" = "$expected" ] || { echo "$*: the digits are wrong"; exit 1; }
+  "$PROGRAM" "$@" -q > "$digits"
+  [ "$(sha256sum < "$digits" | cut -c 1-32)" = "$expected" ] || { echo "$*: the digits are wrong"; exit 1; }
 }
 
 expect_hash 63f5ded65c29a835d72ee90559594b54 pi -d 20000000
