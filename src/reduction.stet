@@ -39,10 +39,11 @@ pub fn plan(common: CommonFactors, count: Int, sizes: [Int]) -> List<Reduction> 
   })
 }
 
-// These count transforms of a run's size, and were checked by timing.
+// These count transforms of a run's size. A reduction really takes about 13, but calling it
+// cheaper timed the same, and left smaller fractions.
 const merge_cost = 9.0
-const reduction_cost = 13.0
-const preparation_cost = 40.0
+const reduction_cost = 9.0
+const preparation_cost = 25.0
 
 // Finds the cheapest way to reach each depth with a reduction there, from the leaves up. A run at
 // `depth` has sizes[depth] pieces, of which removed[depth] can be taken out.
