@@ -6,17 +6,17 @@ needed, merges them by halves into one exact fraction, and divides once by a New
 Build it with `stet build -o constants`.
 
     $ ./constants pi -d 100000 > pi.txt
-    stage       time  peak memory  result size  result
-    bound    0.59 ms       1.9 MB          0 B  7,056 terms
-    merge   11.32 ms       4.7 MB     164.8 kB  185,431 digits over 185,424
-    root     2.56 ms       5.4 MB     133.4 kB  150,091 digits over 150,091
-    divide   5.07 ms       5.9 MB      44.5 kB  100,020 places
-    digits   0.47 ms       5.9 MB     100.0 kB  100,000 certain places
-    total   20.02 ms
+    stage      time  peak memory  result size  result
+    bound   0.56 ms       2.2 MB          0 B  7,056 terms
+    merge   5.26 ms       4.9 MB     247.2 kB  185,431 digits over 185,424
+    root    0.73 ms       5.1 MB     200.2 kB  150,124 digits over 150,123
+    divide  0.98 ms       5.1 MB      66.7 kB  100,020 places
+    digits  0.16 ms       5.1 MB     100.0 kB  100,000 certain places
+    total   7.69 ms
 
 The digits go to standard output, and the report to standard error unless you pass `-q`. Peak memory
-is the whole process's, up to the end of that stage. On four cores, a million places of pi take
-0.2 s, and 100 million take 35 s and 1.4 GB.
+is the whole process's, up to the end of that stage. On four cores with AVX-512, a million places of
+pi take 0.06 s, 20 million about a second and 210 MB, and 100 million 7 s and 1.2 GB.
 
 `-d` counts places after the point. They're cut off and never rounded, so a longer answer always
 begins with a shorter one.
@@ -56,15 +56,29 @@ prints 4.000…, where the same series as `--ratio '(n+1)/(2n)'` exits with 3.
 - The test for a digit boundary passes a string of digits exactly when the error allowed in it, from
   one unit below to two above, can't change the ones that are kept.
 
-**Checked on every run:** the quotient, by its remainder, and that enough terms were summed, from the
-exact fraction. A failed check stops the program before it prints.
+**Checked on every run:**
+- Each product that goes through a transform, and each division by a common factor, by its remainders
+  modulo two primes. The transform works in floats, and its rounding errors aren't proved to be small.
+  A wrong product has about one chance in 10^16 of passing, and one that fails is done again with
+  smaller pieces.
+- The quotient, by its remainder.
+- That enough terms were summed, from the sizes of the exact partial fractions.
 
-**Only tested:** everything else. That includes the huge-number arithmetic, the merging, the error
-bounds that lead from the tail to those digits, the closed forms, reading formulas, and which series
-are refused. The tests compare with plain versions, and test/reference.py checks 100,000 places of
-pi, e and the square root of 2 against other methods. slow/large.sh checks 100 million of pi.
+A check that still fails stops the program before it prints.
+
+**Only tested:** everything else. That includes the rest of the huge-number arithmetic, the merging,
+the error bounds that lead from the tail to those digits, the closed forms, reading formulas, and
+which series are refused. The tests compare with plain versions. test/reference.py checks 100,000
+places of pi, e and the square root of 2, and 40,000 of ln 2 and zeta(3), against other methods.
+test/long.sh and slow/millions.sh check up to 20 million against an earlier version that multiplied
+exactly, and slow/large.sh checks 100 million of pi.
 
 ## The code
-src/constant.stet runs the stages: `tail` and `summation` bound the series, `splitting` merges it,
-`approximation` and `division` divide, and `digits` decides. `number` is the huge integer, in base
-10^18, and `product` multiplies it by a transform modulo three primes.
+src/constant.stet runs the stages:
+- `tail` and `summation` bound the series.
+- `splitting` walks the tree. `batch` sums its leaves in vector lanes, `merging` joins two runs, and
+  `reduction` divides runs exactly by the factor that `common_factors` finds.
+- `approximation` and `division` divide, and `digits` decides.
+
+`number` is the huge integer, made of `pieces` in base 10^6. `product` multiplies it by the Fourier
+`transform`, and checks the answer by its `residue`.
