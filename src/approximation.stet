@@ -12,6 +12,8 @@ pub data Approximation { numerator: Number, denominator: Number, accuracy: Int? 
 pub fn Approximation.is_exact(self) -> Bool { @accuracy is none }
 
 pub fn Approximation.is_negative(self) -> Bool {
+  claim result == (@numerator.value() * @denominator.value() < 0)
+
   not @numerator.is_zero() and @numerator.is_negative() != @denominator.is_negative()
 }
 

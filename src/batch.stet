@@ -58,7 +58,7 @@ pub fn Terms.runs(self, bounds: [Int]) -> List<Run> {
 fn in_lane(numbers: [Lanes], lane: Int) -> Number {
   require 0 <= lane < width
 
-  Number.of(numbers.map(piece => F32(piece[lane])))
+  Number.of(numbers.map(piece => pieces.from_float(piece[lane])))
 }
 
 type Batch { terms: read Terms, starts: Lanes, ends: Lanes, longest: Int }

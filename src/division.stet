@@ -96,7 +96,7 @@ pub fn reciprocal(divisor: Number, precision: Int, edit space: [Cell]) -> Number
 // Long division of a power of the base, a piece at a time.
 fn seed(head: Span, precision: Int) -> Number {
   var divisor = i128(0), quotient = i128(0), rest = i128(1)
-  for piece in reverse head.pieces { divisor = divisor * base + pieces.value(piece) }
+  for piece in reverse head.pieces { divisor = divisor * base + piece }
   for _ in 0..head.pieces.size + precision {
     (quotient, rest) = (quotient * base + rest * base / divisor, rest * base % divisor)
   }

@@ -1,7 +1,6 @@
 // Joins two runs of terms into one.
 import ./cells { Cell }
 import ./number { Number }
-import ./pieces
 import ./product {
   Started, column_height, max_column_height, product_size, suits_transform, with_factor,
 }
@@ -75,7 +74,7 @@ fn in_two_shapes(
   // A product of one piece, as e has, is applied while the sums are added.
   var factor = 1
   if left.product.size() == 1 {
-    factor = pieces.value(left.product.pieces[0])
+    factor = left.product.pieces[0]
     right.product = right.product.scaled(factor)
   } else {
     with_factor(left.product.whole(), above_shape, edit space, (above, edit work) => {

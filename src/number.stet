@@ -6,15 +6,30 @@ import ./pieces { Piece, base, chunk_size, digits_per_piece }
 import ./product
 import ./residue { Residue }
 
-// The last piece isn't zero. A value has several forms, so `==` doesn't compare values.
+// A value has several forms, so `==` doesn't compare values.
 pub type Number { pub readonly pieces: List<Piece>, pub readonly residue: Residue }
+  claim pieces.is_trimmed(@pieces)
+
+pub spec fn Number.value(self) -> Int { pieces.value(@pieces) }
 
 // A number that's borrowed, and may be just the top of a longer one.
 pub data Span { pieces: [Piece], residue: Residue }
 
 pub fn Number.of(take list: List<Piece>) -> Number {
+  claim result.value() == pieces.value(list)
+
   list.truncate(pieces.significant(list).size)
   Number { residue: residue.of(list), pieces: list }
+}
+
+// Pieces that were worked out in floats come this way. Their residue has to be the one that was
+// worked out from the operands', so that a float that wasn't exact stops the program.
+pub fn Number.checked(take list: List<Piece>, expected: Residue) -> Number {
+  claim result.residue == expected
+
+  number = Number.of(list)
+  if number.residue != expected { panic("a number has the wrong residue") }
+  number
 }
 
 pub fn Number.new(take value: i128) -> Number {
@@ -22,7 +37,7 @@ pub fn Number.new(take value: i128) -> Number {
   while value != 0 {
     rest = value % base
     carry = if rest.abs() > base / 2 { rest.sign() } else { 0 }
-    list.push(F32(Int(rest - carry * base)))
+    list.push(i32(rest - carry * base))
     value = value / base + carry
   }
 
@@ -31,7 +46,7 @@ pub fn Number.new(take value: i128) -> Number {
 
 pub fn Number.from_integer(value: Integer) -> Number {
   digits = value.magnitude.decimal()
-  var list = List<Piece>.filled(digits.size / digits_per_piece + 2, 0.0)
+  var list = List<Piece>.filled(digits.size / digits_per_piece + 2, 0)
   for i in 0..digits.size.ceil_div(digits_per_piece) {
     end = digits.size - i * digits_per_piece
     group = digits[max(end - digits_per_piece, 0)..end].to_int()
@@ -46,9 +61,19 @@ pub fn Number.size(self) -> Size { @pieces.size }
 
 pub fn Number.byte_size(self) -> Int { 4 * @size() }
 
-pub fn Number.is_zero(self) -> Bool { @pieces.is_empty() }
+pub fn Number.is_zero(self) -> Bool {
+  claim result == (@value() == 0)
 
-pub fn Number.is_negative(self) -> Bool { (@pieces.last() else 0.0) < 0.0 }
+  proof pieces.top_has_the_sign(@pieces)
+  @pieces.is_empty()
+}
+
+pub fn Number.is_negative(self) -> Bool {
+  claim result == (@value() < 0)
+
+  proof pieces.top_has_the_sign(@pieces)
+  (@pieces.last() else 0) < 0
+}
 
 pub fn Number.whole(self) -> Span { Span { pieces: @pieces, residue: @residue } }
 
@@ -62,7 +87,7 @@ pub fn Number.leading(self, count: Size) -> Span {
 // Divides by base^count, to within 0.52.
 pub fn Number.without_lowest(self, count: Size) -> Number {
   kept = @pieces[min(count, @size())..]
-  Number.of(if kept.size < 8 * chunk_size { copy kept } else { parallel.map(kept, piece => piece) })
+  Number.of(copy kept)
 }
 
 // The magnitude is less than 10^result, and unless it's zero, at least a tenth of that.
@@ -72,7 +97,7 @@ pub fn Number.digit_count(self) -> Int {
   // The top two pieces decide, unless they're a power of ten that the rest takes something from.
   rest = @pieces[..max(@size() - 2, 0)]
   var top = 0
-  for piece in reverse @pieces[rest.size..] { top = top * base + pieces.value(piece) }
+  for piece in reverse @pieces[rest.size..] { top = top * base + piece }
   magnitude = top.abs() - Int(pieces.sign(rest) == -top.sign())
   rest.size * digits_per_piece + u64(magnitude).ilog10() + 1
 }
@@ -124,7 +149,7 @@ const three_digits: List<u32> = List.filled_by(1_000, n => {
 fn write_groups(list: [Piece], sign: Int, take loan: Int, edit digits: [u8]) {
   count = digits.size / digits_per_piece
   for i in 0..count {
-    signed = sign * pieces.value(list.get(i) else 0.0) - loan
+    signed = sign * (list.get(i) else 0) - loan
     loan = Int(signed < 0)
     group = u32(signed + loan * base)
     (high, low) = (three_digits[group / 1_000], three_digits[group % 1_000])
@@ -153,30 +178,31 @@ pub fn Number.raised(self, shift: Size) -> Number {
 
 // Adds factor * other * base^shift. The factor is at most a million in magnitude.
 pub fn Number.plus(take self, other: Number, factor: Int = 1, shift: Size = 0) -> Number {
-  @pieces.grow_to(max(@size(), shift + other.size()), 0.0)
-  carry = pieces.add(edit @pieces[shift..], other.pieces, factor)
-  @residue = @residue.plus(other.residue.times(Residue(factor)).shifted(shift))
-  @with_carry(carry)
+  expected = @residue.plus(other.residue.times(Residue(factor)).shifted(shift))
+  var list = take @pieces
+  list.grow_to(max(list.size, shift + other.size()), 0)
+  carry = pieces.add(edit list[shift..], other.pieces, factor)
+  Number.checked(with_carry(list, carry), expected)
 }
 
 pub fn Number.minus(take self, other: Number) -> Number { @plus(other, factor: -1) }
 
 // The factor is at most a million in magnitude.
 pub fn Number.scaled(take self, factor: Int) -> Number {
-  carry = pieces.scale(edit @pieces, factor)
-  @residue = @residue.times(Residue(factor))
-  @with_carry(carry)
+  expected = @residue.times(Residue(factor))
+  var list = take @pieces
+  carry = pieces.scale(edit list, factor)
+  Number.checked(with_carry(list, carry), expected)
 }
 
-fn Number.with_carry(take self, take carry: F64) -> Number {
+fn with_carry(take list: List<Piece>, take carry: F64) -> List<Piece> {
   while carry != 0.0 {
     (above, kept) = pieces.split(carry)
-    @pieces.push(F32(kept))
+    list.push(pieces.from_float(kept))
     carry = above
   }
 
-  @pieces.truncate(pieces.significant(@pieces).size)
-  self
+  list
 }
 
 pub fn Number.times(self, other: Number) -> Number {

@@ -1,4 +1,5 @@
 import big { Integer }
+import ./panics { panics_with }
 import ./piece_samples { Kind, from_kinds, integer, random_pieces }
 import ./samples { Sample, digits_of, power_of_ten, quotient, to_integer, to_number }
 
@@ -52,3 +53,11 @@ test "a shift multiplies or divides by a power of ten" (sample: Sample, places: 
 
 expect digits_of(Number(42), width: 5) == "00042"
 expect digits_of(Number(0)) == "0"
+
+test "pieces that don't have the expected residue stop the program" {
+  expect Number.checked([7, 1, 0], Residue(base + 7)) == Number(base + 7)
+  wrong: List<Piece> = each([8, 1], [7], [7, 1, 1], [-7, -1])
+  expect panics_with("a number has the wrong residue", () => {
+    _ = Number.checked(wrong, Residue(base + 7))
+  })
+}

@@ -7,7 +7,7 @@ import ./pieces { Piece, base, max_piece }
 pub type Kind = highest | lowest | half | minus_half | zero | one | minus_one | mixed(u32)
 
 pub fn from_kinds(kinds: [Kind]) -> List<Piece> {
-  kinds.map(kind => F32(match kind {
+  kinds.map(kind => Piece(match kind {
     :highest => max_piece
     :lowest => -max_piece
     :half => base / 2
@@ -21,14 +21,13 @@ pub fn from_kinds(kinds: [Kind]) -> List<Piece> {
 
 pub fn random_pieces(size: Int, seed: u64) -> List<Piece> {
   var rng = random.new(seed), list = List<Piece>()
-  for _ in 0..size { list.push(F32(rng.below(base + 1) - base / 2)) }
+  for _ in 0..size { list.push(Piece(rng.below(base + 1) - base / 2)) }
   list
 }
 
-// This panics if a piece is out of range.
 pub fn integer(list: [Piece]) -> Integer {
   var total = Integer.from_int(0)
-  for piece in reverse list { total = total.mul_int(base).add_int(pieces.value(piece)) }
+  for piece in reverse list { total = total.mul_int(base).add_int(piece) }
   total
 }
 
@@ -37,6 +36,6 @@ pub const prime = (1 << 61) - 1
 
 pub fn remainder(list: [Piece]) -> i128 {
   var rest = i128(0)
-  for piece in reverse list { rest = (rest * base + pieces.value(piece)).floor_mod(prime) }
+  for piece in reverse list { rest = (rest * base + piece).floor_mod(prime) }
   rest
 }

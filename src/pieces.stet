@@ -4,11 +4,13 @@
 // A piece may be negative, and a little over half the base. That keeps a transform's rounding
 // errors small, and stops a carry after two pieces, so that a whole row is carried at once. A
 // number has several forms, but its sign is always that of its highest piece that isn't zero.
+part proofs/pieces
+
 import parallel
 import ./cells { Cell, Row, lanes, nearest }
+import ./exact { magnitude, sign_of }
 
-// It's always a whole number, of at most `max_piece` in magnitude.
-pub type Piece = F32
+pub type Piece = i32 where -max_piece <= it <= max_piece
 
 pub const digits_per_piece = 6
 pub const base = 1_000_000
@@ -17,9 +19,17 @@ pub const max_piece = 510_000
 // How many pieces a core takes at a time.
 pub const chunk_size = 1 << 14
 
-pub inline fn value(piece: Piece) -> Int {
-  F64(piece).to_int(-max_piece, max_piece) else panic("a piece is too large")
+pub spec fn value(pieces: [Piece]) -> Int {
+  if pieces.is_empty() { 0 } else { pieces[0] + base * value(pieces[1..]) }
 }
+
+pub spec fn is_trimmed(pieces: [Piece]) -> Bool {
+  pieces.is_empty() or pieces[pieces.size - 1] != 0
+}
+
+// Stores what `split` has kept. A guard here would stop the vectors, so a float that isn't a piece
+// becomes a wrong one, which shows in the number's residue.
+pub inline fn from_float(kept: F64) -> Piece { i32(kept.to_int_clamped(-max_piece, max_piece)) }
 
 // Returns the carry and the piece that a whole number below 2^53 splits into.
 pub inline fn split(column: F64) -> (F64, F64) {
@@ -27,25 +37,33 @@ pub inline fn split(column: F64) -> (F64, F64) {
   (carry, carry.mul_add(-F64(base), column))
 }
 
-// Clearing a long list takes a while, so the cores share it.
-pub fn zeros(size: Int) -> List<Piece> {
-  if size < 8 * chunk_size { List.filled(size, 0.0) } else { parallel.filled_by(size, _ => F32(0)) }
-}
+pub fn zeros(size: Int) -> List<Piece> { List.filled(size, 0) }
 
 // Leaves out the zeros at the top.
 pub fn significant(pieces: [Piece]) -> [Piece] {
-  pieces[..(pieces.find_last_where(piece => piece != 0.0) else -1) + 1]
+  claim result.size <= pieces.size and result == pieces[..result.size]
+  claim is_trimmed(result) and value(result) == value(pieces)
+
+  size = (pieces.find_last_where(piece => piece != 0) else -1) + 1
+  proof splits_at(pieces, size)
+  proof zeros_are_zero(pieces[size..])
+  pieces[..size]
 }
 
-pub fn sign(pieces: [Piece]) -> Int { value(significant(pieces).last() else 0.0).sign() }
+pub fn sign(pieces: [Piece]) -> Int {
+  claim result == sign_of(value(pieces))
+
+  trimmed = significant(pieces)
+  proof top_has_the_sign(trimmed)
+  Int(trimmed.last() else 0).sign()
+}
 
 // Returns the sign of |a| - |b|.
 pub fn compare_magnitudes(a: [Piece], b: [Piece]) -> Int {
   (a_sign, b_sign) = (sign(a), sign(b))
   var difference = 0
   for i in reverse 0..max(a.size, b.size) {
-    difference =
-      difference * base + a_sign * value(a.get(i) else 0.0) - b_sign * value(b.get(i) else 0.0)
+    difference = difference * base + a_sign * (a.get(i) else 0) - b_sign * (b.get(i) else 0)
     if difference.abs() > 1 { break }  // The rest can only make up 1.02.
   }
 
@@ -57,12 +75,12 @@ pub fn ripple(edit pieces: [Piece], take carry: F64) -> F64 {
   for edit piece in pieces {
     sum = F64(piece) + carry
     if sum.abs() <= F64(max_piece) {
-      piece = F32(sum)
+      piece = from_float(sum)
       return 0.0
     }
 
     (above, kept) = split(sum)
-    (carry, piece) = (above, F32(kept))
+    (carry, piece) = (above, from_float(kept))
   }
 
   carry
@@ -111,7 +129,7 @@ inline fn Carries.write(edit self, columns: Row, edit pieces: [Piece]) {
   first_in = moved_up(@first, first)
   for k in 0..lanes { (second[k], kept[k]) = split(kept[k] + first_in[k]) }
   second_in = moved_up(@second, second)
-  for k in 0..lanes { pieces[k] = F32(kept[k] + second_in[k]) }
+  for k in 0..lanes { pieces[k] = from_float(kept[k] + second_in[k]) }
   (@first, @second) = (first, second)
 }
 
@@ -130,7 +148,7 @@ inline fn rewrite(edit pieces: [Piece], column: fn(Piece, Int) -> F64) -> F64 {
   var carry = carries.out()
   for i in pieces.size / lanes * lanes..pieces.size {
     (above, kept) = split(column(pieces[i], i) + carry)
-    (carry, pieces[i]) = (above, F32(kept))
+    (carry, pieces[i]) = (above, from_float(kept))
   }
 
   carry

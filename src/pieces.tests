@@ -4,7 +4,7 @@ type Factor = Int where -base <= it <= base
 
 fn with_room(list: [Piece], size: Int) -> List<Piece> {
   var longer = copy list
-  longer.grow_to(size, 0.0)
+  longer.grow_to(size, 0)
   longer
 }
 
@@ -15,7 +15,7 @@ test "signs and comparisons match the library's" (first: List<Kind>, second: Lis
   expect compare_magnitudes(a + b, b + b) == integer(a + b).abs().compare(integer(b + b).abs())
 }
 
-expect compare_magnitudes([F32(-500_000), 1.0], [F32(500_000)]) == 0
+expect compare_magnitudes([Piece(-500_000), 1], [Piece(500_000)]) == 0
 
 test "sums and multiples match the library's" (
   first: List<Kind>,
@@ -38,15 +38,15 @@ test "long multiplication matches the library's" (first: List<Kind>, second: Lis
 }
 
 test "the tallest columns of the largest pieces are exact" {
-  (a, b) = (List.filled(300, F32(max_piece)), List.filled(max_short, F32(-max_piece)))
+  (a, b) = (List.filled(300, Piece(max_piece)), List.filled(max_short, Piece(-max_piece)))
   expect integer(short_product(a, b)) == integer(a).mul(integer(b))
 }
 
 test "a carry runs through any number of pieces, and wraps around" {
-  var list = List.filled(20, F32(max_piece))
+  var list = List.filled(20, Piece(max_piece))
   before = integer(list)
   wrap_around(edit list, -1.0)
-  modulus = integer(with_room([], 20) + [F32(1)]).add_int(1)
+  modulus = integer(with_room([], 20) + [Piece(1)]).add_int(1)
   expect integer(list) == before.add_int(1).sub(modulus)
 }
 
@@ -65,9 +65,9 @@ test "coefficients are rounded and carried, with the top one wrapped around" {
   block[0].re[1] = 2.0 * 1_234_567_890_123.3
   block[0].re[7] = 2.0 * 2_999_999.8
   block[block.size - 1].im[7] = 2.0 * -5e12
-  expected = integer([F32(0), 5.0])
+  expected = integer([Piece(0), 5])
     .add_int(1_234_567_890_123 * base)
-    .add(integer(with_room([], 8) + [F32(3)]))
+    .add(integer(with_room([], 8) + [Piece(3)]))
   expect integer(from_coefficients(block, 0.5, 2 * lanes * block.size)) == expected
 }
 

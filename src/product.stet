@@ -203,6 +203,7 @@ simd fn copy_three_digits(list: [Piece], weight: Int, edit parts: [Piece]) {
 
   for i, piece in list {
     thousands = nearest(F64(piece), 0.001)
-    parts[i] = F32(if weight == 1 { F64(piece) - 1_000.0 * thousands } else { thousands })
+    parts[i] =
+      pieces.from_float(if weight == 1 { F64(piece) - 1_000.0 * thousands } else { thousands })
   }
 }

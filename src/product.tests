@@ -29,7 +29,7 @@ test "a large product has the right remainder by an unrelated prime" {
 }
 
 test "the largest pieces defeat the quick transform, and are multiplied again" {
-  largest = List.filled(20_000, F32(max_piece))
+  largest = List.filled(20_000, Piece(max_piece))
   shape = Shape.holding(2 * largest.size + 1)
   var space = List.filled(shape.cells(), cells.zero), no_space = List<Cell>()
   shape.transform(largest, Steps {}, edit space)
@@ -40,7 +40,7 @@ test "the largest pieces defeat the quick transform, and are multiplied again" {
 }
 
 test "a sum of two products is right, even if it defeats the quick transform" {
-  a = Number.of(each(random_pieces(200, 1), List.filled(20_000, F32(max_piece))))
+  a = Number.of(each(random_pieces(200, 1), List.filled(20_000, Piece(max_piece))))
   b = Number.of(random_pieces(150, 2))
   shape = Shape.holding(product_size(a.whole(), a.whole()))
   var held = List.filled(shape.cells(), cells.zero), no_space = List<Cell>()
@@ -55,7 +55,7 @@ test "a sum of two products is right, even if it defeats the quick transform" {
 
 test "a product wraps around when only its excess over a target is needed" {
   a = Number.of(
-    each(random_pieces(3, 1), random_pieces(250, 1), List.filled(20_000, F32(max_piece)))
+    each(random_pieces(3, 1), random_pieces(250, 1), List.filled(20_000, Piece(max_piece)))
   )
   (shift, whole) = (each(0, 100), a.times(a))
   target = whole.without_lowest(shift)

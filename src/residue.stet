@@ -100,7 +100,7 @@ inline fn Sums.multiply(edit self, weight: fn(Int) -> (F64, F64)) {
 
 simd fn of_chunk(pieces: [Piece]) -> Residue {
   rows = pieces.size / width
-  var last_row = [F32(0); width]
+  var last_row: [Piece; width] = [0; width]
   last_row[..pieces.size % width].copy_from(pieces[rows * width..])
 
   var sums = Sums { first: [0.0; width], second: [0.0; width] }

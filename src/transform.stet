@@ -8,6 +8,7 @@
 // coefficients, which are multiplied directly, so a size needn't be a power of two.
 import parallel
 import ./cells { Cell, Row, fixed_powers, lanes, root_powers, transposed, zero }
+import ./pieces { Piece }
 
 // These were found by timing, and count cells.
 const min_parallel_cells = 1 << 12
@@ -44,7 +45,7 @@ pub data Steps {
 
 // Fills `block` with the coefficients' spectrum, and takes the steps. If those go back, coefficient
 // j ends up as the jth real part, or beyond those as an imaginary part.
-pub fn Shape.transform(self, coefficients: [F32], steps: Steps, edit block: [Cell]) {
+pub fn Shape.transform(self, coefficients: [Piece], steps: Steps, edit block: [Cell]) {
   require block.size == @cells(), coefficients.size <= @size()
 
   source = Source(coefficients, @size() / 2)
@@ -61,9 +62,9 @@ pub fn Shape.transform(self, coefficients: [F32], steps: Steps, edit block: [Cel
 const first_angle = 0.25
 
 // Coefficients that go on as zeros, and where the imaginary parts start among them.
-type Source { coefficients: [F32], last_row: Row, half: Count }
+type Source { coefficients: [Piece], last_row: Row, half: Count }
 
-fn Source.new(coefficients: [F32], half: Int) -> Source {
+fn Source.new(coefficients: [Piece], half: Int) -> Source {
   var last_row = [0.0; lanes]
   for k, c in coefficients.last_items(coefficients.size % lanes) { last_row[k] = F64(c) }
   Source { coefficients, last_row, half }

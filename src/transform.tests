@@ -1,14 +1,14 @@
 import random
 
-fn random_coefficients(size: Int, seed: u64) -> List<F32> {
-  var rng = random.new(seed), coefficients = List<F32>()
-  for _ in 0..size { coefficients.push(F32(rng.below(1_000_001) - 500_000)) }
+fn random_coefficients(size: Int, seed: u64) -> List<Piece> {
+  var rng = random.new(seed), coefficients = List<Piece>()
+  for _ in 0..size { coefficients.push(Piece(rng.below(1_000_001) - 500_000)) }
   coefficients
 }
 
 // The plain version, for one coefficient of the product modulo x^size + 1. It's exact in these
 // tests.
-fn plain_coefficient(a: [F32], b: [F32], size: Int, power: Int) -> F64 {
+fn plain_coefficient(a: [Piece], b: [Piece], size: Int, power: Int) -> F64 {
   var sum = 0.0
   for i, x in a {
     if b.get(power - i) is some(y) { sum += F64(x) * F64(y) }
@@ -18,7 +18,7 @@ fn plain_coefficient(a: [F32], b: [F32], size: Int, power: Int) -> F64 {
   sum
 }
 
-fn spectrum(shape: Shape, coefficients: [F32], steps: Steps = Steps {}) -> List<Cell> {
+fn spectrum(shape: Shape, coefficients: [Piece], steps: Steps = Steps {}) -> List<Cell> {
   var block = List.filled(shape.cells(), zero)
   shape.transform(coefficients, steps, edit block)
   block
