@@ -9,6 +9,7 @@ import ./residue { Residue }
 // A value has several forms, so `==` doesn't compare values.
 pub type Number { pub readonly pieces: List<Piece>, pub readonly residue: Residue }
   claim pieces.is_trimmed(@pieces)
+  claim @residue == residue.of(@pieces)
 
 pub spec fn Number.value(self) -> Int { pieces.value(@pieces) }
 
@@ -170,14 +171,23 @@ pub fn Number.compare_magnitudes(self, other: Number) -> Int {
 
 // Multiplies by base^shift, and leaves room for a carry.
 pub fn Number.raised(self, shift: Size) -> Number {
+  claim result.value() == @value() * base.power(shift)
+
   var list = pieces.zeros(shift + @size() + 1)
   list[shift..][..@size()].copy_from(@pieces)
-  list.truncate(if @is_zero() { 0 } else { list.size - 1 })
-  Number { pieces: list, residue: @residue.shifted(shift) }
+  proof {
+    pieces.splits_at(list, shift)
+    pieces.zeros_are_zero(list[..shift])
+    pieces.splits_at(list[shift..], @size())
+  }
+
+  Number.of(list)
 }
 
 // Adds factor * other * base^shift. The factor is at most a million in magnitude.
 pub fn Number.plus(take self, other: Number, factor: Int = 1, shift: Size = 0) -> Number {
+  claim result.residue == @residue.plus(other.residue.times(Residue(factor)).shifted(shift))
+
   expected = @residue.plus(other.residue.times(Residue(factor)).shifted(shift))
   var list = take @pieces
   list.grow_to(max(list.size, shift + other.size()), 0)
@@ -189,6 +199,8 @@ pub fn Number.minus(take self, other: Number) -> Number { @plus(other, factor: -
 
 // The factor is at most a million in magnitude.
 pub fn Number.scaled(take self, factor: Int) -> Number {
+  claim result.residue == @residue.times(Residue(factor))
+
   expected = @residue.times(Residue(factor))
   var list = take @pieces
   carry = pieces.scale(edit list, factor)

@@ -16,6 +16,15 @@ pub const digits_per_piece = 6
 pub const base = 1_000_000
 pub const max_piece = 510_000
 
+// A column can add up this many products of two pieces, and a carry. A float holds every whole
+// number up to 2^53, so each such sum is exact.
+pub const max_height = 30_000
+
+claim max_height * max_piece * max_piece + (1 << 53) / base + 1 < 1 << 53
+
+// The same goes for a column of `add` or `scale`.
+claim base * max_piece + max_piece + (1 << 53) / base + 1 < 1 << 53
+
 // How many pieces a core takes at a time.
 pub const chunk_size = 1 << 14
 
@@ -250,11 +259,13 @@ simd fn round_chunks(
 // Up to this many pieces, long multiplication is quicker than a transform.
 pub const max_short = 40
 
+claim max_short <= max_height
+
 // How many columns are summed at once, and how many are prepared at once.
 const group = 4 * lanes
 const stretch = 4 * group
 
-// Long multiplication, which is exact. The product may have zeros at the top.
+// Long multiplication, whose columns fit `max_height`. The product may have zeros at the top.
 pub fn short_product(long: [Piece], short: [Piece]) -> List<Piece> {
   require short.size <= max_short
 

@@ -15,8 +15,12 @@ import ./transform { Shape, Steps }
 pub const max_column_height = 2_300_000
 
 pub fn multiply(a: Span, b: Span, edit space: [Cell]) -> Number {
+  claim result.residue == a.residue.times(b.residue)
+
   if a.pieces.size < b.pieces.size { return multiply(b, a, edit space) }
-  if b.pieces.size <= max_short { return Number.of(pieces.short_product(a.pieces, b.pieces)) }
+  if b.pieces.size <= max_short {
+    return Number.checked(pieces.short_product(a.pieces, b.pieces), a.residue.times(b.residue))
+  }
 
   shape = Shape.holding(product_size(a, b))
   with_factor(b, shape, edit space, (factor, edit rest) => factor.whole_product(a, edit rest))
@@ -61,6 +65,8 @@ pub inline fn with_factor<R: Owned>(
 }
 
 pub fn Factor.times(self, other: Span, edit space: [Cell]) -> Number {
+  claim result.residue == @span.residue.times(other.residue)
+
   // Starting afresh takes three transforms in place of two, which pays if they're much smaller.
   size = product_size(@span, other)
   if @spectrum.is_empty()
@@ -76,6 +82,9 @@ pub fn Factor.times(self, other: Span, edit space: [Cell]) -> Number {
 // Returns self * other - target * base^shift, which has to fit the shape with two pieces to spare.
 // So the product may wrap around, and only needs half of the usual size. The residue confirms that.
 pub fn Factor.excess(self, other: Span, target: Number, shift: Size, edit space: [Cell]) -> Number {
+  claim result.residue
+    == @span.residue.times(other.residue).plus(target.residue.times(Residue(-1)).shifted(shift))
+
   if @is_short(other) {
     return multiply(@span, other, edit space).plus(target, -1, shift)
   }
@@ -106,6 +115,8 @@ pub fn Factor.start_product(self, other: Span, edit spectrum: [Cell]) {
 // Returns self * other, plus a product that was started in the same shape.
 pub fn Factor.times_plus(self, other: Span, started: Started, edit space: [Cell]) -> Number {
   require not @spectrum.is_empty(), product_size(@span, other) <= @shape.size()
+  claim result.residue
+    == @span.residue.times(other.residue).plus(started.a.residue.times(started.b.residue))
 
   steps = Steps { factor: @spectrum, addend: started.spectrum }
   size = max(product_size(@span, other), product_size(started.a, started.b))
@@ -135,6 +146,8 @@ fn Factor.checked_product(
   edit space: [Cell],
   adjust: fn(edit [Piece]),
 ) -> Number {
+  claim result.residue == expected
+
   for cuts in Int(column_height(@span, other, @shape) > max_column_height)..=2 {
     var proposed = match cuts {
       0 => rounded(@shape, other.pieces, Steps { factor: @spectrum }, size, edit space)

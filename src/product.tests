@@ -1,3 +1,4 @@
+import ./panics { panics_with }
 import ./piece_samples { Kind, from_kinds, integer, prime, random_pieces, remainder }
 import ./pieces { max_piece }
 
@@ -79,4 +80,16 @@ test "a shared factor suits products of any size" {
   })
 
   expect integer(product.pieces) == integer(a.pieces).mul(integer(b.pieces))
+}
+
+test "a product that doesn't fit its factors' residues stops the program, whatever the method" {
+  (a, b) = (Number.of(random_pieces(200, 1)), Number.of(random_pieces(each(3, 200), 2)))
+  expect panics_with("has the wrong residue", () => {
+    var no_space = List<Cell>()
+    _ = multiply(
+      Span { ..a.whole(), residue: a.residue.plus(Residue(1)) },
+      b.whole(),
+      edit no_space,
+    )
+  })
 }
