@@ -1,14 +1,23 @@
 // Sums 32 short runs of terms side by side, one in each lane. Their numbers are too small to fill
 // a vector by themselves, but their trees all have the same shape.
 import ./cells { Row, lanes }
+import ./leaf_check { LeafCheck }
 import ./merging { Run }
 import ./number { Number }
-import ./pieces { split }
+import ./pieces { base, max_height, max_piece, split }
 import ./polynomial { Polynomial }
 import ./series { Series }
 
 pub const levels = 5
 pub const width = 1 << levels
+
+// A leaf's sum adds up two products in its columns, so each may only be half of the height.
+const max_pieces = max_height / 2
+
+// Horner's rule multiplies a piece by a term's number, and adds a piece and a carry.
+const max_term = 1 << 32
+
+claim max_piece * max_term + max_piece + (1 << 53) / base + 1 < 1 << 53
 
 type Lanes = [F64; width]
 const zeros: Lanes = [0.0; width]
@@ -21,13 +30,19 @@ data Runs { product: Numbers = [], sum: Numbers = [], denominator: Numbers = [] 
 // The pieces of each of a polynomial's coefficients.
 type Coefficients = List<List<F64>>
 
-pub type Terms { numerator: Coefficients, denominator: Coefficients, weight: Coefficients }
+pub type Terms {
+  numerator: Coefficients,
+  denominator: Coefficients,
+  weight: Coefficients,
+  check: LeafCheck,
+}
 
 pub fn Terms.new(series: Series) -> Terms {
   Terms {
     numerator: coefficients(series.ratio.numerator),
     denominator: coefficients(series.ratio.denominator),
     weight: coefficients(series.weight),
+    check: LeafCheck(series),
   }
 }
 
@@ -36,9 +51,10 @@ fn coefficients(polynomial: Polynomial) -> Coefficients {
 }
 
 // Returns the runs from each bound up to the next, which start at term 1 or later. Their lengths
-// may differ by one, and each must stay below 15,000 pieces, for its columns to be exact.
+// may differ by one.
 pub fn Terms.runs(self, bounds: [Int]) -> List<Run> {
-  require bounds.size == width + 1, bounds[width] <= 1 << 32
+  require bounds.size == width + 1, bounds[width] <= max_term
+  claim @check.passes(bounds, result)
 
   var starts = zeros, ends = zeros, longest = 1
   for k in 0..width {
@@ -48,11 +64,14 @@ pub fn Terms.runs(self, bounds: [Int]) -> List<Run> {
 
   var runs = Runs {}, spare = List.filled(2 * u64(longest).bit_width() + 2, Runs {})
   Batch { terms: self, starts, ends, longest }.sum(0, longest, edit runs, edit spare)
-  List.filled_by(width, k => Run {
+  leaves = List.filled_by(width, k => Run {
     product: in_lane(runs.product, k),
     sum: in_lane(runs.sum, k),
     denominator: in_lane(runs.denominator, k),
   })
+
+  if not @check.passes(bounds, leaves) { panic("a leaf has the wrong residues") }
+  leaves
 }
 
 fn in_lane(numbers: [Lanes], lane: Int) -> Number {
@@ -100,7 +119,7 @@ inline fn Batch.replace_beyond_end(self, n: Lanes, edit numbers: [Lanes], value:
   }
 }
 
-// Horner's rule. A piece times n is below 2^52, so it's exact.
+// Horner's rule.
 inline fn evaluate(polynomial: Coefficients, n: Lanes, edit values: Numbers) {
   values.clear()
   values.push(zeros)
@@ -131,6 +150,8 @@ inline fn multiply(a: [Lanes], b: [Lanes], edit columns: Numbers) {
 }
 
 simd fn add_product(a: [Lanes], b: [Lanes], edit columns: Numbers) {
+  require min(a.size, b.size) <= max_pieces
+
   while columns.size < a.size + b.size - 1 { columns.push(zeros) }
   (short, long) = if a.size <= b.size { (a, b) } else { (b, a) }
   for i in 0..short.size - 3 by 4 { add_rows<4>(short[i..], long, edit columns[i..]) }

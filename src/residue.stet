@@ -79,6 +79,41 @@ inline fn reduced(x: F64, prime: Int) -> F64 {
   nearest(x, 1.0 / F64(prime)).mul_add(-F64(prime), x)
 }
 
+// Residues side by side, one in each lane, as the remainders that are nearest to zero.
+pub type Residues<count> { first: [F64; count], second: [F64; count] }
+
+pub inline fn Residues.filled_by(residue: fn(Int) -> Residue) -> Residues<count> {
+  var first = [0.0; count], second = [0.0; count]
+  for k in 0..count {
+    each = residue(k)
+    first[k] = reduced(F64(each.first), first_prime)
+    second[k] = reduced(F64(each.second), second_prime)
+  }
+
+  Residues { first, second }
+}
+
+pub inline fn Residues.times_plus(
+  self,
+  factor: Residues<count>,
+  addend: Residues<count>,
+) -> Residues<count> {
+  var first = [0.0; count], second = [0.0; count]
+  for k in 0..count {
+    first[k] = reduced(@first[k].mul_add(factor.first[k], addend.first[k]), first_prime)
+    second[k] = reduced(@second[k].mul_add(factor.second[k], addend.second[k]), second_prime)
+  }
+
+  Residues { first, second }
+}
+
+pub fn Residues.in_lane(self, lane: Int) -> Residue {
+  Residue {
+    first: (@first[lane].to_int() else panic("it's reduced")).floor_mod(first_prime),
+    second: (@second[lane].to_int() else panic("it's reduced")).floor_mod(second_prime),
+  }
+}
+
 data Sums { first: [F64; width], second: [F64; width] }
 
 inline fn Sums.add(edit self, row: [Piece], weight: (F64, F64)) {
