@@ -7,3 +7,12 @@ pub spec fn sign_of(x: Int) -> Int {
 }
 
 pub spec fn ten_to(n: Int) -> Int { 10.power(n) }
+
+// Zero has no digits.
+pub spec fn has_digits(x: Int, count: Int) -> Bool {
+  if x == 0 {
+    count == 0
+  } else {
+    count >= 1 and ten_to(count - 1) <= magnitude(x) < ten_to(count)
+  }
+}

@@ -1,7 +1,10 @@
 // The huge signed integers that the fractions are made of.
+part proofs/number
+
 import big { Integer }
 import parallel
 import ./cells { Cell }
+import ./exact { magnitude, has_digits, sign_of, ten_to }
 import ./pieces { Piece, base, chunk_size, digits_per_piece }
 import ./product
 import ./residue { Residue }
@@ -33,29 +36,43 @@ pub fn Number.checked(take list: List<Piece>, expected: Residue) -> Number {
   number
 }
 
-pub fn Number.new(take value: i128) -> Number {
-  var list = List<Piece>()
-  while value != 0 {
-    rest = value % base
-    carry = if rest.abs() > base / 2 { rest.sign() } else { 0 }
-    list.push(i32(rest - carry * base))
-    value = value / base + carry
+pub fn Number.new(value: i128) -> Number {
+  claim result.value() == value
+
+  var list = List<Piece>(), rest = value
+  while rest != 0 {
+    invariant value == pieces.value(list) + base.power(list.size) * rest
+
+    (carry, piece) = balanced(Int(rest % base))
+    proof pieces.pushes(list, piece)
+    list.push(piece)
+    rest = rest / base + carry
   }
 
   Number.of(list)
 }
 
 pub fn Number.from_integer(value: Integer) -> Number {
-  digits = value.magnitude.decimal()
-  var list = List<Piece>.filled(digits.size / digits_per_piece + 2, 0)
-  for i in 0..digits.size.ceil_div(digits_per_piece) {
-    end = digits.size - i * digits_per_piece
-    group = digits[max(end - digits_per_piece, 0)..end].to_int()
-      else panic("the library writes plain digits")
-    _ = pieces.ripple(edit list[i..], F64(group * value.sign()))
+  claim result.value() == value.value()
+
+  var list = List<Piece>(), rest = value
+  while not rest.is_zero() {
+    invariant value.value() == pieces.value(list) + base.power(list.size) * rest.value()
+
+    division = rest.div_rem_truncated(Integer.from_int(base)) else panic("the base isn't zero")
+    (carry, piece) = balanced(division.remainder.to_int() else panic("it's below the base"))
+    proof pieces.pushes(list, piece)
+    list.push(piece)
+    rest = division.quotient.add_int(carry)
   }
 
   Number.of(list)
+}
+
+// Returns the carry and the piece that a remainder by the base splits into.
+fn balanced(remainder: Int) -> (Int, Piece) {
+  carry = if remainder.abs() > base / 2 { remainder.sign() } else { 0 }
+  (carry, i32(remainder - carry * base))
 }
 
 pub fn Number.size(self) -> Size { @pieces.size }
@@ -87,20 +104,24 @@ pub fn Number.leading(self, count: Size) -> Span {
 
 // Divides by base^count, to within 0.52.
 pub fn Number.without_lowest(self, count: Size) -> Number {
-  kept = @pieces[min(count, @size())..]
-  Number.of(copy kept)
+  claim 100 * magnitude(@value() - base.power(count) * result.value()) < 52 * base.power(count)
+
+  proof pieces.cuts_at(@pieces, count)
+  Number.of(copy @pieces[min(count, @size())..])
 }
 
-// The magnitude is less than 10^result, and unless it's zero, at least a tenth of that.
 pub fn Number.digit_count(self) -> Int {
+  claim has_digits(@value(), result)
+
   if @is_zero() { return 0 }
 
   // The top two pieces decide, unless they're a power of ten that the rest takes something from.
   rest = @pieces[..max(@size() - 2, 0)]
-  var top = 0
-  for piece in reverse @pieces[rest.size..] { top = top * base + piece }
-  magnitude = top.abs() - Int(pieces.sign(rest) == -top.sign())
-  rest.size * digits_per_piece + u64(magnitude).ilog10() + 1
+  top = Int(@pieces[rest.size]) + base * Int(@pieces.get(rest.size + 1) else 0)
+  head = top.abs() - Int(pieces.sign(rest) == -top.sign())
+  head_digits = u64(head).ilog10() + 1
+  proof head_decides(@pieces, rest.size, top, head, head_digits)
+  rest.size * digits_per_piece + head_digits
 }
 
 // Returns the logarithm of the magnitude, as closely as a float can.
@@ -166,6 +187,8 @@ pub fn Number.abs(take self) -> Number {
 
 // Returns the sign of |self| - |other|.
 pub fn Number.compare_magnitudes(self, other: Number) -> Int {
+  claim result == sign_of(magnitude(@value()) - magnitude(other.value()))
+
   pieces.compare_magnitudes(@pieces, other.pieces)
 }
 

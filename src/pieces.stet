@@ -8,7 +8,7 @@ part proofs/pieces
 
 import parallel
 import ./cells { Cell, Row, lanes, nearest }
-import ./exact { magnitude, sign_of }
+import ./exact { magnitude, sign_of, ten_to }
 
 pub type Piece = i32 where -max_piece <= it <= max_piece
 
@@ -69,11 +69,20 @@ pub fn sign(pieces: [Piece]) -> Int {
 
 // Returns the sign of |a| - |b|.
 pub fn compare_magnitudes(a: [Piece], b: [Piece]) -> Int {
+  claim result == sign_of(magnitude(value(a)) - magnitude(value(b)))
+
   (a_sign, b_sign) = (sign(a), sign(b))
   var difference = 0
   for i in reverse 0..max(a.size, b.size) {
+    invariant difference == a_sign * upper(a, i) - b_sign * upper(b, i)
+
+    proof upper_step(a, i)
+    proof upper_step(b, i)
     difference = difference * base + a_sign * (a.get(i) else 0) - b_sign * (b.get(i) else 0)
-    if difference.abs() > 1 { break }  // The rest can only make up 1.02.
+    if difference.abs() > 1 {
+      proof uppers_decide(a, b, i, difference)
+      break
+    }
   }
 
   difference.sign()

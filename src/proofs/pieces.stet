@@ -14,6 +14,54 @@ pub proof fn is_small(list: [Piece]) {
   if not list.is_empty() { is_small(list[1..]) }
 }
 
+pub proof fn pushes(list: [Piece], piece: Piece) {
+  claim value(list + [piece]) == value(list) + base.power(list.size) * piece
+
+  splits_at(list + [piece], list.size)
+}
+
+// The value of the pieces from `at` on, and of those before it. It may be past the end.
+pub spec fn upper(list: [Piece], at: Int) -> Int { value(list[min(max(at, 0), list.size)..]) }
+
+pub spec fn lower(list: [Piece], at: Int) -> Int { value(list[..min(max(at, 0), list.size)]) }
+
+pub proof fn cuts_at(list: [Piece], at: Int) {
+  require at >= 0
+  claim value(list) == lower(list, at) + base.power(at) * upper(list, at)
+  claim 100 * magnitude(lower(list, at)) < 52 * base.power(at)
+
+  splits_at(list, min(at, list.size))
+  is_small(list[..min(at, list.size)])
+  power_grows_with_exponent(base, min(at, list.size), at)
+}
+
+pub proof fn upper_step(list: [Piece], at: Int) {
+  require at >= 0
+  claim upper(list, at) == (list.get(at) else 0) + base * upper(list, at + 1)
+}
+
+pub proof fn base_is_ten_to_six(count: Int) {
+  require count >= 0
+  claim base.power(count) == ten_to(digits_per_piece * count)
+
+  prove ten_to(6) == base by { unfold 10.power(6) 7 }
+
+  power_of_power(10, 6, count)
+}
+
+// Once the pieces from `at` on differ by two, the rest can only make up 1.04.
+proof fn uppers_decide(a: [Piece], b: [Piece], at: Int, difference: Int) {
+  require at >= 0, magnitude(difference) > 1
+  require difference == sign_of(value(a)) * upper(a, at) - sign_of(value(b)) * upper(b, at)
+  claim sign_of(magnitude(value(a)) - magnitude(value(b))) == sign_of(difference)
+
+  cuts_at(a, at)
+  cuts_at(b, at)
+  rest = sign_of(value(a)) * lower(a, at) - sign_of(value(b)) * lower(b, at)
+  prove magnitude(value(a)) - magnitude(value(b)) == base.power(at) * difference + rest
+  mul_monotonic(2, magnitude(difference), base.power(at))
+}
+
 pub proof fn zeros_are_zero(list: [Piece]) {
   require every piece in list { piece == 0 }
   claim value(list) == 0
