@@ -1,4 +1,5 @@
 // Exact division of huge numbers, by a Newton reciprocal.
+import ./arithmetic
 import ./cells { Cell }
 import ./number { Number, Span }
 import ./pieces { base }
@@ -17,6 +18,12 @@ const spare_pieces = 4
 // Returns how many cells it takes to find a quotient of this many pieces, by a divisor as long.
 pub fn room_for(size: Int) -> Int { 3 * Shape.holding(size + 24).cells() }
 
+// `quotient` is dividend / divisor, rounded down.
+pub spec fn is_quotient(quotient: Int, dividend: Int, divisor: Int) -> Bool {
+  opaque
+  0 <= dividend - quotient * divisor < divisor
+}
+
 // Returns the largest whole number that's at most dividend * base^shift / divisor.
 //
 // It's long division with two huge digits, so the reciprocal only needs half of the precision.
@@ -27,29 +34,78 @@ pub fn floor_quotient(
   edit space: [Cell],
 ) -> Number {
   require not dividend.is_negative(), not divisor.is_negative(), not divisor.is_zero()
+  claim if arithmetic.is_exact() {
+    is_quotient(result.value(), dividend.value() * base.power(shift), divisor.value())
+  }
 
   size = max(dividend.size() + shift - divisor.size() + 1, 1)
   low_size = min(size / 2, shift)
   precision = size - low_size + guard_pieces
   inverse = reciprocal(divisor, precision, edit space)
   remainder_shape = Shape.holding(max(divisor.size(), precision) + spare_pieces)
-  with_factor(inverse.whole(), estimate_shape(precision), edit space, (factor, edit rest) => {
-    by_inverse = Reciprocal { factor, precision, divisor_size: divisor.size() }
-    with_factor(divisor.whole(), remainder_shape, edit rest, (by_divisor, edit work) => {
-      high = by_inverse.estimate(dividend, shift - low_size, edit work)
-      dividend = by_divisor.excess(high.whole(), dividend, shift - low_size, edit work)
+  (guess, remainder) = with_factor(
+    inverse.whole(),
+    estimate_shape(precision),
+    edit space,
+    (factor, edit rest) => {
+      by_inverse = Reciprocal { factor, precision, divisor_size: divisor.size() }
+      with_factor(divisor.whole(), remainder_shape, edit rest, (by_divisor, edit work) => {
+        by_inverse.guess(replace(edit dividend, Number(0)), shift, low_size, by_divisor, edit work)
+      })
+    },
+  )
 
-      // What's left to divide is how far `high` overshoots, so its quotient is subtracted.
-      low = by_inverse.estimate(dividend, low_size, edit work)
-      dividend = by_divisor.excess(low.whole(), dividend, low_size, edit work)
-      corrected(high.raised(low_size).minus(low), dividend, divisor)
-    })
-  })
+  corrected(guess, remainder, divisor)
+}
+
+// Returns a guess at the quotient, and its remainder. The guess's low digit has `low_size` pieces.
+fn Reciprocal.guess(
+  self,
+  take dividend: Number,
+  shift: Size,
+  low_size: Size,
+  divisor: Factor,
+  edit space: [Cell],
+) -> (Number, Number) {
+  require low_size <= shift
+  claim if arithmetic.is_exact() {
+    result.1.value()
+      == dividend.value() * base.power(shift) - result.0.value() * divisor.span.value()
+  }
+
+  high = @estimate(dividend, shift - low_size, edit space)
+  spec (whole, below) = (dividend.value() * base.power(shift - low_size), divisor.span.value())
+  dividend = divisor.excess(high.whole(), dividend, shift - low_size, edit space)
+  spec overshoot = dividend.value()
+  prove if arithmetic.is_exact() { overshoot == below * high.value() - whole }
+
+  // What's left to divide is how far `high` overshoots, so its quotient is subtracted.
+  low = @estimate(dividend, low_size, edit space)
+  dividend = divisor.excess(low.whole(), dividend, low_size, edit space)
+  prove if arithmetic.is_exact() {
+    dividend.value() == below * low.value() - overshoot * base.power(low_size)
+  }
+
+  guess = high.raised(low_size).minus(low)
+  prove if arithmetic.is_exact() {
+    guess.value() == high.value() * base.power(low_size) - low.value()
+  }
+
+  prove if arithmetic.is_exact() {
+    dividend.value() == whole * base.power(low_size) - guess.value() * below
+  }
+
+  proof power_of_sum(base, shift - low_size, low_size)
+  (guess, dividend)
 }
 
 // The remainder has the last word, so a slip in the analysis of Newton's method can't change a
 // digit. A guess is rounded to the nearest, and so is either right or one too large.
 fn corrected(take guess: Number, remainder: Number, divisor: Number) -> Number {
+  claim if arithmetic.is_exact() and divisor.value() > 0 {
+    0 <= remainder.value() + (guess.value() - result.value()) * divisor.value() < divisor.value()
+  }
+
   if remainder.compare_magnitudes(divisor) >= 0 {
     panic("the reciprocal is less accurate than it should be")
   }

@@ -19,6 +19,8 @@ pub spec fn Number.value(self) -> Int { pieces.value(@pieces) }
 // A number that's borrowed, and may be just the top of a longer one.
 pub data Span { pieces: [Piece], residue: Residue }
 
+pub spec fn Span.value(self) -> Int { pieces.value(@pieces) }
+
 pub fn Number.of(take list: List<Piece>) -> Number {
   claim result.value() == pieces.value(list)
 
