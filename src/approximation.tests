@@ -1,7 +1,7 @@
 import big { Integer }
 import ./samples { Sample, power_of_ten, quotient, to_integer, to_number }
 
-fn fraction(a: Integer, b: Integer, accuracy: Int?) -> Approximation {
+fn fraction(a: Integer, b: Integer, accuracy: Size?) -> Approximation {
   Approximation { numerator: to_number(a), denominator: to_number(b), accuracy }
 }
 

@@ -16,3 +16,18 @@ pub spec fn has_digits(x: Int, count: Int) -> Bool {
     count >= 1 and ten_to(count - 1) <= magnitude(x) < ten_to(count)
   }
 }
+
+pub proof fn cancels(a: Int, b: Int, factor: Int) {
+  require factor > 0, a * factor <= b * factor
+  claim a <= b
+}
+
+pub proof fn cancels_strictly(a: Int, b: Int, factor: Int) {
+  require factor > 0, a * factor < b * factor
+  claim a < b
+}
+
+pub proof fn products_are_ordered(a: Int, a_limit: Int, b: Int, b_limit: Int) {
+  require magnitude(a) <= a_limit, magnitude(b) <= b_limit
+  claim magnitude(a * b) <= a_limit * b_limit
+}

@@ -3,6 +3,7 @@ part proofs/number
 
 import big { Integer }
 import parallel
+import ./arithmetic
 import ./cells { Cell }
 import ./exact { magnitude, has_digits, sign_of, ten_to }
 import ./pieces { Piece, base, chunk_size, digits_per_piece }
@@ -184,6 +185,8 @@ fn write_groups(list: [Piece], sign: Int, take loan: Int, edit digits: [u8]) {
 }
 
 pub fn Number.abs(take self) -> Number {
+  claim if arithmetic.is_exact() { result.value() == magnitude(@value()) }
+
   if @is_negative() { @scaled(-1) } else { self }
 }
 

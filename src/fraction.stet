@@ -1,0 +1,50 @@
+// Exact fractions, for claims. A claim about every fraction in a range stands for one about the
+// constant that's in it.
+import ./exact { cancels, magnitude, ten_to }
+
+pub spec data Fraction { above: Int, below: Int } where below > 0
+
+pub spec fn over(above: Int, below: Int) -> Fraction {
+  require below != 0
+
+  Fraction { above: if below < 0 { -above } else { above }, below: magnitude(below) }
+}
+
+// The distance between two fractions, times both denominators.
+pub spec fn Fraction.gap(self, other: Fraction) -> Int {
+  magnitude(@above * other.below - other.above * @below)
+}
+
+// They differ by at most units * 10^-places.
+pub spec fn Fraction.is_within(self, other: Fraction, units: Int, places: Int) -> Bool {
+  opaque
+  @gap(other) * ten_to(places) <= units * @below * other.below
+}
+
+pub proof fn over_keeps_gaps(a: Int, b: Int, c: Int, d: Int) {
+  require b != 0, d != 0
+  claim over(a, b).gap(over(c, d)) == magnitude(a * d - c * b)
+
+  cases b < 0, d < 0
+}
+
+pub proof fn errors_add_up(x: Fraction, y: Fraction, z: Fraction, m: Int, n: Int, places: Int) {
+  require x.is_within(y, m, places), y.is_within(z, n, places)
+  claim x.is_within(z, m + n, places)
+
+  (first, second) = (x.above * y.below - y.above * x.below, y.above * z.below - z.above * y.below)
+  prove (x.above * z.below - z.above * x.below) * y.below == first * z.below + second * x.below
+  prove x.gap(z) * y.below <= x.gap(y) * z.below + y.gap(z) * x.below
+  mul_monotonic(x.gap(z) * y.below, x.gap(y) * z.below + y.gap(z) * x.below, ten_to(places))
+  mul_monotonic(x.gap(y) * ten_to(places), m * x.below * y.below, z.below)
+  mul_monotonic(y.gap(z) * ten_to(places), n * y.below * z.below, x.below)
+  cancels(x.gap(z) * ten_to(places), (m + n) * x.below * z.below, y.below)
+}
+
+pub proof fn holds_for_fewer_places(x: Fraction, y: Fraction, places: Int, fewer: Int) {
+  require x.is_within(y, 1, places), 0 <= fewer <= places
+  claim x.is_within(y, 1, fewer)
+
+  power_grows_with_exponent(10, fewer, places)
+  mul_monotonic(ten_to(fewer), ten_to(places), x.gap(y))
+}
