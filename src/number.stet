@@ -6,6 +6,7 @@ import parallel
 import ./arithmetic
 import ./cells { Cell }
 import ./exact { magnitude, has_digits, sign_of, ten_to }
+import ./numerals { last_digits }
 import ./pieces { Piece, base, chunk_size, digits_per_piece }
 import ./product
 import ./residue { Residue }
@@ -135,8 +136,10 @@ pub fn Number.log10(self) -> F64 {
   total.abs().log10() + F64((@size() - top.size) * digits_per_piece)
 }
 
-// Fills `digits` with the magnitude's lowest digits, and zeros in front if it has fewer.
 pub fn Number.write_digits(self, edit digits: [u8]) {
+  claim digits == last_digits(magnitude(@value()), digits.size)
+
+  spec whole = magnitude(@value())
   sign = if @is_negative() { -1 } else { 1 }
   count = digits.size / digits_per_piece
 
@@ -144,6 +147,11 @@ pub fn Number.write_digits(self, edit digits: [u8]) {
   // zero tells that.
   var loans = List.filled(count / chunk_size + 2, 0)
   for i in 1..loans.size {
+    invariant every j in 0..i {
+      loans[j] == loan_at(@pieces, sign, min(j * chunk_size, count))
+    }
+
+    proof loan_passes(@pieces, sign, (i - 1) * chunk_size, min(i * chunk_size, count))
     start = min((i - 1) * chunk_size, @size())
     below = sign * pieces.sign(@pieces[start..min(i * chunk_size, count).clamp(start, @size())])
     loans[i] = if below == 0 { loans[i - 1] } else { Int(below < 0) }
@@ -151,8 +159,10 @@ pub fn Number.write_digits(self, edit digits: [u8]) {
 
   odd = digits.size % digits_per_piece
   var top = [u8(0); digits_per_piece]
+  proof rest_is_quotient(@pieces, sign, count)
   write_groups(@pieces[min(count, @size())..], sign, loans[loans.size - 1], edit top)
   digits[..odd].copy_from(top.last_items(odd))
+  proof numerals.digits_split(whole / ten_to(digits.size - odd), digits_per_piece - odd, odd)
 
   // The chunks of pieces are counted from the end of the digits.
   chunks = count.ceil_div(chunk_size)
@@ -160,8 +170,17 @@ pub fn Number.write_digits(self, edit digits: [u8]) {
     max(digits.size - (chunks - i) * chunk_size * digits_per_piece, odd)
   })
 
+  spec size = digits.size
   parallel.parts(edit digits, bounds, (i, edit part) => {
+    invariant digits[..bounds[i]] == last_digits(whole / ten_to(size - bounds[i]), bounds[i])
+
     chunk = chunks - 1 - i
+    proof {
+      rest_is_quotient(@pieces, sign, chunk * chunk_size)
+      numerals.digits_split(whole / ten_to(size - bounds[i + 1]), bounds[i], part.size)
+      numerals.drops_digits(whole, size - bounds[i + 1], part.size)
+    }
+
     write_groups(@pieces[min(chunk * chunk_size, @size())..], sign, loans[chunk], edit part)
   })
 }
@@ -171,16 +190,46 @@ const three_digits: List<u32> = List.filled_by(1_000, n => {
   u32(n / 100 + n / 10 % 10 * 0x100 + n % 10 * 0x1_0000 + 0x30_3030)
 })
 
-fn write_groups(list: [Piece], sign: Int, take loan: Int, edit digits: [u8]) {
+fn write_groups(list: [Piece], sign: Int, first_loan: Int, edit digits: [u8]) {
+  spec whole = sign * pieces.value(list) - first_loan
+  proved require magnitude(sign) == 1,
+    0 <= first_loan <= 1,
+    whole >= 0,
+    digits.size % digits_per_piece == 0
+  claim digits == last_digits(whole, digits.size)
+
+  var loan = first_loan
+  spec var rest = whole
   count = digits.size / digits_per_piece
   for i in 0..count {
+    invariant 0 <= loan <= 1 and rest == sign * pieces.upper(list, i) - loan
+    invariant rest == whole / ten_to(digits_per_piece * i)
+    invariant digits[digits_per_piece * (count - i)..] == last_digits(whole, digits_per_piece * i)
+
     signed = sign * (list.get(i) else 0) - loan
     loan = Int(signed < 0)
     group = u32(signed + loan * base)
-    (high, low) = (three_digits[group / 1_000], three_digits[group % 1_000])
-    edit text = digits.chunk(count - 1 - i, digits_per_piece)
-    text.store_le32(0, high | (low <<% 24))
-    text.store_le16(4, u16.wrap(low >> 8))
+    proof pieces.upper_step(list, i)
+    prove rest == group + base * (sign * pieces.upper(list, i + 1) - loan) and group < base
+    proof next_group(whole, i)
+    write_group(group, edit digits.chunk(count - 1 - i, digits_per_piece))
+    spec rest = rest / base
+  }
+}
+
+inline fn write_group(group: u32, edit text: [u8]) {
+  proved require text.size == digits_per_piece, group < base
+  claim text == last_digits(group, digits_per_piece)
+
+  (high, low) = (three_digits[group / 1_000], three_digits[group % 1_000])
+  text.store_le32(0, high | (low <<% 24))
+  text.store_le16(4, u16.wrap(low >> 8))
+  proof {
+    table_has_digits(group / 1_000)
+    table_has_digits(group % 1_000)
+    prove text == bytes_of(high) + bytes_of(low)
+    numerals.digits_split(group, 3, 3)
+    higher_digits_are_ignored(group % 1_000, group / 1_000, 3)
   }
 }
 

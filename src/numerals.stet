@@ -1,0 +1,45 @@
+// Words for claims about decimal digits.
+import ./exact { has_digits, ten_to }
+
+// The lowest `count` digits of n, with zeros in front if it has fewer.
+pub spec fn last_digits(n: Int, count: Int) -> [u8] {
+  require n >= 0
+  decreases count
+  claim result.size == max(count, 0)
+  claim every digit in result { '0' <= digit <= '9' }
+
+  if count <= 0 { [] } else { last_digits(n / 10, count - 1) + [u8(48 + n % 10)] }
+}
+
+pub proof fn quotient_is(n: Int, divisor: Int, quotient: Int) {
+  require n >= 0, divisor > 0, quotient * divisor <= n < (quotient + 1) * divisor
+  claim n / divisor == quotient
+}
+
+pub proof fn divides_twice(n: Int, a: Int, b: Int) {
+  require n >= 0, a > 0, b > 0
+  claim n / a / b == n / (a * b)
+
+  mul_monotonic(n / a / b * b, n / a, a)
+  mul_monotonic(n / a + 1, (n / a / b + 1) * b, a)
+  quotient_is(n, a * b, n / a / b)
+}
+
+pub proof fn digits_split(n: Int, high: Int, low: Int) {
+  require n >= 0, high >= 0, low >= 0
+  claim last_digits(n, high + low) == last_digits(n / ten_to(low), high) + last_digits(n, low)
+  decreases low
+
+  if low > 0 {
+    digits_split(n / 10, high, low - 1)
+    divides_twice(n, 10, ten_to(low - 1))
+  }
+}
+
+pub proof fn drops_digits(n: Int, first: Int, second: Int) {
+  require n >= 0, first >= 0, second >= 0
+  claim n / ten_to(first) / ten_to(second) == n / ten_to(first + second)
+
+  divides_twice(n, ten_to(first), ten_to(second))
+  power_of_sum(10, first, second)
+}
