@@ -1,34 +1,51 @@
 // Decides whether the digits are certain, and writes them out.
+part proofs/digits
+
 import ./approximation { Expansion }
+import ./exact { cancels, cancels_strictly, has_digits, magnitude, ten_to }
+import ./fraction { Fraction }
 import ./number { Number }
+import ./numerals { last_digits }
+
+// The magnitude of x, times 10^places and rounded down.
+spec fn units_of(x: Fraction, places: Int) -> Int {
+  claim result >= 0
+
+  magnitude(x.above) * ten_to(places) / x.below
+}
+
+// units * 10^-places, with a point even if nothing follows it.
+spec fn numeral(is_negative: Bool, units: Int, places: Int) -> [u8] {
+  opaque
+
+  require units >= 0
+
+  sign: [u8] = if is_negative { "-" } else { "" }
+  sign + decimal(units / ten_to(places)) + "." + last_digits(units, places)
+}
+
+// What's to be printed for x: its sign and its true digits, cut off after `places` places.
+pub spec fn cut_off(x: Fraction, places: Int) -> [u8] {
+  opaque
+  text = numeral(x.above < 0, units_of(x, places), places)
+  if places > 0 { text } else { text[..text.size - 1] }
+}
+
+pub proof fn more_digits_keep_the_earlier(x: Fraction, places: Int, more: Int) {
+  require 0 <= places <= more
+  claim cut_off(x, places).is_prefix_of(cut_off(x, more))
+
+  units_shorten(x, places, more - places)
+  numeral_shortens(x.above < 0, units_of(x, more), places, more - places)
+}
 
 spec fn value(digits: [u8]) -> Int {
   last = digits.last() else return 0
   10 * value(digits[..digits.size - 1]) + (last - '0')
 }
 
-spec fn ten_to(n: Int) -> Int {
-  if n <= 0 { 1 } else { 10 * ten_to(n - 1) }
-}
-
 spec fn are_digits(digits: [u8]) -> Bool {
   every digit in digits { '0' <= digit <= '9' }
-}
-
-proof fn extremes(digits: [u8]) {
-  require are_digits(digits)
-  claim 0 <= value(digits) < ten_to(digits.size)
-  claim (value(digits) == 0) == every digit in digits { digit == '0' }
-  claim (value(digits) == ten_to(digits.size) - 1) == every digit in digits { digit == '9' }
-
-  if not digits.is_empty() { extremes(digits[..digits.size - 1]) }
-}
-
-proof fn splits(digits: [u8], kept: Int) {
-  require 0 <= kept <= digits.size
-  claim value(digits) == value(digits[..kept]) * ten_to(digits.size - kept) + value(digits[kept..])
-
-  if kept < digits.size { splits(digits[..digits.size - 1], kept) }
 }
 
 // Every number from value(digits) - 1 up to value(digits) + 2 begins with the same `kept` digits.
@@ -49,17 +66,46 @@ fn straddles_boundary(digits: [u8], kept: Size) -> Bool {
   guard.all(digit => digit == '0') or guard.all(digit => digit == '9')
 }
 
+// Dropping this many digits leaves the same of every number from units - 1 up to units + 2.
+spec fn is_clear(units: Int, dropped: Int) -> Bool {
+  1 <= units % ten_to(dropped) <= ten_to(dropped) - 2
+}
+
 // Returns the constant cut off after `places` places, or none if that isn't certain yet. It's never
 // rounded, since then more digits could change the last of these.
 pub fn settled(expansion: Expansion, places: Size) -> Text? {
   require places <= expansion.places
 
+  // Wherever the constant is within the error bound, these are its digits.
+  claim if result is some(text) {
+    every x: Fraction {
+      if expansion.encloses(x) { text == cut_off(x, places) }
+    }
+  }
+
+  // They're only held back if that bound straddles a boundary.
+  claim (result is not none)
+    == (expansion.is_exact
+      or is_clear(magnitude(expansion.units.value()), expansion.places - places))
+
+  spec (units, dropped) = (magnitude(expansion.units.value()), expansion.places - places)
   var text = written(expansion.is_negative, expansion.units, expansion.places)
+  prove text.last_items(expansion.places) == last_digits(units, expansion.places)
+  proof fits_as_a_number(units, places, dropped)
   if not expansion.is_exact and straddles_boundary(text.last_items(expansion.places), places) {
     return none
   }
 
   text.truncate(text.size - (expansion.places - places))
+  proof numeral_shortens(expansion.is_negative, units, places, dropped)
+  prove text == numeral(expansion.is_negative, units / ten_to(dropped), places)
+  prove (text.last() == '.') == (places == 0)
+  prove every x: Fraction {
+    if expansion.encloses(x) { text == numeral(x.above < 0, units_of(x, places), places) }
+  } by {
+    kept_digits_are_certain(expansion, places, x)
+  }
+
   finished(text)
 }
 
@@ -72,10 +118,13 @@ pub fn nearby_boundary(expansion: Expansion, places: Size) -> Text {
   finished(text)
 }
 
-// Always has a point. The digits are written where they'll stay, except those in front of it.
+// The digits are written where they'll stay, except those in front of it.
 fn written(is_negative: Bool, units: Number, places: Size) -> List<u8> {
+  claim result == numeral(is_negative, magnitude(units.value()), places)
+
   start = Int(is_negative)
   whole_digits = max(units.digit_count() - places, 1)
+  proof whole_part_fits(magnitude(units.value()), units.digit_count(), places)
   var text = List<u8>.filled(start + whole_digits + 1 + places, 0)
   units.write_digits(edit text[start + 1..])
   text.copy_items(start + 1, start, whole_digits)

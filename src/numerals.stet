@@ -1,5 +1,5 @@
 // Words for claims about decimal digits.
-import ./exact { has_digits, ten_to }
+import ./exact { ten_to }
 
 // The lowest `count` digits of n, with zeros in front if it has fewer.
 pub spec fn last_digits(n: Int, count: Int) -> [u8] {
