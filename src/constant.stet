@@ -3,6 +3,7 @@ import ./approximation { Approximation, Expansion }
 import ./cells { Cell }
 import ./digits
 import ./division
+import ./fraction { Fraction }
 import ./pi
 import ./pieces { digits_per_piece }
 import ./product
@@ -32,6 +33,28 @@ pub data Undecided { boundary: Text, closeness: Int }
 
 pub fn compute(constant: Constant, places: Size, guard: Guard, edit stages: Stages) -> Text {
   require guard.first >= 1
+
+  // Digits only come from an expansion of this constant, and hold wherever it is in that one's
+  // bound.
+  claim if succeeds {
+    any expand(expanded, _, _, _) returned expansion {
+      expanded == constant and every x: Fraction {
+        if expansion.encloses(x) { result == digits.cut_off(x, places) }
+      }
+    }
+  }
+
+  // It only gives up at a boundary, and after adding all the precision that it may.
+  claim if fails Undecided { .. } {
+    any expand(_, _, tried, _) returned expansion {
+      tried == places + guard.most and not digits.is_certain(expansion, places)
+    }
+  }
+
+  // Nothing is summed until its own tail has been bounded.
+  claim before expand(_, used, _, _) {
+    any tail.bound(series) returned known { series == constant.series() and known == used }
+  }
 
   known_tail = tail.bound(constant.series())
   var guard_digits = min(guard.first, guard.most)

@@ -71,6 +71,10 @@ spec fn is_clear(units: Int, dropped: Int) -> Bool {
   1 <= units % ten_to(dropped) <= ten_to(dropped) - 2
 }
 
+pub spec fn is_certain(expansion: Expansion, places: Int) -> Bool {
+  expansion.is_exact or is_clear(magnitude(expansion.units.value()), expansion.places - places)
+}
+
 // Returns the constant cut off after `places` places, or none if that isn't certain yet. It's never
 // rounded, since then more digits could change the last of these.
 pub fn settled(expansion: Expansion, places: Size) -> Text? {
@@ -84,9 +88,7 @@ pub fn settled(expansion: Expansion, places: Size) -> Text? {
   }
 
   // They're only held back if that bound straddles a boundary.
-  claim (result is not none)
-    == (expansion.is_exact
-      or is_clear(magnitude(expansion.units.value()), expansion.places - places))
+  claim (result is not none) == is_certain(expansion, places)
 
   spec (units, dropped) = (magnitude(expansion.units.value()), expansion.places - places)
   var text = written(expansion.is_negative, expansion.units, expansion.places)

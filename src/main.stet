@@ -8,6 +8,17 @@ import ./refusal { Refusal, max_digits }
 import ./series { Series }
 import ./stages { Stages, report }
 
+// Nothing is printed but what `compute` has settled, to the places that were asked for.
+claim before io.write_stdout(printed) {
+  any cli.read<Options>(_, _, _, _, _) returned options {
+    any constant.compute(_, places, _, _) returned text {
+      places == options.digits and (printed == text or printed == "\n")
+    }
+  }
+}
+
+claim never uses Stdout except [io.write_stdout, cli.read, cli.report]
+
 // Prints the digits of a constant, cut off and not rounded.
 data Options {
   digits: DigitCount = 100,                    // how many digits to print after the point
