@@ -31,3 +31,7 @@ pub proof fn products_are_ordered(a: Int, a_limit: Int, b: Int, b_limit: Int) {
   require magnitude(a) <= a_limit, magnitude(b) <= b_limit
   claim magnitude(a * b) <= a_limit * b_limit
 }
+
+pub proof fn magnitudes_multiply(a: Int, b: Int) {
+  claim magnitude(a * b) == magnitude(a) * magnitude(b)
+}

@@ -4,25 +4,30 @@ import ./number { Number }
 import ./product {
   Started, column_height, max_column_height, product_size, suits_transform, with_factor,
 }
+import ./ratio_bound { RatioBound }
 import ./transform { Shape }
 
 // A run of terms. Their ratios multiply to product / denominator. Taking the term before the run as
 // 1, they add up to sum / denominator. The fractions may not be in lowest terms, and any part may
 // be negative.
 //
-// Nothing follows the last run of a series, so only its ratio's size matters. It may have that in
-// `log_ratio`, and zero for its product.
-pub data Run { product: Number, sum: Number, denominator: Number, log_ratio: F64? = none }
+// Nothing follows the last run of a series, so only its ratio's size matters. It may have a bound
+// on that in `last_ratio`, and zero for its product.
+pub data Run { product: Number, sum: Number, denominator: Number, last_ratio: RatioBound? = none }
 
-// Returns the logarithm of the magnitude of the ratios' product.
-pub fn Run.log10_of_ratio(self) -> F64 { @log_ratio else (@product.log10() - @denominator.log10()) }
+pub fn Run.ratio_bound(self) -> RatioBound { @last_ratio else RatioBound(@product, @denominator) }
 
 // How many spectra the quickest way to merge needs room for.
 pub const spectra = 3
 
 // Each of the left product and the right denominator is in two products, and is transformed once.
 pub fn merged(take left: Run, take right: Run, is_last: Bool, edit space: [Cell]) -> Run {
-  log_ratio: F64? = if is_last { left.log10_of_ratio() + right.log10_of_ratio() } else { none }
+  last_ratio: RatioBound? = if is_last {
+    left.ratio_bound().times(right.ratio_bound())
+  } else {
+    none
+  }
+
   if is_last { right.product = Number(0) }
 
   (above, below) = (left.product.whole(), right.denominator.whole())
@@ -40,7 +45,7 @@ pub fn merged(take left: Run, take right: Run, is_last: Bool, edit space: [Cell]
     in_two_shapes(left, right, Shape.holding(below_size), Shape.holding(above_size), edit space)
   }
 
-  Run { ..run, log_ratio }
+  Run { ..run, last_ratio }
 }
 
 // Adds the sum's two products as spectra, which saves transforming one of them back.

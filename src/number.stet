@@ -128,14 +128,6 @@ pub fn Number.digit_count(self) -> Int {
   rest.size * digits_per_piece + head_digits
 }
 
-// Returns the logarithm of the magnitude, as closely as a float can.
-pub fn Number.log10(self) -> F64 {
-  top = @pieces.last_items(4)
-  var total = 0.0
-  for piece in reverse top { total = total * F64(base) + F64(piece) }
-  total.abs().log10() + F64((@size() - top.size) * digits_per_piece)
-}
-
 pub fn Number.write_digits(self, edit digits: [u8]) {
   claim digits == last_digits(magnitude(@value()), digits.size)
 

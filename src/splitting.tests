@@ -1,4 +1,5 @@
 import ./model { Description, plain_sum }
+import ./ratio_bound { Rough }
 import ./samples { to_integer }
 
 fn run_of(series: Series, count: Int, space_size: Int = 0) -> Run {
@@ -30,10 +31,15 @@ test "a run that's long enough to share between cores" {
   expect matches_plain_sum(Series.known("-n/(4n+2)"), 10_000, each(0, 5_000))
 }
 
+fn log10(rough: Rough) -> F64 {
+  (rough.leading.to_float() else panic("it's short")).log10() + F64(digits_per_piece * rough.shift)
+}
+
 test "the last run knows its ratio's size without its product" {
   count = each(5, 2_000)
   run = run_of(Series.known("-2/1000", first: "100"), count)
-  expect run.log10_of_ratio().is_near(2.0 + F64(count - 1) * 0.002.log10(), 1e-6)
+  log = log10(run.ratio_bound().above) - log10(run.ratio_bound().below)
+  expect log.is_near(2.0 + F64(count - 1) * 0.002.log10(), 1e-6)
 }
 
 // 1 + 1 + 1/2 + 1/6

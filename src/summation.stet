@@ -3,13 +3,12 @@ import ./approximation { Approximation }
 import ./cells { Cell }
 import ./gauge { Gauge }
 import ./merging { Run }
-import ./number { Number }
 import ./refusal { Refusal, max_digits }
 import ./series { Series }
 import ./splitting
 import ./tail { Tail, slack_digits }
 
-// `partial_sum` rounds two logarithms up, which can cost it two digits. The others cover
+// `partial_sum` compares two counts of digits, which can cost it two digits. The others cover
 // the rounding of the floats here.
 const margin_digits = 4
 
@@ -85,12 +84,8 @@ pub fn partial_sum(
   Approximation { numerator: take run.sum, denominator: take run.denominator, accuracy }
 }
 
-fn accuracy_after(run: Run, tail: Tail, count: Int) -> Int {
-  // The logarithm comes from the exact numbers, and is good to a thousandth with room to spare.
-  ratio = (run.log10_of_ratio() + 0.001).ceil().to_int() else panic("the series hasn't ended")
-  weight = Number.from_integer(tail.weight_bound.at(count - 1))
-
-  // The last term is less than 10^last_term, and the tail is less than 10^slack_digits times that.
-  last_term = weight.digit_count() + ratio
-  -(last_term + slack_digits)
+// The tail is less than 10^slack_digits times the last term.
+fn accuracy_after(run: Run, tail: Tail, count: Int) -> Size {
+  zeros = run.ratio_bound().leading_zeros(tail.weight_bound.at(count - 1))
+  Size.of(zeros - slack_digits) else panic("too few terms were summed")
 }
