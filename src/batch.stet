@@ -54,7 +54,7 @@ fn coefficients(polynomial: Polynomial) -> Coefficients {
 // may differ by one.
 pub fn Terms.runs(self, bounds: [Int]) -> List<Run> {
   require bounds.size == width + 1, bounds[width] <= max_term
-  claim @check.passes(bounds, result)
+  claim @check.passes(result)
 
   var starts = zeros, ends = zeros, longest = 1
   for k in 0..width {
@@ -65,12 +65,14 @@ pub fn Terms.runs(self, bounds: [Int]) -> List<Run> {
   var runs = Runs {}, spare = List.filled(2 * u64(longest).bit_width() + 2, Runs {})
   Batch { terms: self, starts, ends, longest }.sum(0, longest, edit runs, edit spare)
   leaves = List.filled_by(width, k => Run {
+    start: bounds[k],
+    end: bounds[k + 1],
     product: in_lane(runs.product, k),
     sum: in_lane(runs.sum, k),
     denominator: in_lane(runs.denominator, k),
   })
 
-  if not @check.passes(bounds, leaves) { panic("a leaf has the wrong residues") }
+  if not @check.passes(leaves) { panic("a leaf has the wrong residues") }
   leaves
 }
 

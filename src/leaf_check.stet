@@ -27,18 +27,17 @@ fn coefficients(polynomial: Polynomial) -> List<Lanes> {
   })
 }
 
-// Returns true if each leaf has the residues of the run from its bound up to the next, and
-// their lengths differ by one at most.
-pub fn LeafCheck.passes(self, bounds: [Int], leaves: [Run]) -> Bool {
-  require bounds.size == width + 1, leaves.size == width
+// Returns true if each leaf has the residues of its terms, and their lengths differ by one at most.
+pub fn LeafCheck.passes(self, leaves: [Run]) -> Bool {
+  require leaves.size == width
 
-  longest = List.filled_by(width, k => bounds[k + 1] - bounds[k]).max() else 0
+  longest = leaves.map(leaf => leaf.end - leaf.start).max() else 0
   (zero, one) = (Lanes.filled_by(_ => Residue(0)), Lanes.filled_by(_ => Residue(1)))
-  next = Lanes.filled_by(k => Residue(bounds[k]))
+  next = Lanes.filled_by(k => Residue(leaves[k].start))
   shorter = @after(Progress { product: one, sum: zero, denominator: one, next }, longest - 1)
   longer = @after(shorter, 1)
   for k, leaf in leaves {
-    missing = longest - (bounds[k + 1] - bounds[k])
+    missing = longest - (leaf.end - leaf.start)
     if missing > 1 { return false }
     expected = if missing == 0 { longer } else { shorter }
     if leaf.product.residue != expected.product.in_lane(k)

@@ -1,27 +1,98 @@
 // Joins two runs of terms into one.
+part proofs/merging
+
+import ./arithmetic
 import ./cells { Cell }
 import ./number { Number }
 import ./product {
   Started, column_height, max_column_height, product_size, suits_transform, with_factor,
 }
 import ./ratio_bound { RatioBound }
+import ./runs { ExactRun, exact_run }
+import ./series { Series }
 import ./transform { Shape }
 
-// A run of terms. Their ratios multiply to product / denominator. Taking the term before the run as
-// 1, they add up to sum / denominator. The fractions may not be in lowest terms, and any part may
-// be negative.
+// The terms from `start` up to `end`. Their ratios multiply to product / denominator. Taking the
+// term before the run as 1, they add up to sum / denominator. The fractions may not be in lowest
+// terms, and any part may be negative.
 //
 // Nothing follows the last run of a series, so only its ratio's size matters. It may have a bound
 // on that in `last_ratio`, and zero for its product.
-pub data Run { product: Number, sum: Number, denominator: Number, last_ratio: RatioBound? = none }
+pub data Run {
+  start: Int,
+  end: Int,
+  product: Number,
+  sum: Number,
+  denominator: Number,
+  last_ratio: RatioBound? = none,
+}
 
-pub fn Run.ratio_bound(self) -> RatioBound { @last_ratio else RatioBound(@product, @denominator) }
+pub spec fn Run.parts(self) -> ExactRun {
+  ExactRun { product: @product.value(), sum: @sum.value(), denominator: @denominator.value() }
+}
+
+pub spec fn Run.terms_of(self, series: Series) -> ExactRun { exact_run(series, @start, @end) }
+
+// Its fractions equal those that the series' terms give, when they're taken one at a time.
+pub spec fn Run.is_of(self, series: Series) -> Bool {
+  opaque
+  (own, plain) = (@parts(), @terms_of(series))
+  has_ratio = if @last_ratio is some(bound) {
+    bound.covers(plain.product, plain.denominator)
+  } else {
+    own.product * plain.denominator == plain.product * own.denominator
+  }
+
+  @start <= @end
+    and own.denominator != 0
+    and plain.denominator != 0
+    and own.sum * plain.denominator == plain.sum * own.denominator
+    and has_ratio
+}
+
+pub fn Run.ratio_bound(self) -> RatioBound {
+  claim every series: Series {
+    if @is_of(series) {
+      result.covers(@terms_of(series).product, @terms_of(series).denominator)
+    }
+  }
+
+  if @last_ratio is some(bound) { return bound }
+  bound = RatioBound(@product, @denominator)
+  prove every series: Series {
+    if @is_of(series) {
+      bound.covers(@terms_of(series).product, @terms_of(series).denominator)
+    }
+  } by {
+    plain = @terms_of(series)
+    ratio_bound.covers_equal_ratio(
+      bound,
+      @product.value(),
+      @denominator.value(),
+      plain.product,
+      plain.denominator,
+    )
+  }
+
+  bound
+}
 
 // How many spectra the quickest way to merge needs room for.
 pub const spectra = 3
 
 // Each of the left product and the right denominator is in two products, and is transformed once.
 pub fn merged(take left: Run, take right: Run, is_last: Bool, edit space: [Cell]) -> Run {
+  require left.end == right.start, left.last_ratio is none, is_last or right.last_ratio is none
+  claim result.start == left.start and result.end == right.end
+
+  // Merging two runs of a series keeps their sum, and their ratio.
+  claim if arithmetic.is_exact() {
+    every series: Series {
+      if left.is_of(series) and right.is_of(series) { result.is_of(series) }
+    }
+  }
+
+  spec (first, second) = (left, right)
   last_ratio: RatioBound? = if is_last {
     left.ratio_bound().times(right.ratio_bound())
   } else {
@@ -45,11 +116,25 @@ pub fn merged(take left: Run, take right: Run, is_last: Bool, edit space: [Cell]
     in_two_shapes(left, right, Shape.holding(below_size), Shape.holding(above_size), edit space)
   }
 
-  Run { ..run, last_ratio }
+  both = Run { ..run, last_ratio }
+  prove every series: Series {
+    if arithmetic.is_exact() and first.is_of(series) and second.is_of(series) { both.is_of(series) }
+  } by {
+    if both.last_ratio is some(bound) {
+      bounds_join(bound, first.ratio_bound(), second.ratio_bound(), first, second, series)
+    }
+
+    merge_keeps_sum(both, first, second, series)
+  }
+
+  both
 }
 
 // Adds the sum's two products as spectra, which saves transforming one of them back.
 fn in_one_shape(left: Run, right: Run, shape: Shape, edit space: [Cell]) -> Run {
+  claim result.start == left.start and result.end == right.end
+  claim if arithmetic.is_exact() { result.parts() == left.parts().then(right.parts()) }
+
   space.edit_split(shape.cells(), (edit held, edit rest) => {
     denominator = with_factor(right.denominator.whole(), shape, edit rest, (below, edit work) => {
       below.start_product(left.sum.whole(), edit held)
@@ -64,7 +149,7 @@ fn in_one_shape(left: Run, right: Run, shape: Shape, edit space: [Cell]) -> Run 
       )
     })
 
-    Run { product, sum, denominator }
+    Run { start: left.start, end: right.end, product, sum, denominator }
   })
 }
 
@@ -76,6 +161,9 @@ fn in_two_shapes(
   above_shape: Shape,
   edit space: [Cell],
 ) -> Run {
+  claim result.start == left.start and result.end == right.end
+  claim if arithmetic.is_exact() { result.parts() == left.parts().then(right.parts()) }
+
   // A product of one piece, as e has, is applied while the sums are added.
   var factor = 1
   if left.product.size() == 1 {
@@ -95,5 +183,6 @@ fn in_two_shapes(
     left.denominator = below.times(left.denominator.whole(), edit work)
   })
 
+  left.end = right.end
   left
 }

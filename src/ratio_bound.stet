@@ -122,6 +122,17 @@ pub proof fn covers_product(
   exact.magnitudes_multiply(b, d)
 }
 
+pub proof fn covers_equal_ratio(bound: RatioBound, a: Int, b: Int, c: Int, d: Int) {
+  require bound.covers(a, b), b != 0, a * d == c * b
+  claim bound.covers(c, d)
+
+  (above, below) = (bound.above.value(), bound.below.value())
+  exact.magnitudes_multiply(a, d)
+  exact.magnitudes_multiply(c, b)
+  mul_monotonic(magnitude(a) * below, above * magnitude(b), magnitude(d))
+  exact.cancels(magnitude(c) * below, above * magnitude(d), magnitude(b))
+}
+
 // Returns a number of places for which the bound times |weight| is at most 10^-places, unless it's
 // negative. It's two short at worst.
 pub fn RatioBound.leading_zeros(self, weight: Integer) -> Int {

@@ -10,6 +10,7 @@ import ./number { Number }
 import ./pieces { digits_per_piece }
 import ./product
 import ./reduction { Reduction }
+import ./runs { exact_run }
 import ./series { Series }
 import ./transform { Shape }
 
@@ -43,9 +44,14 @@ fn few_terms(series: Series, start: Int, end: Int, edit space: [Cell]) -> Run {
 }
 
 fn single(series: Series, n: Int) -> Run {
+  claim result.start == n and result.end == n + 1 and result.last_ratio is none
+  claim result.parts() == exact_run(series, n, n + 1)
+
   factor = if n == 0 { series.first } else { series.ratio }
   above = factor.numerator.at(n)
   Run {
+    start: n,
+    end: n + 1,
     product: Number.from_integer(above),
     sum: Number.from_integer(above.mul(series.weight.at(n))),
     denominator: Number.from_integer(factor.denominator.at(n)),

@@ -1,4 +1,5 @@
 import ./model { Description, plain_sum }
+import ./panics { panics_with }
 import ./ratio_bound { Rough }
 import ./samples { to_integer }
 
@@ -44,7 +45,7 @@ test "the last run knows its ratio's size without its product" {
 
 // 1 + 1 + 1/2 + 1/6
 expect run_of(Series.known("1/n"), 4)
-  == Run { product: Number(1), sum: Number(16), denominator: Number(6) }
+  == Run { start: 0, end: 4, product: Number(1), sum: Number(16), denominator: Number(6) }
 
 test "runs that are divided by their common factors give the same fraction" {
   series = each(
@@ -54,4 +55,12 @@ test "runs that are divided by their common factors give the same fraction" {
 
   expect not Tree(series, 1_500).reductions.is_empty()
   expect matches_plain_sum(series, 1_500)
+}
+
+test "a merge that would skip a term or repeat one stops the program" {
+  (series, next) = (Series.known("1/n"), each(3, 5))
+  expect panics_with("Require", () => {
+    var no_space = List<Cell>()
+    _ = merged(single(series, 3), single(series, next), is_last: false, edit no_space)
+  })
 }

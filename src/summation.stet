@@ -80,6 +80,7 @@ pub fn partial_sum(
   require tail.ends_at == count or tail.is_shrinking_after(count - 1)
 
   run = splitting.sum_terms(series, count, edit space)
+  if run.start != 0 or run.end != count { panic("the tree has summed the wrong terms") }
   accuracy: Size? = if tail.ends_at == count { none } else { accuracy_after(run, tail, count) }
   Approximation { numerator: take run.sum, denominator: take run.denominator, accuracy }
 }
