@@ -48,3 +48,12 @@ pub proof fn holds_for_fewer_places(x: Fraction, y: Fraction, places: Int, fewer
   power_grows_with_exponent(10, fewer, places)
   mul_monotonic(ten_to(fewer), ten_to(places), x.gap(y))
 }
+
+pub proof fn equals_are_as_near(x: Fraction, y: Fraction, z: Fraction, places: Int) {
+  require x.gap(y) == 0
+  claim if y.is_within(z, 1, places) { x.is_within(z, 1, places) }
+  claim if y.gap(z) == 0 { x.gap(z) == 0 }
+
+  if y.is_within(z, 1, places) { errors_add_up(x, y, z, 0, 1, places) }
+  if y.gap(z) == 0 { errors_add_up(x, y, z, 0, 0, 0) }
+}

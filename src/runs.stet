@@ -1,4 +1,5 @@
 // What a series' terms add up to, for claims.
+import ./fraction { Fraction, over }
 import ./series { Series }
 
 // Some terms in a row. Their ratios multiply to product / denominator. Taking the term before them
@@ -18,6 +19,12 @@ pub spec fn exact_run(series: Series, start: Int, end: Int) -> ExactRun {
     sum: earlier.sum * ratio.denominator.value(n) + product * series.weight.value(n),
     denominator: earlier.denominator * ratio.denominator.value(n),
   }
+}
+
+pub spec fn ExactRun.total(self) -> Fraction {
+  require @denominator != 0
+
+  over(@sum, @denominator)
 }
 
 pub spec fn ExactRun.then(self, next: ExactRun) -> ExactRun {

@@ -1,12 +1,16 @@
 // Chooses how many terms to sum, and says how close their sum is to the whole series'.
 import ./approximation { Approximation }
 import ./cells { Cell }
+import ./exact { magnitude, ten_to }
 import ./gauge { Gauge }
 import ./merging { Run }
 import ./refusal { Refusal, max_digits }
+import ./runs { exact_run }
 import ./series { Series }
 import ./splitting
-import ./tail { Tail, slack_digits }
+import ./tail { Tail, slack_digits, tail_is_small, tail_is_zero }
+import ./fraction
+import ./ratio_bound
 
 // `partial_sum` compares two counts of digits, which can cost it two digits. The others cover
 // the rounding of the floats here.
@@ -79,14 +83,70 @@ pub fn partial_sum(
 ) -> Approximation {
   require tail.ends_at == count or tail.is_shrinking_after(count - 1)
 
+  // If the tree's run is right, then the sum of any more terms is as near as the result says. So
+  // terms that grow again are never left out.
+  claim if tail.is_of(series)
+      and every splitting.sum_terms(_, _, _) returned run { run.is_of(series) } {
+    every more: Int {
+      if more >= count and exact_run(series, 0, more).denominator != 0 {
+        result.is_near(exact_run(series, 0, more).total())
+      }
+    }
+  }
+
   run = splitting.sum_terms(series, count, edit space)
   if run.start != 0 or run.end != count { panic("the tree has summed the wrong terms") }
   accuracy: Size? = if tail.ends_at == count { none } else { accuracy_after(run, tail, count) }
-  Approximation { numerator: take run.sum, denominator: take run.denominator, accuracy }
+  spec whole = run
+  sum = Approximation { numerator: take run.sum, denominator: take run.denominator, accuracy }
+  prove every more: Int {
+    if tail.is_of(series)
+        and whole.is_of(series)
+        and more >= count
+        and exact_run(series, 0, more).denominator != 0 {
+      sum.is_near(exact_run(series, 0, more).total())
+    }
+  } by {
+    (head, all) = (exact_run(series, 0, count), exact_run(series, 0, more))
+    fraction.over_keeps_gaps(
+      whole.sum.value(),
+      whole.denominator.value(),
+      head.sum,
+      head.denominator,
+    )
+    fraction.equals_are_as_near(sum.fraction(), head.total(), all.total(), accuracy else 0)
+    if accuracy is some(places) {
+      tail_is_small(series, tail, count, more, places)
+    } else {
+      tail_is_zero(series, tail, count, more)
+    }
+  }
+
+  sum
 }
 
 // The tail is less than 10^slack_digits times the last term.
 fn accuracy_after(run: Run, tail: Tail, count: Int) -> Size {
-  zeros = run.ratio_bound().leading_zeros(tail.weight_bound.at(count - 1))
-  Size.of(zeros - slack_digits) else panic("too few terms were summed")
+  claim every series: Series {
+    if run.is_of(series) {
+      magnitude(run.terms_of(series).product) * magnitude(tail.weight_bound.value(count - 1))
+          * ten_to(result + slack_digits)
+        <= magnitude(run.terms_of(series).denominator)
+    }
+  }
+
+  (bound, weight) = (run.ratio_bound(), tail.weight_bound.at(count - 1))
+  zeros = bound.leading_zeros(weight)
+  accuracy = Size.of(zeros - slack_digits) else panic("too few terms were summed")
+  prove every series: Series {
+    if run.is_of(series) {
+      magnitude(run.terms_of(series).product) * magnitude(weight.value()) * ten_to(zeros)
+        <= magnitude(run.terms_of(series).denominator)
+    }
+  } by {
+    plain = run.terms_of(series)
+    ratio_bound.covers_small_ratio(bound, plain.product, plain.denominator, weight.value(), zeros)
+  }
+
+  accuracy
 }

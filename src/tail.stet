@@ -3,10 +3,14 @@
 // The bound is geometric. If from some term on each is at most 1 - 10^-9 of the one before, then
 // all that follow a term add up to less than 10^9 times that term. So loose a ratio only costs nine
 // digits, and lets the bound start almost as soon as the terms stop growing.
+part proofs/tail
+
 import big { Integer }
+import ./exact { magnitude, magnitudes_multiply, products_are_ordered, ten_to }
 import ./formula { Ratio }
 import ./polynomial { Polynomial }
 import ./refusal { Refusal, max_terms }
+import ./runs { ExactRun, exact_run }
 import ./series { Series }
 
 pub const slack_digits = 9
@@ -24,40 +28,41 @@ pub fn Tail.is_shrinking_after(self, n: Int) -> Bool {
   @shrinks_after is some(start) and n >= start
 }
 
-spec fn magnitude(x: Int) -> Int { max(x, -x) }
-
 // With `bound` for its weight, term n is at most 0.999999999 of the term before, in magnitude.
 spec fn shrinks_at(ratio: Ratio, bound: Polynomial, n: Int) -> Bool {
   1_000_000_000 * magnitude(bound.value(n) * ratio.numerator.value(n))
     <= 999_999_999 * magnitude(bound.value(n - 1) * ratio.denominator.value(n))
 }
 
-pub fn bound(series: Series) -> Tail {
+pub spec fn Tail.is_of(self, series: Series) -> Bool {
   // No term that the bound covers ever grows again, however far out it is.
-  claim if succeeds {
-    if result.shrinks_after is some(start) {
-      every n: Int {
-        if n > start { shrinks_at(series.ratio, result.weight_bound, n) }
-      }
+  keeps_shrinking = if @shrinks_after is some(start) {
+    start >= 0 and every n: Int {
+      if n > start { shrinks_at(series.ratio, @weight_bound, n) }
     }
+  } else {
+    true
   }
 
-  claim if succeeds {
-    every n: Int {
-      if n >= 0 {
-        magnitude(series.weight.value(n)) <= result.weight_bound.value(n)
-      }
-    }
+  covers_weight = every n: Int {
+    if n >= 0 { magnitude(series.weight.value(n)) <= @weight_bound.value(n) }
   }
 
   // A series is only cut short at a factor of zero, or if all of its terms are zero.
-  claim if succeeds {
-    if result.ends_at is some(end) {
-      series.ratio.numerator.value(end) == 0
+  really_ends = if @ends_at is some(end) {
+    end >= 1
+      and (series.ratio.numerator.value(end) == 0
         or series.first.numerator.value(0) == 0
-        or every n: Int { series.weight.value(n) == 0 }
-    }
+        or every n: Int { series.weight.value(n) == 0 })
+  } else {
+    true
   }
+
+  keeps_shrinking and covers_weight and really_ends
+}
+
+pub fn bound(series: Series) -> Tail {
+  claim if succeeds { result.is_of(series) }
 
   if series.first.denominator.at(0).is_zero() { fail Refusal.divides_by_zero(0) }
   ends_at = if series.first.numerator.at(0).is_zero() or series.weight.is_zero() {
@@ -80,7 +85,7 @@ pub fn bound(series: Series) -> Tail {
 // Returns the first term after which the rest can be shown to shrink.
 fn start_of_shrinking(ratio: Ratio, bound: Polynomial) -> Int? {
   claim if result is some(start) {
-    every n: Int {
+    start >= 0 and every n: Int {
       if n > start { shrinks_at(ratio, bound, n) }
     }
   }
@@ -99,7 +104,7 @@ fn start_of_shrinking(ratio: Ratio, bound: Polynomial) -> Int? {
 // term can be shown from every later one, so bisection finds the first.
 fn first_safe_term(margin: Polynomial) -> Int? {
   claim if result is some(start) {
-    every n: Int {
+    start >= 1 and every n: Int {
       if n >= start { margin.value(n) >= 0 }
     }
   }
