@@ -79,3 +79,12 @@ proof fn quotient_encloses(expansion: Expansion, a: Int, b: Int, x: Fraction) {
     cancels_strictly(above * scale, (units + 2) * x.below, bottom)
   }
 }
+
+pub proof fn is_near_to_fewer_places(near: Approximation, x: Fraction, places: Int) {
+  require near.is_near(x), 0 <= places <= (near.accuracy else places)
+  claim near.fraction().is_within(x, 1, places)
+
+  if near.accuracy is some(own) {
+    fraction.holds_for_fewer_places(near.fraction(), x, own, places)
+  }
+}
