@@ -1,9 +1,12 @@
 // Polynomials in n with whole coefficients. These use the library's integers and not Number, since
 // speed doesn't matter here, and the library's exact claims let the tail bound be proved.
+part proofs/polynomial
+
 import big { Integer }
 
-// The constant comes first, and the last coefficient is never zero.
+// The constant comes first.
 pub type Polynomial { pub readonly coefficients: List<Integer> }
+  claim @coefficients.is_empty() or @coefficients[@coefficients.size - 1].value() != 0
 
 spec fn horner(coefficients: [Integer], n: Int) -> Int {
   if coefficients.is_empty() { return 0 }
@@ -165,6 +168,19 @@ proof fn horner_is_nonnegative(coefficients: [Integer], n: Int) {
   claim if n >= 0 { horner(coefficients, n) >= 0 }
 }
 
+// If it's zero anywhere after the start, it's zero all the way.
+pub spec fn Polynomial.has_no_lone_root_after(self, start: Int) -> Bool {
+  never_zero = every n: Int {
+    if n > start { @value(n) != 0 }
+  }
+
+  always_zero = every n: Int {
+    if n > start { @value(n) == 0 }
+  }
+
+  never_zero or always_zero
+}
+
 // Returns true only if the value is at least 0 at `start` and at every n after it. It may miss that
 // for a start that's close to a root.
 pub fn Polynomial.is_nonnegative_from(self, start: Size) -> Bool {
@@ -174,12 +190,20 @@ pub fn Polynomial.is_nonnegative_from(self, start: Size) -> Bool {
     }
   }
 
+  claim if result { @has_no_lone_root_after(start) }
+
   moved = @shifted(start)
   if moved.coefficients.any(c => c.negative) { return false }
   prove every n: Int {
     if n >= start { @value(n) >= 0 }
   } by {
     horner_is_nonnegative(moved.coefficients, n - start)
+  }
+
+  prove every n: Int {
+    if n > start { @value(n) > 0 or moved.is_zero() }
+  } by {
+    if not moved.is_zero() { horner_is_positive(moved.coefficients, n - start) }
   }
 
   true
@@ -202,7 +226,17 @@ pub fn Polynomial.envelope(self) -> Polynomial {
     if n >= 0 { -result.value(n) <= @value(n) <= result.value(n) }
   }
 
+  claim every n: Int {
+    if n > 0 and not @is_zero() { result.value(n) > 0 }
+  }
+
   magnitudes = @coefficients.map(c => c.abs())
+  prove every n: Int {
+    if n > 0 and not @is_zero() { horner(magnitudes, n) > 0 }
+  } by {
+    horner_is_positive(magnitudes, n)
+  }
+
   prove every n: Int {
     if n >= 0 { -horner(magnitudes, n) <= @value(n) <= horner(magnitudes, n) }
   } by {
@@ -216,20 +250,74 @@ pub fn Polynomial.envelope(self) -> Polynomial {
 pub fn Polynomial.first_root(self, low: Size, high: Size) -> Int? {
   require low < high
   claim if result is some(root) { low < root <= high and @value(root) == 0 }
+  claim every n in low + 1..(result else high + 1) { @value(n) != 0 }
 
   if @at(low + 1).is_zero() { return low + 1 }
-
-  // By Budan's theorem, each root in the range takes away a change of sign.
-  if high == low + 1 or @shifted(low).sign_changes() == @shifted(high).sign_changes() {
-    return none
-  }
-
+  if high == low + 1 or @keeps_its_sign(low + 1, high) { return none }
   middle = low + (high - low) / 2
   @first_root(low, middle) else @first_root(middle, high)
 }
 
-fn Polynomial.sign_changes(self) -> Int {
-  var signs = @coefficients.filter(c => not c.is_zero()).map(c => c.negative)
-  signs.dedup()
-  max(signs.size - 1, 0)
+// Returns true only if there's no root from `low` to `high`. This is Descartes' rule of signs for a
+// range, which only misses that if there's a complex root nearby.
+fn Polynomial.keeps_its_sign(self, low: Size, high: Size) -> Bool {
+  require low < high
+  claim if result {
+    every n in low..=high { @value(n) != 0 }
+  }
+
+  weights = @shifted(low).blended(high - low)
+  first = weights.first() else return false
+  sign = first.sign()
+  if sign == 0 or weights.any(weight => weight.sign() != sign) { return false }
+  prove every n in low..=high { @value(n) != 0 } by {
+    blend_has_their_sign(weights, weights.size, sign, n - low, high - n)
+  }
+
+  true
+}
+
+// Writes the polynomial, times a power of the width, as a sum of weights[i] * n^i * (width - n)^j,
+// where i + j is its degree. No such product is negative from 0 to `width`.
+fn Polynomial.blended(self, width: Int) -> List<Integer> {
+  claim every n: Int {
+    width * blend(result, result.size, n, width - n) == width.power(result.size) * @value(n)
+  }
+
+  var weights = List<Integer>(), scale = Integer.from_int(1)
+  for count, c in @coefficients {
+    invariant weights.size == count and scale.value() == width.power(count)
+    invariant every n: Int {
+      width * blend(weights, count, n, width - n)
+        == scale.value() * horner(@coefficients[..count], n)
+    }
+
+    next = with_neighbors(weights, c.mul(scale))
+    prove every n: Int {
+      width * blend(next, count + 1, n, width - n)
+        == width * scale.value() * horner(@coefficients[..count + 1], n)
+    } by {
+      blend_grows(next, weights, c.value() * scale.value(), n, width - n)
+      horner_pushes(@coefficients, count, n)
+    }
+
+    (weights, scale) = (next, scale.mul_int(width))
+  }
+
+  weights
+}
+
+// Puts `top` after the weights, and adds to each the one before it.
+fn with_neighbors(weights: [Integer], top: Integer) -> List<Integer> {
+  claim result.size == weights.size + 1
+  claim every i in 0..weights.size {
+    coefficient(result, i) == coefficient(weights, i) + coefficient(weights, i - 1)
+  }
+
+  claim coefficient(result, weights.size) == top.value() + coefficient(weights, weights.size - 1)
+
+  List.filled_by(weights.size + 1, i => {
+    own = if i < weights.size { weights[i] } else { top }
+    if i > 0 { own.add(weights[i - 1]) } else { own }
+  })
 }

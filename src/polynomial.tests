@@ -23,6 +23,17 @@ test "a distant double root is found, and a near miss isn't" {
   expect line.times(line).plus(Polynomial([1])).first_root(0, 1 << 50) is none
 }
 
+test "a root is found among complex ones, and one of the highest multiplicity is" {
+  var cluster = Polynomial([-3_999_999_999, 1]), power = Polynomial([1])
+  for i in 1..10 {
+    line = Polynomial([-400_000_000 * i, 1])
+    cluster = cluster.times(line.times(line).plus(Polynomial([1])))
+  }
+
+  for _ in 0..20 { power = power.times(Polynomial([-3_999_999_999, 1])) }
+  expect each(cluster, power).first_root(0, 4_000_000_000) == 3_999_999_999
+}
+
 expect Polynomial([-5, 1]).is_nonnegative_from(5)
 expect not Polynomial([-5, 1]).is_nonnegative_from(4)
 expect Polynomial([-5, 0, 2]).envelope() == Polynomial([5, 0, 2])

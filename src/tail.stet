@@ -61,8 +61,33 @@ pub spec fn Tail.is_of(self, series: Series) -> Bool {
   keeps_shrinking and covers_weight and really_ends
 }
 
+spec fn divides_by_zero(series: Series, term: Int) -> Bool {
+  (if term == 0 { series.first } else { series.ratio }).denominator.value(term) == 0
+}
+
+// A factor of zero makes one of the first `last` terms zero, and all that follow it.
+spec fn ends_by(series: Series, last: Int) -> Bool {
+  last >= 1
+    and (series.first.numerator.value(0) == 0
+      or series.weight.is_zero()
+      or any n in 1..=last { series.ratio.numerator.value(n) == 0 })
+}
+
 pub fn bound(series: Series) -> Tail {
   claim if succeeds { result.is_of(series) }
+
+  // A zero denominator is always found, up to the series' end or however far out it is.
+  claim if succeeds {
+    every term in 0..=(result.ends_at else Int.max_value()) { not divides_by_zero(series, term) }
+  }
+
+  // One that's reported is real, and the series hasn't ended before it.
+  claim if fails :divides_by_zero(term) {
+    divides_by_zero(series, term) and not ends_by(series, term - 1)
+  }
+
+  // Nothing else is held against a series that ends.
+  claim if ends_by(series, 4_000_000_000) { succeeds or fails :divides_by_zero(_) }
 
   if series.first.denominator.at(0).is_zero() { fail Refusal.divides_by_zero(0) }
   ends_at = if series.first.numerator.at(0).is_zero() or series.weight.is_zero() {
@@ -90,6 +115,13 @@ fn start_of_shrinking(ratio: Ratio, bound: Polynomial) -> Int? {
     }
   }
 
+  claim if result is not none
+      and bound.value(max_terms) * ratio.denominator.value(max_terms + 1) != 0 {
+    every n: Int {
+      if n > max_terms { ratio.denominator.value(n) != 0 }
+    }
+  }
+
   // |later| <= |earlier| wherever both margins are at least 0.
   sign = if ratio.denominator.leading().negative { -1 } else { 1 }
   later = bound.times(ratio.numerator).scaled(Integer.from_int(slack))
@@ -97,6 +129,17 @@ fn start_of_shrinking(ratio: Ratio, bound: Polynomial) -> Int? {
   (upper_margin, lower_margin) = (earlier.minus(later), earlier.plus(later))
 
   start = max(try first_safe_term(upper_margin), try first_safe_term(lower_margin))
+  prove every n: Int {
+    if n > max_terms and ratio.denominator.value(n) == 0 {
+      bound.value(max_terms) * ratio.denominator.value(max_terms + 1) == 0
+    }
+  } by {
+    prove earlier.value(n) == 0
+    prove upper_margin.value(n) == 0 and lower_margin.value(n) == 0
+    prove upper_margin.value(max_terms + 1) == 0 and lower_margin.value(max_terms + 1) == 0
+    prove earlier.value(max_terms + 1) == 0
+  }
+
   start - 1
 }
 
@@ -109,14 +152,22 @@ fn first_safe_term(margin: Polynomial) -> Int? {
     }
   }
 
+  claim if result is some(start) {
+    start <= max_terms and margin.has_no_lone_root_after(max_terms)
+  }
+
   // Most series are safe from the start, so the range is found by doubling.
   var too_early = 0, safe = 1
   while not margin.is_nonnegative_from(safe) {
+    invariant 1 <= safe <= max_terms
+
     if safe == max_terms { return none }
     (too_early, safe) = (safe, min(2 * safe, max_terms))
   }
 
   while too_early + 1 < safe {
+    invariant safe <= max_terms and margin.has_no_lone_root_after(max_terms)
+
     middle = (too_early + safe) / 2
     if margin.is_nonnegative_from(middle) { safe = middle } else { too_early = middle }
   }

@@ -52,3 +52,8 @@ test "a series is accepted if its ratio tends below 1, and never divides by zero
   end = bound(series).ends_at else 20
   for n in 1..=end { expect not series.ratio.denominator.at(n).is_zero() }
 }
+
+test "a zero denominator beyond the search is refused, even if the numerator cancels it" {
+  ratio = each("(n-10^10)/(2n-2*10^10)", "(n-10^10)^2/(2(n-10^10)^2)", "1/(n-4000000002)^2")
+  expect bound(Series.known(ratio)) fails :shrinks_too_late
+}
