@@ -1,8 +1,9 @@
 // Polynomials in n with whole coefficients. These use the library's integers and not Number, since
 // speed doesn't matter here, and the library's exact claims let the tail bound be proved.
-part proofs/polynomial
+part proofs/polynomial, proofs/taylor
 
 import big { Integer }
+import ./exact { magnitude }
 
 // The constant comes first.
 pub type Polynomial { pub readonly coefficients: List<Integer> }
@@ -14,6 +15,21 @@ spec fn horner(coefficients: [Integer], n: Int) -> Int {
 }
 
 pub spec fn Polynomial.value(self, n: Int) -> Int { horner(@coefficients, n) }
+
+// The magnitudes of its parts below n^degree, added up.
+pub spec fn Polynomial.lower_parts(self, degree: Int, n: Int) -> Int {
+  lower_parts(@coefficients, degree, n)
+}
+
+spec fn lower_parts(coefficients: [Integer], degree: Int, n: Int) -> Int {
+  if degree <= 0 or coefficients.is_empty() { return 0 }
+  magnitude(coefficients[0].value()) + n * lower_parts(coefficients[1..], degree - 1, n)
+}
+
+// The magnitude of its part in n^degree.
+pub spec fn Polynomial.part(self, degree: Int, n: Int) -> Int {
+  magnitude(coefficient(@coefficients, degree)) * n.power(degree)
+}
 
 spec fn coefficient(coefficients: [Integer], power: Int) -> Int {
   if 0 <= power < coefficients.size { coefficients[power].value() } else { 0 }
@@ -38,11 +54,17 @@ proof fn horner_is_linear(sum: [Integer], a: [Integer], factor: Int, b: [Integer
 
 fn trimmed(coefficients: [Integer]) -> Polynomial {
   claim every n: Int { result.value(n) == horner(coefficients, n) }
+  claim result.coefficients.is_prefix_of(coefficients)
+  claim every at: Int, k: Size { result.taylor(at, k) == taylor(coefficients, at, k) }
 
   size = (coefficients.find_last_where(c => not c.is_zero()) else -1) + 1
   kept = copy coefficients[..size]
   prove every n: Int { horner(kept, n) == horner(coefficients, n) } by {
     horner_is_linear(kept, coefficients, 0, [], n)
+  }
+
+  prove every at: Int, k: Size { taylor(kept, at, k) == taylor(coefficients, at, k) } by {
+    taylor_is_linear(kept, coefficients, 0, [], at, k)
   }
 
   Polynomial { coefficients: kept }
@@ -93,6 +115,10 @@ pub fn Polynomial.plus_multiple(self, factor: Integer, other: Polynomial) -> Pol
     result.value(n) == @value(n) + factor.value() * other.value(n)
   }
 
+  claim every at: Int, k: Size {
+    result.taylor(at, k) == @taylor(at, k) + factor.value() * other.taylor(at, k)
+  }
+
   var sum = List<Integer>()
   for i in 0..max(@coefficients.size, other.coefficients.size) {
     invariant sum.size == i
@@ -108,6 +134,12 @@ pub fn Polynomial.plus_multiple(self, factor: Integer, other: Polynomial) -> Pol
     horner(sum, n) == @value(n) + factor.value() * other.value(n)
   } by {
     horner_is_linear(sum, @coefficients, factor.value(), other.coefficients, n)
+  }
+
+  prove every at: Int, k: Size {
+    taylor(sum, at, k) == @taylor(at, k) + factor.value() * other.taylor(at, k)
+  } by {
+    taylor_is_linear(sum, @coefficients, factor.value(), other.coefficients, at, k)
   }
 
   trimmed(sum)
@@ -134,6 +166,10 @@ pub fn Polynomial.scaled(self, factor: Integer) -> Polynomial {
 // Returns constant + n * self, which is one step of Horner's rule.
 fn Polynomial.raised(self, constant: Integer) -> Polynomial {
   claim every n: Int { result.value(n) == constant.value() + n * @value(n) }
+  claim every at: Int, k: Size {
+    result.taylor(at, k)
+      == (if k == 0 { constant.value() } else { 0 }) + at * @taylor(at, k) + @taylor(at, k - 1)
+  }
 
   var coefficients: List<Integer> = [constant]
   coefficients.extend(@coefficients)
@@ -142,10 +178,35 @@ fn Polynomial.raised(self, constant: Integer) -> Polynomial {
 
 pub fn Polynomial.times(self, other: Polynomial) -> Polynomial {
   claim every n: Int { result.value(n) == @value(n) * other.value(n) }
+  claim every at: Int, k: Size {
+    result.taylor(at, k) == convolved(@coefficients, other.coefficients, at, k, k + 1)
+  }
 
   var product = Polynomial { coefficients: [] }
-  for c in reverse @coefficients {
+  prove every at: Int, k: Size {
+    convolved(@coefficients[@coefficients.size..], other.coefficients, at, k, k + 1) == 0
+  } by {
+    convolved_with_nothing(@coefficients[@coefficients.size..], other.coefficients, at, k, k + 1)
+  }
+
+  for i, c in reverse @coefficients {
+    invariant every n: Int {
+      product.value(n) == horner(@coefficients[i..], n) * other.value(n)
+    }
+
+    invariant every at: Int, k: Size {
+      product.taylor(at, k) == convolved(@coefficients[i..], other.coefficients, at, k, k + 1)
+    }
+
+    spec lower = product
     product = product.raised(Integer.from_int(0)).plus_multiple(c, other)
+    prove every at: Int, k: Size {
+      product.taylor(at, k) == convolved(@coefficients[i..], other.coefficients, at, k, k + 1)
+    } by {
+      convolved_step(@coefficients[i..], other.coefficients, at, k, k + 1)
+      prove lower.taylor(at, k - 1)
+        == convolved(@coefficients[i..][1..], other.coefficients, at, k - 1, k)
+    }
   }
 
   product
@@ -154,9 +215,15 @@ pub fn Polynomial.times(self, other: Polynomial) -> Polynomial {
 // Returns the polynomial whose value at n is this one's at n + offset.
 pub fn Polynomial.shifted(self, offset: Int) -> Polynomial {
   claim every n: Int { result.value(n) == @value(n + offset) }
+  claim every at: Int, k: Size { result.taylor(at, k) == @taylor(at + offset, k) }
 
   var moved = Polynomial { coefficients: [] }
-  for c in reverse @coefficients {
+  for i, c in reverse @coefficients {
+    invariant every n: Int { moved.value(n) == horner(@coefficients[i..], n + offset) }
+    invariant every at: Int, k: Size {
+      moved.taylor(at, k) == taylor(@coefficients[i..], at + offset, k)
+    }
+
     moved = moved.raised(c).plus_multiple(Integer.from_int(offset), moved)
   }
 
@@ -192,8 +259,18 @@ pub fn Polynomial.is_nonnegative_from(self, start: Size) -> Bool {
 
   claim if result { @has_no_lone_root_after(start) }
 
+  claim if every k: Size { @taylor(start, k) >= 0 } { result }
+
   moved = @shifted(start)
-  if moved.coefficients.any(c => c.negative) { return false }
+  if moved.coefficients.find_where(c => c.compare(Integer.from_int(0)) < 0) is some(power) {
+    prove @taylor(start, power) < 0 by {
+      taylor_at_zero(moved.coefficients, power)
+      prove moved.taylor(0, power) < 0
+    }
+
+    return false
+  }
+
   prove every n: Int {
     if n >= start { @value(n) >= 0 }
   } by {
@@ -229,6 +306,8 @@ pub fn Polynomial.envelope(self) -> Polynomial {
   claim every n: Int {
     if n > 0 and not @is_zero() { result.value(n) > 0 }
   }
+
+  claim result.degree() <= @degree() and every c in result.coefficients { c.value() >= 0 }
 
   magnitudes = @coefficients.map(c => c.abs())
   prove every n: Int {

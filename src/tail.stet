@@ -6,9 +6,9 @@
 part proofs/tail
 
 import big { Integer }
-import ./exact { magnitude, magnitudes_multiply, products_are_ordered, ten_to }
+import ./exact { magnitude, magnitudes_multiply, products_are_ordered, sign_of, ten_to }
 import ./formula { Ratio }
-import ./polynomial { Polynomial }
+import ./polynomial { Polynomial, convolved }
 import ./refusal { Refusal, max_terms }
 import ./runs { ExactRun, exact_run }
 import ./series { Series }
@@ -73,6 +73,17 @@ spec fn ends_by(series: Series, last: Int) -> Bool {
       or any n in 1..=last { series.ratio.numerator.value(n) == 0 })
 }
 
+// At term four billion, the denominator's highest part outweighs all other parts of the ratio, with
+// a millionth to spare.
+spec fn is_outweighed(ratio: Ratio) -> Bool {
+  (p, q, degree, n) =
+    (ratio.numerator, ratio.denominator, ratio.denominator.degree(), 4_000_000_000)
+  not q.is_zero()
+    and p.degree() <= degree
+    and 1_000_000 * (p.part(degree, n) + p.lower_parts(degree, n))
+      <= 999_999 * (q.part(degree, n) - q.lower_parts(degree, n))
+}
+
 pub fn bound(series: Series) -> Tail {
   claim if succeeds { result.is_of(series) }
 
@@ -88,6 +99,12 @@ pub fn bound(series: Series) -> Tail {
 
   // Nothing else is held against a series that ends.
   claim if ends_by(series, 4_000_000_000) { succeeds or fails :divides_by_zero(_) }
+
+  // Nor against one whose ratio has settled below 1 by then, whatever its weight's coefficients
+  // are.
+  claim if is_outweighed(series.ratio) and series.weight.degree() <= 20 {
+    succeeds or fails :divides_by_zero(_)
+  }
 
   if series.first.denominator.at(0).is_zero() { fail Refusal.divides_by_zero(0) }
   ends_at = if series.first.numerator.at(0).is_zero() or series.weight.is_zero() {
@@ -107,6 +124,10 @@ pub fn bound(series: Series) -> Tail {
   Tail { ends_at, shrinks_after, weight_bound }
 }
 
+spec fn is_envelope(bound: Polynomial) -> Bool {
+  bound.degree() <= 20 and every c in bound.coefficients { c.value() >= 0 }
+}
+
 // Returns the first term after which the rest can be shown to shrink.
 fn start_of_shrinking(ratio: Ratio, bound: Polynomial) -> Int? {
   claim if result is some(start) {
@@ -122,11 +143,21 @@ fn start_of_shrinking(ratio: Ratio, bound: Polynomial) -> Int? {
     }
   }
 
+  claim if is_outweighed(ratio) and is_envelope(bound) { result is not none }
+
   // |later| <= |earlier| wherever both margins are at least 0.
   sign = if ratio.denominator.leading().negative { -1 } else { 1 }
   later = bound.times(ratio.numerator).scaled(Integer.from_int(slack))
-  earlier = bound.shifted(-1).times(ratio.denominator).scaled(Integer.from_int(sign * (slack - 1)))
+  before = bound.shifted(-1)
+  earlier = before.times(ratio.denominator).scaled(Integer.from_int(sign * (slack - 1)))
   (upper_margin, lower_margin) = (earlier.minus(later), earlier.plus(later))
+  prove every k: Size {
+    if is_outweighed(ratio) and is_envelope(bound) {
+      upper_margin.taylor(max_terms, k) >= 0 and lower_margin.taylor(max_terms, k) >= 0
+    }
+  } by {
+    margins_are_safe(ratio, bound, before, sign, k, k + 1)
+  }
 
   start = max(try first_safe_term(upper_margin), try first_safe_term(lower_margin))
   prove every n: Int {
@@ -155,6 +186,8 @@ fn first_safe_term(margin: Polynomial) -> Int? {
   claim if result is some(start) {
     start <= max_terms and margin.has_no_lone_root_after(max_terms)
   }
+
+  claim if every k: Size { margin.taylor(max_terms, k) >= 0 } { result is not none }
 
   // Most series are safe from the start, so the range is found by doubling.
   var too_early = 0, safe = 1

@@ -57,3 +57,10 @@ test "a zero denominator beyond the search is refused, even if the numerator can
   ratio = each("(n-10^10)/(2n-2*10^10)", "(n-10^10)^2/(2(n-10^10)^2)", "1/(n-4000000002)^2")
   expect bound(Series.known(ratio)) fails :shrinks_too_late
 }
+
+test "series at the edge of what's proved to be accepted" {
+  ratio = each("3999996000/n", "-999999/10^6", "1/(n^2+15*10^18)", "(n+1000)^20/(2(n+10^4)^20)")
+  expect bound(Series.known(ratio, weight: each("1", "n^20", "n^20-10^99"))) succeeds
+}
+
+expect bound(Series.known("4000000001/n")) fails :shrinks_too_late

@@ -140,3 +140,52 @@ pub proof fn tail_is_zero(series: Series, known: Tail, end: Int, more: Int) {
   nothing_is_added(series, known, end, more)
   fraction.over_keeps_gaps(head.sum, head.denominator, all.sum, all.denominator)
 }
+
+// The weight's bound grows by under a hundred-millionth there, which the ratio more than makes up.
+proof fn margins_are_safe(
+  ratio: Ratio,
+  bound: Polynomial,
+  before: Polynomial,
+  sign: Int,
+  power: Size,
+  count: Int,
+) {
+  spec (p, q) = (ratio.numerator, ratio.denominator)
+
+  require is_outweighed(ratio), is_envelope(bound), 0 <= count <= power + 1
+  require sign == sign_of(q.coefficients[q.degree()].value())
+  require every k: Size {
+    before.taylor(max_terms, k) == bound.taylor(max_terms - 1, k)
+  }
+
+  claim slack * magnitude(convolved(bound.coefficients, p.coefficients, max_terms, power, count))
+    <= (slack - 1) * sign * convolved(before.coefficients, q.coefficients, max_terms, power, count)
+
+  decreases count
+
+  if count > 0 {
+    margins_are_safe(ratio, bound, before, sign, power, count - 1)
+    (own, other) = (count - 1, power - count + 1)
+    polynomial.steps_back(bound.coefficients, max_terms, own)
+    polynomial.outweighs_throughout(p, q, sign, max_terms, other)
+    mul_monotonic(max_terms - 21, max_terms - bound.coefficients.size, bound.taylor(max_terms, own))
+    part_is_safe(
+      bound.taylor(max_terms, own),
+      before.taylor(max_terms, own),
+      p.taylor(max_terms, other),
+      sign * q.taylor(max_terms, other),
+    )
+  }
+}
+
+proof fn part_is_safe(bound: Int, before: Int, p: Int, q: Int) {
+  require bound >= 0,
+    max_terms * before >= (max_terms - 21) * bound,
+    1_000_000 * magnitude(p) <= 999_999 * q
+  claim slack * magnitude(bound * p) <= (slack - 1) * before * q
+
+  magnitudes_multiply(bound, p)
+  mul_monotonic(1_000_000 * magnitude(p), 999_999 * q, bound)
+  mul_monotonic((max_terms - 21) * bound, max_terms * before, q)
+  mul_nonnegative(bound, q)
+}
