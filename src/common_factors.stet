@@ -3,7 +3,11 @@
 // The product of j values of an + b in a row has as many factors of a prime as j! does, unless the
 // prime divides a. Each part of a run of m terms takes j numerators and m - j denominators, so if
 // both polynomials have k such factors, it's a multiple of (j! (m - j)!)^k, but for those primes.
+part proofs/common_factors
+
+import big { Integer }
 import parallel
+import ./divisors { divides, is_multiple }
 import ./formula { Ratio }
 import ./number { Number }
 import ./polynomial { Polynomial }
@@ -11,47 +15,129 @@ import ./polynomial { Polynomial }
 // Factors an + b are looked for up to this a and b. One that's missed only costs time.
 const max_small = 64
 
-// A polynomial is a multiple of `content`, times an + b for each a in `slopes`.
-data Factors { content: Int, slopes: List<Int> }
+type Slope = Int where 1 <= it <= max_small
 
-fn Factors.new(polynomial: Polynomial) -> Factors {
-  var rest = polynomial.coefficients.filter_map(c => c.to_int())
-  if rest.is_empty() or rest.size < polynomial.coefficients.size or rest.has(Int.min_value()) {
-    return Factors { content: 1, slopes: [] }
+// The factor slope * n + offset.
+data Line { slope: Slope, offset: Int }
+
+spec fn lines_at(lines: [Line], n: Int) -> Int {
+  last = lines.last() else return 1
+  lines_at(lines[..lines.size - 1], n) * (last.slope * n + last.offset)
+}
+
+data Factors { content: Int, lines: List<Line> }
+
+spec fn Factors.at(self, n: Int) -> Int { @content * lines_at(@lines, n) }
+
+spec fn Factors.are_of(self, f: Polynomial) -> Bool {
+  every n: Int { divides(@at(n), f.value(n)) }
+}
+
+fn Factors.new(f: Polynomial) -> Factors {
+  claim result.are_of(f)
+
+  (content, primitive) = content_of(f) else {
+    prove every n: Int { divides(1, f.value(n)) } by { is_multiple(1, f.value(n), f.value(n)) }
+    return Factors { content: 1, lines: [] }
   }
 
-  var content = 0, slopes = List<Int>()
-  for c in rest { content = content.gcd(c) }
-  rest = rest.map(c => c / content)
-  while rest[0] == 0 {
-    _ = rest.remove(0)
-    slopes.push(1)
-  }
+  var factoring = Factoring { lines: [], rest: primitive }
+  factoring.take_out(Line { slope: 1, offset: 0 })
+  offsets = small_divisors(factoring.rest[0]).flat_map(divisor => [divisor, -divisor])
+  for slope in small_divisors(factoring.rest[factoring.rest.size - 1]) {
+    invariant every n: Int { f.value(n) == content * factoring.at(n) }
 
-  offsets = small_divisors(rest[0]).flat_map(divisor => [divisor, -divisor])
-  for slope in small_divisors(rest[rest.size - 1]) {
     for offset in offsets {
-      while divided(rest, slope, offset) is some(quotient) {
-        rest = quotient
-        slopes.push(slope)
-      }
+      invariant every n: Int { f.value(n) == content * factoring.at(n) }
+
+      factoring.take_out(Line { slope, offset })
     }
   }
 
-  Factors { content, slopes }
+  Factoring { lines, rest: _rest } = take factoring
+  factors = Factors { content, lines }
+  prove every n: Int { divides(factors.at(n), f.value(n)) } by {
+    is_multiple(factors.at(n), horner(_rest, n), f.value(n))
+  }
+
+  factors
+}
+
+// Returns the coefficients' greatest common divisor and what's left of them, if they fit in Ints.
+fn content_of(f: Polynomial) -> (Int, List<Int>)? {
+  claim if result is some((content, rest)) {
+    every n: Int { f.value(n) == content * horner(rest, n) }
+  }
+
+  var whole = List<Int>(), content = 0
+  for at, c in f.coefficients {
+    invariant whole.size == at
+    invariant every i in 0..at {
+      whole[i] == f.coefficients[i].value() and divides(content, whole[i])
+    }
+
+    small = try c.to_int()
+    if small == Int.min_value() { return none }
+    common = content.gcd(small)
+    prove divides(common, content) and divides(common, small)
+    prove every i in 0..at { divides(common, whole[i]) } by {
+      divisors.divides_through(common, content, whole[i])
+    }
+
+    whole.push(small)
+    content = common
+  }
+
+  if content == 0 { return none }
+  rest = whole.map(c => c / content)
+  prove every n: Int { f.value(n) == content * horner(rest, n) } by {
+    content_comes_out(f.coefficients, rest, content, n)
+  }
+
+  (content, rest)
+}
+
+// The lines that have been found so far, and the coefficients of what's left.
+data Factoring { lines: List<Line>, rest: List<Int> }
+
+spec fn Factoring.at(self, n: Int) -> Int { lines_at(@lines, n) * horner(@rest, n) }
+
+fn Factoring.take_out(edit self, line: Line) {
+  claim every n: Int { @at(n) == (old self).at(n) }
+
+  while divided(@rest, line) is some(quotient) {
+    invariant every n: Int { @at(n) == (old self).at(n) }
+
+    @rest = quotient
+    @lines.push(line)
+  }
 }
 
 fn small_divisors(value: Int) -> List<Int> {
   List.filled_by(max_small, i => i + 1).into_filtered(divisor => value % divisor == 0)
 }
 
-// Divides by slope * n + offset, if that leaves whole coefficients that fit, and no remainder.
-fn divided(coefficients: [Int], slope: Int, offset: Int) -> List<Int>? {
+// Divides by the line, if that leaves whole coefficients that fit, and no remainder.
+fn divided(coefficients: [Int], line: Line) -> List<Int>? {
+  claim if result is some(quotient) {
+    every n: Int {
+      horner(coefficients, n) == (line.slope * n + line.offset) * horner(quotient, n)
+    }
+  }
+
   var quotient = List.filled(coefficients.size - 1, 0), rest = coefficients[coefficients.size - 1]
   for power in reverse 0..quotient.size {
-    if rest % slope != 0 { return none }
-    quotient[power] = rest / slope
-    rest = try Int.of(i128(coefficients[power]) - i128(quotient[power]) * offset)
+    invariant quotient.size == coefficients.size - 1
+    invariant every n: Int {
+      horner(coefficients[power..], n)
+        == (line.slope * n + line.offset) * horner(quotient[power..], n) + rest
+    }
+
+    if rest % line.slope != 0 { return none }
+    spec higher = quotient[power + 1..]
+    quotient[power] = rest / line.slope
+    prove quotient[power..][1..] == higher
+    rest = try Int.of(i128(coefficients[power]) - i128(quotient[power]) * line.offset)
   }
 
   if rest == 0 { quotient } else { none }
@@ -60,9 +146,9 @@ fn divided(coefficients: [Int], slope: Int, offset: Int) -> List<Int>? {
 // Returns a k for which j values in a row have k times as many factors of the prime as j! does.
 // Since j! has under j / (prime - 1) of them, each one in the content counts that many times.
 fn Factors.factorials(self, prime: Int) -> Int {
-  if prime > max_small { return @slopes.size }
+  if prime > max_small { return @lines.size }
 
-  var count = @slopes.count(slope => slope % prime != 0), rest = @content
+  var count = @lines.count(line => line.slope % prime != 0), rest = @content
   while rest % prime == 0 { (count, rest) = (count + prime - 1, rest / prime) }
   count
 }
@@ -83,7 +169,7 @@ fn CommonFactors.exponent(self, prime: Int, length: Int) -> Int {
 
 // Returns about how many digits the common factor has, without visiting every prime.
 pub fn CommonFactors.digits(self, length: Int) -> F64 {
-  usual = min(@above.slopes.size, @below.slopes.size)
+  usual = min(@above.lines.size, @below.lines.size)
   m = F64(length)
   var log = F64(usual) * max(m * (m.ln() - 2.0), 0.0)
   for prime in small_primes {

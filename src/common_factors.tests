@@ -2,12 +2,16 @@ import ./model { Coefficient, plain_run }
 import ./samples { to_integer }
 import ./series { Series }
 
-fn factors_of(ratio: Str) -> Factors { Factors(Series.known(ratio).ratio.numerator) }
+// Returns the content and the slopes.
+fn factors_of(ratio: Str) -> (Int, List<Int>) {
+  factors = Factors(Series.known(ratio).ratio.numerator)
+  (factors.content, factors.lines.map(line => Int(line.slope)))
+}
 
-expect factors_of("32(2n+1)^5") == Factors { content: 32, slopes: [2, 2, 2, 2, 2] }
-expect factors_of("-(6n-5)(2n-1)(6n-1)") == Factors { content: 1, slopes: [2, 6, 6] }
-expect factors_of("12n^2(n^2+1)(3n-64)") == Factors { content: 12, slopes: [1, 1, 3] }
-expect factors_of(each("0", "n+65", "10^30n", "-2^63n")) == Factors { content: 1, slopes: [] }
+expect factors_of("32(2n+1)^5") == (32, [2, 2, 2, 2, 2])
+expect factors_of("-(6n-5)(2n-1)(6n-1)") == (1, [2, 6, 6])
+expect factors_of("12n^2(n^2+1)(3n-64)") == (12, [1, 1, 3])
+expect factors_of(each("0", "n+65", "10^30n", "-2^63n")) == (1, [])
 expect primes_to(30) == [2, 3, 5, 7, 11, 13, 17, 19, 23, 29]
 
 // A content, and two factors an + b.

@@ -9,7 +9,7 @@ import ./exact { magnitude }
 pub type Polynomial { pub readonly coefficients: List<Integer> }
   claim @coefficients.is_empty() or @coefficients[@coefficients.size - 1].value() != 0
 
-spec fn horner(coefficients: [Integer], n: Int) -> Int {
+pub spec fn horner(coefficients: [Integer], n: Int) -> Int {
   if coefficients.is_empty() { return 0 }
   coefficients[0].value() + n * horner(coefficients[1..], n)
 }
