@@ -7,10 +7,14 @@ part proofs/common_factors
 
 import big { Integer }
 import parallel
-import ./divisors { divides, is_multiple }
+import ./divisors {
+  divides, in_factorial, is_multiple, is_prime, line_product, powers_divide_product,
+}
 import ./formula { Ratio }
 import ./number { Number }
 import ./polynomial { Polynomial }
+import ./runs { ExactRun, exact_run }
+import ./series { Series }
 
 // Factors an + b are looked for up to this a and b. One that's missed only costs time.
 const max_small = 64
@@ -146,25 +150,71 @@ fn divided(coefficients: [Int], line: Line) -> List<Int>? {
 // Returns a k for which j values in a row have k times as many factors of the prime as j! does.
 // Since j! has under j / (prime - 1) of them, each one in the content counts that many times.
 fn Factors.factorials(self, prime: Int) -> Int {
-  if prime > max_small { return @lines.size }
+  claim if prime >= 2 { @allow(prime, result) }
 
-  var count = @lines.count(line => line.slope % prime != 0), rest = @content
-  while rest % prime == 0 { (count, rest) = (count + prime - 1, rest / prime) }
-  count
+  if prime > max_small {
+    proof is_multiple(1, @content, @content)
+    prove usable(@lines, prime) == @lines.size
+    return @lines.size
+  }
+
+  var in_content: Size = 0, rest = @content
+  while rest % prime == 0 {
+    invariant @content == prime.power(in_content) * rest
+
+    (in_content, rest) = (in_content + 1, rest / prime)
+  }
+
+  proof is_multiple(prime.power(in_content), rest, @content)
+  @lines.count(line => line.slope % prime != 0) + (prime - 1) * in_content
 }
 
 pub type CommonFactors { above: Factors, below: Factors }
 
+pub spec fn CommonFactors.are_of(self, ratio: Ratio) -> Bool {
+  @above.are_of(ratio.numerator) and @below.are_of(ratio.denominator)
+}
+
 pub fn CommonFactors.new(ratio: Ratio) -> CommonFactors {
+  claim result.are_of(ratio)
+
   CommonFactors { above: Factors(ratio.numerator), below: Factors(ratio.denominator) }
+}
+
+spec fn divides_run(divisor: Int, run: ExactRun) -> Bool {
+  divides(divisor, run.product) and divides(divisor, run.sum) and divides(divisor, run.denominator)
 }
 
 // Returns how many factors of the prime are in every run of at least `length` terms. For each power
 // of the prime, j! (m - j)! has at most one multiple fewer than m! does.
-fn CommonFactors.exponent(self, prime: Int, length: Int) -> Int {
+fn CommonFactors.exponent(self, prime: Int, length: Size) -> Int {
+  claim every series: Series, start: Int, end: Int {
+    if @are_of(series.ratio) and is_prime(prime) and start >= 1 and end - start >= length {
+      divides_run(prime.power(result), exact_run(series, start, end))
+    }
+  }
+
   var multiples = 0, rest = length / prime
-  while rest > 0 { (multiples, rest) = (multiples + rest - 1, rest / prime) }
-  multiples * min(@above.factorials(prime), @below.factorials(prime))
+  while rest > 0 {
+    invariant if prime >= 2 {
+      rest >= 0
+        and in_any_split(prime, length) == multiples + max(rest - 1, 0) + in_any_split(prime, rest)
+    }
+
+    (multiples, rest) = (multiples + rest - 1, rest / prime)
+  }
+
+  (above, below) = (@above.factorials(prime), @below.factorials(prime))
+  exponent = multiples * min(above, below)
+  prove every series: Series, start: Int, end: Int {
+    if @are_of(series.ratio) and is_prime(prime) and start >= 1 and end - start >= length {
+      divides_run(prime.power(exponent), exact_run(series, start, end))
+    }
+  } by {
+    power_divides_run(self, series, prime, above, below, length, start, end)
+  }
+
+  exponent
 }
 
 // Returns about how many digits the common factor has, without visiting every prime.

@@ -1,6 +1,5 @@
 import ./model { Coefficient, plain_run }
 import ./samples { to_integer }
-import ./series { Series }
 
 // Returns the content and the slopes.
 fn factors_of(ratio: Str) -> (Int, List<Int>) {
@@ -49,3 +48,10 @@ test "the estimate of its digits is close" {
 }
 
 expect CommonFactors(Series.known("1/n").ratio).digits(2_000) == 0.0
+
+// The claim on `exponent` is only about primes, and each has to be counted once.
+test "the sieve finds the primes that trial division does" {
+  limit = each(2..200)
+  numbers = List.filled_by(limit - 1, i => i + 2)
+  expect primes_to(limit) == numbers.filter(n => numbers[..n - 2].all(divisor => n % divisor != 0))
+}

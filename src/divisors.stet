@@ -24,3 +24,149 @@ pub proof fn divides_through(a: Int, b: Int, c: Int) {
 
   is_multiple(a, cofactor(a, b) * cofactor(b, c), c)
 }
+
+pub proof fn divides_product(a: Int, x: Int, b: Int, y: Int) {
+  require divides(a, x), divides(b, y)
+  claim divides(a * b, x * y)
+
+  is_multiple(a * b, cofactor(a, x) * cofactor(b, y), x * y)
+}
+
+pub proof fn divides_sum(divisor: Int, x: Int, y: Int, factor: Int) {
+  require divides(divisor, x), divides(divisor, y)
+  claim divides(divisor, x + y * factor)
+
+  is_multiple(divisor, cofactor(divisor, x) + cofactor(divisor, y) * factor, x + y * factor)
+}
+
+pub proof fn lower_power_divides(prime: Int, low: Int, high: Int, x: Int) {
+  require 0 <= low <= high, divides(prime.power(high), x)
+  claim divides(prime.power(low), x)
+
+  power_of_sum(prime, low, high - low)
+  is_multiple(prime.power(low), prime.power(high - low), prime.power(high))
+  divides_through(prime.power(low), prime.power(high), x)
+}
+
+pub proof fn powers_divide_product(prime: Int, m: Int, x: Int, n: Int, y: Int) {
+  require m >= 0, n >= 0, divides(prime.power(m), x), divides(prime.power(n), y)
+  claim divides(prime.power(m + n), x * y)
+
+  power_of_sum(prime, m, n)
+  divides_product(prime.power(m), x, prime.power(n), y)
+}
+
+pub spec fn is_prime(n: Int) -> Bool {
+  opaque
+
+  claim if result { n >= 2 }
+
+  n >= 2 and every divisor in 2..n { n % divisor != 0 }
+}
+
+// How many factors of the prime count! has.
+pub spec fn in_factorial(prime: Int, count: Int) -> Int {
+  decreases count
+  claim result >= 0
+  claim if prime >= 2 and count >= 0 { (prime - 1) * result <= count }
+
+  if prime < 2 or count <= 0 { 0 } else { count / prime + in_factorial(prime, count / prime) }
+}
+
+// The product of slope * n + offset, for n from 0 up to `count`.
+pub spec fn line_product(slope: Int, offset: Int, count: Int) -> Int {
+  decreases count
+
+  if count <= 0 { return 1 }
+  line_product(slope, offset, count - 1) * (slope * (count - 1) + offset)
+}
+
+spec fn inverse(a: Int, prime: Int) -> (Int, Int) {
+  require is_prime(prime), 0 < a < prime
+  decreases a
+  claim a * result.0 == 1 + prime * result.1
+
+  if a == 1 { return (1, 0) }
+  (x, y) = inverse(prime % a, prime)
+  (-(prime / a) * x, y - x)
+}
+
+spec fn first_multiple(slope: Int, offset: Int, prime: Int) -> Int {
+  opaque
+
+  require is_prime(prime), slope > 0, slope % prime != 0
+  claim 0 <= result < prime and divides(prime, slope * result + offset)
+
+  (x, y) = inverse(slope % prime, prime)
+  n = -offset * x
+  laps = n / prime - Int(n % prime < 0)
+  proof is_multiple(
+    prime,
+    slope / prime * n - offset * y - slope * laps,
+    slope * (n - prime * laps) + offset,
+  )
+  n - prime * laps
+}
+
+proof fn divides_longer_product(divisor: Int, slope: Int, offset: Int, short: Int, long: Int) {
+  require 0 <= short <= long, divides(divisor, line_product(slope, offset, short))
+  claim divides(divisor, line_product(slope, offset, long))
+  decreases long
+
+  if short < long {
+    divides_longer_product(divisor, slope, offset, short, long - 1)
+    factor =
+      cofactor(divisor, line_product(slope, offset, long - 1)) * (slope * (long - 1) + offset)
+    is_multiple(divisor, factor, line_product(slope, offset, long))
+  }
+}
+
+// Each `prime` values in a row have one multiple of it, and those over the prime are on a line too.
+proof fn multiples_divide(slope: Int, offset: Int, prime: Int, first: Int, inner: Int, laps: Int) {
+  spec multiples = prime.power(laps) * line_product(slope, inner, laps)
+
+  require 0 <= first < prime, slope * first + offset == prime * inner, laps >= 0
+
+  claim divides(multiples, line_product(slope, offset, prime * laps))
+
+  decreases laps
+
+  if laps == 0 {
+    is_multiple(1, 1, 1)
+  } else {
+    (n, value) = (prime * (laps - 1) + first, prime * (slope * (laps - 1) + inner))
+    earlier = prime.power(laps - 1) * line_product(slope, inner, laps - 1)
+    multiples_divide(slope, offset, prime, first, inner, laps - 1)
+    divides_longer_product(earlier, slope, offset, prime * (laps - 1), n)
+    is_multiple(value, 1, value)
+    divides_product(earlier, line_product(slope, offset, n), value, value)
+    prove multiples == earlier * value
+    prove line_product(slope, offset, n + 1) == line_product(slope, offset, n) * value
+    divides_longer_product(multiples, slope, offset, n + 1, prime * laps)
+  }
+}
+
+// Values of a line in a row have as many factors of a prime as a factorial does.
+pub proof fn line_has_factorial(slope: Int, offset: Int, prime: Int, count: Int) {
+  require is_prime(prime), slope > 0, slope % prime != 0, count >= 0
+  claim divides(prime.power(in_factorial(prime, count)), line_product(slope, offset, count))
+  decreases count
+
+  if count == 0 {
+    is_multiple(1, 1, 1)
+  } else {
+    (first, laps) = (first_multiple(slope, offset, prime), count / prime)
+    inner = cofactor(prime, slope * first + offset)
+    (outer, rest) = (prime.power(laps), line_product(slope, inner, laps))
+    line_has_factorial(slope, inner, prime, laps)
+    is_multiple(outer, 1, outer)
+    powers_divide_product(prime, laps, outer, in_factorial(prime, laps), rest)
+    multiples_divide(slope, offset, prime, first, inner, laps)
+    divides_longer_product(outer * rest, slope, offset, prime * laps, count)
+    divides_through(
+      prime.power(in_factorial(prime, count)),
+      outer * rest,
+      line_product(slope, offset, count),
+    )
+  }
+}
