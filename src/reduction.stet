@@ -8,6 +8,7 @@ import ./merging { Run }
 import ./number { Number }
 import ./pieces { digits_per_piece }
 import ./product { Factor, max_column_height }
+import ./series { Series }
 import ./transform { Steps }
 
 // All runs at a depth are divided by one number, so its reciprocal is found and transformed once.
@@ -94,13 +95,31 @@ fn Reduction.new(depth: Int, take divisor: Number, precision: Int) -> Reduction 
 }
 
 pub fn Reduction.apply(self, edit run: Run, edit space: [Cell]) {
+  // Unless a quotient was wrong and still had the right residue, the run keeps its fractions.
+  claim if every Reduction.quotient(_, multiple, _) returned quotient {
+    quotient.value() * @divisor.value() == multiple.value()
+  } {
+    every series: Series {
+      if (old run).is_of(series) { run.is_of(series) }
+    }
+  }
+
+  spec given = run
   run.product = @quotient(run.product, edit space)
   run.sum = @quotient(run.sum, edit space)
   run.denominator = @quotient(run.denominator, edit space)
+  prove every series: Series {
+    if given.is_of(series) and run.is_divided(given, @divisor.value()) { run.is_of(series) }
+  } by {
+    merging.division_keeps_sum(run, given, @divisor.value(), series)
+  }
 }
 
 // The division is exact, so the nearest whole number to an estimate is the quotient.
 fn Reduction.quotient(self, multiple: Number, edit space: [Cell]) -> Number {
+  claim if multiple.is_zero() { result.is_zero() }
+  claim if not multiple.is_zero() { result.residue.times(@divisor.residue) == multiple.residue }
+
   if multiple.is_zero() { return Number(0) }
 
   // The sizes were only estimated, so a run may need a longer reciprocal, or a much shorter one.

@@ -1,3 +1,4 @@
+import ./panics { panics_with }
 import ./piece_samples { integer, random_pieces }
 
 test "a multiple of any length is divided exactly" {
@@ -13,4 +14,13 @@ test "reductions are only planned where they save enough" {
   expect best_depths(sizes, sizes.map(_ => 0.0)).is_empty()
   expect best_depths(sizes, sizes.map(size => size / 100.0)).is_empty()
   expect best_depths(sizes, sizes.map(size => size / 2.0)) == [12]
+}
+
+test "a run that isn't a multiple stops the program" {
+  divisor = Number.of(random_pieces(each(1, 90), 1)).abs()
+  almost = Number.of(random_pieces(each(1, 290), 2)).times(divisor).plus(Number(each(-1, 1)))
+  expect panics_with("a run isn't a multiple of its common factor", () => {
+    var no_space = List<Cell>()
+    _ = Reduction(1, copy divisor, 300).quotient(almost, edit no_space)
+  })
 }

@@ -63,3 +63,27 @@ proof fn bounds_join(
     both, first, second, a.product, a.denominator, b.product, b.denominator,
   )
 }
+
+pub spec fn Run.is_divided(self, whole: Run, divisor: Int) -> Bool {
+  (own, given) = (@parts(), whole.parts())
+  @start == whole.start
+    and @end == whole.end
+    and @last_ratio == whole.last_ratio
+    and given == ExactRun {
+      product: own.product * divisor,
+      sum: own.sum * divisor,
+      denominator: own.denominator * divisor,
+    }
+}
+
+pub proof fn division_keeps_sum(run: Run, whole: Run, divisor: Int, series: Series) {
+  require whole.is_of(series), run.is_divided(whole, divisor)
+  claim run.is_of(series)
+
+  (own, plain) = (run.parts(), run.terms_of(series))
+  prove divisor != 0
+  prove (own.sum * plain.denominator - plain.sum * own.denominator) * divisor == 0
+  if run.last_ratio is none {
+    prove (own.product * plain.denominator - plain.product * own.denominator) * divisor == 0
+  }
+}
