@@ -8,26 +8,71 @@ import big { Integer }
 import ./approximation { Approximation }
 import ./number { Number }
 import ./polynomial { Polynomial }
+import ./runs { exact_run }
 import ./series { Series }
+
+// What the first `count` terms lack of the sum is their last term times a polynomial in `count`,
+// which comes from x. So it goes to zero as the terms shrink.
+spec fn falls_short(sum: Approximation, series: Series, x: Polynomial, count: Int) -> Bool {
+  run = exact_run(series, 0, count)
+  sum.numerator.value() * run.denominator - run.sum * sum.denominator.value()
+    == series.first.denominator.value(0) * x.value(count) * series.ratio.numerator.value(count)
+      * run.product
+}
+
+spec fn drop(x: Polynomial, series: Series, n: Int) -> Int {
+  x.value(n) * series.ratio.denominator.value(n)
+    - x.value(n + 1) * series.ratio.numerator.value(n + 1)
+}
+
+proof fn drops_add_up(sum: Approximation, series: Series, x: Polynomial, scale: Int, count: Int) {
+  require count >= 1, every n in 0..count { scale * series.weight.value(n) == drop(x, series, n) }
+  require sum.numerator.value()
+    == series.first.numerator.value(0) * x.value(0) * series.ratio.denominator.value(0)
+  require sum.denominator.value() == series.first.denominator.value(0) * scale
+  claim falls_short(sum, series, x, count)
+  decreases count
+
+  prove scale * series.weight.value(count - 1) == drop(x, series, count - 1)
+
+  if count > 1 { drops_add_up(sum, series, x, scale, count - 1) }
+}
 
 // The ratio's magnitude has to tend to less than 1.
 pub fn exact_sum(series: Series) -> Approximation? {
+  claim if result is some(sum) {
+    any x: Polynomial {
+      every count in 1..Int.max_value() { falls_short(sum, series, x, count) }
+    }
+  }
+
   (p, q) = (series.ratio.numerator, series.ratio.denominator)
 
-  // This is long division, scaled to stay in whole numbers. It keeps
-  // scale * weight == drop(x) + rest, and each step removes the highest power from `rest`.
+  // This is long division, scaled to stay in whole numbers. Each step removes the highest power
+  // from `rest`.
   lead = q.leading().sub(p.coefficient(q.degree()))
   var x = Polynomial([]), scale = Integer.from_int(1), rest = series.weight
   for power in reverse 0..series.weight.degree() - q.degree() + 1 {
+    invariant every n in 0..Int.max_value() {
+      scale.value() * series.weight.value(n) == drop(x, series, n) + rest.value(n)
+    }
+
     step = Polynomial.monomial(rest.coefficient(power + q.degree()), power)
-    drop = step.times(q).minus(step.times(p).shifted(1))
-    (x, scale, rest) = (x.scaled(lead).plus(step), scale.mul(lead), rest.scaled(lead).minus(drop))
+    step_drop = step.times(q).minus(step.times(p).shifted(1))
+    (x, scale, rest) =
+      (x.scaled(lead).plus(step), scale.mul(lead), rest.scaled(lead).minus(step_drop))
   }
 
   if not rest.is_zero() { return none }
-  Approximation {
+  sum = Approximation {
     numerator: Number.from_integer(series.first.numerator.at(0).mul(x.at(0)).mul(q.at(0))),
     denominator: Number.from_integer(series.first.denominator.at(0).mul(scale)),
     accuracy: none,
   }
+
+  prove every count in 1..Int.max_value() { falls_short(sum, series, x, count) } by {
+    drops_add_up(sum, series, x, scale.value(), count)
+  }
+
+  sum
 }
