@@ -63,12 +63,10 @@ pub fn Approximation.trimmed(take self, accuracy: Size) -> Approximation {
       (c, d) = (@numerator.value(), @denominator.value())
       enough_is_left(a, b, above, below, accuracy, dropped)
       rounding_is_small(a, b, c, d, base.power(dropped), ten_to(whole_digits), ten_to(accuracy + 1))
-      fraction.over_keeps_gaps(c, d, a, b)
     }
   }
 
   @accuracy = accuracy
-  prove @fraction().is_within(over(a, b), 1, accuracy + 1)
   prove every x: Fraction {
     if over(a, b).is_within(x, 1, own_accuracy) {
       @is_near(x) and @fraction().is_within(x, 2, accuracy + 1)
@@ -110,12 +108,6 @@ pub fn Approximation.expanded(take self, places: Size, edit space: [Cell]) -> Ex
   short = @trimmed(places)
   spec (a, b) = (short.numerator.value(), short.denominator.value())
   (is_negative, is_exact) = (short.is_negative(), short.is_exact())
-  prove every x: Fraction {
-    if given.is_near(x) {
-      over(a, b).is_within(x, if is_exact { 0 } else { 2 }, places + 1)
-    }
-  }
-
   Approximation { numerator, denominator, .. } = take short
   dividend = numerator.abs().scaled(10.pow(places % digits_per_piece))
   prove if arithmetic.is_exact() {

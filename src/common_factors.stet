@@ -40,31 +40,17 @@ spec fn Factors.are_of(self, f: Polynomial) -> Bool {
 fn Factors.new(f: Polynomial) -> Factors {
   claim result.are_of(f)
 
-  (content, primitive) = content_of(f) else {
-    prove every n: Int { divides(1, f.value(n)) } by { is_multiple(1, f.value(n), f.value(n)) }
-    return Factors { content: 1, lines: [] }
-  }
-
+  (content, primitive) = content_of(f) else return Factors { content: 1, lines: [] }
   var factoring = Factoring { lines: [], rest: primitive }
   factoring.take_out(Line { slope: 1, offset: 0 })
   offsets = small_divisors(factoring.rest[0]).flat_map(divisor => [divisor, -divisor])
   for slope in small_divisors(factoring.rest[factoring.rest.size - 1]) {
     invariant every n: Int { f.value(n) == content * factoring.at(n) }
 
-    for offset in offsets {
-      invariant every n: Int { f.value(n) == content * factoring.at(n) }
-
-      factoring.take_out(Line { slope, offset })
-    }
+    for offset in offsets { factoring.take_out(Line { slope, offset }) }
   }
 
-  Factoring { lines, rest: _rest } = take factoring
-  factors = Factors { content, lines }
-  prove every n: Int { divides(factors.at(n), f.value(n)) } by {
-    is_multiple(factors.at(n), horner(_rest, n), f.value(n))
-  }
-
-  factors
+  Factors { content, lines: factoring.lines }
 }
 
 // Returns the coefficients' greatest common divisor and what's left of them, if they fit in Ints.
@@ -110,8 +96,6 @@ fn Factoring.take_out(edit self, line: Line) {
   claim every n: Int { @at(n) == (old self).at(n) }
 
   while divided(@rest, line) is some(quotient) {
-    invariant every n: Int { @at(n) == (old self).at(n) }
-
     @rest = quotient
     @lines.push(line)
   }
@@ -131,16 +115,13 @@ fn divided(coefficients: [Int], line: Line) -> List<Int>? {
 
   var quotient = List.filled(coefficients.size - 1, 0), rest = coefficients[coefficients.size - 1]
   for power in reverse 0..quotient.size {
-    invariant quotient.size == coefficients.size - 1
     invariant every n: Int {
       horner(coefficients[power..], n)
         == (line.slope * n + line.offset) * horner(quotient[power..], n) + rest
     }
 
     if rest % line.slope != 0 { return none }
-    spec higher = quotient[power + 1..]
     quotient[power] = rest / line.slope
-    prove quotient[power..][1..] == higher
     rest = try Int.of(i128(coefficients[power]) - i128(quotient[power]) * line.offset)
   }
 
@@ -152,11 +133,7 @@ fn divided(coefficients: [Int], line: Line) -> List<Int>? {
 fn Factors.factorials(self, prime: Int) -> Int {
   claim if prime >= 2 { @allow(prime, result) }
 
-  if prime > max_small {
-    proof is_multiple(1, @content, @content)
-    prove usable(@lines, prime) == @lines.size
-    return @lines.size
-  }
+  if prime > max_small { return @lines.size }
 
   var in_content: Size = 0, rest = @content
   while rest % prime == 0 {
@@ -165,7 +142,6 @@ fn Factors.factorials(self, prime: Int) -> Int {
     (in_content, rest) = (in_content + 1, rest / prime)
   }
 
-  proof is_multiple(prime.power(in_content), rest, @content)
   @lines.count(line => line.slope % prime != 0) + (prime - 1) * in_content
 }
 

@@ -34,8 +34,7 @@ pub data Undecided { boundary: Text, closeness: Int }
 pub fn compute(constant: Constant, places: Size, guard: Guard, edit stages: Stages) -> Text {
   require guard.first >= 1
 
-  // Digits only come from an expansion of this constant, and hold wherever it is in that one's
-  // bound.
+  // Digits only come from an expansion of this constant, and hold throughout its error bound.
   claim if succeeds {
     any expand(expanded, _, _, _) returned expansion {
       expanded == constant and every x: Fraction {

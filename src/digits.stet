@@ -100,8 +100,6 @@ pub fn settled(expansion: Expansion, places: Size) -> Text? {
 
   text.truncate(text.size - (expansion.places - places))
   proof numeral_shortens(expansion.is_negative, units, places, dropped)
-  prove text == numeral(expansion.is_negative, units / ten_to(dropped), places)
-  prove (text.last() == '.') == (places == 0)
   prove every x: Fraction {
     if expansion.encloses(x) { text == numeral(x.above < 0, units_of(x, places), places) }
   } by {

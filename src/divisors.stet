@@ -21,22 +21,16 @@ pub proof fn is_multiple(divisor: Int, factor: Int, x: Int) {
 pub proof fn divides_through(a: Int, b: Int, c: Int) {
   require divides(a, b), divides(b, c)
   claim divides(a, c)
-
-  is_multiple(a, cofactor(a, b) * cofactor(b, c), c)
 }
 
 pub proof fn divides_product(a: Int, x: Int, b: Int, y: Int) {
   require divides(a, x), divides(b, y)
   claim divides(a * b, x * y)
-
-  is_multiple(a * b, cofactor(a, x) * cofactor(b, y), x * y)
 }
 
 pub proof fn divides_sum(divisor: Int, x: Int, y: Int, factor: Int) {
   require divides(divisor, x), divides(divisor, y)
   claim divides(divisor, x + y * factor)
-
-  is_multiple(divisor, cofactor(divisor, x) + cofactor(divisor, y) * factor, x + y * factor)
 }
 
 pub proof fn lower_power_divides(prime: Int, low: Int, high: Int, x: Int) {
@@ -44,8 +38,6 @@ pub proof fn lower_power_divides(prime: Int, low: Int, high: Int, x: Int) {
   claim divides(prime.power(low), x)
 
   power_of_sum(prime, low, high - low)
-  is_multiple(prime.power(low), prime.power(high - low), prime.power(high))
-  divides_through(prime.power(low), prime.power(high), x)
 }
 
 pub proof fn powers_divide_product(prime: Int, m: Int, x: Int, n: Int, y: Int) {
@@ -53,7 +45,6 @@ pub proof fn powers_divide_product(prime: Int, m: Int, x: Int, n: Int, y: Int) {
   claim divides(prime.power(m + n), x * y)
 
   power_of_sum(prime, m, n)
-  divides_product(prime.power(m), x, prime.power(n), y)
 }
 
 pub spec fn is_prime(n: Int) -> Bool {
@@ -115,9 +106,6 @@ proof fn divides_longer_product(divisor: Int, slope: Int, offset: Int, short: In
 
   if short < long {
     divides_longer_product(divisor, slope, offset, short, long - 1)
-    factor =
-      cofactor(divisor, line_product(slope, offset, long - 1)) * (slope * (long - 1) + offset)
-    is_multiple(divisor, factor, line_product(slope, offset, long))
   }
 }
 
@@ -131,17 +119,11 @@ proof fn multiples_divide(slope: Int, offset: Int, prime: Int, first: Int, inner
 
   decreases laps
 
-  if laps == 0 {
-    is_multiple(1, 1, 1)
-  } else {
+  if laps > 0 {
     (n, value) = (prime * (laps - 1) + first, prime * (slope * (laps - 1) + inner))
     earlier = prime.power(laps - 1) * line_product(slope, inner, laps - 1)
     multiples_divide(slope, offset, prime, first, inner, laps - 1)
-    divides_longer_product(earlier, slope, offset, prime * (laps - 1), n)
-    is_multiple(value, 1, value)
     divides_product(earlier, line_product(slope, offset, n), value, value)
-    prove multiples == earlier * value
-    prove line_product(slope, offset, n + 1) == line_product(slope, offset, n) * value
     divides_longer_product(multiples, slope, offset, n + 1, prime * laps)
   }
 }
@@ -152,21 +134,13 @@ pub proof fn line_has_factorial(slope: Int, offset: Int, prime: Int, count: Int)
   claim divides(prime.power(in_factorial(prime, count)), line_product(slope, offset, count))
   decreases count
 
-  if count == 0 {
-    is_multiple(1, 1, 1)
-  } else {
+  if count > 0 {
     (first, laps) = (first_multiple(slope, offset, prime), count / prime)
     inner = cofactor(prime, slope * first + offset)
     (outer, rest) = (prime.power(laps), line_product(slope, inner, laps))
     line_has_factorial(slope, inner, prime, laps)
-    is_multiple(outer, 1, outer)
     powers_divide_product(prime, laps, outer, in_factorial(prime, laps), rest)
     multiples_divide(slope, offset, prime, first, inner, laps)
     divides_longer_product(outer * rest, slope, offset, prime * laps, count)
-    divides_through(
-      prime.power(in_factorial(prime, count)),
-      outer * rest,
-      line_product(slope, offset, count),
-    )
   }
 }

@@ -24,8 +24,6 @@ pub spec fn Fraction.is_within(self, other: Fraction, units: Int, places: Int) -
 pub proof fn over_keeps_gaps(a: Int, b: Int, c: Int, d: Int) {
   require b != 0, d != 0
   claim over(a, b).gap(over(c, d)) == magnitude(a * d - c * b)
-
-  cases b < 0, d < 0
 }
 
 pub proof fn errors_add_up(x: Fraction, y: Fraction, z: Fraction, m: Int, n: Int, places: Int) {
@@ -38,7 +36,6 @@ pub proof fn errors_add_up(x: Fraction, y: Fraction, z: Fraction, m: Int, n: Int
   mul_monotonic(x.gap(z) * y.below, x.gap(y) * z.below + y.gap(z) * x.below, ten_to(places))
   mul_monotonic(x.gap(y) * ten_to(places), m * x.below * y.below, z.below)
   mul_monotonic(y.gap(z) * ten_to(places), n * y.below * z.below, x.below)
-  cancels(x.gap(z) * ten_to(places), (m + n) * x.below * z.below, y.below)
 }
 
 pub proof fn holds_for_fewer_places(x: Fraction, y: Fraction, places: Int, fewer: Int) {
@@ -46,7 +43,6 @@ pub proof fn holds_for_fewer_places(x: Fraction, y: Fraction, places: Int, fewer
   claim x.is_within(y, 1, fewer)
 
   power_grows_with_exponent(10, fewer, places)
-  mul_monotonic(ten_to(fewer), ten_to(places), x.gap(y))
 }
 
 pub proof fn equals_are_as_near(x: Fraction, y: Fraction, z: Fraction, places: Int) {

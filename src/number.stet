@@ -202,7 +202,6 @@ fn write_groups(list: [Piece], sign: Int, first_loan: Int, edit digits: [u8]) {
     loan = Int(signed < 0)
     group = u32(signed + loan * base)
     proof pieces.upper_step(list, i)
-    prove rest == group + base * (sign * pieces.upper(list, i + 1) - loan) and group < base
     proof next_group(whole, i)
     write_group(group, edit digits.chunk(count - 1 - i, digits_per_piece))
     spec rest = rest / base
@@ -217,6 +216,7 @@ inline fn write_group(group: u32, edit text: [u8]) {
   text.store_le32(0, high | (low <<% 24))
   text.store_le16(4, u16.wrap(low >> 8))
   proof {
+    // Each half of the group is three bytes from the table.
     table_has_digits(group / 1_000)
     table_has_digits(group % 1_000)
     prove text == bytes_of(high) + bytes_of(low)

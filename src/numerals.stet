@@ -11,18 +11,9 @@ pub spec fn last_digits(n: Int, count: Int) -> [u8] {
   if count <= 0 { [] } else { last_digits(n / 10, count - 1) + [u8(48 + n % 10)] }
 }
 
-pub proof fn quotient_is(n: Int, divisor: Int, quotient: Int) {
-  require n >= 0, divisor > 0, quotient * divisor <= n < (quotient + 1) * divisor
-  claim n / divisor == quotient
-}
-
 pub proof fn divides_twice(n: Int, a: Int, b: Int) {
   require n >= 0, a > 0, b > 0
   claim n / a / b == n / (a * b)
-
-  mul_monotonic(n / a / b * b, n / a, a)
-  mul_monotonic(n / a + 1, (n / a / b + 1) * b, a)
-  quotient_is(n, a * b, n / a / b)
 }
 
 pub proof fn digits_split(n: Int, high: Int, low: Int) {
@@ -40,6 +31,5 @@ pub proof fn drops_digits(n: Int, first: Int, second: Int) {
   require n >= 0, first >= 0, second >= 0
   claim n / ten_to(first) / ten_to(second) == n / ten_to(first + second)
 
-  divides_twice(n, ten_to(first), ten_to(second))
   power_of_sum(10, first, second)
 }

@@ -54,7 +54,6 @@ pub fn significant(pieces: [Piece]) -> [Piece] {
   claim is_trimmed(result) and value(result) == value(pieces)
 
   size = (pieces.find_last_where(piece => piece != 0) else -1) + 1
-  proof splits_at(pieces, size)
   proof zeros_are_zero(pieces[size..])
   pieces[..size]
 }

@@ -198,14 +198,11 @@ pub fn Polynomial.times(self, other: Polynomial) -> Polynomial {
       product.taylor(at, k) == convolved(@coefficients[i..], other.coefficients, at, k, k + 1)
     }
 
-    spec lower = product
     product = product.raised(Integer.from_int(0)).plus_multiple(c, other)
     prove every at: Int, k: Size {
       product.taylor(at, k) == convolved(@coefficients[i..], other.coefficients, at, k, k + 1)
     } by {
       convolved_step(@coefficients[i..], other.coefficients, at, k, k + 1)
-      prove lower.taylor(at, k - 1)
-        == convolved(@coefficients[i..][1..], other.coefficients, at, k - 1, k)
     }
   }
 
@@ -219,7 +216,6 @@ pub fn Polynomial.shifted(self, offset: Int) -> Polynomial {
 
   var moved = Polynomial { coefficients: [] }
   for i, c in reverse @coefficients {
-    invariant every n: Int { moved.value(n) == horner(@coefficients[i..], n + offset) }
     invariant every at: Int, k: Size {
       moved.taylor(at, k) == taylor(@coefficients[i..], at + offset, k)
     }
@@ -263,11 +259,7 @@ pub fn Polynomial.is_nonnegative_from(self, start: Size) -> Bool {
 
   moved = @shifted(start)
   if moved.coefficients.find_where(c => c.compare(Integer.from_int(0)) < 0) is some(power) {
-    prove @taylor(start, power) < 0 by {
-      taylor_at_zero(moved.coefficients, power)
-      prove moved.taylor(0, power) < 0
-    }
-
+    prove @taylor(start, power) < 0 by { taylor_at_zero(moved.coefficients, power) }
     return false
   }
 

@@ -27,7 +27,6 @@ fn Rough.new(number: Number, nudge: Int) -> Rough {
   for i in reverse shift..number.size() {
     invariant top == pieces.upper(number.pieces, i)
 
-    proof pieces.upper_step(number.pieces, i)
     top = top * base + number.pieces[i]
   }
 
@@ -52,7 +51,6 @@ fn Rough.digit_count(self) -> Int {
     decimal_is_as_long(@leading.value())
     pieces.base_is_ten_to_six(@shift)
     power_of_sum(10, digits, digits_per_piece * @shift)
-    power_of_sum(10, digits - 1, digits_per_piece * @shift)
   }
 
   digits + digits_per_piece * @shift
@@ -78,14 +76,7 @@ pub spec fn RatioBound.covers(self, numerator: Int, denominator: Int) -> Bool {
 pub fn RatioBound.new(numerator: Number, denominator: Number) -> RatioBound {
   claim if denominator.value() != 0 { result.covers(numerator.value(), denominator.value()) }
 
-  (above, below) = (Rough(numerator, 1), Rough(denominator, -1))
-  proof products_are_ordered(
-    numerator.value(),
-    above.value(),
-    below.value(),
-    magnitude(denominator.value()),
-  )
-  RatioBound { above, below }
+  RatioBound { above: Rough(numerator, 1), below: Rough(denominator, -1) }
 }
 
 pub fn RatioBound.times(self, other: RatioBound) -> RatioBound {
@@ -117,20 +108,13 @@ pub proof fn covers_product(
     magnitude(c) * second.below.value(),
     second.above.value() * magnitude(d),
   )
-
-  exact.magnitudes_multiply(a, c)
-  exact.magnitudes_multiply(b, d)
 }
 
 pub proof fn covers_equal_ratio(bound: RatioBound, a: Int, b: Int, c: Int, d: Int) {
   require bound.covers(a, b), b != 0, a * d == c * b
   claim bound.covers(c, d)
 
-  (above, below) = (bound.above.value(), bound.below.value())
   exact.magnitudes_multiply(a, d)
-  exact.magnitudes_multiply(c, b)
-  mul_monotonic(magnitude(a) * below, above * magnitude(b), magnitude(d))
-  exact.cancels(magnitude(c) * below, above * magnitude(d), magnitude(b))
 }
 
 // Returns a number of places for which the bound times |weight| is at most 10^-places, unless it's
@@ -140,10 +124,7 @@ pub fn RatioBound.leading_zeros(self, weight: Integer) -> Int {
 
   weighted = @above.times(Rough { leading: weight.abs(), shift: 0 })
   (above, below) = (weighted.digit_count(), @below.digit_count())
-  proof if below - 1 >= above {
-    power_of_sum(10, above, below - 1 - above)
-    mul_monotonic(weighted.value(), ten_to(above), ten_to(below - 1 - above))
-  }
+  proof if below - 1 >= above { power_of_sum(10, above, below - 1 - above) }
 
   below - 1 - above
 }
@@ -158,7 +139,5 @@ pub proof fn covers_small_ratio(bound: RatioBound, a: Int, b: Int, weight: Int, 
 
   (above, below, scale) =
     (bound.above.value(), bound.below.value(), magnitude(weight) * ten_to(places))
-  mul_monotonic(magnitude(a) * below, above * magnitude(b), scale)
   mul_monotonic(above * scale, below, magnitude(b))
-  exact.cancels(magnitude(a) * scale, magnitude(b), below)
 }

@@ -2,15 +2,15 @@
 import ./approximation { Approximation }
 import ./cells { Cell }
 import ./exact { magnitude, ten_to }
+import ./fraction
 import ./gauge { Gauge }
 import ./merging { Run }
+import ./ratio_bound
 import ./refusal { Refusal, max_digits }
 import ./runs { exact_run }
 import ./series { Series }
 import ./splitting
 import ./tail { Tail, slack_digits, tail_is_small, tail_is_zero }
-import ./fraction
-import ./ratio_bound
 
 // `partial_sum` compares two counts of digits, which can cost it two digits. The others cover
 // the rounding of the floats here.
@@ -108,12 +108,6 @@ pub fn partial_sum(
     }
   } by {
     (head, all) = (exact_run(series, 0, count), exact_run(series, 0, more))
-    fraction.over_keeps_gaps(
-      whole.sum.value(),
-      whole.denominator.value(),
-      head.sum,
-      head.denominator,
-    )
     fraction.equals_are_as_near(sum.fraction(), head.total(), all.total(), accuracy else 0)
     if accuracy is some(places) {
       tail_is_small(series, tail, count, more, places)

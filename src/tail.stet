@@ -100,8 +100,7 @@ pub fn bound(series: Series) -> Tail {
   // Nothing else is held against a series that ends.
   claim if ends_by(series, 4_000_000_000) { succeeds or fails :divides_by_zero(_) }
 
-  // Nor against one whose ratio has settled below 1 by then, whatever its weight's coefficients
-  // are.
+  // Nor against one whose ratio has settled below 1 by then, whatever it's weighted by.
   claim if is_outweighed(series.ratio) and series.weight.degree() <= 20 {
     succeeds or fails :divides_by_zero(_)
   }
@@ -166,9 +165,7 @@ fn start_of_shrinking(ratio: Ratio, bound: Polynomial) -> Int? {
     }
   } by {
     prove earlier.value(n) == 0
-    prove upper_margin.value(n) == 0 and lower_margin.value(n) == 0
     prove upper_margin.value(max_terms + 1) == 0 and lower_margin.value(max_terms + 1) == 0
-    prove earlier.value(max_terms + 1) == 0
   }
 
   start - 1
@@ -192,15 +189,11 @@ fn first_safe_term(margin: Polynomial) -> Int? {
   // Most series are safe from the start, so the range is found by doubling.
   var too_early = 0, safe = 1
   while not margin.is_nonnegative_from(safe) {
-    invariant 1 <= safe <= max_terms
-
     if safe == max_terms { return none }
     (too_early, safe) = (safe, min(2 * safe, max_terms))
   }
 
   while too_early + 1 < safe {
-    invariant safe <= max_terms and margin.has_no_lone_root_after(max_terms)
-
     middle = (too_early + safe) / 2
     if margin.is_nonnegative_from(middle) { safe = middle } else { too_early = middle }
   }

@@ -9,16 +9,14 @@ proof fn rounding_is_small(a: Int, b: Int, c: Int, d: Int, unit: Int, size: Int,
   claim d != 0 and magnitude(c * b - a * d) * scale <= magnitude(d) * magnitude(b)
 
   (r, s, gap) = (a - unit * c, b - unit * d, magnitude(c * b - a * d))
+
+  // The fractions differ only by what was rounded off.
   prove unit * (c * b - a * d) == a * s - r * b
   products_are_ordered(s, unit, a, size * magnitude(b))
   products_are_ordered(r, unit, b, size * magnitude(b))
   prove gap * unit <= 2 * size * magnitude(b) * unit
-  cancels(gap, 2 * size * magnitude(b), unit)
-  prove size * scale * unit >= unit
   prove magnitude(unit * d) == unit * magnitude(d)
-  cancels(2 * size * scale, magnitude(d), unit)
   mul_monotonic(gap, 2 * size * magnitude(b), scale)
-  mul_monotonic(2 * size * scale, magnitude(d), magnitude(b))
 }
 
 proof fn enough_is_left(a: Int, b: Int, a_digits: Int, b_digits: Int, accuracy: Int, dropped: Int) {
@@ -32,7 +30,6 @@ proof fn enough_is_left(a: Int, b: Int, a_digits: Int, b_digits: Int, accuracy: 
 
   power_of_sum(10, whole_digits, b_digits - 1)
   power_grows_with_exponent(10, a_digits, whole_digits + b_digits - 1)
-  mul_monotonic(ten_to(b_digits - 1), magnitude(b), ten_to(whole_digits))
 
   pieces.base_is_ten_to_six(dropped)
   power_of_sum(10, whole_digits, accuracy + 1)

@@ -1,7 +1,5 @@
 part of common_factors
 
-import ../exact
-
 spec fn horner(coefficients: [Int], n: Int) -> Int {
   if coefficients.is_empty() { 0 } else { coefficients[0] + n * horner(coefficients[1..], n) }
 }
@@ -27,10 +25,7 @@ proof fn splits_lose_one(prime: Int, length: Int, a: Int, b: Int) {
   claim in_any_split(prime, length) <= in_factorial(prime, a) + in_factorial(prime, b)
   decreases length
 
-  if length >= prime {
-    exact.cancels_strictly(length / prime, a / prime + b / prime + 2, prime)
-    splits_lose_one(prime, length / prime, a / prime, b / prime)
-  }
+  if length >= prime { splits_lose_one(prime, length / prime, a / prime, b / prime) }
 }
 
 // The product of the lines' values, at `count` terms from `start`.
@@ -69,11 +64,8 @@ proof fn lines_have_factorials(lines: [Line], prime: Int, start: Int, count: Int
     (before, added) = (usable(earlier, prime), Int(last.slope % prime != 0))
     if added == 1 {
       divisors.line_has_factorial(last.slope, last.slope * start + last.offset, prime, count)
-    } else {
-      is_multiple(1, own, own)
     }
 
-    prove usable(lines, prime) == before + added
     powers_divide_product(
       prime,
       before * each,
@@ -81,8 +73,6 @@ proof fn lines_have_factorials(lines: [Line], prime: Int, start: Int, count: Int
       added * each,
       own,
     )
-  } else {
-    is_multiple(1, 1, 1)
   }
 }
 
@@ -111,9 +101,7 @@ proof fn factors_divide_values(factors: Factors, f: Polynomial, start: Int, coun
   decreases count
 
   lines_take_a_term(factors.lines, start, max(count - 1, 0))
-  if count == 0 {
-    is_multiple(1, 1, 1)
-  } else {
+  if count > 0 {
     n = start + count - 1
     earlier = factors.content.power(count - 1) * lines_product(factors.lines, start, count - 1)
     factors_divide_values(factors, f, start, count - 1)
@@ -139,8 +127,6 @@ proof fn content_has_factorials(content: Int, prime: Int, in_content: Int, count
   rest = divisors.cofactor(prime.power(in_content), content)
   power_of_product(prime.power(in_content), rest, count)
   power_of_power(prime, in_content, count)
-  is_multiple(prime.power(in_content * count), rest.power(count), content.power(count))
-  mul_monotonic((prime - 1) * in_factorial(prime, count), count, in_content)
   divisors.lower_power_divides(prime, wanted, in_content * count, content.power(count))
 }
 
@@ -165,13 +151,7 @@ proof fn values_have_factorials(
   content_has_factorials(factors.content, prime, in_content, count)
   lines_have_factorials(factors.lines, prime, start, count)
   powers_divide_product(prime, (prime - 1) * in_content * each, contents, from_lines * each, lines)
-  prove times * each == (prime - 1) * in_content * each + from_lines * each
   factors_divide_values(factors, f, start, count)
-  divisors.divides_through(
-    prime.power(times * each),
-    contents * lines,
-    values_product(f, start, end),
-  )
 }
 
 // Each part of a run takes numerators up to some term n, and denominators from there on.
@@ -191,9 +171,7 @@ proof fn parts_make_the_run(divisor: Int, series: Series, start: Int, middle: In
 
   decreases middle - start
 
-  if start == middle {
-    is_multiple(divisor, 0, 0)
-  } else {
+  if start < middle {
     parts_make_the_run(divisor, series, start, middle - 1, end)
     values_split(q, middle - 1, end)
     earlier = exact_run(series, start, middle - 1).sum * values_product(q, middle - 1, end)
@@ -234,9 +212,6 @@ proof fn power_divides_run(
       values_product(q, n, end),
     )
     splits_lose_one(prime, length, n - start, end - n)
-    mul_monotonic(in_any_split(prime, length), first + second, min(above, below))
-    mul_monotonic(min(above, below), above, first)
-    mul_monotonic(min(above, below), below, second)
     divisors.lower_power_divides(
       prime,
       exponent,
@@ -247,5 +222,4 @@ proof fn power_divides_run(
 
   parts_make_the_run(divisor, series, start, end, end)
   prove divides(divisor, part_at(series.ratio, start, start, end))
-  prove divides(divisor, part_at(series.ratio, start, end, end))
 }

@@ -45,10 +45,7 @@ proof fn whole_part_fits(n: Int, digit_count: Int, places: Int) {
 
   (whole, unit) = (n / ten_to(places), ten_to(places))
   power_of_sum(10, count, places)
-  power_of_sum(10, count - 1, places)
   power_grows_with_exponent(10, digit_count, count + places)
-  cancels_strictly(whole, ten_to(count), unit)
-  if count > 1 { cancels_strictly(ten_to(count - 1), whole + 1, unit) }
   has_no_leading_zero(whole, count)
   numerals.digits_split(n, count, places)
 }
@@ -71,9 +68,6 @@ proof fn cuts_sooner(x: Fraction, places: Int, dropped: Int, kept: Int) {
   claim units_of(x, places) == kept
 
   power_of_sum(10, places, dropped)
-  cancels(kept * x.below, magnitude(x.above) * ten_to(places), unit)
-  cancels_strictly(magnitude(x.above) * ten_to(places), (kept + 1) * x.below, unit)
-  numerals.quotient_is(magnitude(x.above) * ten_to(places), x.below, kept)
 }
 
 proof fn units_shorten(x: Fraction, places: Int, dropped: Int) {
@@ -81,8 +75,6 @@ proof fn units_shorten(x: Fraction, places: Int, dropped: Int) {
   claim units_of(x, places) == units_of(x, places + dropped) / ten_to(dropped)
 
   (units, unit) = (units_of(x, places + dropped), ten_to(dropped))
-  mul_monotonic(units / unit * unit, units, x.below)
-  mul_monotonic(units + 1, (units / unit + 1) * unit, x.below)
   cuts_sooner(x, places, dropped, units / unit)
 }
 
@@ -92,7 +84,6 @@ proof fn fits_as_a_number(units: Int, places: Int, dropped: Int) {
 
   text = last_digits(units, places + dropped)
   numerals.digits_split(units, places, dropped)
-  prove text[places..] == last_digits(units, dropped)
   splits(text, places)
   reads_back(units, dropped)
 }
@@ -109,8 +100,5 @@ proof fn kept_digits_are_certain(expansion: Expansion, places: Int, x: Fraction)
   (kept, unit) = (units / ten_to(dropped), ten_to(dropped))
   (low, high) = if expansion.is_exact { (units, units + 1) } else { (units - 1, units + 2) }
   mul_monotonic(kept * unit, low, x.below)
-  mul_monotonic(high, (kept + 1) * unit, x.below)
-  mul_nonnegative(low, x.below)
-  prove expansion.is_negative == (x.above < 0)
   cuts_sooner(x, places, dropped, kept)
 }

@@ -9,10 +9,6 @@ proof fn proportions_join(a: ExactRun, b: ExactRun, c: ExactRun, d: ExactRun) {
   claim if b.product * d.denominator == d.product * b.denominator {
     a.then(b).product * c.then(d).denominator == c.then(d).product * a.then(b).denominator
   }
-
-  prove a.then(b).sum * c.then(d).denominator
-    == (a.sum * c.denominator) * (b.denominator * d.denominator)
-      + (a.product * c.denominator) * (b.sum * d.denominator)
 }
 
 proof fn merge_keeps_sum(both: Run, left: Run, right: Run, series: Series) {

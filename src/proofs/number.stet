@@ -9,12 +9,10 @@ proof fn head_decides(list: [Piece], at: Int, top: Int, head: Int, head_digits: 
 
   unit = base.power(at)
   pieces.cuts_at(list, at)
-  prove head * unit <= magnitude(pieces.value(list)) < (head + 1) * unit by { cases top > 0 }
+  prove head * unit <= magnitude(pieces.value(list)) < (head + 1) * unit
   pieces.base_is_ten_to_six(at)
   power_of_sum(10, head_digits - 1, at * digits_per_piece)
   power_of_sum(10, head_digits, at * digits_per_piece)
-  mul_monotonic(ten_to(head_digits - 1), head, unit)
-  mul_monotonic(head + 1, ten_to(head_digits), unit)
 }
 
 // What the piece at `at` has to lend to those below it.
@@ -30,9 +28,6 @@ proof fn loan_passes(list: [Piece], sign: Int, start: Int, end: Int) {
 
   (low, high) = (min(start, list.size), min(end, list.size))
   pieces.cuts_at(list[..high], low)
-  prove pieces.lower(list[..high], low) == pieces.lower(list, start)
-  prove pieces.upper(list[..high], low) == pieces.value(list[low..high])
-  cases sign == 1, below
 }
 
 proof fn rest_is_quotient(list: [Piece], sign: Int, at: Int) {
@@ -42,8 +37,6 @@ proof fn rest_is_quotient(list: [Piece], sign: Int, at: Int) {
 
   pieces.cuts_at(list, at)
   pieces.base_is_ten_to_six(at)
-  quotient = sign * pieces.upper(list, at) - loan_at(list, sign, at)
-  numerals.quotient_is(magnitude(pieces.value(list)), base.power(at), quotient)
 }
 
 proof fn higher_digits_are_ignored(low: Int, high: Int, count: Int) {
@@ -51,10 +44,7 @@ proof fn higher_digits_are_ignored(low: Int, high: Int, count: Int) {
   claim last_digits(low + high * ten_to(count), count) == last_digits(low, count)
   decreases count
 
-  if count > 0 {
-    prove (low + high * ten_to(count)) / 10 == low / 10 + high * ten_to(count - 1)
-    higher_digits_are_ignored(low / 10, high, count - 1)
-  }
+  if count > 0 { higher_digits_are_ignored(low / 10, high, count - 1) }
 }
 
 proof fn next_group(n: Int, done: Int) {
@@ -66,7 +56,6 @@ proof fn next_group(n: Int, done: Int) {
   claim last_digits(n, digits_per_piece * (done + 1))
     == last_digits(rest % base, digits_per_piece) + last_digits(n, digits_per_piece * done)
 
-  pieces.base_is_ten_to_six(1)
   numerals.drops_digits(n, digits_per_piece * done, digits_per_piece)
   numerals.digits_split(n, digits_per_piece, digits_per_piece * done)
   higher_digits_are_ignored(rest % base, rest / base, digits_per_piece)
@@ -81,6 +70,4 @@ proof fn table_has_digits(n: Int) {
   claim three_digits[n] < 1 << 24 and bytes_of(three_digits[n]) == last_digits(n, 3)
 
   prove three_digits[n] == n / 100 + n / 10 % 10 * 0x100 + n % 10 * 0x1_0000 + 0x30_3030
-
-  unfold last_digits(n, 3) 4
 }

@@ -8,8 +8,6 @@ spec fn solves_pell(x: Int, y: Int) -> Bool {
 proof fn solutions_square(x: Int, y: Int) {
   require solves_pell(x, y)
   claim solves_pell(x * x - 2, x * y)
-
-  prove radicand * (x * y) * (x * y) == x * x * (x * x - 4)
 }
 
 proof fn solutions_step(x: Int, y: Int) {
@@ -37,18 +35,8 @@ proof fn errors_shrink(root: Fraction, sum: Fraction, r: Fraction, s: Fraction, 
   require root.is_within(r, 1, places), sum.is_within(s, 1, places), are_roughly_right(r, s)
   claim sum.above > 0 and formula(root, sum).is_within(formula(r, s), 1, places)
 
-  mul_monotonic(1, ten_to(places), sum.gap(s))
-  mul_monotonic(10_000_000 * s.below, s.above, sum.below)
-  cancels(9_999_999 * sum.below, sum.above, s.below)
-
   gap_has_two_parts(root, sum, r, s)
   parts_are_small(root, sum, r, s, ten_to(places))
-  mul_monotonic(
-    formula(root, sum).gap(formula(r, s)),
-    multiplier * weighted_gaps(root, sum, r, s),
-    ten_to(places),
-  )
-  prove formula(root, sum).below == root.below * sum.above
   prove formula(r, s).below == r.below * s.above
 }
 
@@ -66,6 +54,8 @@ proof fn gap_has_two_parts(root: Fraction, sum: Fraction, r: Fraction, s: Fracti
   (a, b) = (multiplier * root.above * sum.below, root.below * sum.above)
   (c, d) = (multiplier * r.above * s.below, r.below * s.above)
   fraction.over_keeps_gaps(a, b, c, d)
+
+  // One part comes from the root's error, and the other from the sum's.
   prove a * d - c * b
     == multiplier * (root_error * (s.above * sum.below) - sum_error * (r.above * root.below))
   products_are_ordered(root_error, root.gap(r), s.above * sum.below, s.above * sum.below)
@@ -79,11 +69,8 @@ proof fn parts_are_small(root: Fraction, sum: Fraction, r: Fraction, s: Fraction
     <= root.below * sum.above * (r.below * s.above)
 
   mul_monotonic(root.gap(r) * scale, root.below * r.below, s.above * sum.below)
-  mul_monotonic(sum.gap(s) * scale, sum.below * s.below, r.above * root.below)
   mul_monotonic(r.above, 101 * r.below, sum.below * s.below * root.below)
   mul_monotonic(101 * s.below, s.above, sum.below * r.below * root.below)
-  prove weighted_gaps(root, sum, r, s) * scale <= 2 * root.below * r.below * s.above * sum.below
-  mul_monotonic(2 * multiplier * sum.below, sum.above, root.below * r.below * s.above)
 }
 
 spec fn is_formula(near_pi: Approximation, root: Approximation, sum: Approximation) -> Bool {
@@ -106,7 +93,6 @@ proof fn formula_is_near(
 
   places = near_pi.accuracy else 0
   approximation.is_near_to_fewer_places(root, r, places)
-  approximation.is_near_to_fewer_places(sum, s, places)
   errors_shrink(root.fraction(), sum.fraction(), r, s, places)
   prove near_pi.fraction() == formula(root.fraction(), sum.fraction()) by {
     cases root.denominator.value() < 0, sum.denominator.value() < 0

@@ -16,8 +16,6 @@ pub proof fn is_small(list: [Piece]) {
 
 pub proof fn pushes(list: [Piece], piece: Piece) {
   claim value(list + [piece]) == value(list) + base.power(list.size) * piece
-
-  splits_at(list + [piece], list.size)
 }
 
 // The value of the pieces from `at` on, and of those before it. It may be past the end.
@@ -32,7 +30,6 @@ pub proof fn cuts_at(list: [Piece], at: Int) {
 
   splits_at(list, min(at, list.size))
   is_small(list[..min(at, list.size)])
-  power_grows_with_exponent(base, min(at, list.size), at)
 }
 
 pub proof fn upper_step(list: [Piece], at: Int) {
@@ -43,10 +40,6 @@ pub proof fn upper_step(list: [Piece], at: Int) {
 pub proof fn base_is_ten_to_six(count: Int) {
   require count >= 0
   claim base.power(count) == ten_to(digits_per_piece * count)
-
-  prove ten_to(6) == base by { unfold 10.power(6) 7 }
-
-  power_of_power(10, 6, count)
 }
 
 // Once the pieces from `at` on differ by two, the rest can only make up 1.04.
@@ -57,8 +50,6 @@ proof fn uppers_decide(a: [Piece], b: [Piece], at: Int, difference: Int) {
 
   cuts_at(a, at)
   cuts_at(b, at)
-  rest = sign_of(value(a)) * lower(a, at) - sign_of(value(b)) * lower(b, at)
-  prove magnitude(value(a)) - magnitude(value(b)) == base.power(at) * difference + rest
   mul_monotonic(2, magnitude(difference), base.power(at))
 }
 

@@ -5,11 +5,7 @@ proof fn horner_pushes(coefficients: [Integer], count: Int, n: Int) {
   claim horner(coefficients[..count + 1], n)
     == horner(coefficients[..count], n) + coefficients[count].value() * n.power(count)
 
-  if count > 0 {
-    horner_pushes(coefficients[1..], count - 1, n)
-    prove coefficients[..count + 1][1..] == coefficients[1..][..count]
-    prove coefficients[..count][1..] == coefficients[1..][..count - 1]
-  }
+  if count > 0 { horner_pushes(coefficients[1..], count - 1, n) }
 }
 
 // The sum of weights[i] * u^i * v^(count - 1 - i), over the first `count` weights.
@@ -57,12 +53,7 @@ proof fn blend_has_their_sign(weights: [Integer], count: Int, sign: Int, u: Int,
   prove sign * weights[count - 1].value() > 0
 
   power_grows_with_base(0, u, count - 1)
-  if count > 1 {
-    blend_has_their_sign(weights, count - 1, sign, u, v)
-    prove sign * blend(weights, count, u, v)
-      == v * (sign * blend(weights, count - 1, u, v))
-        + sign * weights[count - 1].value() * u.power(count - 1)
-  }
+  if count > 1 { blend_has_their_sign(weights, count - 1, sign, u, v) }
 }
 
 proof fn horner_is_positive(coefficients: [Integer], n: Int) {

@@ -1,7 +1,5 @@
 part of tail
 
-import ../fraction
-
 // Taking the term before them as 1, terms that shrink add up to under 10^9 times its weight bound.
 proof fn shrinking_terms_add_up(series: Series, known: Tail, start: Int, end: Int) {
   spec run = exact_run(series, start, end)
@@ -15,15 +13,12 @@ proof fn shrinking_terms_add_up(series: Series, known: Tail, start: Int, end: In
   decreases end - start
 
   (earlier_bound, bound) = (known.weight_bound.value(start - 1), known.weight_bound.value(start))
-  prove earlier_bound >= 0 and magnitude(series.weight.value(start)) <= bound
   if start < end {
     rest = exact_run(series, start + 1, end)
     (p, q) = (series.ratio.numerator.value(start), series.ratio.denominator.value(start))
     shrinking_terms_add_up(series, known, start + 1, end)
     runs.runs_join(series, start, start + 1, end)
-    prove shrinks_at(series.ratio, known.weight_bound, start)
     prove run.sum == p * (series.weight.value(start) * rest.denominator + rest.sum)
-    prove run.denominator == q * rest.denominator
     one_more_term(p, q, series.weight.value(start), bound, earlier_bound, rest)
   }
 }
@@ -43,11 +38,7 @@ proof fn one_more_term(
     <= (slack - 1) * earlier_bound * magnitude(q * rest.denominator)
 
   below = magnitude(rest.denominator)
-  products_are_ordered(weight, bound, rest.denominator, below)
   products_are_ordered(p, magnitude(p), weight * rest.denominator + rest.sum, slack * bound * below)
-  magnitudes_multiply(bound, p)
-  magnitudes_multiply(earlier_bound, q)
-  magnitudes_multiply(q, rest.denominator)
   mul_monotonic(slack * bound * magnitude(p), (slack - 1) * earlier_bound * magnitude(q), below)
 }
 
@@ -70,9 +61,7 @@ pub proof fn tail_is_small(series: Series, known: Tail, count: Int, more: Int, a
   (rest, bound) = (exact_run(series, count, more), magnitude(known.weight_bound.value(count - 1)))
   shrinking_terms_add_up(series, known, count, more)
   runs.runs_join(series, 0, count, more)
-  prove ten_to(slack_digits) == slack by { unfold 10.power(9) 10 }
   power_of_sum(10, accuracy, slack_digits)
-  prove magnitude(rest.sum) <= slack * bound * magnitude(rest.denominator)
   rest_is_small(head, rest, slack * bound, accuracy)
 }
 
@@ -83,17 +72,9 @@ proof fn rest_is_small(head: ExactRun, rest: ExactRun, limit: Int, accuracy: Int
   claim head.total().is_within(head.then(rest).total(), 1, accuracy)
 
   (all, below) = (head.then(rest), magnitude(head.denominator))
-  fraction.over_keeps_gaps(head.sum, head.denominator, all.sum, all.denominator)
   prove all.sum * head.denominator - head.sum * all.denominator
     == head.product * rest.sum * head.denominator
   magnitudes_multiply(head.product * rest.sum, head.denominator)
-  magnitudes_multiply(head.denominator, rest.denominator)
-  products_are_ordered(
-    head.product,
-    magnitude(head.product),
-    rest.sum,
-    limit * magnitude(rest.denominator),
-  )
   mul_monotonic(
     magnitude(head.product * rest.sum),
     magnitude(head.product) * limit * magnitude(rest.denominator),
@@ -124,7 +105,6 @@ proof fn nothing_is_added(series: Series, known: Tail, end: Int, more: Int) {
   if more > end {
     nothing_is_added(series, known, end, more - 1)
     if series.first.numerator.value(0) == 0 { runs.runs_join(series, 0, 1, more) }
-    prove all.product * series.weight.value(more - 1) == 0
   }
 }
 
@@ -138,7 +118,6 @@ pub proof fn tail_is_zero(series: Series, known: Tail, end: Int, more: Int) {
   claim head.total().gap(all.total()) == 0
 
   nothing_is_added(series, known, end, more)
-  fraction.over_keeps_gaps(head.sum, head.denominator, all.sum, all.denominator)
 }
 
 // The weight's bound grows by under a hundred-millionth there, which the ratio more than makes up.
@@ -168,7 +147,6 @@ proof fn margins_are_safe(
     (own, other) = (count - 1, power - count + 1)
     polynomial.steps_back(bound.coefficients, max_terms, own)
     polynomial.outweighs_throughout(p, q, sign, max_terms, other)
-    mul_monotonic(max_terms - 21, max_terms - bound.coefficients.size, bound.taylor(max_terms, own))
     part_is_safe(
       bound.taylor(max_terms, own),
       before.taylor(max_terms, own),
@@ -183,9 +161,4 @@ proof fn part_is_safe(bound: Int, before: Int, p: Int, q: Int) {
     max_terms * before >= (max_terms - 21) * bound,
     1_000_000 * magnitude(p) <= 999_999 * q
   claim slack * magnitude(bound * p) <= (slack - 1) * before * q
-
-  magnitudes_multiply(bound, p)
-  mul_monotonic(1_000_000 * magnitude(p), 999_999 * q, bound)
-  mul_monotonic((max_terms - 21) * bound, max_terms * before, q)
-  mul_nonnegative(bound, q)
 }

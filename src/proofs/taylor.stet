@@ -92,7 +92,6 @@ proof fn lower_parts_fade(coefficients: [Integer], degree: Int, at: Size, power:
       (coefficients[1..], coefficient(coefficients, degree), Int(at).power(degree - 1))
     lower_parts_fade(rest, degree - 1, at, power)
     lower_parts_fade(rest, degree - 1, at, power - 1)
-    power_grows_with_base(0, at, degree - 1)
     (same, before) =
       (taylor_of_power(degree - 1, at, power), taylor_of_power(degree - 1, at, power - 1))
     errors_combine(
@@ -104,8 +103,6 @@ proof fn lower_parts_fade(coefficients: [Integer], degree: Int, at: Size, power:
       lower_parts(rest, degree - 1, at) * same,
       lower_parts(rest, degree - 1, at) * before,
     )
-
-    mul_nonnegative(magnitude(coefficients[0].value()), share)
   }
 }
 
@@ -122,14 +119,11 @@ proof fn errors_combine(
   claim magnitude(constant + at * a + b) * (at * scale)
     <= magnitude(constant) * (at * scale) + at * (at * a_limit + b_limit)
 
-  exact.magnitudes_multiply(at, a)
   mul_monotonic(
     magnitude(constant + at * a + b),
     magnitude(constant) + at * magnitude(a) + magnitude(b),
     at * scale,
   )
-  mul_monotonic(magnitude(a) * scale, a_limit, at * at)
-  mul_monotonic(magnitude(b) * scale, b_limit, at)
 }
 
 // If q outweighs p at a point, then each of its coefficients there outweighs p's.
@@ -179,16 +173,6 @@ proof fn is_bracketed(x: Int, top: Int, share: Int, scale: Int, lower: Int) {
   require share >= 0, scale > 0, magnitude(x - top * share) * scale <= lower * share
   claim magnitude(x) * scale <= (magnitude(top) * scale + lower) * share
   claim top == 0 or exact.sign_of(top) * x * scale >= (magnitude(top) * scale - lower) * share
-
-  exact.magnitudes_multiply(top, share)
-  mul_monotonic(magnitude(x), magnitude(top) * share + magnitude(x - top * share), scale)
-  if top != 0 {
-    mul_monotonic(
-      magnitude(top) * share - magnitude(x - top * share),
-      exact.sign_of(top) * x,
-      scale,
-    )
-  }
 }
 
 // One step back takes at most size / at from each coefficient, if none is negative.
@@ -202,12 +186,5 @@ pub proof fn steps_back(coefficients: [Integer], at: Int, power: Int) {
     (rest, size) = (coefficients[1..], coefficients.size)
     steps_back(rest, at, power)
     steps_back(rest, at, power - 1)
-    mul_monotonic(
-      (at - rest.size) * taylor(rest, at, power),
-      at * taylor(rest, at - 1, power),
-      at - 1,
-    )
-    mul_nonnegative(rest.size, taylor(rest, at, power))
-    mul_nonnegative(size, coefficients[0].value())
   }
 }
