@@ -8,11 +8,13 @@ import ./refusal { Refusal, max_digits }
 import ./series { Series }
 import ./stages { Stages, report }
 
-// Nothing is printed but what `compute` has settled, to the places that were asked for.
+// Nothing is printed but what `compute` has settled, as it was asked to.
 claim before io.write_stdout(printed) {
   any cli.read<Options>(_, _, _, _, _) returned options {
-    any constant.compute(_, places, _, _) returned text {
-      places == options.digits and (printed == text or printed == "\n")
+    any constant.compute(_, places, guard, _) returned text {
+      places == options.digits
+        and guard.most == options.max_extra_digits
+        and (printed == text or printed == "\n")
     }
   }
 }
