@@ -49,36 +49,83 @@ Series that end, geometric ones and others that telescope are summed exactly, so
 prints 4.000…, where the same series as `--ratio '(n+1)/(2n)'` exits with 3.
 
 ## How sure the digits are
-**Proved:**
-- Past the term where the tail bound starts, a bound on each term is at most 0.999999999 of the one
-  before, for every term whose number fits in 64 bits. So that bound never fades and then grows.
-- A series is only taken to end where its ratio is zero, or if all its terms are zero.
-- The test for a digit boundary passes a string of digits exactly when the error allowed in it, from
-  one unit below to two above, can't change the ones that are kept.
+The error bound is proved a stage at a time, from the tail to the printed digits. The arithmetic on
+huge numbers works in floats, which the prover can't follow, so it's checked on every run instead.
+A proof marked † supposes that no wrong answer got past that check. Proofs about terms cover those
+whose number fits in 64 bits.
 
-**Checked on every run:**
-- Each product that goes through a transform, and each division by a common factor, by its remainders
-  modulo two primes. The transform works in floats, and its rounding errors aren't proved to be small.
-  A wrong product has about one chance in 10^16 of passing, and one that fails is done again with
-  smaller pieces.
+### Proved
+**Which series are accepted**
+- A zero denominator is always found, up to the series' end. One that's reported is real.
+- Otherwise the tail is bounded if the series ends within four billion terms. So it is if, at that
+  term, the highest part of the ratio's denominator outweighs all of the ratio's other parts, with a
+  millionth to spare. The limit of a billion digits may still refuse it.
+- A series is only taken to end where its ratio is zero, or if all its terms are zero.
+
+**The sum**
+- Past the term where the tail bound starts, a bound on each term is at most 0.999999999 of the one
+  before. So that bound never fades and then grows.
+- Merging two runs of terms keeps the sum that those terms give one at a time, and so does dividing
+  a run by a common factor. †
+- Each prime, to the power that it has in the common factor, divides every run of that length after
+  the first term.
+- If the tree's fraction is right, adding any number of further terms keeps the sum within its error
+  bound. A series that has ended stays exactly as it is.
+- A closed form differs from each partial sum by the last term times a fixed polynomial.
+
+**The digits**
+- Pi's root is as close to sqrt(10005) as it says. Given that the series' sum is above 10^7, pi's
+  bound covers the errors of both. †
+- Trimming a fraction keeps the constant within its bound.
+- The quotient is rounded down exactly, and the constant is between one unit below it and two
+  above. †
+- The sign and digits that are returned are true wherever the constant is in that range. They're held
+  back exactly when it straddles a boundary, and only given up at `--max-extra-digits`.
+- A number that's cut off after more places begins with the same sign and digits.
+- No other digits go to standard output, and none unless the tail was bounded.
+
+**The numbers**
+- Each piece is a whole number in its range, by its type, and a number's highest piece isn't zero.
+- A number's sign, digit count and written digits are those of its value, and comparisons are exact.
+- The limits on a piece, a column's height and a term's number are small enough for the columns of
+  sums, short products and leaves to stay below 2^53. That the floats are then exact is only checked.
+
+### Checked on every run
+- Each sum, multiple and product of huge numbers, and each division by a common factor, by its
+  remainders modulo two primes. It's proved that none of them skips this check. A wrong answer has
+  about one chance in 10^16 of passing. The transform's rounding errors aren't proved to be small, so
+  a product that fails there is done again with smaller pieces.
+- Each leaf that's summed in vector lanes, against the remainders of its terms, taken one at a time.
+  Its columns' height is checked too.
+- That each merge joins neighboring runs, and that the tree's result has all of the terms.
+- That each fraction is as accurate as the next stage needs, so that enough terms were summed.
 - The quotient, by its remainder.
-- That enough terms were summed, from the sizes of the exact partial fractions.
 
 A check that still fails stops the program before it prints.
 
-**Only tested:** everything else. That includes the rest of the huge-number arithmetic, the merging,
-the error bounds that lead from the tail to those digits, the closed forms, reading formulas, and
-which series are refused. The tests compare with plain versions. test/reference.py checks 100,000
-places of pi, e and the square root of 2, and 40,000 of ln 2 and zeta(3), against other methods.
-test/long.sh and slow/millions.sh check up to 20 million against an earlier version that multiplied
-exactly, and slow/large.sh checks 100 million of pi.
+### Only tested
+- The walk over the tree, since the prover can't follow calls that cores share, and `expand`, which
+  hands each stage's result to the next. So there's no one proof from a series to its digits.
+- The code that finds remainders, and the code that finds the primes and multiplies their powers.
+- That no check fails on a valid series: the count of terms, Newton's reciprocal and the transform.
+- That the formulas for pi and e are the right ones, reading formulas, the reason that's given for an
+  unbounded tail, the boundary that exit code 3 names, and the report.
+
+The tests compare with plain versions, and feed wrong answers to the checks of remainders.
+test/reference.py checks 100,000 places of pi, e and the square root of 2, and 40,000 of ln 2 and
+zeta(3), against other methods. test/long.sh and slow/millions.sh check up to 20 million against an
+earlier version that multiplied exactly, and slow/large.sh checks 100 million of pi.
 
 ## The code
 src/constant.stet runs the stages:
-- `tail` and `summation` bound the series.
-- `splitting` walks the tree. `batch` sums its leaves in vector lanes, `merging` joins two runs, and
-  `reduction` divides runs exactly by the factor that `common_factors` finds.
+- `tail` and `summation` bound the series, and `ratio_bound` its last term.
+- `splitting` walks the tree. `batch` sums its leaves in vector lanes, and `leaf_check` checks them.
+  `merging` joins two runs, and `reduction` divides runs exactly by the factor that `common_factors`
+  finds.
 - `approximation` and `division` divide, and `digits` decides.
 
 `number` is the huge integer, made of `pieces` in base 10^6. `product` multiplies it by the Fourier
 `transform`, and checks the answer by its `residue`.
+
+`exact`, `fraction`, `numerals`, `divisors` and `runs` only define words for claims, and `arithmetic`
+says what † supposes. The longer lemmas are in src/proofs/.
