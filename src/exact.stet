@@ -35,3 +35,8 @@ pub proof fn products_are_ordered(a: Int, a_limit: Int, b: Int, b_limit: Int) {
 pub proof fn magnitudes_multiply(a: Int, b: Int) {
   claim magnitude(a * b) == magnitude(a) * magnitude(b)
 }
+
+pub proof fn product_is_not_zero(a: Int, b: Int) {
+  require a != 0, b != 0
+  claim a * b != 0
+}

@@ -3,6 +3,7 @@ part proofs/merging
 
 import ./arithmetic
 import ./cells { Cell }
+import ./exact
 import ./number { Number }
 import ./product {
   Started, column_height, max_column_height, product_size, suits_transform, with_factor,

@@ -106,11 +106,17 @@ fn square_root(accuracy: Size, edit space: [Cell]) -> Approximation {
   for bit in reverse 0..u64(exponent).bit_width() {
     invariant if arithmetic.is_exact() { solves_pell(x.value(), y.value()) }
 
-    proof if arithmetic.is_exact() { solutions_square(x.value(), y.value()) }
+    spec (last_x, last_y) = (x.value(), y.value())
     shape = Shape.holding(product.product_size(x.whole(), x.whole()))
     (x, y) = product.with_factor(x.whole(), shape, edit space, (factor, edit work) => {
       (factor.times(x.whole(), edit work).minus(Number(2)), factor.times(y.whole(), edit work))
     })
+
+    // That has squared the solution.
+    prove if arithmetic.is_exact() { solves_pell(x.value(), y.value()) } by {
+      prove x.value() == last_x * last_x - 2 and y.value() == last_x * last_y
+      solutions_square(last_x, last_y)
+    }
 
     if (exponent >> bit) & 1 == 1 {
       proof if arithmetic.is_exact() { solutions_step(x.value(), y.value()) }

@@ -35,7 +35,16 @@ proof fn drops_add_up(sum: Approximation, series: Series, x: Polynomial, scale: 
 
   prove scale * series.weight.value(count - 1) == drop(x, series, count - 1)
 
-  if count > 1 { drops_add_up(sum, series, x, scale, count - 1) }
+  if count > 1 {
+    drops_add_up(sum, series, x, scale, count - 1)
+
+    // The last term makes up its drop of what the others lack.
+    (n, run, earlier) = (count - 1, exact_run(series, 0, count), exact_run(series, 0, count - 1))
+    (above, below) = (sum.numerator.value(), sum.denominator.value())
+    prove above * run.denominator - run.sum * below
+      == (above * earlier.denominator - earlier.sum * below) * series.ratio.denominator.value(n)
+        - series.first.denominator.value(0) * run.product * drop(x, series, n)
+  }
 }
 
 // The ratio's magnitude has to tend to less than 1.

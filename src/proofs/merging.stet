@@ -31,6 +31,10 @@ proof fn merge_keeps_sum(both: Run, left: Run, right: Run, series: Series) {
   (first, second) =
     (exact_run(series, left.start, left.end), exact_run(series, right.start, right.end))
   proportions_join(left.parts(), right.parts(), first, second)
+
+  // Neither joined denominator is zero. Saying so shortens the search.
+  exact.product_is_not_zero(first.denominator, second.denominator)
+  exact.product_is_not_zero(left.parts().denominator, right.parts().denominator)
 }
 
 proof fn bounds_join(
