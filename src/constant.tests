@@ -89,6 +89,14 @@ test "a series that ends is exact, even on a boundary" {
   expect digits_of(sum_of("(n-6)/n"), 2, usual) == "0.00"            // (1 - 1)^5
 }
 
+test "a series that ends is settled, even if its last terms are beyond all the extra digits" {
+  expect digits_of(sum_of("(n-2001)/(2n)"), 5, usual) == "0.00000"  // (1 - 1/2)^2000
+
+  // Each term cancels part of the one before, which leaves exactly a million.
+  million = Series.known("(200-n)/(10^6(n+1))", weight: "10^6(n+1)-(199-n)")
+  expect digits_of(:sum(million), 5, usual) == "1000000.00000"
+}
+
 expect digits_of(sum_of("1/2"), 5, usual) == "2.00000"
 expect digits_of(sum_of("1/10", first: "-9/10"), 5, usual) == "-1.00000"
 
