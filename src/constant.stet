@@ -50,6 +50,13 @@ pub fn compute(constant: Constant, places: Size, guard: Guard, edit stages: Stag
     }
   }
 
+  // A series that ends is never given up, unless its whole fraction would be too large.
+  claim if fails Undecided { .. }
+      and constant is :sum(series)
+      and tail.ends_by(series, 4_000_000_000) {
+    summation.terms_needed failed :fraction_too_large
+  }
+
   // Nothing is summed until its own tail has been bounded.
   claim before expand(_, used, _, _) {
     any tail.bound(series) returned known { series == constant.series() and known == used }

@@ -66,7 +66,7 @@ spec fn divides_by_zero(series: Series, term: Int) -> Bool {
 }
 
 // A factor of zero makes one of the first `last` terms zero, and all that follow it.
-spec fn ends_by(series: Series, last: Int) -> Bool {
+pub spec fn ends_by(series: Series, last: Int) -> Bool {
   last >= 1
     and (series.first.numerator.value(0) == 0
       or series.weight.is_zero()
