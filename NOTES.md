@@ -3,8 +3,8 @@
 ## Open questions
 - **What should a sum that lies exactly on a digit boundary print?** No precision tells 1.999… from
   2.000…, so adding precision would never end. For now a series that ends or telescopes is summed
-  exactly. For any other, the command gives up at a limit that the user can raise, prints no digits,
-  and says which boundary the sum is close to.
+  exactly, if that fits in a billion digits. For any other, the command gives up at a limit that the
+  user can raise, prints no digits, and says which boundary the sum is close to.
 - **What is "the memory a stage took"?** The system only keeps one peak for the whole process. For
   now each stage shows that peak as it ends, and the size of what the stage hands on.
 

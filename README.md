@@ -44,9 +44,10 @@ tend to less than 1 in magnitude.
 | 3 | The sum still straddles a digit boundary with `--max-extra-digits` (10,000) more. It may lie exactly on it |
 | 4 | The digits couldn't be written |
 
-Series that end, geometric ones and others that telescope are summed exactly, so `--ratio 1/2` prints
-2.000…. To have that noticed, put a polynomial factor in the weight: `--ratio 1/2 --weight n+1`
-prints 4.000…, where the same series as `--ratio '(n+1)/(2n)'` exits with 3.
+Geometric series and others that telescope are summed exactly, so `--ratio 1/2` prints 2.000…. To
+have that noticed, put a polynomial factor in the weight: `--ratio 1/2 --weight n+1` prints 4.000…,
+where the same series as `--ratio '(n+1)/(2n)'` exits with 3. A series that ends is summed exactly
+if extra digits don't settle it, unless that fraction would pass a billion digits.
 
 ## How sure the digits are
 The error bound is proved a stage at a time, from the tail to the printed digits. The arithmetic on
@@ -81,6 +82,8 @@ whose number fits in 64 bits.
   above. †
 - The sign and digits that are returned are true wherever the constant is in that range. They're held
   back exactly when it straddles a boundary, and only given up at `--max-extra-digits`.
+- A series that ends within four billion terms is never given up at a boundary, unless its whole
+  fraction is estimated to be too large.
 - A number that's cut off after more places begins with the same sign and digits.
 - No other digits go to standard output, and none unless the tail was bounded.
 

@@ -59,20 +59,22 @@ pub fn compute(constant: Constant, places: Size, guard: Guard, edit stages: Stag
 
   // Nothing is summed until its own tail has been bounded.
   claim before expand(_, used, _, _) {
-    any tail.bound(series) returned known { series == constant.series() and known == used }
+    any tail.bound(series) returned known {
+      series == constant.series() and (known == used or known.only_its_end() == used)
+    }
   }
 
   known_tail = tail.bound(constant.series())
   var guard_digits = min(guard.first, guard.most)
   loop {
     expansion = expand(constant, known_tail, places + guard_digits, edit stages)
-    if digits.settled(expansion, places) is some(text) {
-      stages.finish("digits", text.size, places.with_noun("certain place", "certain places"))
-      return text
-    }
-
-    stages.finish("digits", 0, "the error bound straddles a digit boundary")
+    if settle(expansion, places, edit stages) is some(text) { return text }
     if guard_digits == guard.most {
+      if expand_to_end(constant, known_tail, places, edit stages) is some(exact)
+          and settle(exact, places, edit stages) is some(text) {
+        return text
+      }
+
       boundary = digits.nearby_boundary(expansion, places)
       fail Undecided { boundary, closeness: expansion.places - 1 }
     }
@@ -81,7 +83,33 @@ pub fn compute(constant: Constant, places: Size, guard: Guard, edit stages: Stag
   }
 }
 
+fn settle(expansion: Expansion, places: Size, edit stages: Stages) -> Text? {
+  require places <= expansion.places
+
+  if digits.settled(expansion, places) is some(text) {
+    stages.finish("digits", text.size, places.with_noun("certain place", "certain places"))
+    return text
+  }
+
+  stages.finish("digits", 0, "the error bound straddles a digit boundary")
+  none
+}
+
+// Sums every term, if the series ends and they aren't too many. This is the last resort, since they
+// may be far more than the extra digits need.
+fn expand_to_end(
+  constant: Constant,
+  known_tail: Tail,
+  places: Size,
+  edit stages: Stages,
+) -> Expansion? {
+  ending = try known_tail.only_its_end()
+  expand(constant, ending, places, edit stages) catch :fraction_too_large { return none }
+}
+
 fn expand(constant: Constant, known_tail: Tail, places: Size, edit stages: Stages) -> Expansion {
+  claim if succeeds and constant is :sum(_) and known_tail.shrinks_after is none { result.is_exact }
+
   var space = List<Cell>()
   product.make_room(edit space, division.room_for(places / digits_per_piece))
 

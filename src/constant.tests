@@ -1,6 +1,7 @@
 import big { Integer }
 import ./fakes { FakeMemory }
 import ./model { Description, plain_sum }
+import ./polynomial { Polynomial }
 import ./refusal { Refusal }
 import ./samples { power_of_ten, quotient }
 import ./stages { Memory }
@@ -62,6 +63,12 @@ test "more digits of e never change the earlier ones" {
 
 type Places = Int where 1 <= it <= 20
 
+fn numeral(is_negative: Bool, units: Integer, places: Places) -> Text {
+  text = units.decimal().pad_start(places + 1, '0')
+  sign = if is_negative { "-" } else { "" }
+  "{sign}{text[..text.size - places]}.{text[text.size - places..]}"
+}
+
 // The slowest of these series shrinks by 8/9, so its first 1,100 terms give over 32 places. Their
 // sum is rounded to that many, since the series may reach a boundary that no partial sum does.
 test "the digits are those of a long sum, taken a term at a time" (
@@ -73,9 +80,8 @@ test "the digits are those of a long sum, taken a term at a time" (
   (sum, denominator) = plain_sum(series, 1_100)
   rounded =
     sum.mul(power_of_ten(32)).div_rounded(denominator, :half_even) else panic("it's bounded")
-  units = quotient(rounded.abs(), power_of_ten(32 - places)).decimal().pad_start(places + 1, '0')
-  sign = if rounded.negative { "-" } else { "" }
-  expect text == "{sign}{units[..units.size - places]}.{units[units.size - places..]}"
+  units = quotient(rounded.abs(), power_of_ten(32 - places))
+  expect text == numeral(rounded.negative, units, places)
 }
 
 test "precision is added to see which side of a boundary a sum is on" {
@@ -95,6 +101,23 @@ test "a series that ends is settled, even if its last terms are beyond all the e
   // Each term cancels part of the one before, which leaves exactly a million.
   million = Series.known("(200-n)/(10^6(n+1))", weight: "10^6(n+1)-(199-n)")
   expect digits_of(:sum(million), 5, usual) == "1000000.00000"
+}
+
+type End = Int where 1 <= it <= 80
+
+// One extra digit leaves many of these sums to the last resort.
+test "a series that ends gets the digits of its exact sum, however low the limit" (
+  description: Description,
+  end: End,
+  places: Places,
+) {
+  var series = description.series()
+  series.ratio.numerator = series.ratio.numerator.times(Polynomial([end, -1]))
+  series.ratio.denominator = series.ratio.denominator.times(Polynomial([0, 1_000_000]))
+  text = digits_of(:sum(series), places, Guard { most: 1 }) catch :divides_by_zero(_) { return }
+  (sum, denominator) = plain_sum(series, end)
+  units = quotient(sum.abs().mul(power_of_ten(places)), denominator.abs())
+  expect text == numeral(sum.mul(denominator).negative, units, places)
 }
 
 expect digits_of(sum_of("1/2"), 5, usual) == "2.00000"

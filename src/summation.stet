@@ -83,6 +83,8 @@ pub fn partial_sum(
 ) -> Approximation {
   require tail.ends_at == count or tail.is_shrinking_after(count - 1)
 
+  claim result.is_exact() == (tail.ends_at == count)
+
   // If the tree's run is right, then the sum of any more terms is as near as the result says. So
   // terms that grow again are never left out.
   claim if tail.is_of(series)

@@ -28,6 +28,11 @@ pub fn Tail.is_shrinking_after(self, n: Int) -> Bool {
   @shrinks_after is some(start) and n >= start
 }
 
+// Leaves out the geometric bound, so that a sum can't stop before the series' end.
+pub fn Tail.only_its_end(self) -> Tail? {
+  Tail { ends_at: try @ends_at, shrinks_after: none, weight_bound: @weight_bound }
+}
+
 // With `bound` for its weight, term n is at most 0.999999999 of the term before, in magnitude.
 spec fn shrinks_at(ratio: Ratio, bound: Polynomial, n: Int) -> Bool {
   1_000_000_000 * magnitude(bound.value(n) * ratio.numerator.value(n))
@@ -97,8 +102,9 @@ pub fn bound(series: Series) -> Tail {
     divides_by_zero(series, term) and not ends_by(series, term - 1)
   }
 
-  // Nothing else is held against a series that ends.
+  // Nothing else is held against a series that ends, and its end is found.
   claim if ends_by(series, 4_000_000_000) { succeeds or fails :divides_by_zero(_) }
+  claim if ends_by(series, 4_000_000_000) and succeeds { result.ends_at is not none }
 
   // Nor against one whose ratio has settled below 1 by then, whatever it's weighted by.
   claim if is_outweighed(series.ratio) and series.weight.degree() <= 20 {

@@ -31,5 +31,14 @@ expect_text err 'would have over 1,000,000,000 digits'
 expect_exit 3 series --ratio '(n+1)/(2n)'
 expect_text err 'within 10^-10099 of 4,'
 
+expect_exit 0 series --ratio '(n-100001)/(2n)' -d 10
+expect_text out 0.0000000000
+
+# This one ends too, but has too many terms to sum them all. More extra digits still settle it.
+expect_exit 3 series --ratio '(10^9-n)/(10^99n)' -d 5 --max-extra-digits 50
+expect_text err 'within 10^-54 of 1,'
+expect_exit 0 series --ratio '(10^9-n)/(10^99n)' -d 5
+expect_text out 1.00000
+
 expect_exit 0 --help
 expect_text out usage
