@@ -25,5 +25,6 @@
   among the first four billion.
 - Common factors of a ratio aren't canceled, so 0/0 at any term up to the series' end is refused.
 - `1/2n` and `n+1/n` are refused as unclear, and need parentheses.
+- On Linux, the peak memory is "unknown" if /proc/self/status can't be read.
 - The report gives a fraction's size after any common factors were taken out of its parts. The limit
   of a billion digits counts them in.

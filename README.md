@@ -15,8 +15,9 @@ Build it with `stet build -o constants`.
     total   7.69 ms
 
 The digits go to standard output, and the report to standard error unless you pass `-q`. Peak memory
-is the whole process's, up to the end of that stage. On four cores with AVX-512, a million places of
-pi take 0.06 s, 20 million about a second and 210 MB, and 100 million 7 s and 1.2 GB.
+is the most that the command has held, up to the end of that stage. On four cores with AVX-512, a
+million places of pi take 0.06 s, 20 million about a second and 210 MB, and 100 million 7 s and
+1.2 GB.
 
 `-d` counts places after the point. They're cut off and never rounded, so a longer answer always
 begins with a shorter one.

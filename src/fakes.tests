@@ -4,8 +4,8 @@ import ./stages { Memory }
 pub data FakeMemory { bytes: Int = 0 }
 
 pub FakeMemory is Memory {
-  fn peak_bytes(edit self) -> Int? {
+  fn peak_bytes(edit self) -> Memory.peak_bytes {
     @bytes += 1_000
-    @bytes
+    :ok(@bytes)
   }
 }

@@ -1,19 +1,37 @@
 // Measures the stages of a run, each of which begins where the one before it ended.
+import io
 import printf
 import unicode
 import unix { Process }
 
 pub port Memory {
-  // The most that the process has held so far, or none if the system won't say.
-  peak_bytes() -> Int?
+  // The most that this program has held so far, unless the system won't say.
+  peak_bytes() within forever -> ok(Int) | unknown
 }
 
 pub data SystemMemory {}
 
 pub SystemMemory is Memory {
-  fn peak_bytes(self) -> Int? {
-    if Process.resource_usage() is :ok(_, _, peak) { peak } else { none }
+  fn peak_bytes(self) -> Memory.peak_bytes {
+    // On Linux, the peak in `resource_usage` starts at that of the program that ran this one.
+    if Process.system() is :linux {
+      status = io.read("/proc/self/status") catch _ { return :unknown }
+      return if peak_in_status(status) is some(peak) { :ok(peak) } else { :unknown }
+    }
+
+    if Process.resource_usage() is :ok(_, _, peak) { :ok(peak) } else { :unknown }
   }
+}
+
+// Reads the line such as "VmHWM:  1640 kB", whose unit is really 1,024 bytes.
+fn peak_in_status(status: [u8]) -> Int? {
+  for line in status.split('\n') {
+    rest = line.strip_prefix("VmHWM:") else continue
+    count = try rest.strip_suffix("kB")
+    return 1_024 * (try count.trim().to_int())
+  }
+
+  none
 }
 
 default Memory = SystemMemory {}
@@ -26,7 +44,8 @@ pub fn Stages.start() -> Stages { Stages { finished: [], last_end: Clock.monoton
 
 pub fn Stages.finish(edit self, name: Str, result_bytes: Int, result: Str) {
   time = Clock.monotonic() - @last_end
-  @finished.push(Stage { name, time, peak_bytes: Memory.peak_bytes(), result_bytes, result })
+  peak_bytes: Int? = if Memory.peak_bytes() is :ok(bytes) { bytes } else { none }
+  @finished.push(Stage { name, time, peak_bytes, result_bytes, result })
   @last_end += time
 }
 

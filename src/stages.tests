@@ -1,7 +1,9 @@
+import sim
 import tasks
 import ./fakes { FakeMemory }
 
 test "each stage is timed from the end of the one before" with Memory = FakeMemory {} {
+  sim.set_max_delay(0ms)
   var stages = Stages.start()
   _ = tasks.sleep(2s)
   stages.finish("first", 0, "")
@@ -10,6 +12,11 @@ test "each stage is timed from the end of the one before" with Memory = FakeMemo
   expect stages.finished.map(stage => stage.time) == [2s, 3s]
   expect stages.finished.filter_map(stage => stage.peak_bytes) == [1_000, 2_000]
 }
+
+expect peak_in_status("Name:\tVmHWM: 9 kB\nVmPeak:\t 8000 kB\nVmHWM:\t 2000 kB\nVmRSS:\t 1000 kB\n")
+  == 2_048_000
+
+expect peak_in_status(each("", "VmRSS:\t 1000 kB\n", "VmHWM:\t 2 MB\n")) is none
 
 test "the report lines up its columns, and adds up the time" {
   stages = [
