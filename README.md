@@ -35,8 +35,8 @@ The sum is of `weight(n) * term(n)` for n = 0, 1, 2 and so on. `term(0)` is `--f
     1.202056903159594285399738161511
 
 Polynomials use whole numbers, `n`, `+ - * ^` and parentheses, up to degree 20 and coefficients of
-100 digits. A ratio has one `/`, outside all parentheses. The series has to end, or its ratio has to
-tend to less than 1 in magnitude.
+100 digits. A ratio has one `/`, outside all parentheses. Within four billion terms, the series has
+to end, or start to shrink for good by at least a billionth a term.
 
 | Exit code | Meaning |
 |-|-|
@@ -46,9 +46,10 @@ tend to less than 1 in magnitude.
 | 4 | The digits couldn't be written |
 
 Geometric series and others that telescope are summed exactly, so `--ratio 1/2` prints 2.000…. To
-have that noticed, put a polynomial factor in the weight: `--ratio 1/2 --weight n+1` prints 4.000…,
-where the same series as `--ratio '(n+1)/(2n)'` exits with 3. A series that ends is summed exactly
-if extra digits don't settle it, unless that fraction would pass a billion digits.
+have that noticed, cancel the ratio's common factors, and put a polynomial factor in the weight:
+`--ratio 1/2 --weight n+1` prints 4.000…, where the same series as `--ratio '(n+1)/(2n)'` exits
+with 3. A series that ends is summed exactly if extra digits don't settle it, unless that fraction
+would pass a billion digits.
 
 ## How sure the digits are
 The error bound is proved a stage at a time, from the tail to the printed digits. The arithmetic on
@@ -58,7 +59,8 @@ whose number fits in 64 bits.
 
 ### Proved
 **Which series are accepted**
-- A zero denominator is always found, up to the series' end. One that's reported is real.
+- A series with a zero denominator, up to its end, is always refused, though beyond four billion
+  terms it gets another reason. One that's reported is real.
 - Otherwise the tail is bounded if the series ends within four billion terms. So it is if, at that
   term, the highest part of the ratio's denominator outweighs all of the ratio's other parts, with a
   millionth to spare. The limit of a billion digits may still refuse it.
@@ -82,7 +84,7 @@ whose number fits in 64 bits.
 - The quotient is rounded down exactly, and the constant is between one unit below it and two
   above. †
 - The sign and digits that are returned are true wherever the constant is in that range. They're held
-  back exactly when it straddles a boundary, and only given up at `--max-extra-digits`.
+  back exactly when it straddles a boundary, and exit code 3 only comes at `--max-extra-digits`.
 - A series that ends within four billion terms is never given up at a boundary, unless its whole
   fraction is estimated to be too large.
 - A number that's cut off after more places begins with the same sign and digits.
@@ -112,6 +114,8 @@ A check that still fails stops the program before it prints.
   hands each stage's result to the next. So there's no one proof from a series to its digits.
 - The code that finds remainders, and the code that finds the primes and multiplies their powers.
 - That no check fails on a valid series: the count of terms, Newton's reciprocal and the transform.
+- The estimate that a fraction would pass a billion digits.
+- That the constant which is computed is the one that you named, and that its digits get printed.
 - That the formulas for pi and e are the right ones, reading formulas, the reason that's given for an
   unbounded tail, the boundary that exit code 3 names, and the report.
 
