@@ -78,6 +78,28 @@ test "a sum on a boundary prints no digits" with scenarios {
   })
 }
 
+// The terms drop from 1 to 10^-50, and then hardly shrink. So the first attempt needs only a few of
+// them, and the second needs billions.
+test "a boundary is named even if the next attempt would be too large" with scenarios {
+  with_tool(() => {
+    expect_complaint(
+      "series --ratio (10^8-1)(10^50(n-1)+1)/(10^58n) -d 5",
+      3,
+      "can't settle the digits: the sum is within 10^-24 of 1, and may be exactly that. The size limit stopped the search: the next attempt's fraction would have over 1,000,000,000 digits",
+    )
+  })
+}
+
+test "a series is refused if its first attempt would be too large" with scenarios {
+  with_tool(() => {
+    expect_complaint(
+      "series --ratio 999999(n+1)/(1000000n) -d 0",
+      1,
+      "this needs so many terms that their fraction would have over 1,000,000,000 digits",
+    )
+  })
+}
+
 test "lost output isn't taken for success" with scenarios {
   with_tool(() => {
     process = start_command("e")
