@@ -43,6 +43,9 @@ pub fn compute(constant: Constant, places: Size, guard: Guard, edit stages: Stag
     }
   }
 
+  // Once an attempt has been made, there are either digits or word of a boundary.
+  claim if expand returned _ { succeeds or fails Undecided { .. } }
+
   // It only gives up at a boundary, and after adding all the precision that it may.
   claim if fails Undecided { .. } {
     any expand(_, _, tried, _) returned expansion {
