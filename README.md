@@ -40,9 +40,9 @@ to end, or start to shrink for good by at least a billionth a term.
 
 | Exit code | Meaning |
 |-|-|
-| 1 | The series is refused, with the reason: its tail can't be bounded, a term divides by zero, or its fraction would pass a billion digits |
+| 1 | The series is refused, with the reason: its tail can't be bounded, a term divides by zero, or the first attempt's fraction would pass a billion digits |
 | 2 | The command line or a formula is wrong |
-| 3 | The sum still straddles a digit boundary with `--max-extra-digits` (10,000) more. It may lie exactly on it |
+| 3 | The sum still straddles a digit boundary with `--max-extra-digits` (10,000) more, or when the next attempt's fraction would pass a billion digits. It may lie exactly on it. The message gives the boundary, how close the sum is, and which limit stopped the search |
 | 4 | The digits couldn't be written |
 
 Geometric series and others that telescope are summed exactly, so `--ratio 1/2` prints 2.000…. To
@@ -84,9 +84,12 @@ whose number fits in 64 bits.
 - The quotient is rounded down exactly, and the constant is between one unit below it and two
   above. †
 - The sign and digits that are returned are true wherever the constant is in that range. They're held
-  back exactly when it straddles a boundary, and exit code 3 only comes at `--max-extra-digits`.
-- A series that ends within four billion terms is never given up at a boundary, unless its whole
-  fraction is estimated to be too large.
+  back exactly when it straddles a boundary.
+- Once an attempt has straddled a boundary, the sum is never refused. It's settled, or it's given up
+  at a boundary. That only happens at `--max-extra-digits`, or when a further attempt is estimated to
+  be too large.
+- A series that ends within four billion terms is never given up at a boundary, unless the fraction
+  of some or all of its terms is estimated to be too large.
 - A number that's cut off after more places begins with the same sign and digits.
 - No other digits go to standard output, and none unless the tail was bounded.
 
@@ -117,7 +120,7 @@ A check that still fails stops the program before it prints.
 - The estimate that a fraction would pass a billion digits.
 - That the constant which is computed is the one that you named, and that its digits get printed.
 - That the formulas for pi and e are the right ones, reading formulas, the reason that's given for an
-  unbounded tail, the boundary that exit code 3 names, and the report.
+  unbounded tail, the exit codes, the boundary and closeness that code 3 names, and the report.
 
 The tests compare with plain versions, and feed wrong answers to the checks of remainders.
 test/reference.py checks 100,000 places of pi, e and the square root of 2, and 40,000 of ln 2 and

@@ -27,9 +27,17 @@ fn Constant.series(self) -> Series {
 // How many digits to compute beyond the ones that are printed: at first, and at most.
 pub data Guard { first: Size = 20, most: Size }
 
+// What ended the search for more precision: `Guard.most`, or `refusal.max_digits`.
+pub type Limit = extra_digits | fraction_size
+
 // The constant is within 10^-closeness of `boundary`. If it's exactly that, no precision would
 // settle its digits.
-pub data Undecided { boundary: Text, closeness: Int }
+pub data Undecided { boundary: Text, closeness: Int, limit: Limit }
+
+fn Undecided.new(straddling: Expansion, places: Size, limit: Limit) -> Undecided {
+  boundary = digits.nearby_boundary(straddling, places)
+  Undecided { boundary, closeness: straddling.places - 1, limit }
+}
 
 pub fn compute(constant: Constant, places: Size, guard: Guard, edit stages: Stages) -> Text {
   require guard.first >= 1
@@ -46,14 +54,18 @@ pub fn compute(constant: Constant, places: Size, guard: Guard, edit stages: Stag
   // Once an attempt has been made, there are either digits or word of a boundary.
   claim if expand returned _ { succeeds or fails Undecided { .. } }
 
-  // It only gives up at a boundary, and after adding all the precision that it may.
-  claim if fails Undecided { .. } {
+  // It only gives up at a boundary, and at the limit that it names: after adding all the precision
+  // that it may, or before that if an attempt is too large.
+  claim if fails Undecided { limit, .. } {
     any expand(_, _, tried, _) returned expansion {
-      tried == places + guard.most and not digits.is_certain(expansion, places)
+      (tried == places + guard.most) == (limit is :extra_digits)
+        and not digits.is_certain(expansion, places)
     }
   }
 
-  // A series that ends is never given up, unless its whole fraction would be too large.
+  claim if fails Undecided { limit: :fraction_size, .. } { expand failed :fraction_too_large }
+
+  // A series that ends is never given up, unless its fraction would be too large.
   claim if fails Undecided { .. }
       and constant is :sum(series)
       and tail.ends_by(series, 4_000_000_000) {
@@ -69,8 +81,12 @@ pub fn compute(constant: Constant, places: Size, guard: Guard, edit stages: Stag
 
   known_tail = tail.bound(constant.series())
   var guard_digits = min(guard.first, guard.most)
+  var expansion = expand(constant, known_tail, places + guard_digits, edit stages)
   loop {
-    expansion = expand(constant, known_tail, places + guard_digits, edit stages)
+    invariant any expand(expanded, _, tried, _) returned latest {
+      expanded == constant and tried == places + guard_digits and identical(latest, expansion)
+    }
+
     if settle(expansion, places, edit stages) is some(text) { return text }
     if guard_digits == guard.most {
       if expand_to_end(constant, known_tail, places, edit stages) is some(exact)
@@ -78,11 +94,15 @@ pub fn compute(constant: Constant, places: Size, guard: Guard, edit stages: Stag
         return text
       }
 
-      boundary = digits.nearby_boundary(expansion, places)
-      fail Undecided { boundary, closeness: expansion.places - 1 }
+      fail Undecided(expansion, places, :extra_digits)
     }
 
     guard_digits = min(4 * guard_digits, guard.most)
+    precision = places + guard_digits
+    expansion = expand(constant, known_tail, precision, edit stages) catch :fraction_too_large {
+      // Summing a series to its end wouldn't help, since that takes at least as many terms.
+      fail Undecided(expansion, places, :fraction_size)
+    }
   }
 }
 
@@ -112,6 +132,7 @@ fn expand_to_end(
 
 fn expand(constant: Constant, known_tail: Tail, places: Size, edit stages: Stages) -> Expansion {
   claim if succeeds and constant is :sum(_) and known_tail.shrinks_after is none { result.is_exact }
+  claim succeeds or fails :fraction_too_large
 
   var space = List<Cell>()
   product.make_room(edit space, division.room_for(places / digits_per_piece))

@@ -128,6 +128,35 @@ test "an endless sum that's on a boundary is given up" {
   expect digits_of(sum_of("3(2n-1)/(8n)"), 5, Guard { most: 50 }) fails Undecided {
     boundary: "2",
     closeness: 54,
+    limit: :extra_digits,
+  }
+}
+
+// The terms drop from 1 to 10^-50, and then hardly shrink. So attempts with 1, 4 and 16 extra
+// digits straddle a boundary, and one with 50 or 64 is too large.
+test "a search that's given up tells of its last attempt, and of the limit that stopped it" {
+  plateau = sum_of("(10^8-1)(10^50(n-1)+1)/(10^58n)")
+  expect digits_of(plateau, 5, Guard { first: 1, most: 16 }) fails Undecided {
+    closeness: 20,
+    limit: :extra_digits,
+    ..,
+  }
+
+  expect digits_of(plateau, 5, Guard { first: 1, most: each(50, 64, 400) }) fails Undecided {
+    boundary: "1",
+    closeness: 20,
+    limit: :fraction_size,
+  }
+
+  expect digits_of(plateau, 5, Guard { first: 64, most: 400 }) fails Refusal.fraction_too_large
+}
+
+test "a series that ends is given up at the size limit too" {
+  plateau = sum_of("(10^8-1)(10^50(n-1)+1)(10^36-n^4)/(10^58n(10^36+n^4))")
+  expect digits_of(plateau, 5, usual) fails Undecided {
+    boundary: "1",
+    closeness: 24,
+    limit: :fraction_size,
   }
 }
 

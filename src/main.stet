@@ -100,8 +100,14 @@ fn run(options: Options) {
 }
 
 fn undecided_message(undecided: Undecided) -> Text {
+  limit: Text = match undecided.limit {
+    :extra_digits => "--max-extra-digits looks further"
+    :fraction_size => "The size limit stopped the search: the next attempt's fraction would have "
+      + "over {max_digits.with_commas()} digits"
+  }
+
   "can't settle the digits: the sum is within 10^-{undecided.closeness} of {undecided.boundary}, "
-    + "and may be exactly that. --max-extra-digits looks further"
+    + "and may be exactly that. {limit}"
 }
 
 fn complain(exit_code: u8, message: Str) -> u8 {

@@ -31,6 +31,9 @@ expect_text err 'would have over 1,000,000,000 digits'
 expect_exit 3 series --ratio '(n+1)/(2n)'
 expect_text err 'within 10^-10099 of 4,'
 
+expect_exit 3 series --ratio '9999(n+1)/(10000n)' -d 30 --max-extra-digits 20
+expect_text err 'within 10^-49 of 100000000,'
+
 expect_exit 0 series --ratio '(n-100001)/(2n)' -d 10
 expect_text out 0.0000000000
 
