@@ -1,5 +1,5 @@
 // These tests run the real main on a simulated machine.
-import server/scenarios { CommandResult, run_command, start_command }
+import server/scenarios { CommandResult, run_command, start_command, write_file }
 
 fn with_tool(scene: fn()) { scenarios.run(main, autostart: false, scene) }
 
@@ -31,6 +31,22 @@ test "the report has every stage, and again after precision is added" with scena
     expect stage_names("pi") == "stage bound merge root divide digits total"
     expect stage_names("series --ratio 1/(10^50n) -d 5")
       == "stage bound merge divide digits bound merge divide digits total"
+  })
+}
+
+test "the report shows the memory that's held, just before the peak" with scenarios {
+  with_tool(() => {
+    write_file("/proc/self/status", "VmHWM:\t 205000 kB\nVmRSS:\t 100000 kB\n")
+    done = run_command("pi -d 10")
+    expect done.stdout == "3.1415926535\n"
+    expect done.stderr.contains("    held  peak memory")
+    expect done.stderr.count("102.4 MB     209.9 MB") == 5
+  })
+}
+
+test "memory is unknown if the system won't say" with scenarios {
+  with_tool(() => {
+    expect run_command("pi -d 10").stderr.count("unknown      unknown") == 5
   })
 }
 

@@ -13,6 +13,16 @@ test "each stage is timed from the end of the one before" with Memory = FakeMemo
   expect stages.finished.filter_map(stage => stage.peak_bytes) == [1_000, 2_000]
 }
 
+test "the peak doesn't fall when the system's count of it does" with Memory = FakeMemory {} {
+  var stages = Stages.start()
+  for bytes in [20_200_000, 20_100_000] {
+    Memory.peak_bytes.answer_next(:ok(bytes))
+    stages.finish("stage", 0, "")
+  }
+
+  expect stages.finished.filter_map(stage => stage.peak_bytes) == [20_200_000, 20_200_000]
+}
+
 expect peak_in_status("Name:\tVmHWM: 9 kB\nVmPeak:\t 8000 kB\nVmHWM:\t 2000 kB\nVmRSS:\t 1000 kB\n")
   == 2_048_000
 
