@@ -39,6 +39,16 @@ default Memory = SystemMemory {}
 pub data Stage { name: Text, time: Duration, peak_bytes: Int?, result_bytes: Int, result: Text }
 
 pub type Stages { pub readonly finished: List<Stage>, last_end: MonotonicTime }
+  // The peak never falls.
+  claim every later in 0..@finished.size {
+    every earlier in 0..=later {
+      is_within(@finished[earlier].peak_bytes, @finished[later].peak_bytes)
+    }
+  }
+
+spec fn is_within(bytes: Int?, peak: Int?) -> Bool {
+  if bytes is some(count) and peak is some(most) { count <= most } else { true }
+}
 
 pub fn Stages.start() -> Stages { Stages { finished: [], last_end: Clock.monotonic() } }
 
