@@ -14,8 +14,6 @@
   are refused. A bound for each stretch of terms would sum them in moments, but needs a new proof.
 - **Should a closed form be accepted however slowly its terms shrink?** For now the tail is bounded
   first, so the geometric series `9999999999/10^10` is refused.
-- **What is "the memory a stage took"?** The system only keeps one peak for the whole process. For
-  now each stage shows that peak as it ends, and the size of what the stage hands on.
 
 ## Rules that must always hold
 1. Every digit that I'm shown is a true digit of the constant.
@@ -24,6 +22,7 @@
 4. If my series' tail can't be bounded, I get the reason and no digits.
 5. Terms that look negligible and then grow again are never left out of my sum.
 6. Once my sum has been found to straddle a boundary, I get its digits or I'm told of that boundary.
+7. In a report, the peak never falls, and is never less than the memory held.
 
 ## Other rules
 - Digits are cut toward zero. A negative sum keeps its sign even if every digit shown is 0.
@@ -38,6 +37,6 @@
   among the first four billion.
 - Common factors of a ratio aren't canceled, so 0/0 at any term up to the series' end is refused.
 - `1/2n` and `n+1/n` are refused as unclear, and need parentheses.
-- On Linux, the peak memory is "unknown" if /proc/self/status can't be read.
+- On Linux, the memory held and the peak are "unknown" if /proc/self/status can't be read.
 - The report gives a fraction's size after any common factors were taken out of its parts. The limit
   of a billion digits counts them in.

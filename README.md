@@ -6,18 +6,19 @@ needed, merges them by halves into one exact fraction, and divides once by a New
 Build it with `stet build -o constants`.
 
     $ ./constants pi -d 100000 > pi.txt
-    stage      time  peak memory  result size  result
-    bound   0.56 ms       2.2 MB          0 B  7,056 terms
-    merge   5.26 ms       4.9 MB     247.2 kB  185,431 digits over 185,424
-    root    0.73 ms       5.1 MB     200.2 kB  150,124 digits over 150,123
-    divide  0.98 ms       5.1 MB      66.7 kB  100,020 places
-    digits  0.16 ms       5.1 MB     100.0 kB  100,000 certain places
-    total   7.69 ms
+    stage      time    held  peak memory  result size  result
+    bound   0.33 ms  2.7 MB       2.7 MB          0 B  7,056 terms
+    merge   3.58 ms  5.8 MB       5.8 MB     247.2 kB  185,431 digits over 185,424
+    root    0.60 ms  5.8 MB       5.8 MB     200.2 kB  150,124 digits over 150,123
+    divide  0.70 ms  5.8 MB       5.8 MB      66.7 kB  100,020 places
+    digits  0.14 ms  5.8 MB       5.8 MB     100.0 kB  100,000 certain places
+    total   5.35 ms
 
-The digits go to standard output, and the report to standard error unless you pass `-q`. Peak memory
-is the most that the command has held, up to the end of that stage. On four cores with AVX-512, a
-million places of pi take 0.06 s, 20 million about a second and 210 MB, and 100 million 7 s and
-1.2 GB.
+The digits go to standard output, and the report to standard error unless you pass `-q`. `held` is
+the memory that the command holds as that stage ends, as the system measures it. It's `unknown` where
+the system won't say, as on any but Linux. Peak memory is the most that the command has held, up to
+the end of that stage. On four cores with AVX-512, a million places of pi take 0.06 s, 20 million
+about a second and 210 MB, and 100 million 7 s and 1.2 GB.
 
 `-d` counts places after the point. They're cut off and never rounded, so a longer answer always
 begins with a shorter one.
@@ -99,6 +100,10 @@ whose number fits in 64 bits.
 - The limits on a piece, a column's height and a term's number are small enough for the columns of
   sums, short products and leaves to stay below 2^53. That the floats are then exact is only checked.
 
+**The report**
+- The peak that's recorded for a stage is never below an earlier peak, or below what that stage or an
+  earlier one held, whatever the system says.
+
 ### Checked on every run
 - Each sum, multiple and product of huge numbers, and each division by a common factor, by its
   remainders modulo two primes. It's proved that none of them skips this check. A wrong answer has
@@ -120,7 +125,8 @@ A check that still fails stops the program before it prints.
 - The estimate that a fraction would pass a billion digits.
 - That the constant which is computed is the one that you named, and that its digits get printed.
 - That the formulas for pi and e are the right ones, reading formulas, the reason that's given for an
-  unbounded tail, the exit codes, the boundary and closeness that code 3 names, and the report.
+  unbounded tail, the exit codes, and the boundary and closeness that code 3 names.
+- That the report's figures are the system's own, and writing them out.
 
 The tests compare with plain versions, and feed wrong answers to the checks of remainders.
 test/reference.py checks 100,000 places of pi, e and the square root of 2, and 40,000 of ln 2 and

@@ -4,29 +4,36 @@ import printf
 import unicode
 import unix { Process }
 
+// What this program holds, and the most that it has held, unless the system won't say.
+pub data Usage { held_bytes: Int? = none, peak_bytes: Int? = none }
+
 pub port Memory {
-  // The most that this program has held so far, unless the system won't say.
-  peak_bytes() within forever -> ok(Int) | unknown
+  usage() within forever -> Usage
 }
 
 pub data SystemMemory {}
 
 pub SystemMemory is Memory {
-  fn peak_bytes(self) -> Memory.peak_bytes {
-    // On Linux, the peak in `resource_usage` starts at that of the program that ran this one.
-    if Process.system() is :linux {
-      status = io.read("/proc/self/status") catch _ { return :unknown }
-      return if peak_in_status(status) is some(peak) { :ok(peak) } else { :unknown }
-    }
-
-    if Process.resource_usage() is :ok(_, _, peak) { :ok(peak) } else { :unknown }
-  }
+  fn usage(self) -> Memory.usage { :ok(system_usage()) }
 }
 
-// Reads the line such as "VmHWM:  1640 kB", whose unit is really 1,024 bytes.
-fn peak_in_status(status: [u8]) -> Int? {
+fn system_usage() -> Usage {
+  // On Linux, the peak in `resource_usage` starts at that of the program that ran this one.
+  if Process.system() is :linux {
+    status = io.read("/proc/self/status") catch _ { return Usage {} }
+    return Usage {
+      held_bytes: bytes_in_status(status, "VmRSS:"),
+      peak_bytes: bytes_in_status(status, "VmHWM:"),
+    }
+  }
+
+  if Process.resource_usage() is :ok(_, _, peak_bytes) { Usage { peak_bytes } } else { Usage {} }
+}
+
+// Reads a line such as "VmHWM:  1640 kB", whose unit is really 1,024 bytes.
+fn bytes_in_status(status: [u8], label: Str) -> Int? {
   for line in status.split('\n') {
-    rest = line.strip_prefix("VmHWM:") else continue
+    rest = line.strip_prefix(label) else continue
     count = try rest.strip_suffix("kB")
     return 1_024 * (try count.trim().to_int())
   }
@@ -36,46 +43,67 @@ fn peak_in_status(status: [u8]) -> Int? {
 
 default Memory = SystemMemory {}
 
-pub data Stage { name: Text, time: Duration, peak_bytes: Int?, result_bytes: Int, result: Text }
+pub data Stage {
+  name: Text,
+  time: Duration,
+  held_bytes: Int?,
+  peak_bytes: Int?,
+  result_bytes: Int,
+  result: Text,
+}
 
-pub type Stages { pub readonly finished: List<Stage>, last_end: MonotonicTime }
-  // The peak never falls.
+pub type Stages { pub readonly finished: List<Stage>, last_end: MonotonicTime, most_bytes: Int = 0 }
+  // The peak never falls, and is never less than the memory that's held, or was.
   claim every later in 0..@finished.size {
-    every earlier in 0..=later {
-      is_within(@finished[earlier].peak_bytes, @finished[later].peak_bytes)
-    }
+    every earlier in 0..=later { is_within(@finished[earlier], @finished[later].peak_bytes) }
   }
 
-spec fn is_within(bytes: Int?, peak: Int?) -> Bool {
-  if bytes is some(count) and peak is some(most) { count <= most } else { true }
+  claim every stage in @finished { is_within(stage, @most_bytes) }
+
+// Only the figures that are known are compared.
+spec fn is_within(stage: Stage, peak_bytes: Int?) -> Bool {
+  most = peak_bytes else return true
+  (stage.held_bytes else most) <= most and (stage.peak_bytes else most) <= most
 }
 
 pub fn Stages.start() -> Stages { Stages { finished: [], last_end: Clock.monotonic() } }
 
 pub fn Stages.finish(edit self, name: Str, result_bytes: Int, result: Str) {
   time = Clock.monotonic() - @last_end
-  peak_bytes: Int? = if Memory.peak_bytes() is :ok(bytes) { bytes } else { none }
-  @finished.push(Stage { name, time, peak_bytes, result_bytes, result })
+  usage = if Memory.usage() is :ok(measured) { measured } else { Usage {} }
+
+  // Linux only counts its peak roughly, so it can be less than what it has reported before.
+  if usage.held_bytes is some(bytes) { @most_bytes = max(@most_bytes, bytes) }
+  if usage.peak_bytes is some(bytes) { @most_bytes = max(@most_bytes, bytes) }
+  peak_bytes: Int? = if usage.peak_bytes is none { none } else { @most_bytes }
+  @finished.push(Stage {
+    name,
+    time,
+    held_bytes: usage.held_bytes,
+    peak_bytes,
+    result_bytes,
+    result,
+  })
+
   @last_end += time
 }
 
 pub fn report(stages: [Stage]) -> Text {
-  var rows: List<List<Text>> = [["stage", "time", "peak memory", "result size", "result"]]
+  var rows: List<List<Text>> = [["stage", "time", "held", "peak memory", "result size", "result"]]
   var total = 0s
   for stage in stages {
-    peak = if stage.peak_bytes is some(bytes) {
-      printf.format_size(bytes, :decimal)
-    } else {
-      "unknown"
-    }
-
-    size = printf.format_size(stage.result_bytes, :decimal)
-    rows.push([stage.name, milliseconds(stage.time), peak, size, stage.result])
+    (held, peak) = (size_text(stage.held_bytes), size_text(stage.peak_bytes))
+    size = size_text(stage.result_bytes)
+    rows.push([stage.name, milliseconds(stage.time), held, peak, size, stage.result])
     total += stage.time
   }
 
   rows.push(["total", milliseconds(total)])
-  unicode.format_table(rows, [:left, :right, :right, :right]).trim_end()
+  unicode.format_table(rows, [:left, :right, :right, :right, :right]).trim_end()
+}
+
+fn size_text(bytes: Int?) -> Text {
+  if bytes is some(count) { printf.format_size(count, :decimal) } else { "unknown" }
 }
 
 fn milliseconds(time: Duration) -> Text { "{(time.float_seconds() * 1000.0).to_fixed(2)} ms" }

@@ -16,34 +16,62 @@ test "each stage is timed from the end of the one before" with Memory = FakeMemo
 test "the peak doesn't fall when the system's count of it does" with Memory = FakeMemory {} {
   var stages = Stages.start()
   for bytes in [20_200_000, 20_100_000] {
-    Memory.peak_bytes.answer_next(:ok(bytes))
+    Memory.usage.answer_next(:ok(Usage { peak_bytes: bytes }))
     stages.finish("stage", 0, "")
   }
 
   expect stages.finished.filter_map(stage => stage.peak_bytes) == [20_200_000, 20_200_000]
 }
 
-expect peak_in_status("Name:\tVmHWM: 9 kB\nVmPeak:\t 8000 kB\nVmHWM:\t 2000 kB\nVmRSS:\t 1000 kB\n")
-  == 2_048_000
+data Reading { held: u8?, peak: u8? }
 
-expect peak_in_status(each("", "VmRSS:\t 1000 kB\n", "VmHWM:\t 2 MB\n")) is none
+test "a stage shows what's held, and the most that the system has reported" (
+  readings: List<Reading>,
+) with Memory = FakeMemory {} {
+  var stages = Stages.start(), reported = List<Int>()
+  for index, reading in readings {
+    (held_bytes, peak_bytes) = (reading.held.map(n => Int(n)), reading.peak.map(n => Int(n)))
+    Memory.usage.answer_next(:ok(Usage { held_bytes, peak_bytes }))
+    stages.finish("stage", 0, "")
+    reported += [held_bytes, peak_bytes].filter_map(bytes => bytes)
+    expect stages.finished[index].held_bytes == held_bytes
+    expect stages.finished[index].peak_bytes
+      == if peak_bytes is none { none } else { reported.max() }
+  }
+}
+
+test "each figure is read from its own line of the status" {
+  status = "Name:\tVmHWM: 9 kB\nVmPeak:\t 8000 kB\nVmHWM:\t 2000 kB\nVmRSS:\t 1000 kB\n"
+  expect bytes_in_status(status, "VmHWM:") == 2_048_000
+  expect bytes_in_status(status, "VmRSS:") == 1_024_000
+}
+
+expect bytes_in_status(each("", "VmRSS:\t 1000 kB\n", "VmHWM:\t 2 MB\n"), "VmHWM:") is none
 
 test "the report lines up its columns, and adds up the time" {
   stages = [
     Stage {
       name: "merge",
       time: 12_500us,
+      held_bytes: 1_200_000,
       peak_bytes: 2_500_000,
       result_bytes: 1_500,
       result: "a",
     },
-    Stage { name: "divide", time: 40us, peak_bytes: none, result_bytes: 8, result: "b" },
+    Stage {
+      name: "divide",
+      time: 40us,
+      held_bytes: none,
+      peak_bytes: none,
+      result_bytes: 8,
+      result: "b",
+    },
   ]
 
   expect report(stages) == """
-    stage       time  peak memory  result size  result
-    merge   12.50 ms       2.5 MB       1.5 kB  a
-    divide   0.04 ms      unknown          8 B  b
+    stage       time     held  peak memory  result size  result
+    merge   12.50 ms   1.2 MB       2.5 MB       1.5 kB  a
+    divide   0.04 ms  unknown      unknown          8 B  b
     total   12.54 ms
     """
 }

@@ -1,6 +1,7 @@
 #!/usr/bin/env python3
-"""Checks the peak memory that the built program, $PROGRAM, reports."""
+"""Checks the memory that the built program, $PROGRAM, reports."""
 import os
+import re
 import resource
 import subprocess
 import sys
@@ -9,12 +10,27 @@ MB = 10**6
 UNITS = {"kB": 10**3, "MB": MB, "GB": 10**9}
 
 
-def peaks(places):
-    """Returns each stage's peak, in bytes."""
-    command = [os.environ["PROGRAM"], "series", "--ratio", "1/8", "-d", str(places)]
+def in_bytes(cell):
+    if cell == "unknown":
+        return None
+    count, unit = cell.split()
+    return float(count) * UNITS[unit]
+
+
+def memory(*arguments):
+    """Returns what each stage holds, and each stage's peak."""
+    command = [os.environ["PROGRAM"], *arguments]
     done = subprocess.run(command, check=True, stdout=subprocess.DEVNULL, stderr=subprocess.PIPE)
-    rows = [line.split() for line in done.stderr.decode().splitlines()[1:-1]]
-    return [float(row[3]) * UNITS[row[4]] for row in rows]
+    rows = [re.split("  +", line) for line in done.stderr.decode().splitlines()[1:-1]]
+    held, peak = ([in_bytes(row[column]) for row in rows] for column in (2, 3))
+    assert peak == sorted(peak), peak
+    if sys.platform == "linux":
+        assert all(0 < now <= most for now, most in zip(held, peak)), (held, peak)
+    return held, peak
+
+
+def peaks(places):
+    return memory("series", "--ratio", "1/8", "-d", str(places))[1]
 
 
 # While this script is smaller than the run, the system's count for its children is the run's own.
@@ -30,3 +46,8 @@ for size in (60, 300, 600):
     assert max(small) < 50 * MB, (size, small)
     assert measured / 1.5 < large[-1] < measured * 1.5, (size, large, measured)
     del ballast
+
+# By the last stage the digits are held, but some of what the division took has been given back.
+if sys.platform == "linux":
+    held, peak = memory("series", "--ratio", "1/8", "-d", "40000000")
+    assert 40 * MB < held[-1] < peak[-1], (held, peak)

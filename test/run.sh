@@ -20,7 +20,8 @@ expect_text() {
 
 expect_exit 0 e -d 10
 expect_text out 2.7182818284
-grep -Eq '^merge +[0-9.]+ ms +[0-9.]+ MB ' err || { echo "no time or memory in: $(cat err)"; exit 1; }
+grep -Eq '^merge +[0-9.]+ ms +([0-9.]+ MB|unknown) +[0-9.]+ MB ' err ||
+  { echo "no time or memory in: $(cat err)"; exit 1; }
 
 expect_exit 1 series --ratio '3/2'
 expect_text err 'tends to more than 1'
