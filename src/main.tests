@@ -61,6 +61,21 @@ test "a series that can't be bounded gets the reason and no digits" with scenari
   })
 }
 
+test "a series that ends too late is told so, besides where its ratio tends" with scenarios {
+  with_tool(() => {
+    (ratio, trend) = each(
+      ("(2^32-n)/2^32", "grows without limit"),
+      ("2(n-5000000000)/n", "tends to more than 1"),
+      ("(n-5000000000)/n", "tends to 1"),
+    )
+
+    done = run_command("series -q -d 30 --ratio {ratio}")
+    expect done.exit_code == 1 and done.stdout == ""
+    expect done.stderr.contains(trend)
+    expect done.stderr.contains("doesn't end within its first 4,000,000,000 terms")
+  })
+}
+
 test "a mistake in a formula names its option" with scenarios {
   with_tool(() => {
     expect_complaint(
