@@ -33,6 +33,23 @@ test "each refusal has its reason" {
   ) fails :shrinks_too_late
 }
 
+// Whatever its ratio tends to, such a series would be accepted if its end were in reach.
+test "a series that's refused for ending late is told of the limit on terms" (
+  description: Description,
+  lateness: u32,
+) {
+  var series = description.series()
+  series.ratio.numerator =
+    series.ratio.numerator.times(Polynomial([4_000_000_001 + Int(lateness), -1]))
+  series.ratio.denominator = series.ratio.denominator.times(Polynomial([0, 1]))
+  _ = bound(series) catch refusal {
+    expect refusal is :divides_by_zero(_) or refusal.reason().contains("first 4,000,000,000")
+  }
+}
+
+expect bound(Series.known("4000000000-n")).ends_at == 4_000_000_000
+expect bound(Series.known("4000000001-n")) fails :ratio_is_unbounded
+
 test "a series is accepted if its ratio tends below 1, and never divides by zero" (
   description: Description,
 ) {
