@@ -56,7 +56,7 @@ test "a series that can't be bounded gets the reason and no digits" with scenari
     expect_complaint(
       "series --ratio n^2/(n+1)^2",
       1,
-      "can't bound the tail: the ratio's magnitude tends to 1, so the series converges too slowly or not at all",
+      "can't bound the tail: the ratio's magnitude tends to 1, so the series converges too slowly or not at all. The series doesn't end within its first 4,000,000,000 terms",
     )
   })
 }

@@ -17,10 +17,11 @@ pub fn Refusal.reason(self) -> Text {
   match self {
     :divides_by_zero(term) => "term {term} divides by zero"
     :ratio_is_unbounded =>
-      no_bound("the ratio grows without limit, since its numerator has the higher degree")
-    :ratio_tends_above_one => no_bound("the ratio's magnitude tends to more than 1")
-    :ratio_tends_to_one =>
-      no_bound("the ratio's magnitude tends to 1, so the series converges too slowly or not at all")
+      no_bound_or_end("the ratio grows without limit, since its numerator has the higher degree")
+    :ratio_tends_above_one => no_bound_or_end("the ratio's magnitude tends to more than 1")
+    :ratio_tends_to_one => no_bound_or_end(
+      "the ratio's magnitude tends to 1, so the series converges too slowly or not at all"
+    )
     :shrinks_too_late => no_bound(
       "the terms aren't shown to keep shrinking by a billionth each, "
         + "from any of the first {max_terms.with_commas()}"
@@ -31,3 +32,8 @@ pub fn Refusal.reason(self) -> Text {
 }
 
 fn no_bound(why: Str) -> Text { "can't bound the tail: {why}" }
+
+// Where the ratio tends only matters since no end was found. There may be one further out.
+fn no_bound_or_end(trend: Str) -> Text {
+  no_bound("{trend}. The series doesn't end within its first {max_terms.with_commas()} terms")
+}
