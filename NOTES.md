@@ -1,20 +1,5 @@
 # Notes
 
-## Open questions
-- **What should a sum that lies exactly on a digit boundary print?** No precision tells 1.999… from
-  2.000…, so adding precision would never end. For now a series that ends or telescopes is summed
-  exactly, if that fits in a billion digits. For any other, the command gives up at a limit that the
-  user can raise, prints no digits, and says which boundary the sum is close to.
-- **Should it try harder at a boundary?** `(n+1)/(2n)` and `(n+1)/(2n+2)` telescope, but exit with 3,
-  since the ratio isn't factored. So does `-24000/n`, whose sum is too near to 0 for the default
-  limit. Factoring the ratio (Gosper's method) would settle all but `-24000/n`.
-- **Should terms that are too small to matter be skipped before the tail bound starts?** For now it
-  starts where the terms are shown to shrink forever, and all before that are summed. So 100 places of
-  the birthday sum `(10^8-n)/10^8` take 40 s and 5.5 GB, and `(10^9-n)/10^9` and `1/((n-10^10)^2+2)`
-  are refused. A bound for each stretch of terms would sum them in moments, but needs a new proof.
-- **Should a closed form be accepted however slowly its terms shrink?** For now the tail is bounded
-  first, so the geometric series `9999999999/10^10` is refused.
-
 ## Rules that must always hold
 1. Every digit that I'm shown is a true digit of the constant.
 2. Asking for more digits never changes the ones I was shown before, or their sign.

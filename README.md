@@ -46,11 +46,22 @@ to end, or start to shrink for good by at least a billionth a term.
 | 3 | The sum still straddles a digit boundary with `--max-extra-digits` (10,000) more, or when the next attempt's fraction would pass a billion digits. It may lie exactly on it. The message gives the boundary, how close the sum is, and which limit stopped the search |
 | 4 | The digits couldn't be written |
 
-Geometric series and others that telescope are summed exactly, so `--ratio 1/2` prints 2.000…. To
-have that noticed, cancel the ratio's common factors, and put a polynomial factor in the weight:
-`--ratio 1/2 --weight n+1` prints 4.000…, where the same series as `--ratio '(n+1)/(2n)'` exits
-with 3. A series that ends is summed exactly if extra digits don't settle it, unless that fraction
-would pass a billion digits.
+### Limits
+- A sum that's exactly on a digit boundary exits with 3, unless it ends or is seen to telescope. One
+  that ends is summed exactly if extra digits don't settle it, unless that fraction would pass a
+  billion digits.
+- Geometric series and others that are seen to telescope are summed exactly, so `--ratio 1/2` prints
+  2.000…. Ratios aren't factored to find more that do. So cancel the ratio's common factors, and put
+  a polynomial factor in the weight: `--ratio 1/2 --weight n+1` prints 4.000…, where the same series
+  as `--ratio '(n+1)/(2n)'` exits with 3.
+- A sum as tiny as that of `-24000/n` needs a higher `--max-extra-digits` to settle its sign. For
+  that one, 11,000 will do.
+- Every term before the tail bound starts is summed, however small. So 30 places of `(10^8-n)/10^8`
+  take about 40 s and over 5 GB.
+- A series that shrinks too slowly is refused, even if it has a closed form, as `9999999999/10^10`
+  does.
+- A series that ends after more than four billion terms is treated as endless, so `(2^32-n)/2^32` is
+  refused.
 
 ## How sure the digits are
 The error bound is proved a stage at a time, from the tail to the printed digits. The arithmetic on

@@ -131,6 +131,23 @@ test "a series is refused if its first attempt would be too large" with scenario
   })
 }
 
+test "a tiny sum needs more extra digits to settle its sign" with scenarios {
+  with_tool(() => {
+    expect run_command("series -d 5 --ratio -24000/n").exit_code == 3
+    expect_digits("series -d 5 --ratio -24000/n --max-extra-digits 11000", "0.00000")
+  })
+}
+
+test "a series that shrinks too slowly is refused, even with a closed form" with scenarios {
+  with_tool(() => {
+    expect_complaint(
+      "series -d 5 --ratio 9999999999/10^10",
+      1,
+      "can't bound the tail: the terms aren't shown to keep shrinking by a billionth each, from any of the first 4,000,000,000",
+    )
+  })
+}
+
 test "lost output isn't taken for success" with scenarios {
   with_tool(() => {
     process = start_command("e")
