@@ -47,6 +47,7 @@ test "each figure is read from its own line of the status" {
 }
 
 expect bytes_in_status(each("", "VmRSS:\t 1000 kB\n", "VmHWM:\t 2 MB\n"), "VmHWM:") is none
+expect bytes_in_status("VmRSS:23372036854775808kB", "VmRSS:") is none
 
 test "the report lines up its columns, and adds up the time" {
   stages = [
