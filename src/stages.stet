@@ -35,7 +35,7 @@ fn bytes_in_status(status: [u8], label: Str) -> Int? {
   for line in status.split('\n') {
     rest = line.strip_prefix(label) else continue
     count = try rest.strip_suffix("kB")
-    return 1_024 * (try count.trim().to_int())
+    return (try count.trim().to_int()).checked_mul(1_024)
   }
 
   none
