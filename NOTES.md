@@ -1,19 +1,27 @@
 # Notes
 
+## Open questions
+- May a hexadecimal VALUE leave out its exponent, as `0x1.8` does? It's accepted, as C's `strtod`
+  accepts it. So a float's raw bits, such as `0x40490fdb`, are read as a whole number.
+- Should `Inf`, `INF` and `Infinity` count as `inf`? The ticket names only `inf`, so they exit with 2.
+
 ## Rules that must always hold
-1. Every digit that I'm shown is a true digit of the constant.
+1. Without `--float`, every digit that I'm shown is a true digit of the constant.
 2. Asking for more digits never changes the ones I was shown before, or their sign.
-3. While the error bound straddles a digit boundary, I'm shown nothing. Precision is added first.
+3. While the error bound straddles a boundary, I'm shown nothing. Precision is added first.
 4. If my series' tail can't be bounded, I get the reason and no digits.
 5. Terms that look negligible and then grow again are never left out of my sum.
-6. Once my sum has been found to straddle a boundary, I get its digits or I'm told of that boundary.
+6. Once my sum has been found to straddle a boundary, I get my answer or I'm told of that boundary.
 7. In a report, the peak never falls, and is never less than the memory held.
+8. A float that I'm shown is the true constant, rounded once as I asked.
+9. I'm told `correct` exactly when my value is that float.
+10. An error in ulps is the true error, rounded to three places.
 
 ## Other rules
 - Digits are cut toward zero. A negative sum keeps its sign even if every digit shown is 0.
 - With `-d 0` there's no decimal point. Without `-d`, there are 100 places.
 - A run starts with 20 extra digits, and takes four times as many after each straddle. The report
-  lists the stages of every attempt, and is only printed along with digits.
+  lists the stages of every attempt, and is only printed along with an answer.
 - If the next attempt would pass the size limit, no smaller step is tried.
 - A series that ends is summed to its end once `--max-extra-digits` is used up. If only that is too
   large, the message still suggests the option, since more extra digits may settle the sum.
@@ -25,3 +33,12 @@
 - On Linux, the memory held and the peak are "unknown" if /proc/self/status can't be read.
 - The report gives a fraction's size after any common factors were taken out of its parts. The limit
   of a billion digits counts them in.
+- With `--float`, only a value at which either line would change holds an answer back. Zero is always
+  one, since the sign changes there, and it's named `0x0p+0`.
+- If the error bound covers several boundaries, the message names zero if that's among them, and
+  otherwise the one nearest to zero. A boundary of the error has four places, as in `0.0625 ulp`.
+- The places that a format needs are its bits times 0.30103, rounded up: 8, 16 and 35 for the named
+  ones. The error's three places count toward `--max-extra-digits`.
+- A VALUE may have digits on just one side of its point, and `E` for `e`. `-0` and `-0.0` are minus
+  zero. A decimal that overflows the format stands for `inf` or `-inf`.
+- If `--check -` can't read standard input, the exit code is 2.
