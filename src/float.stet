@@ -1,0 +1,58 @@
+// Binary floats of any precision, and their formats.
+import big { Integer }
+
+pub const max_bits = 10_000_000
+
+pub type Bits = Int where 2 <= it <= max_bits
+
+// The exponents of the last bit, in the subnormals and in the largest float.
+pub data Exponents { least: Int, most: Int } where least < most
+
+pub data Format { bits: Bits, exponents: Exponents? = none }
+
+fn ieee(bits: Bits, max_exponent: Int) -> Format {
+  exponents = Exponents { least: 2 - max_exponent - bits, most: max_exponent + 1 - bits }
+  Format { bits, exponents }
+}
+
+pub const binary32 = ieee(24, 127)
+pub const binary64 = ieee(53, 1_023)
+pub const binary128 = ieee(113, 16_383)
+
+pub fn Format.parse(name: Str) -> Format? {
+  match name {
+    "binary32" => binary32
+    "binary64" => binary64
+    "binary128" => binary128
+    else => Format { bits: try Bits.of(try name.parse_digits(10)) }
+  }
+}
+
+// How many decimal places it takes to match the format's precision, for a sum near 1.
+pub fn Format.places(self) -> Size { (@bits * 30_103).ceil_div(100_000) }
+
+// A finite magnitude is significand * 2^exponent. The exponent is that of the format's last bit, so
+// the significand counts ulps.
+pub type Magnitude = finite(significand: Integer, exponent: Int) | infinite
+
+pub data Float { is_negative: Bool, magnitude: Magnitude }
+
+pub fn Float.text(self) -> Text {
+  sign = if @is_negative { "-" } else { "" }
+  match @magnitude {
+    :finite(significand, exponent) => "{sign}{hexadecimal(significand, exponent)}"
+    :infinite => "{sign}inf"
+  }
+}
+
+fn hexadecimal(significand: Integer, exponent: Int) -> Text {
+  if significand.is_zero() { return "0x0p+0" }
+
+  // The shift leaves the leading 1 alone in its digit.
+  fraction_bits = significand.magnitude.bit_length() - 1
+  var digits = significand.shl((-fraction_bits).floor_mod(4)).to_radix(16)
+  while digits.ends_with("0") { _ = digits.pop() }
+  if digits.size > 1 { digits.insert(1, ".") }
+  power = exponent + fraction_bits
+  "0x{digits}p{if power >= 0 { "+" } else { "" }}{power}"
+}
