@@ -65,3 +65,42 @@ test "the nearest binary64 is the one that the library finds" (
 
   expect ours == x.above.divide_to_float(x.below).map(theirs => Int(theirs.abs().bits()))
 }
+
+// Returns the float between two numbers of twelfths, or the boundary that holds it back.
+fn outcome(low: Int, high: Int, mode: Mode, format: Format = toy) -> Text {
+  interval = Interval { low: ratio(low, 12), high: ratio(high, 12) }
+  if settled(interval, format, mode) is some(found) { return found.text() }
+  "at {nearby_boundary(interval, format, mode).text()}"
+}
+
+fn outcomes_around(twelfths: Int) -> Text {
+  Mode.all.map(mode => outcome(twelfths - 1, twelfths + 1, mode)).join(", ")
+}
+
+test "a midpoint is a boundary of the nearest float, and a float is one of the others" {
+  expect outcomes_around(12 * 8) == "0x1p+3, at 0x1p+3, at 0x1p+3, at 0x1p+3"
+  expect outcomes_around(12 * -8) == "-0x1p+3, at -0x1p+3, at -0x1p+3, at -0x1p+3"
+  expect outcomes_around(12 * -15) == "at -0x1.ep+3, -0x1.cp+3, -0x1.cp+3, -0x1p+4"
+  expect outcomes_around(6) == "at 0x1p-1, 0x0p+0, 0x1p+0, 0x0p+0"
+}
+
+test "overflow is only a boundary where the float changes" {
+  expect outcomes_around(12 * 28) == "0x1.cp+4, at 0x1.cp+4, at 0x1.cp+4, at 0x1.cp+4"
+  expect outcomes_around(12 * 30) == "at 0x1.ep+4, 0x1.cp+4, inf, 0x1.cp+4"
+  expect outcomes_around(12 * 32) == "inf, 0x1.cp+4, inf, 0x1.cp+4"
+}
+
+test "zero is always a boundary" {
+  mode = each(Mode.all)
+  expect outcome(-99, each(0, 99), mode, each(toy, Format { bits: 3 })) == "at 0x0p+0"
+  expect outcome(0, 1, mode, Format { bits: 3 }) == "at 0x0p+0"
+}
+
+test "an interval is settled exactly if all of it rounds to one float" {
+  mode = each(Mode.all)
+  for low in -420..=420 {
+    first = toy_rounded(low, mode)
+    is_one = [1, 2, 3].all(step => toy_rounded(low + step, mode) == first)
+    expect (outcome(low, low + 3, mode) == first.text()) == is_one
+  }
+}
