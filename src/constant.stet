@@ -1,9 +1,11 @@
-// Computes a constant's digits, adding precision until they're certain.
+// Computes a constant's digits or its float, adding precision until the answer is certain.
 import ./approximation { Approximation, Expansion }
 import ./cells { Cell }
 import ./digits
 import ./division
+import ./finding { Finding, Question }
 import ./fraction { Fraction }
+import ./interval { Interval }
 import ./pi
 import ./pieces { digits_per_piece }
 import ./product
@@ -24,42 +26,62 @@ fn Constant.series(self) -> Series {
   }
 }
 
-// How many digits to compute beyond the ones that are printed: at first, and at most.
+pub type Goal = digits(places: Size) | float(Question)
+
+fn Goal.places(self) -> Size {
+  match self {
+    :digits(places) => places
+    :float(question) => question.format.places()
+  }
+}
+
+// What's to be printed, and for a float, what that says.
+pub data Answer { text: Text, finding: Finding? = none }
+
+// How many places to compute beyond the goal's own: at first, and at most.
 pub data Guard { first: Size = 20, most: Size }
 
 // What ended the search for more precision: `Guard.most`, or `refusal.max_digits`.
 pub type Limit = extra_digits | fraction_size
 
 // The constant is within 10^-closeness of `boundary`. If it's exactly that, no precision would
-// settle its digits.
+// settle the answer.
 pub data Undecided { boundary: Text, closeness: Int, limit: Limit }
 
-fn Undecided.new(straddling: Expansion, places: Size, limit: Limit) -> Undecided {
-  boundary = digits.nearby_boundary(straddling, places)
+fn Undecided.new(straddling: Expansion, goal: Goal, limit: Limit) -> Undecided {
+  boundary = match goal {
+    :digits(places) => digits.nearby_boundary(straddling, places)
+    :float(question) => finding.nearby_boundary(Interval.around(straddling), question)
+  }
+
   Undecided { boundary, closeness: straddling.places - 1, limit }
 }
 
-pub fn compute(constant: Constant, places: Size, guard: Guard, edit stages: Stages) -> Text {
+// A float's boundaries may lie between an expansion's units, so for a float, an exact sum's
+// fraction is kept too.
+data Attempt { expansion: Expansion, exact_sum: Approximation? }
+
+pub fn compute(constant: Constant, goal: Goal, guard: Guard, edit stages: Stages) -> Answer {
   require guard.first >= 1
 
   // Digits only come from an expansion of this constant, and hold throughout its error bound.
-  claim if succeeds {
-    any expand(expanded, _, _, _) returned expansion {
+  claim if succeeds and goal is :digits(places) {
+    any expand(expanded, _, _, _, _) returned attempt {
       expanded == constant and every x: Fraction {
-        if expansion.encloses(x) { result == digits.cut_off(x, places) }
+        if attempt.expansion.encloses(x) { result.text == digits.cut_off(x, places) }
       }
     }
   }
 
-  // Once an attempt has been made, there are either digits or word of a boundary.
+  // Once an attempt has been made, there's either an answer or word of a boundary.
   claim if expand returned _ { succeeds or fails Undecided { .. } }
 
   // It only gives up at a boundary, and at the limit that it names: after adding all the precision
   // that it may, or before that if an attempt is too large.
   claim if fails Undecided { limit, .. } {
-    any expand(_, _, tried, _) returned expansion {
-      (tried == places + guard.most) == (limit is :extra_digits)
-        and not digits.is_certain(expansion, places)
+    any expand(_, _, _, tried, _) returned attempt {
+      (tried == guard.most) == (limit is :extra_digits)
+        and if goal is :digits(places) { not digits.is_certain(attempt.expansion, places) }
     }
   }
 
@@ -73,7 +95,7 @@ pub fn compute(constant: Constant, places: Size, guard: Guard, edit stages: Stag
   }
 
   // Nothing is summed until its own tail has been bounded.
-  claim before expand(_, used, _, _) {
+  claim before expand(_, used, _, _, _) {
     any tail.bound(series) returned known {
       series == constant.series() and (known == used or known.only_its_end() == used)
     }
@@ -81,41 +103,70 @@ pub fn compute(constant: Constant, places: Size, guard: Guard, edit stages: Stag
 
   known_tail = tail.bound(constant.series())
   var guard_digits = min(guard.first, guard.most)
-  var expansion = expand(constant, known_tail, places + guard_digits, edit stages)
+  var attempt = expand(constant, known_tail, goal, guard_digits, edit stages)
   loop {
-    invariant any expand(expanded, _, tried, _) returned latest {
-      expanded == constant and tried == places + guard_digits and identical(latest, expansion)
+    invariant any expand(expanded, _, _, tried, _) returned latest {
+      expanded == constant and tried == guard_digits and identical(latest, attempt)
     }
 
-    if settle(expansion, places, edit stages) is some(text) { return text }
+    if settle(attempt, goal, edit stages) is some(answer) { return answer }
     if guard_digits == guard.most {
-      if expand_to_end(constant, known_tail, places, edit stages) is some(exact)
-          and settle(exact, places, edit stages) is some(text) {
-        return text
+      if expand_to_end(constant, known_tail, goal, edit stages) is some(exact)
+          and settle(exact, goal, edit stages) is some(answer) {
+        return answer
       }
 
-      fail Undecided(expansion, places, :extra_digits)
+      fail Undecided(attempt.expansion, goal, :extra_digits)
     }
 
     guard_digits = min(4 * guard_digits, guard.most)
-    precision = places + guard_digits
-    expansion = expand(constant, known_tail, precision, edit stages) catch :fraction_too_large {
+    attempt = expand(
+      constant,
+      known_tail,
+      goal,
+      guard_digits,
+      edit stages,
+    ) catch :fraction_too_large {
       // Summing a series to its end wouldn't help, since that takes at least as many terms.
-      fail Undecided(expansion, places, :fraction_size)
+      fail Undecided(attempt.expansion, goal, :fraction_size)
     }
   }
 }
 
-fn settle(expansion: Expansion, places: Size, edit stages: Stages) -> Text? {
+fn settle(attempt: Attempt, goal: Goal, edit stages: Stages) -> Answer? {
+  match goal {
+    :digits(places) => settle_digits(attempt.expansion, places, edit stages)
+    :float(question) => settle_float(attempt, question, edit stages)
+  }
+}
+
+fn settle_digits(expansion: Expansion, places: Size, edit stages: Stages) -> Answer? {
   require places <= expansion.places
 
   if digits.settled(expansion, places) is some(text) {
     stages.finish("digits", text.size, places.with_noun("certain place", "certain places"))
-    return text
+    return Answer { text }
   }
 
   stages.finish("digits", 0, "the error bound straddles a digit boundary")
   none
+}
+
+fn settle_float(attempt: Attempt, question: Question, edit stages: Stages) -> Answer? {
+  if attempt.finding(question) is some(found) {
+    text = found.text()
+    stages.finish("round", text.size, "{question.format.bits.with_commas()} bits")
+    return Answer { text, finding: found }
+  }
+
+  stages.finish("round", 0, "the error bound straddles a boundary")
+  none
+}
+
+// The expansion is tried first, since an exact fraction may be far longer.
+fn Attempt.finding(self, question: Question) -> Finding? {
+  finding.settled(Interval.around(@expansion), question)
+    else finding.settled(Interval.at(try @exact_sum), question)
 }
 
 // Sums every term, if the series ends and they aren't too many. This is the last resort, since they
@@ -123,17 +174,27 @@ fn settle(expansion: Expansion, places: Size, edit stages: Stages) -> Text? {
 fn expand_to_end(
   constant: Constant,
   known_tail: Tail,
-  places: Size,
+  goal: Goal,
   edit stages: Stages,
-) -> Expansion? {
+) -> Attempt? {
   ending = try known_tail.only_its_end()
-  expand(constant, ending, places, edit stages) catch :fraction_too_large { return none }
+  expand(constant, ending, goal, 0, edit stages) catch :fraction_too_large { return none }
 }
 
-fn expand(constant: Constant, known_tail: Tail, places: Size, edit stages: Stages) -> Expansion {
-  claim if succeeds and constant is :sum(_) and known_tail.shrinks_after is none { result.is_exact }
+fn expand(
+  constant: Constant,
+  known_tail: Tail,
+  goal: Goal,
+  guard_digits: Size,
+  edit stages: Stages,
+) -> Attempt {
+  claim if succeeds and constant is :sum(_) and known_tail.shrinks_after is none {
+    result.expansion.is_exact
+  }
+
   claim succeeds or fails :fraction_too_large
 
+  places = goal.places() + guard_digits
   var space = List<Cell>()
   product.make_room(edit space, division.room_for(places / digits_per_piece))
 
@@ -144,9 +205,15 @@ fn expand(constant: Constant, known_tail: Tail, places: Size, edit stages: Stage
     finish_fraction(edit stages, "root", fraction)
   }
 
+  exact_sum: Approximation? = if goal is :float(_) and fraction.is_exact() {
+    fraction
+  } else {
+    none
+  }
+
   expansion = fraction.expanded(places, edit space)
   stages.finish("divide", expansion.units.byte_size(), places.with_noun("place", "places"))
-  expansion
+  Attempt { expansion, exact_sum }
 }
 
 fn sum_to_accuracy(

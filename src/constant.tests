@@ -1,8 +1,11 @@
 import big { Integer }
 import ./fakes { FakeMemory }
+import ./float { Format, binary32, binary64 }
 import ./model { Description, plain_sum }
 import ./polynomial { Polynomial }
+import ./rational { Rational }
 import ./refusal { Refusal }
+import ./rounding { Mode }
 import ./samples { power_of_ten, quotient }
 import ./stages { Memory }
 
@@ -15,7 +18,7 @@ const tight = Guard { first: 1, most: 400 }
 
 fn digits_of(constant: Constant, places: Size, guard: Guard) -> Text {
   var stages = Stages.start()
-  compute(constant, places, guard, edit stages)
+  compute(constant, :digits(places), guard, edit stages).text
 }
 
 fn sum_of(ratio: Str, first: Str = "1") -> Constant { :sum(Series.known(ratio, first)) }
@@ -161,3 +164,59 @@ test "a series that ends is given up at the size limit too" {
 }
 
 expect digits_of(sum_of("2"), 5, usual) fails Refusal.ratio_tends_above_one
+
+fn float_of(constant: Constant, format: Format, mode: Mode, guard: Guard = usual) -> Text {
+  var stages = Stages.start()
+  compute(constant, :float(Question { format, mode }), guard, edit stages).text
+}
+
+test "pi's float is that of Machin's formula, however often precision is added" {
+  above = Integer.parse_decimal(machin_pi(100).replace(".", "")) else panic("they're digits")
+  near_pi = Rational { above, below: power_of_ten(100) }
+  (format, mode) = (Format { bits: each(2..130) }, each(Mode.all))
+  expect float_of(:pi, format, mode, tight) == rounding.rounded(near_pi, format, mode).text()
+}
+
+// Rounding these to any fewer than 80 places first would make a tie of them.
+test "a sum beside a midpoint is only rounded once" {
+  expect float_of(sum_of("1/(10^90n)", first: "16777217"), binary32, :nearest) == "0x1.000002p+24"
+  expect float_of(sum_of("-1/(10^90n)", first: "16777219"), binary32, :nearest) == "0x1.000002p+24"
+}
+
+test "an exact sum is settled on a boundary, however few of its places were found" {
+  (format, mode, guard) = (Format { bits: 9 }, each(Mode.all), Guard { most: 1 })
+  expect float_of(sum_of("1/2", first: "-1/2^300"), format, mode, guard) == "-0x1p-299"
+  expect float_of(sum_of("(n-2001)/(2n)"), format, mode, guard) == "0x1p-2000"
+  expect float_of(sum_of("(n-6)/n", first: "-1"), format, mode, guard) == "0x0p+0"
+}
+
+test "a series that ends gets the float of its exact sum, however low the limit" (
+  description: Description,
+  end: End,
+  mode: Mode,
+) {
+  var series = description.series()
+  series.ratio.numerator = series.ratio.numerator.times(Polynomial([end, -1]))
+  series.ratio.denominator = series.ratio.denominator.times(Polynomial([0, 1 << 20]))
+  text = float_of(:sum(series), binary32, mode, Guard { most: 1 }) catch :divides_by_zero(_) {
+    return
+  }
+
+  (sum, denominator) = plain_sum(series, end)
+  exact = Rational { above: sum.mul_int(denominator.sign()), below: denominator.abs() }
+  expect text == rounding.rounded(exact, binary32, mode).text()
+}
+
+test "a digit boundary doesn't hold a float back" {
+  expect float_of(sum_of("(n+1)/(2n)", first: "1/40"), binary64, :down) == "0x1.9999999999999p-4"
+}
+
+test "a float is given up at the size limit too" {
+  plateau = sum_of("(10^8-1)(10^50(n-1)+1)/(10^58n)")
+  expect float_of(plateau, binary32, :nearest) == "0x1p+0"
+  expect float_of(plateau, binary32, :up) fails Undecided {
+    boundary: "0x1p+0",
+    closeness: 27,
+    limit: :fraction_size,
+  }
+}

@@ -2,32 +2,48 @@ import cli
 import io
 import scan
 import system
-import ./constant { Constant, Guard, Undecided }
+import ./constant { Constant, Goal, Guard, Undecided }
+import ./finding { Question }
+import ./float { Format, max_bits }
 import ./formula
 import ./refusal { Refusal, max_digits }
+import ./rounding { Mode }
 import ./series { Series }
 import ./stages { Stages, report }
 
 // Nothing is printed but what `compute` has settled, as it was asked to.
 claim before io.write_stdout(printed) {
   any cli.read<Options>(_, _, _, _, _) returned options {
-    any constant.compute(_, places, guard, _) returned text {
-      places == options.digits
+    any constant.compute(_, goal, guard, _) returned answer {
+      options.asks_for(goal)
         and guard.most == options.max_extra_digits
-        and (printed == text or printed == "\n")
+        and (printed == answer.text or printed == "\n")
     }
   }
 }
 
 claim never uses Stdout except [io.write_stdout, cli.read, cli.report]
 
-// Prints the digits of a constant, cut off and not rounded.
+spec fn Options.asks_for(self, goal: Goal) -> Bool {
+  match goal {
+    :digits(places) => @float is none and places == (@digits else 100)
+    :float(question) => @float is some(name)
+      and Format.parse(name) == question.format
+      and question.mode == (@round else :nearest)
+  }
+}
+
+// Prints the digits of a constant, cut off and not rounded, or its correctly rounded float.
 data Options {
-  digits: DigitCount = 100,                    // how many digits to print after the point
-  max_extra_digits: ExtraDigitCount = 10_000,  // how much precision to add at a digit boundary
-  quiet: Bool,                                 // leave out each stage's time and memory
+  digits: DigitCount?,  // how many digits to print after the point (default 100)
+  float: Text?,  // print a float: binary32, binary64, binary128 or N bits
+  round: Mode?,  // nearest (the default), zero, up or down
+  max_extra_digits: ExtraDigitCount = 10_000,  // how much precision to add at a boundary
+  quiet: Bool,  // leave out each stage's time and memory
   command: Command,
 }
+  where digits is none or float is none, "-d can't be used with --float",
+    round is none or float is not none, "--round needs --float"
 
 type Command =
   | pi                   // the ratio of a circle's circumference to its diameter
@@ -45,6 +61,8 @@ type ExtraDigitCount = Int where 1 <= it <= max_digits
 
 Options is cli.Cli {
   digits as "-d --digits N",
+  float as "--float FORMAT",
+  round as "--round MODE",
   max_extra_digits as "--max-extra-digits N",
   quiet as "-q --quiet",
   command as "COMMAND"
@@ -54,7 +72,7 @@ Description is cli.Cli {
   ratio as "--ratio RATIO", first as "--first FRACTION", weight as "--weight POLYNOMIAL"
 }
 
-data BadFormula { option: Text, problem: Text }
+data BadOption { option: Text, problem: Text }
 
 fn read_formula<T: Owned>(
   option: Str,
@@ -67,14 +85,14 @@ fn read_formula<T: Owned>(
       TooDeep(_) => "the parentheses are nested too deeply"
     }
 
-    fail BadFormula { option, problem }
+    fail BadOption { option, problem }
   }
 }
 
 fn Description.series(self) -> Series {
   first = read_formula("--first", @first, formula.parse_ratio)
   if first.numerator.degree() > 0 or first.denominator.degree() > 0 {
-    fail BadFormula { option: "--first", problem: "it can't depend on n" }
+    fail BadOption { option: "--first", problem: "it can't depend on n" }
   }
 
   Series {
@@ -84,6 +102,16 @@ fn Description.series(self) -> Series {
   }
 }
 
+fn Options.goal(self) -> Goal {
+  name = @float else return :digits(@digits else 100)
+  format = Format.parse(name) else fail BadOption {
+    option: "--float",
+    problem: "expected binary32, binary64, binary128 or a count of bits from 2 to {max_bits.with_commas()}",
+  }
+
+  :float(Question { format, mode: @round else :nearest })
+}
+
 fn run(options: Options) {
   chosen: Constant = match options.command {
     :pi => :pi
@@ -91,23 +119,25 @@ fn run(options: Options) {
     :series(description) => :sum(description.series())
   }
 
+  goal = options.goal()
   var stages = Stages.start()
   guard = Guard { most: options.max_extra_digits }
-  text = constant.compute(chosen, options.digits, guard, edit stages)
-  io.write_stdout(text)
+  answer = constant.compute(chosen, goal, guard, edit stages)
+  io.write_stdout(answer.text)
   io.write_stdout("\n")
   if not options.quiet { io.print_error(report(stages.finished)) }
 }
 
-fn undecided_message(undecided: Undecided) -> Text {
+fn undecided_message(undecided: Undecided, options: Options) -> Text {
+  subject = if options.float is none { "digits" } else { "answer" }
   limit: Text = match undecided.limit {
     :extra_digits => "--max-extra-digits looks further"
     :fraction_size => "The size limit stopped the search: the next attempt's fraction would have "
       + "over {max_digits.with_commas()} digits"
   }
 
-  "can't settle the digits: the sum is within 10^-{undecided.closeness} of {undecided.boundary}, "
-    + "and may be exactly that. {limit}"
+  "can't settle the {subject}: the sum is within 10^-{undecided.closeness} "
+    + "of {undecided.boundary}, and may be exactly that. {limit}"
 }
 
 fn complain(exit_code: u8, message: Str) -> u8 {
@@ -119,8 +149,8 @@ fn main() -> u8 {
   run(options) catch failure {
     return match failure {
       Refusal(refusal) => complain(1, refusal.reason())
-      BadFormula(bad) => complain(2, "{bad.option}: {bad.problem}")
-      Undecided(undecided) => complain(3, undecided_message(undecided))
+      BadOption(bad) => complain(2, "{bad.option}: {bad.problem}")
+      Undecided(undecided) => complain(3, undecided_message(undecided, options))
       io.Error(error) => complain(4, "the output is incomplete: {error.text()}")
     }
   }

@@ -155,3 +155,54 @@ test "lost output isn't taken for success" with scenarios {
     expect process.wait_for_exit(1m) == 4
   })
 }
+
+test "a float is printed in place of the digits" with scenarios {
+  with_tool(() => {
+    expect_digits("pi --float binary64", "0x1.921fb54442d18p+1")
+    expect_digits("pi --float binary128", "0x1.921fb54442d18469898cc51701b8p+1")
+    expect_digits("pi --float 2 --round up", "0x1p+2")
+    expect_digits("series --ratio -1000/n --float 53", "0x1.3c4219e418954p-1443")
+    expect_digits("series --first -1 --ratio -1000/n --float binary64", "-0x0p+0")
+    expect_digits("series --first -1 --ratio 1000/n --float binary64", "-inf")
+  })
+}
+
+test "the report has the rounding as a stage of each attempt" with scenarios {
+  with_tool(() => {
+    expect stage_names("pi --float 53") == "stage bound merge root divide round total"
+    expect stage_names("series --ratio 1/(10^50n) --float 9 --round up")
+      == "stage bound merge divide round bound merge divide round total"
+  })
+}
+
+test "a float's boundary is named in hexadecimal" with scenarios {
+  with_tool(() => {
+    expect_complaint(
+      "series --ratio (n+1)/(2n) --float binary64 --round down",
+      3,
+      "can't settle the answer: the sum is within 10^-10015 of 0x1p+2, and may be exactly that. --max-extra-digits looks further",
+    )
+    expect_complaint(
+      "series --ratio -1000/n --float 53 --max-extra-digits 400",
+      3,
+      "can't settle the answer: the sum is within 10^-415 of 0x0p+0, and may be exactly that. --max-extra-digits looks further",
+    )
+  })
+}
+
+test "a mistake in a float's options is found before the series is looked at" with scenarios {
+  with_tool(() => {
+    (options, message) = each(
+      ("--float 53 -d 100", "-d can't be used with --float"),
+      ("--round nearest", "--round needs --float"),
+      ("--float 53 --round away", "--round has to be one of"),
+      ("--float binary16", "--float: expected binary32, binary64, binary128 or a count of bits"),
+      ("--float 10000001", "from 2 to 10,000,000"),
+    )
+
+    done = run_command("series --ratio 2 {options}")
+    expect done.exit_code == 2 and done.stdout == ""
+    expect done.stderr.contains(message)
+    expect run_command("series --ratio 2 --float 53").exit_code == 1
+  })
+}
