@@ -1,5 +1,6 @@
 // Binary floats of any precision, and their formats.
 import big { Integer }
+import ./rational { Rational }
 
 pub const max_bits = 10_000_000
 
@@ -36,6 +37,12 @@ pub fn Format.places(self) -> Size { (@bits * 30_103).ceil_div(100_000) }
 pub type Magnitude = finite(significand: Integer, exponent: Int) | infinite
 
 pub data Float { is_negative: Bool, magnitude: Magnitude }
+
+// Returns none if it's infinite.
+pub fn Float.rational(self) -> Rational? {
+  :finite(significand, exponent) = @magnitude else return none
+  Rational(if @is_negative { significand.neg() } else { significand }).shifted(exponent)
+}
 
 pub fn Float.text(self) -> Text {
   sign = if @is_negative { "-" } else { "" }
