@@ -44,6 +44,19 @@ pub fn Float.rational(self) -> Rational? {
   Rational(if @is_negative { significand.neg() } else { significand }).shifted(exponent)
 }
 
+// Returns -1, 0 or 1 as this float is below the other, the same or above it. Minus zero is below
+// zero.
+pub fn Float.compare(self, other: Float) -> Int {
+  outward = if @is_negative { -1 } else { 1 }
+  if @is_negative != other.is_negative { return outward }
+  match (@rational(), other.rational()) {
+    (some(own), some(others)) => own.compare(others)
+    (none, some(_)) => outward
+    (some(_), none) => -outward
+    (none, none) => 0
+  }
+}
+
 pub fn Float.text(self) -> Text {
   sign = if @is_negative { "-" } else { "" }
   match @magnitude {

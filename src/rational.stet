@@ -12,6 +12,15 @@ pub fn Rational.is_negative(self) -> Bool { @above.negative }
 
 pub fn Rational.abs(self) -> Rational { Rational { above: @above.abs(), below: @below } }
 
+pub fn Rational.minus(self, other: Rational) -> Rational {
+  above = @above.mul(other.below).sub(other.above.mul(@below))
+  Rational { above, below: @below.mul(other.below) }
+}
+
+pub fn Rational.scaled(self, factor: Int) -> Rational {
+  Rational { above: @above.mul_int(factor), below: @below }
+}
+
 // Multiplies by 2^exponent.
 pub fn Rational.shifted(self, exponent: Int) -> Rational {
   Rational { above: @above.shl(max(exponent, 0)), below: @below.shl(max(-exponent, 0)) }
