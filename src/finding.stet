@@ -1,19 +1,36 @@
 // Decides whether the answer to a question about the constant's float is certain.
+import ./check { Check }
 import ./float { Float, Format }
 import ./interval { Interval }
 import ./rounding { Mode }
 
-pub data Question { format: Format, mode: Mode }
+// `value` is a library's answer, if there's one to check.
+pub data Question { format: Format, mode: Mode, value: Float? = none }
 
-pub data Finding { float: Float }
+pub data Finding { float: Float, check: Check? }
 
-pub fn Finding.text(self) -> Text { @float.text() }
+pub fn Finding.text(self) -> Text {
+  if @check is some(checked) { "{@float.text()}\n{checked.text()}" } else { @float.text() }
+}
+
+pub fn Finding.rejects_value(self) -> Bool {
+  @check is some(checked) and checked.verdict is not :correct
+}
 
 // Returns what holds throughout the interval, or none if there's a boundary in it.
 pub fn settled(interval: Interval, question: Question) -> Finding? {
-  Finding { float: try rounding.settled(interval, question.format, question.mode) }
+  correct = try rounding.settled(interval, question.format, question.mode)
+  value = question.value else return Finding { float: correct, check: none }
+  Finding { float: correct, check: try check.settled(value, correct, question.format, interval) }
 }
 
+// Names a boundary in an unsettled interval. It's one of the error's only if the float is settled.
 pub fn nearby_boundary(interval: Interval, question: Question) -> Text {
+  if question.value is some(value)
+      and rounding.settled(interval, question.format, question.mode) is some(correct) {
+    error = check.nearby_boundary(value, correct, question.format, interval)
+    return "a point {error} ulp from the checked value"
+  }
+
   rounding.nearby_boundary(interval, question.format, question.mode).text()
 }

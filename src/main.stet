@@ -2,10 +2,12 @@ import cli
 import io
 import scan
 import system
+import unicode
 import ./constant { Constant, Goal, Guard, Undecided }
 import ./finding { Question }
-import ./float { Format, max_bits }
+import ./float { Float, Format, max_bits }
 import ./formula
+import ./literal
 import ./refusal { Refusal, max_digits }
 import ./rounding { Mode }
 import ./series { Series }
@@ -35,15 +37,17 @@ spec fn Options.asks_for(self, goal: Goal) -> Bool {
 
 // Prints the digits of a constant, cut off and not rounded, or its correctly rounded float.
 data Options {
-  digits: DigitCount?,  // how many digits to print after the point (default 100)
+  digits: DigitCount?,  // how many digits to print after the point, 100 by default
   float: Text?,  // print a float: binary32, binary64, binary128 or N bits
-  round: Mode?,  // nearest (the default), zero, up or down
+  round: Mode?,  // how to round the float, to the nearest by default
+  check: cli.AnyText?,  // a library's answer to check, or - for standard input
   max_extra_digits: ExtraDigitCount = 10_000,  // how much precision to add at a boundary
   quiet: Bool,  // leave out each stage's time and memory
   command: Command,
 }
   where digits is none or float is none, "-d can't be used with --float",
-    round is none or float is not none, "--round needs --float"
+    round is none or float is not none, "--round needs --float",
+    check is none or float is not none, "--check needs --float"
 
 type Command =
   | pi                   // the ratio of a circle's circumference to its diameter
@@ -63,6 +67,7 @@ Options is cli.Cli {
   digits as "-d --digits N",
   float as "--float FORMAT",
   round as "--round MODE",
+  check as "--check VALUE",
   max_extra_digits as "--max-extra-digits N",
   quiet as "-q --quiet",
   command as "COMMAND"
@@ -102,6 +107,21 @@ fn Description.series(self) -> Series {
   }
 }
 
+fn read_value(argument: Str, format: Format) -> Float {
+  text = if argument == "-" { value_from_input() } else { argument }
+  literal.parse(text, format) catch mistake {
+    fail BadOption { option: "--check", problem: mistake.message }
+  }
+}
+
+fn value_from_input() -> Text {
+  input = io.read_stdin() catch error {
+    fail BadOption { option: "--check", problem: "{error.text()}" }
+  }
+
+  unicode.trim(input.utf8_lossy())
+}
+
 fn Options.goal(self) -> Goal {
   name = @float else return :digits(@digits else 100)
   format = Format.parse(name) else fail BadOption {
@@ -109,10 +129,12 @@ fn Options.goal(self) -> Goal {
     problem: "expected binary32, binary64, binary128 or a count of bits from 2 to {max_bits.with_commas()}",
   }
 
-  :float(Question { format, mode: @round else :nearest })
+  value: Float? = if @check is some(given) { read_value(given.text(), format) } else { none }
+  :float(Question { format, mode: @round else :nearest, value })
 }
 
-fn run(options: Options) {
+// Returns the exit code of a run that has an answer.
+fn run(options: Options) -> u8 {
   chosen: Constant = match options.command {
     :pi => :pi
     :e => constant.e
@@ -126,6 +148,7 @@ fn run(options: Options) {
   io.write_stdout(answer.text)
   io.write_stdout("\n")
   if not options.quiet { io.print_error(report(stages.finished)) }
+  if answer.finding is some(found) and found.rejects_value() { 5 } else { 0 }
 }
 
 fn undecided_message(undecided: Undecided, options: Options) -> Text {
@@ -147,13 +170,11 @@ fn complain(exit_code: u8, message: Str) -> u8 {
 fn main() -> u8 {
   options = cli.read<Options>("constants") catch e { return cli.report(e) }
   run(options) catch failure {
-    return match failure {
+    match failure {
       Refusal(refusal) => complain(1, refusal.reason())
       BadOption(bad) => complain(2, "{bad.option}: {bad.problem}")
       Undecided(undecided) => complain(3, undecided_message(undecided, options))
       io.Error(error) => complain(4, "the output is incomplete: {error.text()}")
     }
   }
-
-  0
 }

@@ -150,7 +150,7 @@ test "a series that shrinks too slowly is refused, even with a closed form" with
 
 test "lost output isn't taken for success" with scenarios {
   with_tool(() => {
-    process = start_command("e")
+    process = start_command(each("e", "e --float 53 --check 3"))
     process.close_output()
     expect process.wait_for_exit(1m) == 4
   })
@@ -197,6 +197,11 @@ test "a mistake in a float's options is found before the series is looked at" wi
       ("--round nearest", "--round needs --float"),
       ("--float 53 --round away", "--round has to be one of"),
       ("--float binary16", "--float: expected binary32, binary64, binary128 or a count of bits"),
+      ("--check 1", "--check needs --float"),
+      ("--float 53 --check nan", "--check: expected a decimal, a hexadecimal float or inf"),
+      ("--float 53 --check -", "--check: expected a decimal"),
+      ("--float 53 --check 1e-10000001", "--check: the exponent has to be from"),
+      ("--float 2 --check 0x1.4p0", "--check: a hexadecimal float has to fit the format exactly"),
       ("--float 10000001", "from 2 to 10,000,000"),
     )
 
@@ -204,5 +209,91 @@ test "a mistake in a float's options is found before the series is looked at" wi
     expect done.exit_code == 2 and done.stdout == ""
     expect done.stderr.contains(message)
     expect run_command("series --ratio 2 --float 53").exit_code == 1
+  })
+}
+
+fn expect_check(arguments: Str, exit_code: u8, first: Str, second: Str, input: Str = "") {
+  expect run_command("{arguments} -q", input)
+    == CommandResult { exit_code, stdout: "{first}\n{second}\n" }
+}
+
+test "a library's answer gets a verdict and an error" with scenarios {
+  with_tool(() => {
+    expect_check(
+      "pi --float binary64 --check 3.141592653589793",
+      0,
+      "0x1.921fb54442d18p+1",
+      "correct, 0.276 ulp",
+    )
+    expect_check(
+      "series --first -1 --ratio -740/n --float binary64 --round down --check -0x0.0000000000053p-1022",
+      5,
+      "-0x1.54p-1068",
+      "too high, 1.781 ulp",
+    )
+    expect_check(
+      "series --first 16777217/2 --ratio 1/2 --float binary32 --check 16777218",
+      5,
+      "0x1p+24",
+      "too high, 0.500 ulp",
+    )
+    expect_check(
+      "series --ratio (n+1)/(2n) --float binary128 --check 4",
+      0,
+      "0x1p+2",
+      "correct, 0.000 ulp",
+    )
+    expect_check(
+      "series --ratio 1000/n --float binary64 --round zero --check inf",
+      5,
+      "0x1.fffffffffffffp+1023",
+      "too high",
+    )
+    expect_check(
+      "series --first -1 --ratio 99/n --float binary32 --check -inf",
+      0,
+      "-inf",
+      "correct",
+    )
+  })
+}
+
+test "a value is read from standard input, and rounded to the nearest in any mode" with scenarios {
+  with_tool(() => {
+    input = each("2.7182818\n", " \t\r\n2.7182818\r\n\n", "0x1.5bf0a8p+1")
+    expect_check(
+      "e --float binary32 --round up --check -",
+      5,
+      "0x1.5bf0aap+1",
+      "too low, 0.346 ulp",
+      input,
+    )
+    expect run_command("e --float 53 --check -", "2.5 2.5").exit_code == 2
+    expect run_command("e --float 53 --check -", ['2', 0xff]).exit_code == 2
+  })
+}
+
+test "the report comes with a wrong value too" with scenarios {
+  with_tool(() => {
+    expect stage_names("e --float 53 --check 3") == "stage bound merge divide round total"
+  })
+}
+
+// The sum is 4.0625, and an ulp is 1.
+test "a boundary of the error holds both lines back, unless the sum is exact" with scenarios {
+  with_tool(() => {
+    endless = "series --first 65/64 --ratio (n+1)/(2n) --float 3"
+    expect_digits(endless, "0x1p+2")
+    expect_complaint(
+      "{endless} --check 4",
+      3,
+      "can't settle the answer: the sum is within 10^-10000 of a point 0.0625 ulp from the checked value, and may be exactly that. --max-extra-digits looks further",
+    )
+    expect_check(
+      "series --first 65/32 --ratio 1/2 --float 3 --check 4",
+      0,
+      "0x1p+2",
+      "correct, 0.062 ulp",
+    )
   })
 }
