@@ -207,6 +207,13 @@ test "a series that ends gets the float of its exact sum, however low the limit"
   expect text == rounding.rounded(exact, binary32, mode).text()
 }
 
+test "a weight of zero ends a series before its ratio divides by zero" {
+  series = Series.known("n(n-4)/(3n^2(n-3))", first: "-1/7", weight: "0")
+  expect plain_sum(series, 4) == (Integer.from_int(0), Integer.from_int(7))
+  expect digits_of(:sum(series), 2, usual) == "0.00"
+  expect float_of(:sum(series), binary32, each(Mode.all)) == "0x0p+0"
+}
+
 test "a digit boundary doesn't hold a float back" {
   expect float_of(sum_of("(n+1)/(2n)", first: "1/40"), binary64, :down) == "0x1.9999999999999p-4"
 }

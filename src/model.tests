@@ -24,13 +24,14 @@ pub fn Description.series(self) -> Series {
   }
 }
 
-// Returns the numerator and the denominator of the sum of the first `count` terms.
+// Returns the numerator and the denominator of the sum of the first `count` terms. It stops where
+// only zeros are left, since the ratio may divide by zero beyond a series' end.
 pub fn plain_sum(series: Series, count: Int) -> (Integer, Integer) {
   var term = series.first.numerator.at(0), denominator = series.first.denominator.at(0)
   var sum = term.mul(series.weight.at(0))
   for n in 1..count {
     term = term.mul(series.ratio.numerator.at(n))
-    if term.is_zero() { break }
+    if term.is_zero() or series.weight.is_zero() { break }
     below = series.ratio.denominator.at(n)
     sum = sum.mul(below).add(term.mul(series.weight.at(n)))
     denominator = denominator.mul(below)
