@@ -61,6 +61,10 @@ fn Undecided.new(straddling: Expansion, goal: Goal, limit: Limit) -> Undecided {
 // fraction is kept too.
 data Attempt { expansion: Expansion, exact_sum: Approximation? }
 
+spec fn Attempt.is_exact_for(self, goal: Goal) -> Bool {
+  @expansion.is_exact and (goal is :digits(_) or @exact_sum is not none)
+}
+
 pub fn compute(constant: Constant, goal: Goal, guard: Guard, edit stages: Stages) -> Answer {
   require guard.first >= 1
 
@@ -134,6 +138,18 @@ pub fn compute(constant: Constant, goal: Goal, guard: Guard, edit stages: Stages
 }
 
 fn settle(attempt: Attempt, goal: Goal, edit stages: Stages) -> Answer? {
+  claim if goal is :digits(places) and result is some(answer) {
+    every x: Fraction {
+      if attempt.expansion.encloses(x) { answer.text == digits.cut_off(x, places) }
+    }
+  }
+
+  claim if goal is :digits(places) {
+    (result is not none) == digits.is_certain(attempt.expansion, places)
+  }
+
+  claim if attempt.is_exact_for(goal) { result is not none }
+
   match goal {
     :digits(places) => settle_digits(attempt.expansion, places, edit stages)
     :float(question) => settle_float(attempt, question, edit stages)
@@ -189,7 +205,7 @@ fn expand(
   edit stages: Stages,
 ) -> Attempt {
   claim if succeeds and constant is :sum(_) and known_tail.shrinks_after is none {
-    result.expansion.is_exact
+    result.is_exact_for(goal)
   }
 
   claim succeeds or fails :fraction_too_large

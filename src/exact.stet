@@ -1,4 +1,5 @@
 // Words for claims about exact numbers, of any size.
+import big
 
 pub spec fn magnitude(x: Int) -> Int { max(x, -x) }
 
@@ -7,6 +8,9 @@ pub spec fn sign_of(x: Int) -> Int {
 }
 
 pub spec fn ten_to(n: Int) -> Int { 10.power(n) }
+
+// It's 1 if n is negative.
+pub spec fn two_to(n: Int) -> Int { big.power(2, n) }
 
 // Zero has no digits.
 pub spec fn has_digits(x: Int, count: Int) -> Bool {

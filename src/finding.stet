@@ -19,6 +19,9 @@ pub fn Finding.rejects_value(self) -> Bool {
 
 // Returns what holds throughout the interval, or none if there's a boundary in it.
 pub fn settled(interval: Interval, question: Question) -> Finding? {
+  // An exact sum is never held back.
+  claim if interval.low == interval.high { result is not none }
+
   correct = try rounding.settled(interval, question.format, question.mode)
   value = question.value else return Finding { float: correct, check: none }
   Finding { float: correct, check: try check.settled(value, correct, question.format, interval) }

@@ -1,6 +1,6 @@
 // Exact fractions, for claims. A claim about every fraction in a range stands for one about the
 // constant that's in it.
-import ./exact { cancels, magnitude, ten_to }
+import ./exact { cancels, magnitude, sign_of, ten_to, two_to }
 
 pub spec data Fraction { above: Int, below: Int } where below > 0
 
@@ -19,6 +19,23 @@ pub spec fn Fraction.gap(self, other: Fraction) -> Int {
 pub spec fn Fraction.is_within(self, other: Fraction, units: Int, places: Int) -> Bool {
   opaque
   @gap(other) * ten_to(places) <= units * @below * other.below
+}
+
+pub spec fn Fraction.is_at_most(self, other: Fraction) -> Bool {
+  @above * other.below <= other.above * @below
+}
+
+pub spec fn Fraction.abs(self) -> Fraction { Fraction { above: magnitude(@above), below: @below } }
+
+// The fraction times 2^exponent.
+pub spec fn Fraction.shifted(self, exponent: Int) -> Fraction {
+  Fraction { above: @above * two_to(exponent), below: @below * two_to(-exponent) }
+}
+
+// Has the sign of self - count * 2^exponent.
+pub spec fn Fraction.excess(self, count: Int, exponent: Int) -> Int {
+  opaque
+  @shifted(-exponent).above - count * @shifted(-exponent).below
 }
 
 pub proof fn over_keeps_gaps(a: Int, b: Int, c: Int, d: Int) {
@@ -52,4 +69,24 @@ pub proof fn equals_are_as_near(x: Fraction, y: Fraction, z: Fraction, places: I
 
   if y.is_within(z, 1, places) { errors_add_up(x, y, z, 0, 1, places) }
   if y.gap(z) == 0 { errors_add_up(x, y, z, 0, 0, 0) }
+}
+
+// A power of two may move between a count and its exponent.
+pub proof fn excess_shifts(x: Fraction, count: Int, exponent: Int, shift: Int) {
+  require shift >= 0
+  claim sign_of(x.excess(count * two_to(shift), exponent))
+    == sign_of(x.excess(count, exponent + shift))
+  decreases shift
+
+  if shift > 0 {
+    excess_shifts(x, 2 * count, exponent, shift - 1)
+    excess_doubles(x, count, exponent + shift - 1)
+  }
+}
+
+pub proof fn excess_doubles(x: Fraction, count: Int, exponent: Int) {
+  claim sign_of(x.excess(2 * count, exponent)) == sign_of(x.excess(count, exponent + 1))
+
+  prove x.excess(2 * count, exponent)
+    == (if exponent < 0 { 2 } else { 1 }) * x.excess(count, exponent + 1)
 }

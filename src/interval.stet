@@ -17,6 +17,7 @@ pub fn Interval.around(expansion: Expansion) -> Interval {
 
 pub fn Interval.at(exact: Approximation) -> Interval {
   require exact.is_exact()
+  claim result.low == result.high
 
   (above, below) = (to_integer(exact.numerator), to_integer(exact.denominator))
   point = Rational { above: if below.negative { above.neg() } else { above }, below: below.abs() }

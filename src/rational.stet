@@ -1,8 +1,14 @@
 // Exact fractions in the library's integers. Those are binary, so they suit floats better than a
 // Number does.
 import big { Integer }
+import ./exact { two_to }
+import ./fraction { Fraction }
 
 pub data Rational { above: Integer, below: Integer } where below.sign() > 0
+
+pub spec fn Rational.value(self) -> Fraction {
+  Fraction { above: @above.value(), below: @below.value() }
+}
 
 pub fn Rational.new(take whole: Integer) -> Rational {
   Rational { above: whole, below: Integer.from_int(1) }
@@ -23,6 +29,8 @@ pub fn Rational.scaled(self, factor: Int) -> Rational {
 
 // Multiplies by 2^exponent.
 pub fn Rational.shifted(self, exponent: Int) -> Rational {
+  claim result.value() == @value().shifted(exponent)
+
   Rational { above: @above.shl(max(exponent, 0)), below: @below.shl(max(-exponent, 0)) }
 }
 
@@ -35,9 +43,38 @@ pub fn Rational.rounded(self, rounding: Round) -> Integer {
   @above.div_rounded(@below, rounding) else panic("the denominator isn't zero")
 }
 
-// Returns the exponent of the highest power of two that's at most this number, which is positive.
+// Returns the exponent of the highest power of two that's at most this number.
 pub fn Rational.floor_log2(self) -> Int {
+  require @above.sign() > 0
+  claim @value().excess(1, result) >= 0 and @value().excess(1, result + 1) < 0
+
   guess = @above.magnitude.bit_length() - @below.magnitude.bit_length()
+  proof sizes_bound_a_quotient(
+    @value(),
+    @above.magnitude.bit_length(),
+    @below.magnitude.bit_length(),
+  )
   scaled = @shifted(-guess)
   if scaled.above.compare(scaled.below) < 0 { guess - 1 } else { guess }
+}
+
+proof fn sizes_bound_a_quotient(x: Fraction, above_bits: Int, below_bits: Int) {
+  spec guess = above_bits - below_bits
+
+  require above_bits >= 1, two_to(above_bits - 1) <= x.above < two_to(above_bits)
+  require below_bits >= 1, two_to(below_bits - 1) <= x.below < two_to(below_bits)
+
+  claim x.excess(1, guess - 1) >= 0 and x.excess(1, guess + 1) < 0
+
+  shorter_is_less(x.above, above_bits, max(-guess - 1, 0), x.below, below_bits, max(guess + 1, 0))
+  shorter_is_less(x.below, below_bits, max(guess - 1, 0), x.above, above_bits, max(1 - guess, 0))
+}
+
+proof fn shorter_is_less(a: Int, a_bits: Int, a_shift: Int, b: Int, b_bits: Int, b_shift: Int) {
+  require a_bits >= 0, b_bits >= 1, a_shift >= 0, b_shift >= 0
+  require a < two_to(a_bits), two_to(b_bits - 1) <= b, a_bits + a_shift == b_bits - 1 + b_shift
+  claim a * two_to(a_shift) < b * two_to(b_shift)
+
+  big.exponents_add(2, a_bits, a_shift)
+  big.exponents_add(2, b_bits - 1, b_shift)
 }

@@ -1,6 +1,10 @@
 // Rounds a number to a float, and decides whether all of an interval rounds to the same one.
+part proofs/rounding
+
 import big { Integer }
+import ./exact { two_to }
 import ./float { Float, Format, Magnitude }
+import ./fraction { Fraction }
 import ./interval { Interval }
 import ./rational { Rational }
 
@@ -19,6 +23,72 @@ table direction_of(mode: Mode, is_negative: Bool) -> Direction {
   :up      | false => :outward
   :down    | true  => :outward
   _        | _     => :inward
+}
+
+// x rounds to this float. It's said by where x lies among the float's neighbors, and not by how
+// it's found.
+pub spec fn is_rounding(found: Float, x: Fraction, format: Format, mode: Mode) -> Bool {
+  opaque
+  is_outward = if x.above < 0 { mode is :down } else { mode is :up }
+  direction: Direction = if mode is :nearest {
+    :nearest
+  } else if is_outward {
+    :outward
+  } else {
+    :inward
+  }
+
+  found.is_negative == (x.above < 0) and stands_for(found.magnitude, x.abs(), format, direction)
+}
+
+spec fn stands_for(size: Magnitude, x: Fraction, format: Format, direction: Direction) -> Bool {
+  all_ones = two_to(format.bits) - 1
+  match (size, format.exponents) {
+    (:infinite, none) => false
+    (:infinite, some(limits)) =>
+      direction is not :inward and is_past(x, all_ones, limits.most, direction)
+    (:finite(significand, exponent), none) => if significand.value() == 0 {
+      x.above == 0
+    } else {
+      is_around(x, significand.value(), exponent, format, direction)
+    }
+    (:finite(significand, exponent), some(limits)) => {
+      is_largest = significand.value() == all_ones and exponent == limits.most
+      (exponent <= limits.most and is_around(x, significand.value(), exponent, format, direction))
+        or (is_largest and direction is :inward and x.excess(all_ones, exponent) >= 0)
+    }
+  }
+}
+
+// `ulps` has all of the format's bits unless it's subnormal, and x rounds to ulps * 2^exponent.
+spec fn is_around(
+  x: Fraction,
+  ulps: Int,
+  exponent: Int,
+  format: Format,
+  direction: Direction,
+) -> Bool {
+  (leading_bit, least) = (two_to(format.bits - 1), format.exponents?.least)
+  is_lowest = least is some(lowest) and exponent == lowest
+
+  // Below a power of two, the floats are twice as close together.
+  steps = if ulps == leading_bit and not is_lowest { 2 } else { 1 }
+  exponent >= (least else exponent)
+    and (if is_lowest { 0 } else { leading_bit }) <= ulps < 2 * leading_bit
+    and is_past(x, steps * ulps - 1, exponent + 1 - steps, direction)
+    and not is_past(x, ulps, exponent, direction)
+}
+
+// x rounds to more than ulps * 2^exponent.
+spec fn is_past(x: Fraction, ulps: Int, exponent: Int, direction: Direction) -> Bool {
+  match direction {
+    :inward => x.excess(ulps + 1, exponent) >= 0
+    :outward => x.excess(ulps, exponent) > 0
+    :nearest => {
+      past_middle = x.excess(2 * ulps + 1, exponent - 1)
+      past_middle > 0 or (past_middle == 0 and ulps % 2 != 0)
+    }
+  }
 }
 
 // Returns the float that every number in the interval rounds to, or none if there are several.
@@ -45,18 +115,24 @@ pub fn nearby_boundary(interval: Interval, format: Format, mode: Mode) -> Float 
 }
 
 pub fn rounded(x: Rational, format: Format, mode: Mode) -> Float {
+  claim is_rounding(result, x.value(), format, mode)
+
   is_negative = x.is_negative()
   magnitude = rounded_magnitude(x.abs(), format, direction_of(mode, is_negative))
   Float { is_negative, magnitude }
 }
 
 fn rounded_magnitude(x: Rational, format: Format, direction: Direction) -> Magnitude {
+  require not x.is_negative()
+  claim stands_for(result, x.value(), format, direction)
+
   if x.above.is_zero() {
     return :finite(Integer.from_int(0), format.exponents?.least else 0)
   }
 
   (significand, exponent) = without_overflow(x, format, direction)
   if format.exponents is some(exponents) and exponent > exponents.most {
+    proof overflows(x.value(), significand.value(), exponent, format, direction, exponents.most)
     if direction is not :inward { return :infinite }
     return :finite(power_of_two(format.bits).sub_int(1), exponents.most)
   }
@@ -66,8 +142,12 @@ fn rounded_magnitude(x: Rational, format: Format, direction: Direction) -> Magni
 
 // Returns a positive number's significand and exponent, as if no exponent were too high.
 fn without_overflow(x: Rational, format: Format, direction: Direction) -> (Integer, Int) {
+  require x.above.sign() > 0
+  claim is_around(x.value(), result.0.value(), result.1, format, direction)
+
   exponent = last_bit(x, format)
   significand = x.shifted(-exponent).rounded(direction.rounding)
+  proof quotient_is_around(x.value(), significand.value(), exponent, format, direction)
   if significand.compare(power_of_two(format.bits)) < 0 { return (significand, exponent) }
 
   // It has carried into a new bit.
@@ -76,8 +156,13 @@ fn without_overflow(x: Rational, format: Format, direction: Direction) -> (Integ
 
 // Returns the exponent of the last bit that the format keeps of a positive number.
 fn last_bit(x: Rational, format: Format) -> Int {
+  require x.above.sign() > 0
+  claim is_last_bit(result, x.value(), format)
+
   normal = x.floor_log2() - (format.bits - 1)
-  if format.exponents is some(exponents) { max(normal, exponents.least) } else { normal }
+  exponent = if format.exponents is some(exponents) { max(normal, exponents.least) } else { normal }
+  proof bits_fit(x.value(), format.bits, normal, exponent)
+  exponent
 }
 
 fn power_of_two(exponent: Size) -> Integer { Integer.from_int(1).shl(exponent) }

@@ -53,12 +53,16 @@ pub data Stage {
 }
 
 pub type Stages { pub readonly finished: List<Stage>, last_end: MonotonicTime, most_bytes: Int = 0 }
-  // The peak never falls, and is never less than the memory that's held, or was.
-  claim every later in 0..@finished.size {
-    every earlier in 0..=later { is_within(@finished[earlier], @finished[later].peak_bytes) }
-  }
-
+  claim peaks_are_in_order(@finished)
   claim every stage in @finished { is_within(stage, @most_bytes) }
+
+// The peak never falls, and is never less than the memory that's held, or was.
+spec fn peaks_are_in_order(stages: [Stage]) -> Bool {
+  opaque
+  every later in 0..stages.size {
+    every earlier in 0..=later { is_within(stages[earlier], stages[later].peak_bytes) }
+  }
+}
 
 // Only the figures that are known are compared.
 spec fn is_within(stage: Stage, peak_bytes: Int?) -> Bool {
