@@ -2,7 +2,7 @@
 part proofs/rounding
 
 import big { Integer }
-import ./exact { two_to }
+import ./exact { sign_of, two_to }
 import ./float { Float, Format, Magnitude }
 import ./fraction { Fraction }
 import ./interval { Interval }
@@ -39,6 +39,25 @@ pub spec fn is_rounding(found: Float, x: Fraction, format: Format, mode: Mode) -
   }
 
   found.is_negative == (x.above < 0) and stands_for(found.magnitude, x.abs(), format, direction)
+}
+
+// A directed mode never lands on the wrong side of a number, and the nearest float is never more
+// than half an ulp from it.
+pub proof fn never_strays(found: Float, x: Fraction, format: Format, mode: Mode) {
+  require is_rounding(found, x, format, mode)
+  claim if found.magnitude is :finite(significand, exponent) {
+    ulps = if found.is_negative { -significand.value() } else { significand.value() }
+    match mode {
+      :up => x.excess(ulps, exponent) <= 0
+      :down => x.excess(ulps, exponent) >= 0
+      :zero => x.abs().excess(significand.value(), exponent) >= 0
+      :nearest => x.excess(2 * ulps - 1, exponent - 1) >= 0 >= x.excess(2 * ulps + 1, exponent - 1)
+    }
+  }
+
+  if found.magnitude is :finite(significand, exponent) {
+    size_never_strays(x.abs(), significand, exponent, format, direction_of(mode, found.is_negative))
+  }
 }
 
 spec fn stands_for(size: Magnitude, x: Fraction, format: Format, direction: Direction) -> Bool {
@@ -93,8 +112,25 @@ spec fn is_past(x: Fraction, ulps: Int, exponent: Int, direction: Direction) -> 
 
 // Returns the float that every number in the interval rounds to, or none if there are several.
 pub fn settled(interval: Interval, format: Format, mode: Mode) -> Float? {
+  claim if result is some(found) {
+    every x: Fraction {
+      if interval.contains(x) { is_rounding(found, x, format, mode) }
+    }
+  }
+
+  // It's only held back if the interval's ends round to different floats.
+  claim (result is none)
+    == (rounded(interval.low, format, mode) != rounded(interval.high, format, mode))
+
   lowest = rounded(interval.low, format, mode)
-  if lowest == rounded(interval.high, format, mode) { lowest } else { none }
+  if lowest != rounded(interval.high, format, mode) { return none }
+  prove every x: Fraction {
+    if interval.contains(x) { is_rounding(lowest, x, format, mode) }
+  } by {
+    rounds_like_both_ends(lowest, interval.low.value(), x, interval.high.value(), format, mode)
+  }
+
+  lowest
 }
 
 // Returns the boundary in an unsettled interval that's nearest to zero. It may have one more bit

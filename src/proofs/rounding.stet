@@ -101,3 +101,75 @@ proof fn overflows(
     excess_falls(x, 2 * leading_bit, before * two_to(at - most), most)
   }
 }
+
+proof fn excess_rises(x: Fraction, y: Fraction) {
+  require x.is_at_most(y)
+  claim every count: Int, exponent: Int {
+    sign_of(x.excess(count, exponent)) <= sign_of(y.excess(count, exponent))
+  } by {
+    fraction.excess_keeps_order(x, y, count, exponent)
+  }
+}
+
+proof fn stands_for_between(
+  size: Magnitude,
+  inner: Fraction,
+  x: Fraction,
+  outer: Fraction,
+  format: Format,
+  direction: Direction,
+) {
+  require inner.is_at_most(x), x.is_at_most(outer)
+  require stands_for(size, inner, format, direction), stands_for(size, outer, format, direction)
+  claim stands_for(size, x, format, direction)
+
+  excess_rises(inner, x)
+  excess_rises(x, outer)
+}
+
+proof fn rounds_like_both_ends(
+  found: Float,
+  low: Fraction,
+  x: Fraction,
+  high: Fraction,
+  format: Format,
+  mode: Mode,
+) {
+  require low.is_at_most(x), x.is_at_most(high)
+  require is_rounding(found, low, format, mode), is_rounding(found, high, format, mode)
+  claim is_rounding(found, x, format, mode)
+
+  prove found.is_negative == (x.above < 0)
+
+  (inner, outer) = if found.is_negative { (high, low) } else { (low, high) }
+  stands_for_between(
+    found.magnitude,
+    inner.abs(),
+    x.abs(),
+    outer.abs(),
+    format,
+    direction_of(mode, found.is_negative),
+  )
+}
+
+proof fn size_never_strays(
+  x: Fraction,
+  significand: Integer,
+  exponent: Int,
+  format: Format,
+  direction: Direction,
+) {
+  spec ulps = significand.value()
+
+  require stands_for(:finite(significand, exponent), x, format, direction)
+
+  claim match direction {
+    :outward => x.excess(ulps, exponent) <= 0
+    :inward => x.excess(ulps, exponent) >= 0
+    :nearest => x.excess(2 * ulps - 1, exponent - 1) >= 0 >= x.excess(2 * ulps + 1, exponent - 1)
+  }
+
+  fraction.excess_doubles(x, ulps, exponent - 1)
+  fraction.excess_doubles(x, 2 * ulps - 1, exponent - 2)
+  excess_falls(x, 4 * ulps - 2, 4 * ulps - 1, exponent - 2)
+}
