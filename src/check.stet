@@ -1,6 +1,10 @@
 // Checks a library's float against the correctly rounded one, and against the constant itself.
+part proofs/check
+
 import big { Integer }
+import ./exact { magnitude, two_to }
 import ./float { Float, Format }
+import ./fraction { Fraction }
 import ./interval { Interval }
 import ./rational { Rational }
 
@@ -18,16 +22,50 @@ pub fn Check.text(self) -> Text {
   "{@verdict.words}, {in_ulps(error)} ulp"
 }
 
+// This is the truth about `value`, if the constant is x and rounds to `correct`.
+pub spec fn Check.is_true(self, value: Float, correct: Float, format: Format, x: Fraction) -> Bool {
+  opaque
+  has_verdict = match @verdict {
+    :correct => value.is_same(correct)
+    :too_high => not value.is_same(correct) and correct.is_below(value)
+    :too_low => not value.is_same(correct) and value.is_below(correct)
+  }
+
+  has_verdict
+    and if value.value() is some(given)
+        and correct.magnitude is :finite(significand, exponent)
+        and (significand.value() != 0 or format.exponents is not none) {
+          ulps = Fraction { above: x.gap(given), below: x.below * given.below }.shifted(-exponent)
+          @error is some(error)
+            and big.is_rounded_quotient(error.value(), 1_000 * ulps.above, ulps.below, :half_even)
+        } else {
+          @error is none
+        }
+}
+
 // The constant is in the interval, and rounds to `correct`. Returns none if the error isn't
 // certain.
 pub fn settled(value: Float, correct: Float, format: Format, interval: Interval) -> Check? {
+  claim if result is some(found) {
+    every x: Fraction {
+      if interval.contains(x) { found.is_true(value, correct, format, x) }
+    }
+  }
+
   verdict = verdict_on(value, correct)
   scale = Scale.of(value, correct, format) else return Check { verdict, error: none }
 
   // The signs have to agree too, or the error would pass through zero between the ends.
   lowest = scale.reading(interval.low)
   if lowest != scale.reading(interval.high) { return none }
-  Check { verdict, error: lowest.abs() }
+  found = Check { verdict, error: lowest.abs() }
+  prove every x: Fraction {
+    if interval.contains(x) { found.is_true(value, correct, format, x) }
+  } by {
+    reads_like_both_ends(lowest.value(), scale, interval.low.value(), x, interval.high.value())
+  }
+
+  found
 }
 
 // Returns the error, in ulps, at which an unsettled check would change.
@@ -61,6 +99,8 @@ fn Scale.of(value: Float, correct: Float, format: Format) -> Scale? {
 }
 
 fn Scale.reading(self, x: Rational) -> Integer {
+  claim is_nearest(result.value(), @exact_reading(x.value()))
+
   x.minus(@origin).shifted(-@exponent).scaled(1_000).rounded(:half_even)
 }
 

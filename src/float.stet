@@ -1,5 +1,6 @@
 // Binary floats of any precision, and their formats.
 import big { Integer }
+import ./fraction { Fraction }
 import ./rational { Rational }
 
 pub const max_bits = 10_000_000
@@ -38,8 +39,45 @@ pub type Magnitude = finite(significand: Integer, exponent: Int) | infinite
 
 pub data Float { is_negative: Bool, magnitude: Magnitude }
 
+// It's none if the magnitude is infinite.
+spec fn Magnitude.value(self) -> Fraction? {
+  :finite(significand, exponent) = self else return none
+  Fraction { above: significand.value(), below: 1 }.shifted(exponent)
+}
+
+pub spec fn Float.value(self) -> Fraction? {
+  size = try @magnitude.value()
+  if @is_negative { Fraction { above: -size.above, below: size.below } } else { size }
+}
+
+spec fn Magnitude.is_less(self, other: Magnitude) -> Bool {
+  own = @value() else return false
+  others = other.value() else return true
+  not others.is_at_most(own)
+}
+
+// Minus zero is below zero.
+pub spec fn Float.is_below(self, other: Float) -> Bool {
+  match (@is_negative, other.is_negative) {
+    (false, false) => @magnitude.is_less(other.magnitude)
+    (true, true) => other.magnitude.is_less(@magnitude)
+    else => @is_negative
+  }
+}
+
+// They have the same sign, and are both infinite or are the same number.
+pub spec fn Float.is_same(self, other: Float) -> Bool {
+  @is_negative == other.is_negative and match (@value(), other.value()) {
+    (some(own), some(others)) => own.gap(others) == 0
+    (none, none) => true
+    else => false
+  }
+}
+
 // Returns none if it's infinite.
 pub fn Float.rational(self) -> Rational? {
+  claim if result is some(exact) { @value() == some(exact.value()) } else { @value() is none }
+
   :finite(significand, exponent) = @magnitude else return none
   Rational(if @is_negative { significand.neg() } else { significand }).shifted(exponent)
 }
@@ -47,6 +85,9 @@ pub fn Float.rational(self) -> Rational? {
 // Returns -1, 0 or 1 as this float is below the other, the same or above it. Minus zero is below
 // zero.
 pub fn Float.compare(self, other: Float) -> Int {
+  claim (result == 0) == @is_same(other)
+  claim (result < 0) == @is_below(other) and (result > 0) == other.is_below(self)
+
   outward = if @is_negative { -1 } else { 1 }
   if @is_negative != other.is_negative { return outward }
   match (@rational(), other.rational()) {
