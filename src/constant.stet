@@ -61,6 +61,26 @@ fn Undecided.new(straddling: Expansion, goal: Goal, limit: Limit) -> Undecided {
 // fraction is kept too.
 data Attempt { expansion: Expansion, exact_sum: Approximation? }
 
+// The constant may be x.
+spec fn Attempt.encloses(self, x: Fraction) -> Bool {
+  @expansion.encloses(x) and if @exact_sum is some(exact) { exact.is_near(x) }
+}
+
+// Wherever the attempt leaves room for the constant to be, the answer is true.
+spec fn Attempt.shows(self, answer: Answer, question: Question) -> Bool {
+  opaque
+  answer.finding is some(found) and answer.text == found.text() and every x: Fraction {
+    if @encloses(x) { found.answers(question, x) }
+  }
+}
+
+spec fn Attempt.is_certain(self, goal: Goal) -> Bool {
+  match goal {
+    :digits(places) => digits.is_certain(@expansion, places)
+    :float(question) => @finding(question) is not none
+  }
+}
+
 spec fn Attempt.is_exact_for(self, goal: Goal) -> Bool {
   @expansion.is_exact and (goal is :digits(_) or @exact_sum is not none)
 }
@@ -77,6 +97,13 @@ pub fn compute(constant: Constant, goal: Goal, guard: Guard, edit stages: Stages
     }
   }
 
+  // So do a float, its verdict and its error.
+  claim if succeeds and goal is :float(question) {
+    any expand(expanded, _, _, _, _) returned attempt {
+      expanded == constant and attempt.shows(result, question)
+    }
+  }
+
   // Once an attempt has been made, there's either an answer or word of a boundary.
   claim if expand returned _ { succeeds or fails Undecided { .. } }
 
@@ -84,8 +111,7 @@ pub fn compute(constant: Constant, goal: Goal, guard: Guard, edit stages: Stages
   // that it may, or before that if an attempt is too large.
   claim if fails Undecided { limit, .. } {
     any expand(_, _, _, tried, _) returned attempt {
-      (tried == guard.most) == (limit is :extra_digits)
-        and if goal is :digits(places) { not digits.is_certain(attempt.expansion, places) }
+      (tried == guard.most) == (limit is :extra_digits) and not attempt.is_certain(goal)
     }
   }
 
@@ -144,10 +170,8 @@ fn settle(attempt: Attempt, goal: Goal, edit stages: Stages) -> Answer? {
     }
   }
 
-  claim if goal is :digits(places) {
-    (result is not none) == digits.is_certain(attempt.expansion, places)
-  }
-
+  claim if goal is :float(question) and result is some(answer) { attempt.shows(answer, question) }
+  claim (result is not none) == attempt.is_certain(goal)
   claim if attempt.is_exact_for(goal) { result is not none }
 
   match goal {

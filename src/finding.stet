@@ -1,6 +1,7 @@
 // Decides whether the answer to a question about the constant's float is certain.
 import ./check { Check }
 import ./float { Float, Format }
+import ./fraction { Fraction }
 import ./interval { Interval }
 import ./rounding { Mode }
 
@@ -8,6 +9,17 @@ import ./rounding { Mode }
 pub data Question { format: Format, mode: Mode, value: Float? = none }
 
 pub data Finding { float: Float, check: Check? }
+
+// It's the true answer to the question, if the constant is x.
+pub spec fn Finding.answers(self, question: Question, x: Fraction) -> Bool {
+  opaque
+  rounding.is_rounding(@float, x, question.format, question.mode)
+    and match (question.value, @check) {
+      (some(value), some(checked)) => checked.is_true(value, @float, question.format, x)
+      (none, none) => true
+      else => false
+    }
+}
 
 pub fn Finding.text(self) -> Text {
   if @check is some(checked) { "{@float.text()}\n{checked.text()}" } else { @float.text() }
@@ -19,6 +31,12 @@ pub fn Finding.rejects_value(self) -> Bool {
 
 // Returns what holds throughout the interval, or none if there's a boundary in it.
 pub fn settled(interval: Interval, question: Question) -> Finding? {
+  claim if result is some(found) {
+    every x: Fraction {
+      if interval.contains(x) { found.answers(question, x) }
+    }
+  }
+
   // An exact sum is never held back.
   claim if interval.low == interval.high { result is not none }
 

@@ -32,6 +32,7 @@ spec fn Options.asks_for(self, goal: Goal) -> Bool {
     :float(question) => @float is some(name)
       and Format.parse(name) == question.format
       and question.mode == (@round else :nearest)
+      and (question.value is none) == (@check is none)
   }
 }
 
