@@ -86,15 +86,11 @@ pub proof fn excess_shifts(x: Fraction, count: Int, exponent: Int, shift: Int) {
 
 pub proof fn excess_doubles(x: Fraction, count: Int, exponent: Int) {
   claim sign_of(x.excess(2 * count, exponent)) == sign_of(x.excess(count, exponent + 1))
-
-  prove x.excess(2 * count, exponent)
-    == (if exponent < 0 { 2 } else { 1 }) * x.excess(count, exponent + 1)
 }
 
 pub proof fn excess_keeps_order(x: Fraction, y: Fraction, count: Int, exponent: Int) {
   require x.is_at_most(y)
   claim sign_of(x.excess(count, exponent)) <= sign_of(y.excess(count, exponent))
 
-  mul_monotonic(x.above * y.below, y.above * x.below, two_to(-exponent))
   prove x.excess(count, exponent) * y.below <= y.excess(count, exponent) * x.below
 }

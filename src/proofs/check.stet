@@ -14,13 +14,6 @@ spec fn Scale.exact_reading(self, x: Fraction) -> Fraction {
 proof fn readings_rise(scale: Scale, x: Fraction, y: Fraction) {
   require x.is_at_most(y)
   claim scale.exact_reading(x).is_at_most(scale.exact_reading(y))
-
-  below = scale.origin.value().below
-  mul_monotonic(
-    x.above * y.below,
-    y.above * x.below,
-    1_000 * below * below * two_to(scale.exponent) * two_to(-scale.exponent),
-  )
 }
 
 proof fn is_nearest_between(whole: Int, low: Fraction, x: Fraction, high: Fraction) {
@@ -48,19 +41,14 @@ proof fn reads_like_both_ends(
 
   claim big.is_rounded_quotient(magnitude(reading), 1_000 * ulps.above, ulps.below, :half_even)
 
+  // The exact reading at x is between those at the ends.
   readings_rise(scale, low, x)
   readings_rise(scale, x, high)
+
   is_nearest_between(
     reading,
     scale.exact_reading(low),
     scale.exact_reading(x),
     scale.exact_reading(high),
   )
-  prove 1_000 * ulps.above == magnitude(scale.exact_reading(x).above)
-  nearest_ignores_sign(reading, scale.exact_reading(x))
-}
-
-proof fn nearest_ignores_sign(whole: Int, x: Fraction) {
-  require is_nearest(whole, x)
-  claim is_nearest(magnitude(whole), x.abs())
 }

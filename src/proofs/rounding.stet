@@ -59,17 +59,12 @@ proof fn quotient_is_around(
 
   quotient_is_between(x, ulps, exponent, direction)
   prove two_to(format.bits) == 2 * leading_bit
-  if ulps < leading_bit { excess_falls(x, ulps + 1, leading_bit, exponent) }
   if ulps > 2 * leading_bit { excess_falls(x, 2 * leading_bit, ulps - 1, exponent) }
   if ulps == leading_bit {
-    fraction.excess_doubles(x, leading_bit, exponent - 1)
     stays_beside(x, 2 * leading_bit - 1, exponent - 1, direction)
   }
 
-  if ulps == 2 * leading_bit {
-    fraction.excess_doubles(x, leading_bit, exponent)
-    stays_beside(x, leading_bit, exponent + 1, direction)
-  }
+  if ulps == 2 * leading_bit { fraction.excess_doubles(x, leading_bit, exponent) }
 }
 
 // A number that rounds to a higher exponent than `most` is past the largest float.
@@ -88,8 +83,6 @@ proof fn overflows(
 
   claim is_past(x, all_ones, most, direction) and x.excess(all_ones, most) >= 0
 
-  prove all_ones == 2 * leading_bit - 1
-
   // It's past the float before its own, which is the largest or is beyond it.
   (before, at) = if ulps == leading_bit { (all_ones, exponent - 1) } else { (ulps - 1, exponent) }
   prove is_past(x, before, at, direction)
@@ -97,7 +90,6 @@ proof fn overflows(
   if at > most {
     stays_beside(x, before, at, direction)
     fraction.excess_shifts(x, before, most, at - most)
-    prove two_to(at - most) >= 2
     excess_falls(x, 2 * leading_bit, before * two_to(at - most), most)
   }
 }
@@ -123,6 +115,7 @@ proof fn stands_for_between(
   require stands_for(size, inner, format, direction), stands_for(size, outer, format, direction)
   claim stands_for(size, x, format, direction)
 
+  // x is past whatever `inner` is past, and short of whatever `outer` is short of.
   excess_rises(inner, x)
   excess_rises(x, outer)
 }
@@ -138,8 +131,6 @@ proof fn rounds_like_both_ends(
   require low.is_at_most(x), x.is_at_most(high)
   require is_rounding(found, low, format, mode), is_rounding(found, high, format, mode)
   claim is_rounding(found, x, format, mode)
-
-  prove found.is_negative == (x.above < 0)
 
   (inner, outer) = if found.is_negative { (high, low) } else { (low, high) }
   stands_for_between(
@@ -169,7 +160,5 @@ proof fn size_never_strays(
     :nearest => x.excess(2 * ulps - 1, exponent - 1) >= 0 >= x.excess(2 * ulps + 1, exponent - 1)
   }
 
-  fraction.excess_doubles(x, ulps, exponent - 1)
   fraction.excess_doubles(x, 2 * ulps - 1, exponent - 2)
-  excess_falls(x, 4 * ulps - 2, 4 * ulps - 1, exponent - 2)
 }
