@@ -2,6 +2,7 @@
 
 Prints many certain digits of pi, e or a series that you describe. It bounds how many terms are
 needed, merges them by halves into one exact fraction, and divides once by a Newton reciprocal.
+It can also give the correctly rounded float, and check a library's answer against that.
 
 Build it with `stet build -o constants`.
 
@@ -39,15 +40,50 @@ Polynomials use whole numbers, `n`, `+ - * ^` and parentheses, up to degree 20 a
 100 digits. A ratio has one `/`, outside all parentheses. Within four billion terms, the series has
 to end, or start to shrink for good by at least a billionth a term.
 
+## Floats, and checking a library
+`--float FORMAT` prints the true constant, rounded once to a float, in place of the digits. FORMAT is
+`binary32`, `binary64` or `binary128`, with IEEE 754's subnormals and overflow, or else a count of
+bits from 2 to 10,000,000, with no limit on the exponent. `--round` is `nearest` (the default, with
+ties to even), `zero`, `up` or `down`. Ten million bits of pi take about a second and 50 MB.
+
+    $ ./constants pi -q --float binary64
+    0x1.921fb54442d18p+1
+    $ ./constants series -q --ratio '-1000/n' --float 53                        # e^-1000
+    0x1.3c4219e418954p-1443
+
+`--check VALUE` adds a line about a library's answer. Here's Python's exp(-1), read from standard
+input, and then a value that should have been rounded up:
+
+    $ python3 -c 'import math; print(math.exp(-1).hex())' |
+        ./constants series -q --ratio '-1/n' --float binary64 --check -
+    0x1.78b56362cef38p-2
+    correct, 0.224 ulp
+    $ ./constants e -q --float binary32 --round up --check 2.7182818
+    0x1.5bf0aap+1
+    too low, 0.346 ulp
+
+- VALUE is a decimal, a hexadecimal float or `inf`, with an optional sign, and a written exponent
+  within ±10,000,000. A decimal stands for its nearest float, whatever `--round` says. A hexadecimal
+  one has to fit the format exactly.
+- The verdict compares VALUE with the float on the first line. Minus zero is below zero.
+- The error is VALUE's distance from the true constant, rounded to three places with ties to even.
+  An ulp is what the format's last bit is worth in the float on the first line. The error is left out
+  if either float is infinite, or if the first is zero and FORMAT is a count of bits.
+
+With `--float`, a boundary is a value at which either line would change. So `(n+1)/(2n)`, which sums
+to 4, has an answer under `nearest` and none under `down`. `--max-extra-digits` counts decimal places
+beyond those that the format needs for a sum near 1, so a tiny sum's leading zeros count toward it.
+
+## Exit codes and limits
 | Exit code | Meaning |
 |-|-|
 | 1 | The series is refused, with the reason: its tail can't be bounded, a term divides by zero, or the first attempt's fraction would pass a billion digits |
-| 2 | The command line or a formula is wrong |
-| 3 | The sum still straddles a digit boundary with `--max-extra-digits` (10,000) more, or when the next attempt's fraction would pass a billion digits. It may lie exactly on it. The message gives the boundary, how close the sum is, and which limit stopped the search |
-| 4 | The digits couldn't be written |
+| 2 | The command line, a formula or the value to check is wrong |
+| 3 | The sum still straddles a boundary with `--max-extra-digits` (10,000) more, or when the next attempt's fraction would pass a billion digits. It may lie exactly on it. The message gives the boundary, how close the sum is, and which limit stopped the search |
+| 4 | The answer couldn't be written |
+| 5 | The checked value is too high or too low. Both lines and the report are still printed |
 
-### Limits
-- A sum that's exactly on a digit boundary exits with 3, unless it ends or is seen to telescope. One
+- A sum that's exactly on a boundary exits with 3, unless it ends or is seen to telescope. One
   that ends is summed exactly if extra digits don't settle it, unless that fraction would pass a
   billion digits.
 - Geometric series and others that are seen to telescope are summed exactly, so `--ratio 1/2` prints
@@ -63,7 +99,7 @@ to end, or start to shrink for good by at least a billionth a term.
 - A series that ends after more than four billion terms is treated as endless, so `(2^32-n)/2^32` is
   refused.
 
-## How sure the digits are
+## How sure the answers are
 The error bound is proved a stage at a time, from the tail to the printed digits. The arithmetic on
 huge numbers works in floats, which the prover can't follow, so it's checked on every run instead.
 A proof marked † supposes that no wrong answer got past that check. Proofs about terms cover those
@@ -105,6 +141,19 @@ whose number fits in 64 bits.
 - A number that's cut off after more places begins with the same sign and digits.
 - No other digits go to standard output, and none unless the tail was bounded.
 
+**The float, and the check**
+
+These hold wherever the constant is in the quotient's range, or for an exact sum, at its fraction.
+- The float that's found is the constant rounded once, to the format and in the mode that were asked
+  for. That covers ties, subnormals, overflow and the sign of zero.
+- A finite float is never below the constant under `up`, above it under `down`, or larger in
+  magnitude under `zero`. Under `nearest`, it's at most half an ulp away.
+- The verdict is `correct` exactly when the value that was read is that float. Otherwise it tells
+  which side of that float the value is on.
+- The error is that value's distance from the constant, rounded to a thousandth of an ulp with ties
+  to even. It's left out only for an infinity, or for a zero that has no ulp.
+- What's said above of giving up, and of a series that ends, holds for a float too.
+
 **The numbers**
 - Each piece is a whole number in its range, by its type, and a number's highest piece isn't zero.
 - A number's sign, digit count and written digits are those of its value, and comparisons are exact.
@@ -137,12 +186,17 @@ A check that still fails stops the program before it prints.
 - That the constant which is computed is the one that you named, and that its digits get printed.
 - That the formulas for pi and e are the right ones, reading formulas, the reason that's given for an
   unbounded tail, the exit codes, and the boundary and closeness that code 3 names.
+- Reading FORMAT and VALUE, the named formats' limits, and writing a float, a verdict and an error
+  as text.
+- That nothing but a boundary holds a float or its error back, and that a closed form settles them.
 - That the report's figures are the system's own, and writing them out.
 
 The tests compare with plain versions, and feed wrong answers to the checks of remainders.
 test/reference.py checks 100,000 places of pi, e and the square root of 2, and 40,000 of ln 2 and
 zeta(3), against other methods. test/long.sh and slow/millions.sh check up to 20 million against an
 earlier version that multiplied exactly, and slow/large.sh checks 100 million of pi.
+test/floats.py compares 400 floats, verdicts and errors with Python's fractions, and checks ten
+million bits of the square root of 2.
 
 ## The code
 src/constant.stet runs the stages:
@@ -151,6 +205,8 @@ src/constant.stet runs the stages:
   `merging` joins two runs, and `reduction` divides runs exactly by the factor that `common_factors`
   finds.
 - `approximation` and `division` divide, and `digits` decides.
+- For a `float`, `finding` decides instead. `interval` turns the error bound into two `rational`
+  ends, `rounding` rounds them, and `check` judges the value that `literal` reads.
 
 `number` is the huge integer, made of `pieces` in base 10^6. `product` multiplies it by the Fourier
 `transform`, and checks the answer by its `residue`.
