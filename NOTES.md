@@ -1,9 +1,7 @@
 # Notes
 
 ## Open questions
-- May a hexadecimal VALUE leave out its exponent, as `0x1.8` does? It's accepted, as C's `strtod`
-  accepts it. So a float's raw bits, such as `0x40490fdb`, are read as a whole number.
-- Should `Inf`, `INF` and `Infinity` count as `inf`? The ticket names only `inf`, so they exit with 2.
+None.
 
 ## Rules that must always hold
 1. Without `--float`, every digit that I'm shown is a true digit of the constant.
@@ -16,6 +14,10 @@
 8. A float that I'm shown is the true constant, rounded once as I asked.
 9. I'm told `correct` exactly when my value is that float.
 10. An error in ulps is the true error, rounded to three places.
+11. With `--plus 0`, I get the same answer as without it.
+12. Two ways of writing the same fraction for `--plus` give me the same answer.
+
+With `--plus`, "the constant" and "my sum" in these rules mean the total.
 
 ## Other rules
 - Digits are cut toward zero. A negative sum keeps its sign even if every digit shown is 0.
@@ -42,3 +44,11 @@
 - A VALUE may have digits on just one side of its point, and `E` for `e`. `-0` and `-0.0` are minus
   zero. A decimal that overflows the format stands for `inf` or `-inf`.
 - If `--check -` can't read standard input, the exit code is 2.
+- A hexadecimal VALUE with no `p` is told that its exponent is missing, even if it wouldn't fit the
+  format either. One that stops at its `p`, as `0x1p` does, is malformed like any other.
+- With `--plus`, the boundaries are the total's, and code 3's message calls the total "the sum". An
+  exact sum stays exact, so its total is settled even on a boundary.
+- `--plus` adds no terms to an attempt. But a total that's near a boundary, as it is near zero when
+  the fraction cancels most of the constant, takes further attempts like any other sum.
+- The report counts the addition's time in `divide`, and gives the fractions' sizes before it.
+- A zero denominator exits with 2 in `--plus`, and with 1 in `--first`, where it's the series' term 0.
