@@ -64,7 +64,7 @@ input, and then a value that should have been rounded up:
 
 - VALUE is a decimal, a hexadecimal float or `inf`, with an optional sign, and a written exponent
   within ±10,000,000. A decimal stands for its nearest float, whatever `--round` says. A hexadecimal
-  one has to fit the format exactly.
+  one has to have its `p` exponent, and to fit the format exactly.
 - The verdict compares VALUE with the float on the first line. Minus zero is below zero.
 - The error is VALUE's distance from the true constant, rounded to three places with ties to even.
   An ulp is what the format's last bit is worth in the float on the first line. The error is left out

@@ -11,6 +11,7 @@ const hexadecimal_digits = ascii_set("0123456789abcdefABCDEF")
 
 pub table Mistake    | message: Str {
   not_a_float        | "expected a decimal, a hexadecimal float or inf"
+  missing_exponent   | "the exponent is missing: a hexadecimal float needs one, as in 0x1.8p+1"
   exponent_too_large | "the exponent has to be from -10,000,000 to 10,000,000"
   does_not_fit       | "a hexadecimal float has to fit the format exactly"
 }
@@ -44,6 +45,9 @@ fn parse_decimal(edit input: Scanner, format: Format) -> Magnitude {
 
 fn parse_hexadecimal(edit input: Scanner, format: Format) -> Magnitude {
   (digits, places) = parse_digits(edit input, hexadecimal_digits, 16)
+
+  // A float's raw bits, such as 0x40490fdb, mustn't be taken for a whole number.
+  if input.is_at_end() { fail Mistake.missing_exponent }
   exact = Rational(digits).shifted(parse_ending(edit input, "p") - 4 * places)
   nearest = rounding.rounded(exact, format, :nearest)
   if nearest.rational() is some(kept) and kept.compare(exact) == 0 { return nearest.magnitude }

@@ -21,11 +21,16 @@ test "a decimal may overflow or underflow, and keeps its sign" {
 }
 
 test "a hexadecimal float may be written in any library's way" {
-  expect read_as(each("0X0.80P-3", "0x1p-4", "0x1.p-04", "+0x.1p0", "0x8.000p-7", "0x.1"))
+  expect read_as(each("0X0.80P-3", "0x1p-4", "0x1.p-04", "+0x.1p0", "0x8.000p-7", "0x.1P+0"))
     == "0x1p-4"
   expect read_as("0xC.90FDAA22168Cp-2") == "0x1.921fb54442d18p+1"
   expect read_as("-0x0.0000000000053p-1022") == "-0x1.4cp-1068"
   expect read_as("-0x0.0p+5000") == "-0x0p+0"
+}
+
+test "a hexadecimal float has to have its exponent, whether or not it would fit" {
+  text = each("0x40490fdb", "0x400921FB54442D18", "0x.1", "-0X1.8", "0x1.", "0x0", "0x1e5")
+  expect parse(text, each(binary32, binary64, unlimited)) fails Mistake.missing_exponent
 }
 
 test "a hexadecimal float has to fit exactly" {

@@ -273,6 +273,16 @@ test "a value is read from standard input, and rounded to the nearest in any mod
   })
 }
 
+test "a float's raw bits aren't taken for a whole number" with scenarios {
+  with_tool(() => {
+    expect_complaint(
+      "pi -q --float binary64 --check 0x40490fdb",
+      2,
+      "--check: the exponent is missing: a hexadecimal float needs one, as in 0x1.8p+1",
+    )
+  })
+}
+
 test "the report comes with a wrong value too" with scenarios {
   with_tool(() => {
     expect stage_names("e --float 53 --check 3") == "stage bound merge divide round total"
