@@ -62,9 +62,10 @@ input, and then a value that should have been rounded up:
     0x1.5bf0aap+1
     too low, 0.346 ulp
 
-- VALUE is a decimal, a hexadecimal float or `inf`, with an optional sign, and a written exponent
-  within ±10,000,000. A decimal stands for its nearest float, whatever `--round` says. A hexadecimal
-  one has to have its `p` exponent, and to fit the format exactly.
+- VALUE is a decimal, a hexadecimal float, or `inf` or `infinity` in any mix of upper and lower case.
+  It may have a sign, and its written exponent has to be within ±10,000,000. A decimal stands for its
+  nearest float, whatever `--round` says. A hexadecimal one has to have its `p` exponent, and to fit
+  the format exactly.
 - The verdict compares VALUE with the float on the first line. Minus zero is below zero.
 - The error is VALUE's distance from the true constant, rounded to three places with ties to even.
   An ulp is what the format's last bit is worth in the float on the first line. The error is left out

@@ -19,8 +19,7 @@ pub table Mistake    | message: Str {
 pub fn parse(text: Str, format: Format) -> Float {
   var input = scan.new(text)
   is_negative = eat_sign(edit input)
-  magnitude: Magnitude = if input.eat("inf") {
-    expect_end(input)
+  magnitude: Magnitude = if is_infinity(input.rest) {
     :infinite
   } else if input.eat("0x") or input.eat("0X") {
     parse_hexadecimal(edit input, format)
@@ -29,6 +28,10 @@ pub fn parse(text: Str, format: Format) -> Float {
   }
 
   Float { is_negative, magnitude }
+}
+
+fn is_infinity(word: Str) -> Bool {
+  word.equals_no_case_ascii("inf") or word.equals_no_case_ascii("infinity")
 }
 
 fn parse_decimal(edit input: Scanner, format: Format) -> Magnitude {
@@ -69,8 +72,7 @@ fn parse_ending(edit input: Scanner, letter: Str) -> Int {
   if not (input.eat(letter) or input.eat(letter.upper_ascii())) { fail Mistake.not_a_float }
   is_negative = eat_sign(edit input)
   digits = input.eat_while(decimal_digits)
-  if digits.is_empty() { fail Mistake.not_a_float }
-  expect_end(input)
+  if digits.is_empty() or not input.is_at_end() { fail Mistake.not_a_float }
   if digits.to_int() is some(size) and size <= max_exponent {
     return if is_negative { -size } else { size }
   }
@@ -80,7 +82,3 @@ fn parse_ending(edit input: Scanner, letter: Str) -> Int {
 
 // Returns true if there was a minus sign.
 fn eat_sign(edit input: Scanner) -> Bool { not input.eat("+") and input.eat("-") }
-
-fn expect_end(input: Scanner) {
-  if not input.is_at_end() { fail Mistake.not_a_float }
-}

@@ -20,6 +20,18 @@ test "a decimal may overflow or underflow, and keeps its sign" {
   expect read_as("1e309", unlimited) == "0x1.640306766bac8p+1026"
 }
 
+test "infinity may be spelled out, and in any case" {
+  word = each("inf", "Inf", "INF", "infinity", "Infinity", "INFINITY", "iNfInItY")
+  expect read_as(each("", "+") + word) == "inf"
+  expect read_as("-{word}") == "-inf"
+}
+
+test "no other word is infinity" {
+  text =
+    each("NaN", "-NAN", "in", "infinit", "infinityy", "infinf", "inf ", "+-Inf", "İnf", "0xinf")
+  expect parse(text, binary64) fails Mistake.not_a_float
+}
+
 test "a hexadecimal float may be written in any library's way" {
   expect read_as(each("0X0.80P-3", "0x1p-4", "0x1.p-04", "+0x.1p0", "0x8.000p-7", "0x.1P+0"))
     == "0x1p-4"
@@ -47,7 +59,7 @@ test "the limit is on the exponent as it's written" {
 }
 
 test "nothing else is a float" {
-  for text in "|nan|-|.|e5|1e|1e+|+-1|--1|1.2.3| 1|1 |1,5|1_0|1f|1p3|1e3x|0x|0x.p1|0x1p|0x-1|Inf|infinity".split(
+  for text in "|nan|-|.|e5|1e|1e+|+-1|--1|1.2.3| 1|1 |1,5|1_0|1f|1p3|1e3x|0x|0x.p1|0x1p|0x-1".split(
     '|'
   ) {
     expect parse(text, binary64) fails Mistake.not_a_float

@@ -283,6 +283,15 @@ test "a float's raw bits aren't taken for a whole number" with scenarios {
   })
 }
 
+test "infinity is read as a library prints it, and printed as inf" with scenarios {
+  with_tool(() => {
+    huge = "series --ratio 1000/n --float binary64"
+    expect_check("{huge} --check Infinity", 0, "inf", "correct")
+    expect_check("{huge} --check -INF", 5, "inf", "too low")
+    expect_check("{huge} --check -", 0, "inf", "correct", "+Inf\n")
+  })
+}
+
 test "the report comes with a wrong value too" with scenarios {
   with_tool(() => {
     expect stage_names("e --float 53 --check 3") == "stage bound merge divide round total"
