@@ -7,6 +7,7 @@ import ./exact { cancels, cancels_strictly, has_digits, magnitude, products_are_
 import ./fraction { Fraction, over }
 import ./number { Number }
 import ./pieces { base, digits_per_piece }
+import ./rational { Rational }
 
 const min_dropped_pieces = 8
 
@@ -33,6 +34,16 @@ pub fn Approximation.is_negative(self) -> Bool {
   claim result == (@numerator.value() * @denominator.value() < 0)
 
   not @numerator.is_zero() and @numerator.is_negative() != @denominator.is_negative()
+}
+
+// The addition is exact, so the accuracy stays as it is. For a short addend, it takes linear time.
+pub fn Approximation.plus(take self, addend: Rational) -> Approximation {
+  if addend.above.is_zero() { return self }
+  (above, below) = (Number.from_integer(addend.above), Number.from_integer(addend.below))
+  @numerator = @numerator.times(below)
+  @numerator = @numerator.plus(@denominator.times(above))
+  @denominator = @denominator.times(below)
+  self
 }
 
 // Drops the low digits that the given accuracy doesn't need. An exact fraction stays exact.

@@ -1,3 +1,4 @@
+import arrays
 import big { Integer }
 import ./samples { Sample, power_of_ten, quotient, to_integer, to_number }
 
@@ -16,6 +17,15 @@ test "trimming moves a fraction by a tenth of the accuracy at most" (
   (c, d) = (to_integer(short.numerator), to_integer(short.denominator))
   moved = a.mul(d).sub(c.mul(b)).abs()
   expect moved.mul(power_of_ten(Int(accuracy) + 1)).compare(b.mul(d).abs()) <= 0
+}
+
+test "adding a fraction is exact, and keeps the accuracy" (samples: [Sample; 4], accuracy: Size?) {
+  [a, b, c, d] = arrays.map(samples, sample => sample.integer())
+  if b.is_zero() or d.is_zero() { return }
+  total = fraction(a, b, accuracy).plus(Rational.over(c, d))
+  expect to_integer(total.numerator).mul(b.mul(d))
+    == a.mul(d).add(c.mul(b)).mul(to_integer(total.denominator))
+  expect total.accuracy == accuracy
 }
 
 test "an exact fraction is rounded toward zero" (first: Sample, second: Sample, places: u8) {

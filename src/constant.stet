@@ -9,6 +9,7 @@ import ./interval { Interval }
 import ./pi
 import ./pieces { digits_per_piece }
 import ./product
+import ./rational { Rational }
 import ./series { Series }
 import ./stages { Stages }
 import ./summation
@@ -25,6 +26,9 @@ fn Constant.series(self) -> Series {
     :sum(series) => series
   }
 }
+
+// What's asked about: a constant, with a fraction added to it.
+pub data Total { constant: Constant, addend: Rational }
 
 pub type Goal = digits(places: Size) | float(Question)
 
@@ -85,13 +89,13 @@ spec fn Attempt.is_exact_for(self, goal: Goal) -> Bool {
   @expansion.is_exact and (goal is :digits(_) or @exact_sum is not none)
 }
 
-pub fn compute(constant: Constant, goal: Goal, guard: Guard, edit stages: Stages) -> Answer {
+pub fn compute(total: Total, goal: Goal, guard: Guard, edit stages: Stages) -> Answer {
   require guard.first >= 1
 
-  // Digits only come from an expansion of this constant, and hold throughout its error bound.
+  // Digits only come from an expansion of this total, and hold throughout its error bound.
   claim if succeeds and goal is :digits(places) {
     any expand(expanded, _, _, _, _) returned attempt {
-      expanded == constant and every x: Fraction {
+      expanded == total and every x: Fraction {
         if attempt.expansion.encloses(x) { result.text == digits.cut_off(x, places) }
       }
     }
@@ -100,7 +104,7 @@ pub fn compute(constant: Constant, goal: Goal, guard: Guard, edit stages: Stages
   // So do a float, its verdict and its error.
   claim if succeeds and goal is :float(question) {
     any expand(expanded, _, _, _, _) returned attempt {
-      expanded == constant and attempt.shows(result, question)
+      expanded == total and attempt.shows(result, question)
     }
   }
 
@@ -119,7 +123,7 @@ pub fn compute(constant: Constant, goal: Goal, guard: Guard, edit stages: Stages
 
   // A series that ends is never given up, unless its fraction would be too large.
   claim if fails Undecided { .. }
-      and constant is :sum(series)
+      and total.constant is :sum(series)
       and tail.ends_by(series, 4_000_000_000) {
     summation.terms_needed failed :fraction_too_large
   }
@@ -127,21 +131,21 @@ pub fn compute(constant: Constant, goal: Goal, guard: Guard, edit stages: Stages
   // Nothing is summed until its own tail has been bounded.
   claim before expand(_, used, _, _, _) {
     any tail.bound(series) returned known {
-      series == constant.series() and (known == used or known.only_its_end() == used)
+      series == total.constant.series() and (known == used or known.only_its_end() == used)
     }
   }
 
-  known_tail = tail.bound(constant.series())
+  known_tail = tail.bound(total.constant.series())
   var guard_digits = min(guard.first, guard.most)
-  var attempt = expand(constant, known_tail, goal, guard_digits, edit stages)
+  var attempt = expand(total, known_tail, goal, guard_digits, edit stages)
   loop {
     invariant any expand(expanded, _, _, tried, _) returned latest {
-      expanded == constant and tried == guard_digits and identical(latest, attempt)
+      expanded == total and tried == guard_digits and identical(latest, attempt)
     }
 
     if settle(attempt, goal, edit stages) is some(answer) { return answer }
     if guard_digits == guard.most {
-      if expand_to_end(constant, known_tail, goal, edit stages) is some(exact)
+      if expand_to_end(total, known_tail, goal, edit stages) is some(exact)
           and settle(exact, goal, edit stages) is some(answer) {
         return answer
       }
@@ -150,13 +154,7 @@ pub fn compute(constant: Constant, goal: Goal, guard: Guard, edit stages: Stages
     }
 
     guard_digits = min(4 * guard_digits, guard.most)
-    attempt = expand(
-      constant,
-      known_tail,
-      goal,
-      guard_digits,
-      edit stages,
-    ) catch :fraction_too_large {
+    attempt = expand(total, known_tail, goal, guard_digits, edit stages) catch :fraction_too_large {
       // Summing a series to its end wouldn't help, since that takes at least as many terms.
       fail Undecided(attempt.expansion, goal, :fraction_size)
     }
@@ -211,24 +209,19 @@ fn Attempt.finding(self, question: Question) -> Finding? {
 
 // Sums every term, if the series ends and they aren't too many. This is the last resort, since they
 // may be far more than the extra digits need.
-fn expand_to_end(
-  constant: Constant,
-  known_tail: Tail,
-  goal: Goal,
-  edit stages: Stages,
-) -> Attempt? {
+fn expand_to_end(total: Total, known_tail: Tail, goal: Goal, edit stages: Stages) -> Attempt? {
   ending = try known_tail.only_its_end()
-  expand(constant, ending, goal, 0, edit stages) catch :fraction_too_large { return none }
+  expand(total, ending, goal, 0, edit stages) catch :fraction_too_large { return none }
 }
 
 fn expand(
-  constant: Constant,
+  total: Total,
   known_tail: Tail,
   goal: Goal,
   guard_digits: Size,
   edit stages: Stages,
 ) -> Attempt {
-  claim if succeeds and constant is :sum(_) and known_tail.shrinks_after is none {
+  claim if succeeds and total.constant is :sum(_) and known_tail.shrinks_after is none {
     result.is_exact_for(goal)
   }
 
@@ -239,12 +232,14 @@ fn expand(
   product.make_room(edit space, division.room_for(places / digits_per_piece))
 
   // Making pi from the sum, and dividing, each take a digit of accuracy.
-  var fraction = sum_to_accuracy(constant.series(), known_tail, places + 2, edit space, edit stages)
-  if constant is :pi {
+  var fraction =
+    sum_to_accuracy(total.constant.series(), known_tail, places + 2, edit space, edit stages)
+  if total.constant is :pi {
     fraction = pi.from_sum(fraction, places + 1, edit space)
     finish_fraction(edit stages, "root", fraction)
   }
 
+  fraction = fraction.plus(total.addend)
   exact_sum: Approximation? = if goal is :float(_) and fraction.is_exact() {
     fraction
   } else {

@@ -16,9 +16,15 @@ const usual = Guard { most: 400 }
 // With one guard digit, a fifth of all runs straddle a boundary at first.
 const tight = Guard { first: 1, most: 400 }
 
-fn digits_of(constant: Constant, places: Size, guard: Guard) -> Text {
+fn fraction(above: Int, below: Int = 1) -> Rational {
+  Rational.over(Integer.from_int(above), Integer.from_int(below))
+}
+
+const zero = fraction(0)
+
+fn digits_of(constant: Constant, places: Size, guard: Guard, addend: Rational = zero) -> Text {
   var stages = Stages.start()
-  compute(constant, :digits(places), guard, edit stages).text
+  compute(Total { constant, addend }, :digits(places), guard, edit stages).text
 }
 
 fn sum_of(ratio: Str, first: Str = "1") -> Constant { :sum(Series.known(ratio, first)) }
@@ -165,9 +171,15 @@ test "a series that ends is given up at the size limit too" {
 
 expect digits_of(sum_of("2"), 5, usual) fails Refusal.ratio_tends_above_one
 
-fn float_of(constant: Constant, format: Format, mode: Mode, guard: Guard = usual) -> Text {
+fn float_of(
+  constant: Constant,
+  format: Format,
+  mode: Mode,
+  guard: Guard = usual,
+  addend: Rational = zero,
+) -> Text {
   var stages = Stages.start()
-  compute(constant, :float(Question { format, mode }), guard, edit stages).text
+  compute(Total { constant, addend }, :float(Question { format, mode }), guard, edit stages).text
 }
 
 test "pi's float is that of Machin's formula, however often precision is added" {
@@ -226,4 +238,40 @@ test "a float is given up at the size limit too" {
     closeness: 27,
     limit: :fraction_size,
   }
+}
+
+test "a total with pi has the digits and the float that Machin's formula gives" (
+  above: i16,
+  below: i8,
+  places: Places,
+  mode: Mode,
+) {
+  if below == 0 { return }
+  addend = fraction(above, below)
+  near_pi = Integer.parse_decimal(machin_pi(100).replace(".", "")) else panic("they're digits")
+  total = Rational.over(near_pi, power_of_ten(100)).minus(addend.scaled(-1))
+  units = quotient(total.above.abs().mul(power_of_ten(places)), total.below)
+  expect digits_of(:pi, places, tight, addend) == numeral(total.is_negative(), units, places)
+  expect float_of(:pi, binary64, mode, tight, addend)
+    == rounding.rounded(total, binary64, mode).text()
+}
+
+// The addend cancels the whole sum, and leaves a number that's on a boundary or well off one.
+test "a series that ends gets its exact total, however low the limit" (
+  description: Description,
+  end: End,
+  thirds: i8,
+  mode: Mode,
+) {
+  var series = description.series()
+  series.ratio.numerator = series.ratio.numerator.times(Polynomial([end, -1]))
+  series.ratio.denominator = series.ratio.denominator.times(Polynomial([0, 1_000_000]))
+  (sum, denominator) = plain_sum(series, end)
+  if denominator.is_zero() { return }
+  (total, guard) = (fraction(thirds, 3), Guard { most: 1 })
+  addend = total.minus(Rational.over(sum, denominator))
+  text = digits_of(:sum(series), 2, guard, addend) catch :divides_by_zero(_) { return }
+  expect text == numeral(thirds < 0, Integer.from_int(Int(thirds).abs() * 100 / 3), 2)
+  expect float_of(:sum(series), binary32, mode, guard, addend)
+    == rounding.rounded(total, binary32, mode).text()
 }

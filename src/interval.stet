@@ -34,8 +34,7 @@ pub fn Interval.at(exact: Approximation) -> Interval {
     if exact.is_near(x) { result.contains(x) }
   }
 
-  (above, below) = (to_integer(exact.numerator), to_integer(exact.denominator))
-  point = Rational { above: if below.negative { above.neg() } else { above }, below: below.abs() }
+  point = Rational.over(to_integer(exact.numerator), to_integer(exact.denominator))
   Interval { low: point, high: point }
 }
 

@@ -3,11 +3,12 @@ import io
 import scan
 import system
 import unicode
-import ./constant { Constant, Goal, Guard, Undecided }
+import ./constant { Constant, Goal, Guard, Total, Undecided }
 import ./finding { Question }
 import ./float { Float, Format, max_bits }
-import ./formula
+import ./formula { Ratio }
 import ./literal
+import ./rational { Rational }
 import ./refusal { Refusal, max_digits }
 import ./rounding { Mode }
 import ./series { Series }
@@ -39,6 +40,7 @@ spec fn Options.asks_for(self, goal: Goal) -> Bool {
 // Prints the digits of a constant, cut off and not rounded, or its correctly rounded float.
 data Options {
   digits: DigitCount?,  // how many digits to print after the point, 100 by default
+  plus: cli.AnyText?,  // a fraction to add to the result, such as -3 or 22/7 (default 0)
   float: Text?,  // print a float: binary32, binary64, binary128 or N bits
   round: Mode?,  // how to round the float, to the nearest by default
   check: cli.AnyText?,  // a library's answer to check, or - for standard input
@@ -66,6 +68,7 @@ type ExtraDigitCount = Int where 1 <= it <= max_digits
 
 Options is cli.Cli {
   digits as "-d --digits N",
+  plus as "--plus FRACTION",
   float as "--float FORMAT",
   round as "--round MODE",
   check as "--check VALUE",
@@ -82,10 +85,10 @@ data BadOption { option: Text, problem: Text }
 
 fn read_formula<T: Owned>(
   option: Str,
-  text: cli.AnyText?,
+  text: Str,
   parse: fn(Str) -> T fails scan.ParseError | TooDeep,
 ) -> T {
-  parse(if text is some(given) { given.text() } else { "1" }) catch e {
+  parse(text) catch e {
     problem = match e {
       scan.ParseError(error) => "{error.message}, at column {error.column}"
       TooDeep(_) => "the parentheses are nested too deeply"
@@ -95,16 +98,30 @@ fn read_formula<T: Owned>(
   }
 }
 
-fn Description.series(self) -> Series {
-  first = read_formula("--first", @first, formula.parse_ratio)
-  if first.numerator.degree() > 0 or first.denominator.degree() > 0 {
-    fail BadOption { option: "--first", problem: "it can't depend on n" }
+fn read_fraction(option: Str, text: Str) -> Ratio {
+  fraction = read_formula(option, text, formula.parse_ratio)
+  if fraction.numerator.degree() > 0 or fraction.denominator.degree() > 0 {
+    fail BadOption { option, problem: "it can't depend on n" }
   }
 
+  fraction
+}
+
+fn Options.addend(self) -> Rational {
+  fraction = read_fraction("--plus", @plus?.text() else "0")
+  (above, below) = (fraction.numerator.at(0), fraction.denominator.at(0))
+  if below.is_zero() {
+    fail BadOption { option: "--plus", problem: "it divides by zero" }
+  }
+
+  Rational.over(above, below)
+}
+
+fn Description.series(self) -> Series {
   Series {
-    first,
-    ratio: read_formula("--ratio", @ratio, formula.parse_ratio),
-    weight: read_formula("--weight", @weight, formula.parse_polynomial),
+    first: read_fraction("--first", @first?.text() else "1"),
+    ratio: read_formula("--ratio", @ratio.text(), formula.parse_ratio),
+    weight: read_formula("--weight", @weight?.text() else "1", formula.parse_polynomial),
   }
 }
 
@@ -142,10 +159,11 @@ fn run(options: Options) -> u8 {
     :series(description) => :sum(description.series())
   }
 
+  total = Total { constant: chosen, addend: options.addend() }
   goal = options.goal()
   var stages = Stages.start()
   guard = Guard { most: options.max_extra_digits }
-  answer = constant.compute(chosen, goal, guard, edit stages)
+  answer = constant.compute(total, goal, guard, edit stages)
   io.write_stdout(answer.text)
   io.write_stdout("\n")
   if not options.quiet { io.print_error(report(stages.finished)) }

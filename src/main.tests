@@ -316,3 +316,89 @@ test "a boundary of the error holds both lines back, unless the sum is exact" wi
     )
   })
 }
+
+test "a fraction is added to the digits" with scenarios {
+  with_tool(() => {
+    expect_digits("pi -d 10 --plus -3", "0.1415926535")
+    expect_digits("pi -d 10 --plus -22/7", "-0.0012644892")
+    expect_digits("--plus -3 e -d 0", "-0")
+    expect_digits(
+      "series -d 20 --first 3/4 --ratio -n/(8n+4) --plus 10^6",
+      "1000000.69314718055994530941",
+    )
+    expect run_command("--help").stdout.contains("--plus FRACTION")
+  })
+}
+
+test "the total is what's rounded and checked" with scenarios {
+  with_tool(() => {
+    expect_digits("pi --plus -3/(-6) --float binary32 --round down", "0x1.d21fb4p+1")
+    expect_check(
+      "e --plus -1 --float binary64 --check 1.718281828459045",
+      5,
+      "0x1.b7e151628aed3p+0",
+      "too low, 0.651 ulp",
+    )
+
+    // This is sin(M_PI), in which all of a binary64's bits cancel.
+    expect_digits("pi --plus -884279719003555/2^48 --float binary64", "0x1.1a62633145c07p-53")
+  })
+}
+
+test "an exact sum's total is settled on a boundary" with scenarios {
+  with_tool(() => {
+    expect_digits("series --ratio 1/4 --plus 2/3 -d 3", "2.000")
+    expect_digits("series --ratio 1/4 --plus -4/3 -d 3", "0.000")
+    expect_digits("series --ratio 1/4 --plus 2/3 --float 53 --round down", "0x1p+1")
+    expect_digits("series --ratio 1/4 --plus -4/3 --float 53 --round down", "0x0p+0")
+    expect_digits("series --ratio 1/n --first 0 --plus 1/2^60 --float 2", "0x1p-60")
+  })
+}
+
+// The sum is 4.
+test "the boundaries are the total's, and not the sum's" with scenarios {
+  with_tool(() => {
+    expect_digits("series --ratio (n+1)/(2n) --plus 1/3 -d 5", "4.33333")
+    expect_complaint(
+      "series --ratio (n+1)/(2n) --first 1/3 --plus -7/3 -d 5 --max-extra-digits 30",
+      3,
+      "can't settle the digits: the sum is within 10^-34 of -1, and may be exactly that. --max-extra-digits looks further",
+    )
+  })
+}
+
+test "a mistake in the fraction is found before the series is looked at" with scenarios {
+  with_tool(() => {
+    (fraction, problem) = each(
+      ("1/0", "it divides by zero"),
+      ("0/(3-3)", "it divides by zero"),
+      ("n", "it can't depend on n"),
+      ("1/n", "it can't depend on n"),
+      ("0.5", "write a fraction in place of a decimal point, at column 2"),
+      ("-", "expected a whole number, n or (, at column 2"),
+      ("10^100", "a coefficient has more than 100 digits, at column 7"),
+    )
+
+    command = each("e -q", "series --ratio 2")
+    expect_complaint("{command} --plus {fraction}", 2, "--plus: {problem}")
+  })
+}
+
+test "a refused series is refused for the same reason with a fraction" with scenarios {
+  with_tool(() => {
+    series = each("2", "1/(n-7)", "1/2 --first 1/0", "999999(n+1)/(1000000n)")
+    refused = run_command("series -q --ratio {series}")
+    expect refused.exit_code == 1
+    expect run_command("series -q --ratio {series} --plus 1") == refused
+    expect run_command("series -q --ratio 2 --plus 1").stderr.contains("more than 1")
+  })
+}
+
+test "adding a fraction takes no more stages or terms" with scenarios {
+  with_tool(() => {
+    (command, fraction) = (each("pi", "e --float 53"), each("-3", "10^99", "1/3^209"))
+    expect stage_names("{command} --plus {fraction}") == stage_names(command)
+    expect run_command("{command} --plus {fraction}").stderr.lines()[1].words().list().last_items(2)
+      == run_command(command).stderr.lines()[1].words().list().last_items(2)
+  })
+}

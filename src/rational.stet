@@ -14,6 +14,13 @@ pub fn Rational.new(take whole: Integer) -> Rational {
   Rational { above: whole, below: Integer.from_int(1) }
 }
 
+// The denominator may be negative.
+pub fn Rational.over(above: Integer, below: Integer) -> Rational {
+  require not below.is_zero()
+
+  Rational { above: if below.negative { above.neg() } else { above }, below: below.abs() }
+}
+
 pub fn Rational.is_negative(self) -> Bool { @above.negative }
 
 pub fn Rational.abs(self) -> Rational { Rational { above: @above.abs(), below: @below } }
