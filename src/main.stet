@@ -114,7 +114,8 @@ fn Options.addend(self) -> Rational {
     fail BadOption { option: "--plus", problem: "it divides by zero" }
   }
 
-  Rational.over(above, below)
+  // Trimming depends on a fraction's terms, so other terms could tip an attempt over a boundary.
+  Rational.over(above, below).reduced()
 }
 
 fn Description.series(self) -> Series {

@@ -402,3 +402,19 @@ test "adding a fraction takes no more stages or terms" with scenarios {
       == run_command(command).stderr.lines()[1].words().list().last_items(2)
   })
 }
+
+// With one extra digit, some of these are given up, and then the messages have to agree too.
+test "zero changes nothing, and nor does how a fraction is written" with scenarios {
+  with_tool(() => {
+    constant = each("pi", "series --ratio 1/4", "series --ratio (n+1)/(2n)")
+    goal = each("-d 4", "-d 31", "--float 53 --round up --check 4")
+    command = "{constant} {goal} -q --max-extra-digits 1"
+    for zero in ["0", "-0", "0/(-10^99)"] {
+      expect run_command("{command} --plus {zero}") == run_command(command)
+    }
+
+    for half in ["-3/(-6)", "2^331/2^332", "(n+1-n)/2"] {
+      expect run_command("{command} --plus {half}") == run_command("{command} --plus 1/2")
+    }
+  })
+}

@@ -21,6 +21,15 @@ pub fn Rational.over(above: Integer, below: Integer) -> Rational {
   Rational { above: if below.negative { above.neg() } else { above }, below: below.abs() }
 }
 
+// Returns it in lowest terms, by way of its continued fraction. That's only for short fractions,
+// since it recurses up to five times for each digit.
+pub fn Rational.reduced(self) -> Rational {
+  split = @above.div_rem_floor(@below) else panic("the denominator isn't zero")
+  if split.remainder.is_zero() { return Rational(split.quotient) }
+  rest = Rational { above: copy @below, below: split.remainder }.reduced()
+  Rational { above: split.quotient.mul(rest.above).add(rest.below), below: rest.above }
+}
+
 pub fn Rational.is_negative(self) -> Bool { @above.negative }
 
 pub fn Rational.abs(self) -> Rational { Rational { above: @above.abs(), below: @below } }
