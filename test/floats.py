@@ -88,6 +88,18 @@ def check_exponential(rng):
     check(rng, first * Fraction(above, below), name, "--first", str(first), "--ratio", f"{power}/n")
 
 
+def check_total(rng):
+    """The fraction may dwarf the sum, vanish beside it, or cancel up to 90 of its digits."""
+    power = rng.randint(-9, 9)
+    exponential = sum(Fraction(power**n, math.factorial(n)) for n in range(300))
+    x, ratio = rng.choice([(exponential, f"{power}/n"), (Fraction(11, 11 - power), f"{power}/11")])
+    above, below = (rng.randrange(1, 10 ** rng.choice([1, 20, 100])) for _ in range(2))
+    near = x.limit_denominator(10 ** rng.randint(0, 45))
+    addend = rng.choice([Fraction(above, below), Fraction(-above, below), -near])
+    name = rng.choice([*NAMED, str(rng.randint(2, 300))])
+    check(rng, x + addend, name, "--ratio", ratio, "--plus", str(addend))
+
+
 def check_ten_million_bits():
     """The square root of 2 is checked by squaring it, and then read back."""
     root = ("series", "--first", "7/5", "--ratio", "(2n-1)/(100n)", "--float", "10000000")
@@ -105,4 +117,6 @@ for _ in range(300):
     check_exact_sum(rng)
 for _ in range(100):
     check_exponential(rng)
+for _ in range(200):
+    check_total(rng)
 check_ten_million_bits()

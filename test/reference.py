@@ -79,8 +79,11 @@ def check_random_series(rng):
     assert run(60, *arguments) == expected, arguments
 
 
-check_constant(gauss_legendre_pi(), "pi")
-check_constant(term_by_term_e(), "e")
+pi, e = gauss_legendre_pi(), term_by_term_e()
+check_constant(pi, "pi")
+check_constant(e, "e")
+check_constant(pi - 3 * ONE, "pi", "--plus", "-3")
+check_constant(e + (10**100 - 1) * ONE // 3**209, "e", "--plus", f"{10**100 - 1}/3^209")
 check_constant(math.isqrt(2 * ONE * ONE), "series", "--first", "7/5", "--ratio", "(2n-1)/(100n)")
 
 # These two have common factors taken out of their runs.
