@@ -38,11 +38,29 @@ pub fn Approximation.is_negative(self) -> Bool {
 
 // The addition is exact, so the accuracy stays as it is. For a short addend, it takes linear time.
 pub fn Approximation.plus(take self, addend: Rational) -> Approximation {
+  claim result.accuracy == @accuracy
+  claim if addend.value().above == 0 { result == self }
+
+  // It's as near to the total as it was to the constant.
+  claim if arithmetic.is_exact() {
+    every x: Fraction {
+      if @is_near(x) { result.is_near(x.plus(addend.value())) }
+    }
+  }
+
+  spec given = self
   if addend.above.is_zero() { return self }
   (above, below) = (Number.from_integer(addend.above), Number.from_integer(addend.below))
   @numerator = @numerator.times(below)
   @numerator = @numerator.plus(@denominator.times(above))
   @denominator = @denominator.times(below)
+  prove if arithmetic.is_exact() { @fraction() == given.fraction().plus(addend.value()) }
+  prove every x: Fraction {
+    if arithmetic.is_exact() and given.is_near(x) { @is_near(x.plus(addend.value())) }
+  } by {
+    fraction.adding_keeps_distance(given.fraction(), x, addend.value(), @accuracy else 0)
+  }
+
   self
 }
 

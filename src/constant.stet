@@ -227,6 +227,12 @@ fn expand(
 
   claim succeeds or fails :fraction_too_large
 
+  // What's divided has had the addend added, just once.
+  claim Approximation.plus.calls.size <= 1
+  claim before Approximation.expanded(divided, _, _) {
+    any Approximation.plus(_, added) returned sum { added == total.addend and sum == divided }
+  }
+
   places = goal.places() + guard_digits
   var space = List<Cell>()
   product.make_room(edit space, division.room_for(places / digits_per_piece))

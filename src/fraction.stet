@@ -27,6 +27,10 @@ pub spec fn Fraction.is_at_most(self, other: Fraction) -> Bool {
 
 pub spec fn Fraction.abs(self) -> Fraction { Fraction { above: magnitude(@above), below: @below } }
 
+pub spec fn Fraction.plus(self, other: Fraction) -> Fraction {
+  Fraction { above: @above * other.below + other.above * @below, below: @below * other.below }
+}
+
 // The fraction times 2^exponent.
 pub spec fn Fraction.shifted(self, exponent: Int) -> Fraction {
   Fraction { above: @above * two_to(exponent), below: @below * two_to(-exponent) }
@@ -69,6 +73,18 @@ pub proof fn equals_are_as_near(x: Fraction, y: Fraction, z: Fraction, places: I
 
   if y.is_within(z, 1, places) { errors_add_up(x, y, z, 0, 1, places) }
   if y.gap(z) == 0 { errors_add_up(x, y, z, 0, 0, 0) }
+}
+
+// x + z is as far from y + z as x is from y.
+pub proof fn adding_keeps_distance(x: Fraction, y: Fraction, z: Fraction, places: Int) {
+  claim if x.is_within(y, 1, places) { x.plus(z).is_within(y.plus(z), 1, places) }
+  claim if x.gap(y) == 0 { x.plus(z).gap(y.plus(z)) == 0 }
+
+  prove x.plus(z).gap(y.plus(z)) == x.gap(y) * (z.below * z.below)
+
+  if x.is_within(y, 1, places) {
+    mul_monotonic(x.gap(y) * ten_to(places), x.below * y.below, z.below * z.below)
+  }
 }
 
 // A power of two may move between a count and its exponent.

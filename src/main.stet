@@ -25,6 +25,11 @@ claim before io.write_stdout(printed) {
   }
 }
 
+// The fraction only reaches the computation in lowest terms.
+claim before constant.compute(total, _, _, _) {
+  any Rational.reduced(_) returned addend { total.addend == addend }
+}
+
 claim never uses Stdout except [io.write_stdout, cli.read, cli.report]
 
 spec fn Options.asks_for(self, goal: Goal) -> Bool {

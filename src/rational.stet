@@ -1,7 +1,7 @@
 // Exact fractions in the library's integers. Those are binary, so they suit floats better than a
 // Number does.
 import big { Integer }
-import ./exact { two_to }
+import ./exact { cancels_strictly, two_to }
 import ./fraction { Fraction }
 
 pub data Rational { above: Integer, below: Integer } where below.sign() > 0
@@ -17,6 +17,7 @@ pub fn Rational.new(take whole: Integer) -> Rational {
 // The denominator may be negative.
 pub fn Rational.over(above: Integer, below: Integer) -> Rational {
   require not below.is_zero()
+  claim result.value() == fraction.over(above.value(), below.value())
 
   Rational { above: if below.negative { above.neg() } else { above }, below: below.abs() }
 }
@@ -24,10 +25,23 @@ pub fn Rational.over(above: Integer, below: Integer) -> Rational {
 // Returns it in lowest terms, by way of its continued fraction. That's only for short fractions,
 // since it recurses up to five times for each digit.
 pub fn Rational.reduced(self) -> Rational {
+  claim result.value().gap(@value()) == 0
+  claim result.value() == lowest_terms(@value())
+
   split = @above.div_rem_floor(@below) else panic("the denominator isn't zero")
   if split.remainder.is_zero() { return Rational(split.quotient) }
   rest = Rational { above: copy @below, below: split.remainder }.reduced()
   Rational { above: split.quotient.mul(rest.above).add(rest.below), below: rest.above }
+}
+
+// Two ways of writing a fraction can't be told apart once they're reduced.
+pub proof fn equals_reduce_alike(a: Rational, b: Rational) {
+  require a.value().gap(b.value()) == 0
+  claim a.reduced() == b.reduced()
+
+  equals_have_the_same_terms(a.value(), b.value())
+  a.reduced().above.equals_by_value(b.reduced().above)
+  a.reduced().below.equals_by_value(b.reduced().below)
 }
 
 pub fn Rational.is_negative(self) -> Bool { @above.negative }
@@ -93,4 +107,43 @@ proof fn shorter_is_less(a: Int, a_bits: Int, a_shift: Int, b: Int, b_bits: Int,
 
   big.exponents_add(2, a_bits, a_shift)
   big.exponents_add(2, b_bits - 1, b_shift)
+}
+
+spec fn lowest_terms(x: Fraction) -> Fraction {
+  decreases x.below
+  claim if x.above > 0 { result.above > 0 }
+
+  (whole, left) = (x.above.floor_div(x.below), x.above.floor_mod(x.below))
+  if left == 0 { return Fraction { above: whole, below: 1 } }
+  rest = lowest_terms(Fraction { above: x.below, below: left })
+  Fraction { above: whole * rest.above + rest.below, below: rest.above }
+}
+
+proof fn equals_have_the_same_terms(x: Fraction, y: Fraction) {
+  require x.gap(y) == 0
+  claim lowest_terms(x) == lowest_terms(y)
+  decreases x.below
+
+  (x_left, y_left) = (x.above.floor_mod(x.below), y.above.floor_mod(y.below))
+  floors_keep_order(x, y)
+  floors_keep_order(y, x)
+  prove x_left * y.below == y_left * x.below
+  if x_left != 0 {
+    equals_have_the_same_terms(
+      Fraction { above: x.below, below: x_left },
+      Fraction { above: y.below, below: y_left },
+    )
+  }
+}
+
+proof fn floors_keep_order(x: Fraction, y: Fraction) {
+  spec (low, high) = (x.above.floor_div(x.below), y.above.floor_div(y.below))
+
+  require x.is_at_most(y)
+
+  claim low <= high
+
+  mul_monotonic(low * x.below, x.above, y.below)
+  mul_monotonic(y.above + 1, (high + 1) * y.below, x.below)
+  cancels_strictly(low, high + 1, x.below * y.below)
 }
