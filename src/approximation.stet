@@ -54,7 +54,6 @@ pub fn Approximation.plus(take self, addend: Rational) -> Approximation {
   @numerator = @numerator.times(below)
   @numerator = @numerator.plus(@denominator.times(above))
   @denominator = @denominator.times(below)
-  prove if arithmetic.is_exact() { @fraction() == given.fraction().plus(addend.value()) }
   prove every x: Fraction {
     if arithmetic.is_exact() and given.is_near(x) { @is_near(x.plus(addend.value())) }
   } by {

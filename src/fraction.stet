@@ -81,10 +81,6 @@ pub proof fn adding_keeps_distance(x: Fraction, y: Fraction, z: Fraction, places
   claim if x.gap(y) == 0 { x.plus(z).gap(y.plus(z)) == 0 }
 
   prove x.plus(z).gap(y.plus(z)) == x.gap(y) * (z.below * z.below)
-
-  if x.is_within(y, 1, places) {
-    mul_monotonic(x.gap(y) * ten_to(places), x.below * y.below, z.below * z.below)
-  }
 }
 
 // A power of two may move between a count and its exponent.

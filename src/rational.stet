@@ -1,7 +1,7 @@
 // Exact fractions in the library's integers. Those are binary, so they suit floats better than a
 // Number does.
 import big { Integer }
-import ./exact { cancels_strictly, two_to }
+import ./exact { two_to }
 import ./fraction { Fraction }
 
 pub data Rational { above: Integer, below: Integer } where below.sign() > 0
@@ -137,13 +137,9 @@ proof fn equals_have_the_same_terms(x: Fraction, y: Fraction) {
 }
 
 proof fn floors_keep_order(x: Fraction, y: Fraction) {
-  spec (low, high) = (x.above.floor_div(x.below), y.above.floor_div(y.below))
-
   require x.is_at_most(y)
 
-  claim low <= high
+  claim x.above.floor_div(x.below) <= y.above.floor_div(y.below)
 
-  mul_monotonic(low * x.below, x.above, y.below)
-  mul_monotonic(y.above + 1, (high + 1) * y.below, x.below)
-  cancels_strictly(low, high + 1, x.below * y.below)
+  mul_monotonic(x.above.floor_div(x.below) * x.below, x.above, y.below)
 }
