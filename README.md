@@ -75,11 +75,29 @@ With `--float`, a boundary is a value at which either line would change. So `(n+
 to 4, has an answer under `nearest` and none under `down`. `--max-extra-digits` counts decimal places
 beyond those that the format needs for a sum near 1, so a tiny sum's leading zeros count toward it.
 
+## Adding a fraction
+`--plus FRACTION` adds a number to `pi`, `e` or a series. `-d`, `--float`, `--round` and `--check`
+then apply to the total. Here's pi - 3, and then a check of a library's expm1(1), which is e - 1:
+
+    $ ./constants pi -q -d 10 --plus -3
+    0.1415926535
+    $ ./constants e -q --plus -1 --float binary64 --check 1.718281828459045
+    0x1.b7e151628aed3p+0
+    too low, 0.651 ulp
+
+FRACTION is written as for `--first`, as in `-3`, `22/7` or `1/2^60`, with up to 100 digits in each
+part. It's 0 if left out, and it can't depend on `n` or divide by zero. It's added exactly, just
+before the division, so it takes no more terms. At 100 million places of pi, it adds about 0.1 s and
+nothing to the peak memory.
+
+What's said below of a sum's boundaries then goes for the total. So `--ratio '(n+1)/(2n)' --plus 1/3`
+prints 4.333…, though that series alone exits with 3.
+
 ## Exit codes and limits
 | Exit code | Meaning |
 |-|-|
 | 1 | The series is refused, with the reason: its tail can't be bounded, a term divides by zero, or the first attempt's fraction would pass a billion digits |
-| 2 | The command line, a formula or the value to check is wrong |
+| 2 | The command line, a formula, the fraction to add or the value to check is wrong |
 | 3 | The sum still straddles a boundary with `--max-extra-digits` (10,000) more, or when the next attempt's fraction would pass a billion digits. It may lie exactly on it. The message gives the boundary, how close the sum is, and which limit stopped the search |
 | 4 | The answer couldn't be written |
 | 5 | The checked value is too high or too low. Both lines and the report are still printed |
@@ -125,6 +143,13 @@ whose number fits in 64 bits.
 - If the tree's fraction is right, adding any number of further terms keeps the sum within its error
   bound. A series that has ended stays exactly as it is.
 - A closed form differs from each partial sum by the last term times a fixed polynomial.
+
+**The fraction that's added**
+- Adding it leaves the total as close to its true value as the constant was, and an exact sum
+  exact. † Each attempt adds it just once, and divides the result.
+- Adding zero leaves the constant's fraction and its error bound exactly as they were.
+- Putting it in lowest terms keeps its value, and equal fractions get the very same terms. Only those
+  terms are passed on to the computation.
 
 **The digits**
 - Pi's root is as close to sqrt(10005) as it says. Given that the series' sum is above 10^7, pi's
@@ -185,6 +210,8 @@ A check that still fails stops the program before it prints.
 - That no check fails on a valid series: the count of terms, Newton's reciprocal and the transform.
 - The estimate that a fraction would pass a billion digits.
 - That the constant which is computed is the one that you named, and that its digits get printed.
+- Reading the FRACTION of `--plus`, and that it's 0 if left out. So it's tested from end to end, and
+  proved only in the steps above, that `--plus 0` or another way of writing a fraction changes nothing.
 - That the formulas for pi and e are the right ones, reading formulas, the reason that's given for an
   unbounded tail, the exit codes, and the boundary and closeness that code 3 names.
 - Reading FORMAT and VALUE, the named formats' limits, and writing a float, a verdict and an error
@@ -196,8 +223,9 @@ The tests compare with plain versions, and feed wrong answers to the checks of r
 test/reference.py checks 100,000 places of pi, e and the square root of 2, and 40,000 of ln 2 and
 zeta(3), against other methods. test/long.sh and slow/millions.sh check up to 20 million against an
 earlier version that multiplied exactly, and slow/large.sh checks 100 million of pi.
-test/floats.py compares 400 floats, verdicts and errors with Python's fractions, and checks ten
-million bits of the square root of 2.
+test/floats.py compares 600 floats, verdicts and errors with Python's fractions, 200 of them with
+`--plus`, and checks ten million bits of the square root of 2. Totals' digits are compared with
+Python's too, up to a million places.
 
 ## The code
 src/constant.stet runs the stages:
@@ -205,7 +233,7 @@ src/constant.stet runs the stages:
 - `splitting` walks the tree. `batch` sums its leaves in vector lanes, and `leaf_check` checks them.
   `merging` joins two runs, and `reduction` divides runs exactly by the factor that `common_factors`
   finds.
-- `approximation` and `division` divide, and `digits` decides.
+- `approximation` adds the fraction of `--plus`. It and `division` divide, and `digits` decides.
 - For a `float`, `finding` decides instead. `interval` turns the error bound into two `rational`
   ends, `rounding` rounds them, and `check` judges the value that `literal` reads.
 
