@@ -1,4 +1,3 @@
-import arrays
 import big { Integer }
 import ./samples { Sample, power_of_ten, quotient, to_integer, to_number }
 
@@ -20,7 +19,8 @@ test "trimming moves a fraction by a tenth of the accuracy at most" (
 }
 
 test "adding a fraction is exact, and keeps the accuracy" (samples: [Sample; 4], accuracy: Size?) {
-  [a, b, c, d] = arrays.map(samples, sample => sample.integer())
+  (a, b) = (samples[0].integer(), samples[1].integer())
+  (c, d) = (samples[2].integer(), samples[3].integer())
   if b.is_zero() or d.is_zero() { return }
   total = fraction(a, b, accuracy).plus(Rational.over(c, d))
   expect to_integer(total.numerator).mul(b.mul(d))
