@@ -119,72 +119,82 @@ prints 4.333…, though that series alone exits with 3.
   refused.
 
 ## How sure the answers are
-The error bound is proved a stage at a time, from the tail to the printed digits. The arithmetic on
-huge numbers works in floats, which the prover can't follow, so it's checked on every run instead.
-A proof marked † supposes that no wrong answer got past that check. Proofs about terms cover those
-whose number fits in 64 bits.
+An attempt bounds the series' tail, merges runs of terms in a tree to get one fraction, and divides.
+The error bound is proved for each of those stages by itself. Three gaps apply throughout:
+- Passing one stage's result to the next is only tested, so there's no one proof from a series to its
+  answer.
+- The arithmetic on huge numbers works in floats, which the prover can't follow, so it's checked on
+  every run instead. A proof marked † supposes that no wrong answer got past that check.
+- The proofs are about runs that finish. That no check stops a valid run is only tested.
+
+Proofs about terms cover those whose number fits in 64 bits.
 
 ### Proved
 **Which series are accepted**
-- A series with a zero denominator, up to its end, is always refused, though beyond four billion
-  terms it gets another reason. One that's reported is real.
-- Otherwise the tail is bounded if the series ends within four billion terms. So it is if, at that
-  term, the highest part of the ratio's denominator outweighs all of the ratio's other parts, with a
-  millionth to spare. The limit of a billion digits may still refuse it.
+- A series that divides by zero, up to its end, is always refused. Beyond four billion terms, it's
+  given another reason. A term that's said to divide by zero really does.
+- Any other series gets a tail bound if it ends within four billion terms.
+- It also gets one if its ratio has clearly settled below 1 by then. That means that the numerator's
+  degree is no higher than the denominator's, and that at n = four billion, the denominator's highest
+  power outweighs all the rest of the ratio, with a millionth to spare. A series with a tail bound may
+  still be refused as too large.
 - A series is only taken to end where its ratio is zero, or if all its terms are zero.
 
 **The sum**
-- Past the term where the tail bound starts, a bound on each term is at most 0.999999999 of the one
-  before. So that bound never fades and then grows.
-- Merging two runs of terms keeps the sum that those terms give one at a time, and so does dividing
-  a run by a common factor. †
-- Each prime, to the power that it has in the common factor, divides every run of that length after
-  the first term.
-- If the tree's fraction is right, adding any number of further terms keeps the sum within its error
-  bound. A series that has ended stays exactly as it is.
-- A closed form differs from each partial sum by the last term times a fixed polynomial.
+- Once the tail bound starts, the bound on each term is at most 0.999999999 of the one before. So it
+  never fades and then grows.
+- Merging two runs of terms gives the same sum as adding them one at a time. So does dividing a run by
+  a common factor. †
+- Each prime power that's chosen for a common factor divides every run of that length after the first
+  term.
+- If the tree's fraction is right, no number of further terms takes the sum outside its error bound.
+  The sum of a series that has ended is exact.
+- A closed form differs from each partial sum by the last term times a fixed polynomial. That this
+  goes to zero as the terms shrink isn't part of the proof.
 
 **The fraction that's added**
 - Adding it leaves the total as close to its true value as the constant was, and an exact sum
-  exact. † Each attempt adds it just once, and divides the result.
+  exact. † Each attempt adds it just once, before it divides.
 - Adding zero leaves the constant's fraction and its error bound exactly as they were.
-- Putting it in lowest terms keeps its value, and equal fractions get the very same terms. Only those
-  terms are passed on to the computation.
+- It's reduced before it's used. That keeps its value, and gives equal fractions the same numerator
+  and denominator.
 
 **The digits**
-- Pi's root is as close to sqrt(10005) as it says. Given that the series' sum is above 10^7, pi's
-  bound covers the errors of both. †
-- Trimming a fraction keeps the constant within its bound.
-- The quotient is rounded down exactly, and the constant is between one unit below it and two
-  above. †
-- The sign and digits that are returned are true wherever the constant is in that range. They're held
-  back exactly when it straddles a boundary.
-- Once an attempt has straddled a boundary, the sum is never refused. It's settled, or it's given up
-  at a boundary. That only happens at `--max-extra-digits`, or when a further attempt is estimated to
-  be too large.
-- A series that ends within four billion terms is never given up at a boundary, unless the fraction
-  of some or all of its terms is estimated to be too large.
+- Pi's square root of 10005 is within its error bound. Pi's own bound covers the errors of that root
+  and of its series, given that the series' sum is above 10^7. †
+- Dropping a fraction's unneeded low digits keeps the constant within the error bound.
+- A quotient that passes its check is rounded down exactly. The constant is then between one below it
+  and two above, in its last place. † That's called its range here.
+- The sign and the digits are true wherever the constant is in that range. They're held back exactly
+  when the range straddles a boundary.
+- Once an attempt has straddled a boundary, the sum is never refused. It's settled, or else given up
+  with a boundary named. It's only given up at `--max-extra-digits`, or when the next attempt is
+  estimated to be too large.
+- A series that ends within four billion terms is never given up, unless the fraction of some or all
+  of its terms is estimated to be too large.
 - A number that's cut off after more places begins with the same sign and digits.
 - No other digits go to standard output, and none unless the tail was bounded.
 
 **The float, and the check**
 
 These hold wherever the constant is in the quotient's range, or for an exact sum, at its fraction.
-- The float that's found is the constant rounded once, to the format and in the mode that were asked
-  for. That covers ties, subnormals, overflow and the sign of zero.
+- The float is the constant rounded once, to the format and in the mode that were asked for. That
+  covers ties, subnormals, overflow and the sign of zero.
 - A finite float is never below the constant under `up`, above it under `down`, or larger in
   magnitude under `zero`. Under `nearest`, it's at most half an ulp away.
 - The verdict is `correct` exactly when the value that was read is that float. Otherwise it tells
   which side of that float the value is on.
 - The error is that value's distance from the constant, rounded to a thousandth of an ulp with ties
   to even. It's left out only for an infinity, or for a zero that has no ulp.
-- What's said above of giving up, and of a series that ends, holds for a float too.
+- A float is only given up at the same two limits as digits are, and a series that ends has the same
+  promise. That it's really a boundary that holds the answer back is only tested.
 
-**The numbers**
-- Each piece is a whole number in its range, by its type, and a number's highest piece isn't zero.
+**The huge numbers**
+- A number is stored in pieces of six digits. Each is a whole number in its range, and the highest
+  isn't zero.
 - A number's sign, digit count and written digits are those of its value, and comparisons are exact.
-- The limits on a piece, a column's height and a term's number are small enough for the columns of
-  sums, short products and leaves to stay below 2^53. That the floats are then exact is only checked.
+- The limits on sizes are small enough that sums, short products and the tree's leaves need no value
+  of 2^53 or more. That the floats are then exact is only checked.
 
 **The report**
 - The peak that's recorded for a stage is never below an earlier peak, or below what that stage or an
@@ -205,7 +215,8 @@ A check that still fails stops the program before it prints.
 
 ### Only tested
 - The walk over the tree, since the prover can't follow calls that cores share, and `expand`, which
-  hands each stage's result to the next. So there's no one proof from a series to its digits.
+  hands each stage's result to the next. That includes what `--plus` is added to, and that an exact
+  sum's float is rounded from the total.
 - The code that finds remainders, and the code that finds the primes and multiplies their powers.
 - That no check fails on a valid series: the count of terms, Newton's reciprocal and the transform.
 - The estimate that a fraction would pass a billion digits.
