@@ -43,3 +43,38 @@ Two sentences under "Proved" said more than their claims, and are corrected in t
   claim also needs the numerator's degree to be no higher than the denominator's.
 - It called it proved that a float is only given up at a boundary. The claim says only that the
   code's own test held the answer back.
+
+## 2027-01-07, at 6fa2d26
+**No bug was found in the program.** This review looked where the one above didn't.
+
+### What was tried
+- Every digit of the largest runs, against a separate program that uses GMP: 382,972,840 places of pi,
+  999 million of e, and the 1.5 billion digits of `--ratio '10^90(10^7-n)/(10^45+7)' -d 1000000000`.
+  Also ten million places each of ln 2, zeta(3) and the square root of 2.
+- About 840 lengths up to 150 million places, most of them beside a change in the transform's size.
+  Each was the start of the longest run.
+- About 3,400 series against GMP, at up to a few million places and with `STET_CORES` from 1 to 8. They
+  were built to strain the arithmetic: many common factors, repeating digits such as 499999499999…,
+  and multiples of the two primes that check it.
+- About 16,000 floats against MPFR, as a tester would ask for them: exp, expm1, log1p, sin, cos, sinh,
+  atan, asin and j0 of doubles, in every mode and named format, and at up to 130,000 bits. For
+  binary64, the C library's own answers went through `--check`, written in four ways.
+- A processor without AVX-512, by way of valgrind, and `STET_CORES` up to 64. No digit changed.
+- Pipes that don't block, a reader and a writer that stall for 45 s, signals during a run and a write,
+  a limit on the file's size, a full standard error, and a 100 MB value for `--check -`.
+- The report's peak and total against `time`, and the cost of `--plus` on six kinds of run, which was
+  slight. Repeated and oddly written options, and pi's six nines at place 762 with few extra digits.
+
+### For the owner to decide
+These add to the list above. In the first three, the answer is true, but may not be to the question
+that the user meant, and nothing warns of that.
+1. **A second `--plus` replaces the first.** `pi -d 5 --plus -3 --plus 1/2` prints 3.64159, where
+   someone who is adding two fractions expects 0.64159. The last one wins for the other options too.
+2. **`2^2n` is read as `4n`.** So `--ratio '1/(2^2n)'` prints e^(1/4), though `1/2n` is refused as
+   unclear.
+3. **`--float 64` isn't binary64.** `pi --float 64 --check 3.141592653589793` says "too low, 1099.769
+   ulp" of a double that's right, since it asks for 64 bits of precision. `--float 32` is the same.
+   README.md does say that a number counts bits.
+4. **Each attempt starts again, even if the last one's fraction was accurate enough.** This multiplies
+   the cost of item 1 above. 20 places of `--ratio '1/(2n-20000001)^13'` sum ten million terms twice,
+   which takes about 70 s and 5.7 GB. Two terms decide those places.
