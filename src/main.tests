@@ -418,3 +418,47 @@ test "zero changes nothing, and nor does how a fraction is written" with scenari
     }
   })
 }
+
+fn expect_repeat(arguments: Str, option: Str) {
+  expect_complaint(arguments, 2, "{option} was given twice (see --help)")
+}
+
+test "a second value for an option is refused, and doesn't replace the first" with scenarios {
+  with_tool(() => {
+    expect_repeat("pi -q -d 5 --plus -3 --plus 1/2", "--plus")
+    expect_repeat("pi -q --float binary64 --check 3 --check 3.141592653589793", "--check")
+    expect_repeat("series -q -d 10 --ratio 1/n --ratio 1/n", "--ratio")
+    expect_repeat(each("pi -d 5 --digits 5", "--digits=5 pi -qd6"), "--digits")
+  })
+}
+
+// Each value is the option's default, where it has one.
+test "no option takes even the same value twice, on either side of the command" with scenarios {
+  with_tool(() => {
+    (command, option, value) = each(
+      ("pi", "--digits", "100"),
+      ("pi", "--plus", "0"),
+      ("pi", "--float", "53"),
+      ("pi --float 53", "--round", "nearest"),
+      ("pi --float 2", "--check", "3"),
+      ("series --ratio 1/n", "--max-extra-digits", "10000"),
+    )
+
+    given = "{option} {value}"
+    expect run_command("{given} {command}").exit_code == 0
+    expect_repeat("{given} {given} {command}", option)
+    expect_repeat("{given} {command} {given}", option)
+    expect_repeat("{command} {given} {given}", option)
+  })
+}
+
+test "nor is any part of a series given twice" with scenarios {
+  with_tool(() => {
+    option = each("--ratio", "--first", "--weight")
+    expect_repeat("series --ratio 1/n --first 1 --weight 1 {option} 1", option)
+  })
+}
+
+test "-q may be repeated, since it takes no value" with scenarios {
+  with_tool(() => expect_digits("-qq pi --quiet -d 4", "3.1415"))
+}
