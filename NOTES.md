@@ -16,6 +16,7 @@ None.
 10. An error in ulps is the true error, rounded to three places.
 11. With `--plus 0`, I get the same answer as without it.
 12. Two ways of writing the same fraction for `--plus` give me the same answer.
+13. No value that I give on the command line is silently replaced by another.
 
 With `--plus`, "the constant" and "my sum" in these rules mean the total.
 
@@ -52,3 +53,5 @@ With `--plus`, "the constant" and "my sum" in these rules mean the total.
   the fraction cancels most of the constant, takes further attempts like any other sum.
 - The report counts the addition's time in `divide`, and gives the fractions' sizes before it.
 - A zero denominator exits with 2 in `--plus`, and with 1 in `--first`, where it's the series' term 0.
+- `-q` may be repeated, since it takes no value. A repeated option is named by its long name, and is
+  refused even if `--help` follows.

@@ -24,6 +24,9 @@ about a second and 210 MB, and 100 million 7 s and 1.2 GB.
 `-d` counts places after the point. They're cut off and never rounded, so a longer answer always
 begins with a shorter one.
 
+An option that takes a value may be given only once. A second use exits with 2, even if the value is
+the same.
+
 ## Your own series
 The sum is of `weight(n) * term(n)` for n = 0, 1, 2 and so on. `term(0)` is `--first`, and each later
 `term(n)` is `term(n - 1)` times `--ratio` at n. The first term and the weight are 1 if left out.

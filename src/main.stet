@@ -193,7 +193,7 @@ fn complain(exit_code: u8, message: Str) -> u8 {
 }
 
 fn main() -> u8 {
-  options = cli.read<Options>("constants") catch e { return cli.report(e) }
+  options = cli.read<Options>("constants", reject_repeats: true) catch e { return cli.report(e) }
   run(options) catch failure {
     match failure {
       Refusal(refusal) => complain(1, refusal.reason())
