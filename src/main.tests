@@ -462,3 +462,19 @@ test "nor is any part of a series given twice" with scenarios {
 test "-q may be repeated, since it takes no value" with scenarios {
   with_tool(() => expect_digits("-qq pi --quiet -d 4", "3.1415"))
 }
+
+test "a value that's blamed under a count of bits gets a hint of the named format" with scenarios {
+  with_tool(() => {
+    expect run_command("pi -q --float 64 --check 3.141592653589793") == CommandResult {
+      exit_code: 5,
+      stdout: "0x1.921fb54442d1846ap+1\ntoo low, 1099.769 ulp\n",
+      stderr: "constants: --float 64 counts bits of precision. Did you mean binary64?\n",
+    }
+
+    expect run_command("pi -q --float 32 --check 3.1415927") == CommandResult {
+      exit_code: 5,
+      stdout: "0x1.921fb544p+1\ntoo high, 49.869 ulp\n",
+      stderr: "constants: --float 32 counts bits of precision. Did you mean binary32?\n",
+    }
+  })
+}
