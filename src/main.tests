@@ -478,3 +478,31 @@ test "a value that's blamed under a count of bits gets a hint of the named forma
     }
   })
 }
+
+// The sum is 2.
+test "the hint comes with just 32, 64 or 128 bits and a wrong value, even with -q" with scenarios {
+  with_tool(() => {
+    format = each("32", "64", "064", "128", "16", "53", "65", "256", "binary32", "binary128")
+    (check, exit_code) = each(("", 0), ("--check 2", 0), ("--check 1", 5), ("--check inf", 5))
+    quiet = each("-q", "")
+    done = run_command("series --ratio 1/2 --float {format} {check} {quiet}")
+    expect done.exit_code == exit_code and done.stdout.starts_with("0x1p+1\n")
+
+    hints = done.stderr.lines().filter(line => line.starts_with("constants:"))
+    if exit_code == 5 and format.to_int() is some(bits) and bits is 32 | 64 | 128 {
+      expect hints
+        == ["constants: --float {bits} counts bits of precision. Did you mean binary{bits}?"]
+    } else {
+      expect hints.is_empty()
+    }
+  })
+}
+
+test "a run that has no verdict gets no hint" with scenarios {
+  with_tool(() => {
+    ratio = each("2", "1/x", "(n+1)/(2n) --round up --max-extra-digits 1")
+    done = run_command("series --float 64 --check 1 --ratio {ratio}")
+    expect done.stdout == "" and done.stderr.lines().size == 1
+    expect not done.stderr.contains("binary64")
+  })
+}
