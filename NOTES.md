@@ -55,3 +55,5 @@ With `--plus`, "the constant" and "my sum" in these rules mean the total.
 - A zero denominator exits with 2 in `--plus`, and with 1 in `--first`, where it's the series' term 0.
 - `-q` may be repeated, since it takes no value. A repeated option is named by its long name, and is
   refused even if `--help` follows.
+- The hint of a named format comes after the report. It goes by the count, so `--float 064` gets it
+  too. It's left out if the verdict couldn't be written.

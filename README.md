@@ -70,6 +70,9 @@ input, and then a value that should have been rounded up:
   nearest float, whatever `--round` says. A hexadecimal one has to have its `p` exponent, and to fit
   the format exactly.
 - The verdict compares VALUE with the float on the first line. Minus zero is below zero.
+- `--float 64` is 64 bits of precision, where `binary64` has 53. So if FORMAT is the count 32, 64 or
+  128 and VALUE is too high or too low, a line on standard error names the format that you may have
+  meant, even with `-q`.
 - The error is VALUE's distance from the true constant, rounded to three places with ties to even.
   An ulp is what the format's last bit is worth in the float on the first line. The error is left out
   if either float is infinite, or if the first is zero and FORMAT is a count of bits.

@@ -173,7 +173,18 @@ fn run(options: Options) -> u8 {
   io.write_stdout(answer.text)
   io.write_stdout("\n")
   if not options.quiet { io.print_error(report(stages.finished)) }
-  if answer.finding is some(found) and found.rejects_value() { 5 } else { 0 }
+  if goal is :float(question) and answer.finding is some(found) and found.rejects_value() {
+    if format_hint(question.format) is some(hint) { return complain(5, hint) }
+    return 5
+  }
+
+  0
+}
+
+// These counts of bits are easily taken for the formats that have them in their names.
+fn format_hint(format: Format) -> Text? {
+  Format { bits: 32 | 64 | 128, exponents: none } = format else return none
+  "--float {format.bits} counts bits of precision. Did you mean binary{format.bits}?"
 }
 
 fn undecided_message(undecided: Undecided, options: Options) -> Text {
