@@ -506,3 +506,22 @@ test "a run that has no verdict gets no hint" with scenarios {
     expect not done.stderr.contains("binary64")
   })
 }
+
+test "a series that telescopes gets its exact sum, though it ends too" with scenarios {
+  with_tool(() => {
+    series = "series --ratio (10^9-n)/(2n+2*10^9) --weight 3n+10^9+1"
+    expect_digits("{series} -d 5", "2000000000.00000")
+    expect_digits("{series} -d 5 --plus -2*10^9", "0.00000")
+    expect_check(
+      "{series} --float 53 --round up --check 2e9",
+      0,
+      "0x1.dcd65p+30",
+      "correct, 0.000 ulp",
+    )
+    expect stage_names(series) == "stage telescope divide digits total"
+    expect_digits(
+      "series --first 1/4 --ratio (3*10^9-n)/(2n+6*10^9) --weight 3n^2+(3*10^9+5)n+2 --float binary64 --round down",
+      "0x1.65a0bcp+30",
+    )
+  })
+}
