@@ -128,6 +128,15 @@ pub fn compute(total: Total, goal: Goal, guard: Guard, edit stages: Stages) -> A
     summation.terms_needed failed :fraction_too_large
   }
 
+  // A series with a closed form is answered in one attempt and with no terms, whether or not it
+  // ends. Only the bound on its tail can refuse it.
+  claim if total.constant is :sum(series) and telescoping.exact_sum(series) is not none {
+    (succeeds or tail.bound failed _)
+      and expand.calls.size <= 1
+      and summation.terms_needed never called
+      and summation.partial_sum never called
+  }
+
   // Nothing is summed until its own tail has been bounded.
   claim before expand(_, used, _, _, _) {
     any tail.bound(series) returned known {

@@ -1,6 +1,7 @@
 import big { Integer }
 import ./fakes { FakeMemory }
 import ./float { Format, binary32, binary64 }
+import ./formula { Ratio }
 import ./model { Description, plain_sum }
 import ./polynomial { Polynomial }
 import ./rational { Rational }
@@ -273,5 +274,38 @@ test "a series that ends gets its exact total, however low the limit" (
   text = digits_of(:sum(series), 2, guard, addend) catch :divides_by_zero(_) { return }
   expect text == numeral(thirds < 0, Integer.from_int(Int(thirds).abs() * 100 / 3), 2)
   expect float_of(:sum(series), binary32, mode, guard, addend)
+    == rounding.rounded(total, binary32, mode).text()
+}
+
+// Those up to 0 leave the series endless.
+type Root = Int where -9 <= it <= 4_000_000_000
+
+// The ratio tends to at most 9/10, and the terms are the drops in x(n)q(n)term(n).
+test "a series that telescopes gets its exact total at once, wherever it ends" (
+  description: Description,
+  root: Root,
+  thirds: i8,
+  mode: Mode,
+) {
+  var series = description.series()
+  p = series.ratio.numerator.times(Polynomial([root, -1]))
+  q = series.ratio.denominator.times(Polynomial([1, 10]))
+  if p.degree() > q.degree() { return }
+  x = copy series.weight
+  series.ratio = Ratio { numerator: p, denominator: q }
+  series.weight = x.times(q).minus(x.times(p).shifted(1))
+
+  sum = fraction(description.first * description.weight[0] * description.denominator[0], 7)
+  (total, guard) = (fraction(thirds, 3), Guard { most: 1 })
+  asked = Total { constant: :sum(series), addend: total.minus(sum) }
+  var stages = Stages.start()
+  answer = compute(asked, :digits(2), guard, edit stages) catch :divides_by_zero(term) {
+    expect q.at(term).is_zero() and (root <= 0 or term <= root)
+    return
+  }
+
+  expect stages.finished.map(stage => stage.name) == ["telescope", "divide", "digits"]
+  expect answer.text == numeral(thirds < 0, Integer.from_int(Int(thirds).abs() * 100 / 3), 2)
+  expect float_of(asked.constant, binary32, mode, guard, asked.addend)
     == rounding.rounded(total, binary32, mode).text()
 }
