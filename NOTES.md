@@ -1,7 +1,10 @@
 # Notes
 
 ## Open questions
-None.
+Should an endless series that telescopes be summed even if its tail can't be bounded? Rule 14, read by
+itself, would give `--ratio 9999999999/10^10` its exact sum, but rule 4 refuses it. Rule 4 is kept, as
+examples.jsonl asks. So a series that shrinks too slowly or too late gets its closed form only if it
+ends within four billion terms.
 
 ## Rules that must always hold
 1. Without `--float`, every digit that I'm shown is a true digit of the constant.
@@ -17,6 +20,8 @@ None.
 11. With `--plus 0`, I get the same answer as without it.
 12. Two ways of writing the same fraction for `--plus` give me the same answer.
 13. No value that I give on the command line is silently replaced by another.
+14. If my series' ratio tends to a magnitude below 1 and it's seen to telescope, I get its exact sum
+    whether or not it ends, unless it divides by zero or rule 4 refuses it.
 
 With `--plus`, "the constant" and "my sum" in these rules mean the total.
 
@@ -26,8 +31,9 @@ With `--plus`, "the constant" and "my sum" in these rules mean the total.
 - A run starts with 20 extra digits, and takes four times as many after each straddle. The report
   lists the stages of every attempt, and is only printed along with an answer.
 - If the next attempt would pass the size limit, no smaller step is tried.
-- A series that ends is summed to its end once `--max-extra-digits` is used up. If only that is too
-  large, the message still suggests the option, since more extra digits may settle the sum.
+- A series that ends, and isn't seen to telescope, is summed to its end once `--max-extra-digits` is
+  used up. If only that is too large, the message still suggests the option, since more extra digits
+  may settle the sum.
 - A ratio whose magnitude tends to exactly 1 is refused even if the series converges, as 1/n^2 does.
 - A series is refused if its terms can't be shown to shrink by a billionth each, from some term
   among the first four billion.

@@ -112,9 +112,10 @@ prints 4.333…, though that series alone exits with 3.
   that ends is summed exactly if extra digits don't settle it, unless that fraction would pass a
   billion digits.
 - Geometric series and others that are seen to telescope are summed exactly, so `--ratio 1/2` prints
-  2.000…. Ratios aren't factored to find more that do. So cancel the ratio's common factors, and put
-  a polynomial factor in the weight: `--ratio 1/2 --weight n+1` prints 4.000…, where the same series
-  as `--ratio '(n+1)/(2n)'` exits with 3.
+  2.000…. That takes no terms, and goes for one that ends too, if its ratio's magnitude tends to less
+  than 1. Ratios aren't factored to find more that telescope. So cancel the ratio's common factors,
+  and put a polynomial factor in the weight: `--ratio 1/2 --weight n+1` prints 4.000…, where the same
+  series as `--ratio '(n+1)/(2n)'` exits with 3.
 - A sum as tiny as that of `-24000/n` needs a higher `--max-extra-digits` to settle its sign. For
   that one, 11,000 will do.
 - Every term before the tail bound starts is summed, however small. So 30 places of `(10^8-n)/10^8`
@@ -157,6 +158,8 @@ Proofs about terms cover those whose number fits in 64 bits.
   The sum of a series that has ended is exact.
 - A closed form differs from each partial sum by the last term times a fixed polynomial. That this
   goes to zero as the terms shrink isn't part of the proof.
+- If a closed form is found and the tail is bounded, there's an answer after one attempt, and no terms
+  are summed, whether or not the series ends. Which series have one found is only tested.
 
 **The fraction that's added**
 - Adding it leaves the total as close to its true value as the constant was, and an exact sum

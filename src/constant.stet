@@ -234,6 +234,10 @@ fn expand(
     result.is_exact_for(goal)
   }
 
+  claim if total.constant is :sum(series) and telescoping.exact_sum(series) is not none {
+    succeeds and result.is_exact_for(goal)
+  }
+
   claim succeeds or fails :fraction_too_large
 
   // What's divided has had the addend added, just once.
@@ -273,7 +277,11 @@ fn sum_to_accuracy(
   edit space: List<Cell>,
   edit stages: Stages,
 ) -> Approximation {
-  if known_tail.ends_at is none and telescoping.exact_sum(series) is some(exact) {
+  claim if succeeds and known_tail.shrinks_after is none { result.is_exact() }
+  claim if telescoping.exact_sum(series) is not none { succeeds and result.is_exact() }
+  claim succeeds or fails :fraction_too_large
+
+  if telescoping.exact_sum(series) is some(exact) {
     finish_fraction(edit stages, "telescope", exact)
     return exact
   }

@@ -507,6 +507,32 @@ test "a run that has no verdict gets no hint" with scenarios {
   })
 }
 
+test "a series that telescopes is still refused if it divides by zero up to its end"
+    with scenarios {
+  with_tool(() => {
+    expect_complaint("series --ratio (9-n)/(2n-18) --weight 3n-26", 1, "term 9 divides by zero")
+    expect_digits("series --ratio (9-n)/(2n-20) --weight 3n-28 -d 1", "-20.0")
+  })
+}
+
+// The ratio tends to -1/2, but only after the terms have grown, at around five billion.
+test "an end bounds the tail of a series that telescopes, if it's in reach" with scenarios {
+  with_tool(() => {
+    below = "(2n-10^10-1)"
+    expect_digits("series --ratio (10^9-n)/{below} --weight 3n-11*10^9 -d 0", "-10000000001")
+    expect run_command("series --ratio (5*10^9-n)/{below} --weight 3n-15*10^9").exit_code == 1
+  })
+}
+
+// The ratio tends to 1, where the search for a closed form would divide by zero.
+test "a series that ends is summed by its terms unless its ratio tends below 1" with scenarios {
+  with_tool(() => {
+    expect_digits("series --ratio (n-1)/n --weight n+3 -d 1", "3.0")
+    expect stage_names("series --ratio (n-1)/n --weight n+3")
+      == "stage bound merge divide digits total"
+  })
+}
+
 test "a series that telescopes gets its exact sum, though it ends too" with scenarios {
   with_tool(() => {
     series = "series --ratio (10^9-n)/(2n+2*10^9) --weight 3n+10^9+1"

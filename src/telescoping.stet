@@ -3,7 +3,7 @@
 //
 // With the ratio p/q, suppose that weight(n) = x(n)q(n) - x(n+1)p(n+1) for some polynomial x. Then
 // each weighted term is the drop in x(n)q(n)term(n) from n to n + 1, and they add up to its value
-// at 0, as long as the terms shrink geometrically.
+// at 0, as long as the terms shrink geometrically or end.
 import big { Integer }
 import ./approximation { Approximation }
 import ./number { Number }
@@ -47,7 +47,8 @@ proof fn drops_add_up(sum: Approximation, series: Series, x: Polynomial, scale: 
   }
 }
 
-// The ratio's magnitude has to tend to less than 1.
+// Only looks for a closed form if the ratio's magnitude tends to less than 1. If the series divides
+// by zero, the result means nothing.
 pub fn exact_sum(series: Series) -> Approximation? {
   claim if result is some(sum) {
     any x: Polynomial {
@@ -56,6 +57,9 @@ pub fn exact_sum(series: Series) -> Approximation? {
   }
 
   (p, q) = (series.ratio.numerator, series.ratio.denominator)
+  if p.degree() > q.degree() or p.coefficient(q.degree()).abs().compare(q.leading().abs()) >= 0 {
+    return none
+  }
 
   // This is long division, scaled to stay in whole numbers. Each step removes the highest power
   // from `rest`.

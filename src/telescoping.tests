@@ -14,6 +14,7 @@ expect sums_to(Series.known("1/2", weight: "n^3"), 26, 1)
 expect sums_to(Series.known("1/n", weight: "n-1"), 0, 1)
 expect sums_to(Series.known("1/(n+1)", weight: "n"), 1, 1)
 expect exact_sum(Series.known("1/n", weight: each("1", "n", "n^2"))) is none
+expect exact_sum(Series.known(each("2", "-1", "(n-1)/n", "3-n"), weight: "n+1")) is none
 
 // The weight is made from the generated one, so that the series does telescope.
 test "a closed form agrees with a long sum" (description: Description) {
