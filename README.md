@@ -157,7 +157,8 @@ Proofs about terms cover those whose number fits in 64 bits.
 - If the tree's fraction is right, no number of further terms takes the sum outside its error bound.
   The sum of a series that has ended is exact.
 - A closed form differs from each partial sum by the last term times a fixed polynomial. That this
-  goes to zero as the terms shrink isn't part of the proof.
+  goes to zero as the terms shrink isn't part of the proof. But if the series ends where its ratio is
+  zero, the closed form is exactly the sum of its terms.
 - If a closed form is found and the tail is bounded, there's an answer after one attempt, and no terms
   are summed, whether or not the series ends. Which series have one found is only tested.
 

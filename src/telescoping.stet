@@ -56,6 +56,16 @@ pub fn exact_sum(series: Series) -> Approximation? {
     }
   }
 
+  // If a factor of zero ends the series, that's exactly what its terms add up to.
+  claim if result is some(sum) {
+    every end in 1..Int.max_value() {
+      if series.ratio.numerator.value(end) == 0 {
+        run = exact_run(series, 0, end)
+        sum.numerator.value() * run.denominator == run.sum * sum.denominator.value()
+      }
+    }
+  }
+
   (p, q) = (series.ratio.numerator, series.ratio.denominator)
   if p.degree() > q.degree() or p.coefficient(q.degree()).abs().compare(q.leading().abs()) >= 0 {
     return none

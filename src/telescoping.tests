@@ -16,11 +16,14 @@ expect sums_to(Series.known("1/(n+1)", weight: "n"), 1, 1)
 expect exact_sum(Series.known("1/n", weight: each("1", "n", "n^2"))) is none
 expect exact_sum(Series.known(each("2", "-1", "(n-1)/n", "3-n"), weight: "n+1")) is none
 
-// The weight is made from the generated one, so that the series does telescope.
-test "a closed form agrees with a long sum" (description: Description) {
-  given = description.series()
+// The new weight is made from the given one, so that the series does telescope.
+fn telescoped(given: Series) -> Series {
   (p, q, x) = (given.ratio.numerator, given.ratio.denominator, given.weight)
-  series = Series { ..given, weight: x.times(q).minus(x.times(p).shifted(1)) }
+  Series { ..given, weight: x.times(q).minus(x.times(p).shifted(1)) }
+}
+
+test "a closed form agrees with a long sum" (description: Description) {
+  series = telescoped(description.series())
   known = tail.bound(series) catch _ { return }
   if known.ends_at is not none { return }
 
@@ -29,3 +32,29 @@ test "a closed form agrees with a long sum" (description: Description) {
   (c, d) = plain_sum(series, 900)
   expect a.mul(d).sub(c.mul(b)).abs().mul(power_of_ten(20)).compare(b.mul(d).abs()) < 0
 }
+
+type End = Int where 1 <= it <= 80
+
+// The ratio's highest coefficients are at most 9 above, and at least 10 below.
+test "a series that ends has the sum of its terms for a closed form" (
+  description: Description,
+  end: End,
+) {
+  var given = description.series()
+  given.ratio.numerator = given.ratio.numerator.times(Polynomial([end, -1]))
+  given.ratio.denominator = given.ratio.denominator.times(Polynomial([1, 10]))
+  series = telescoped(given)
+  _ = tail.bound(series) catch :divides_by_zero(_) { return }
+  closed = exact_sum(series) else {
+    expect series.ratio.numerator.degree() > series.ratio.denominator.degree()
+    return
+  }
+
+  (sum, denominator) = plain_sum(series, end)
+  expect to_integer(closed.numerator).mul(denominator) == sum.mul(to_integer(closed.denominator))
+}
+
+// With these, a series has ended by term 1.
+expect sums_to(Series.known("1/2", first: "0"), 0, 1)
+expect sums_to(Series.known("1/2", weight: "0"), 0, 1)
+expect sums_to(Series.known("0", first: "1/3", weight: "n^2+5"), 5, 3)
