@@ -43,6 +43,11 @@ Polynomials use whole numbers, `n`, `+ - * ^` and parentheses, up to degree 20 a
 100 digits. A ratio has one `/`, outside all parentheses. Within four billion terms, the series has
 to end, or start to shrink for good by at least a billionth a term.
 
+An exponent is one whole number, which ends at its last digit and can never depend on `n`. So `10^90n`
+is 10^90 times n, and `2^2n` is 4n, which makes `--ratio '1/(2^2n)'` sum to e^(1/4). A power such as
+4^n belongs in the ratio, as a factor of 4: the sum of 4^n/n! is `--ratio 4/n`, and the sum of 1/4^n
+is `--ratio 1/4`.
+
 ## Floats, and checking a library
 `--float FORMAT` prints the true constant, rounded once to a float, in place of the digits. FORMAT is
 `binary32`, `binary64` or `binary128`, with IEEE 754's subnormals and overflow, or else a count of

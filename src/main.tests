@@ -551,3 +551,17 @@ test "a series that telescopes gets its exact sum, though it ends too" with scen
     )
   })
 }
+
+test "an exponent ends at its last digit, and never depends on n" with scenarios {
+  with_tool(() => {
+    expect_digits("series -d 10 --ratio 1/(2^2n)", "1.2840254166")
+    expect_digits("series -d 10 --ratio 10^90/(10^90n)", "2.7182818284")
+    expect_digits("series -d 10 --ratio 4/n", "54.5981500331")
+    expect_digits("series -d 10 --ratio 1/4", "1.3333333333")
+    expect_complaint(
+      "series --ratio {each("1/4^n", "1/2^(2n)")}",
+      2,
+      "--ratio: expected an exponent from 0 to 332, at column 5",
+    )
+  })
+}
