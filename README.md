@@ -113,6 +113,8 @@ prints 4.333…, though that series alone exits with 3.
 | 4 | The answer couldn't be written |
 | 5 | The checked value is too high or too low. Both lines and the report are still printed |
 
+- `-d` takes up to a billion, but the limit on the fraction comes first. With the other options left
+  out, pi goes to 382,972,840 places and e to 999,999,963. Beyond that, they exit with 1.
 - A sum that's exactly on a boundary exits with 3, unless it ends or is seen to telescope. One
   that ends is summed exactly if extra digits don't settle it, unless that fraction would pass a
   billion digits.
@@ -249,6 +251,7 @@ The tests compare with plain versions, and feed wrong answers to the checks of r
 test/reference.py checks 100,000 places of pi, e and the square root of 2, and 40,000 of ln 2 and
 zeta(3), against other methods. test/long.sh and slow/millions.sh check up to 20 million against an
 earlier version that multiplied exactly, and slow/large.sh checks 100 million of pi.
+slow/limits.sh runs pi and e to their limits, and checks their first ten million places.
 test/floats.py compares 600 floats, verdicts and errors with Python's fractions, 200 of them with
 `--plus`, and checks ten million bits of the square root of 2. Totals' digits are compared with
 Python's too, up to a million places.

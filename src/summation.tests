@@ -1,4 +1,5 @@
 import ./model { Description, plain_sum }
+import ./pi
 import ./samples { power_of_ten, to_integer }
 import ./tail { bound }
 
@@ -81,4 +82,11 @@ test "a series with an end stops there, or sooner if that's enough" {
   series = Series.known("(1001-n)/(10^6n)")
   expect terms_needed(series, bound(series), 10_000) == 1_001
   expect terms_needed(series, bound(series), 10) == 8
+}
+
+// A first attempt asks for 22 digits more than are printed.
+test "pi and e reach the limits that README.md gives" {
+  (series, places) = each((pi.chudnovsky, 382_972_840), (Series.known("1/n"), 999_999_963))
+  expect terms_needed(series, bound(series), places + 22) succeeds
+  expect terms_needed(series, bound(series), places + 23) fails :fraction_too_large
 }
