@@ -251,7 +251,7 @@ The tests compare with plain versions, and feed wrong answers to the checks of r
 test/reference.py checks 100,000 places of pi, e and the square root of 2, and 40,000 of ln 2 and
 zeta(3), against other methods. test/long.sh and slow/millions.sh check up to 20 million against an
 earlier version that multiplied exactly, and slow/large.sh checks 100 million of pi.
-slow/limits.sh runs pi and e to their limits, and checks their first ten million places.
+slow/limits.sh runs pi and e to their limits, and only compares their start with a shorter run.
 test/floats.py compares 600 floats, verdicts and errors with Python's fractions, 200 of them with
 `--plus`, and checks ten million bits of the square root of 2. Totals' digits are compared with
 Python's too, up to a million places.
