@@ -565,13 +565,3 @@ test "an exponent ends at its last digit, and never depends on n" with scenarios
     )
   })
 }
-
-test "one place more than README.md's limit for pi or e is refused" with scenarios {
-  with_tool(() => {
-    expect_complaint(
-      each("pi -d 382972841", "e -d 999999964"),
-      1,
-      "this needs so many terms that their fraction would have over 1,000,000,000 digits",
-    )
-  })
-}

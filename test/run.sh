@@ -29,6 +29,12 @@ expect_text err 'tends to more than 1'
 expect_exit 1 series --ratio '10^90/(10^90 + 10^83 + n)' -d 1000
 expect_text err 'would have over 1,000,000,000 digits'
 
+# These are one place beyond the limits that README.md gives.
+expect_exit 1 pi -d 382972841
+expect_text err 'would have over 1,000,000,000 digits'
+expect_exit 1 e -d 999999964
+expect_text err 'would have over 1,000,000,000 digits'
+
 expect_exit 3 series --ratio '(n+1)/(2n)'
 expect_text err 'within 10^-10099 of 4,'
 
