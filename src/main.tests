@@ -18,7 +18,39 @@ test "built-in and described series print their digits" with scenarios {
     expect_digits("series --ratio -1/n -d 10", "0.3678794411")
     expect_digits("series --first 3/4 --ratio -n/(8n+4) -d 20", "0.69314718055994530941")
     expect_digits("series --ratio 1/n --weight -n^2 -d 10", "-5.4365636569")
+    expect_digits(
+      "series -d 60 --first 1/64 --ratio -n^5/(32(2n+1)^5) --weight 205n^2+250n+77",
+      "1.202056903159594285399738161511449990764986292340498881792271",
+    )
     expect run_command("e").stdout.size == 103
+  })
+}
+
+test "there are 100 places unless others are asked for" with scenarios {
+  with_tool(() => {
+    expect_digits(
+      "e",
+      "2.7182818284590452353602874713526624977572470936999595749669676277240766303535475945713821785251664274",
+    )
+  })
+}
+
+test "terms that fade and then grow again are in the digits" with scenarios {
+  with_tool(() => expect_digits("series -d 25 --ratio 40/(2n-201)", "0.8328713549299126934808750"))
+}
+
+test "a negative sum keeps its sign, even if every digit is 0" with scenarios {
+  with_tool(() => expect_digits("series -d 5 --first -1/10^90 --ratio 1/n", "-0.00000"))
+}
+
+test "a series that ends is settled on a boundary, however few extra digits it may use"
+    with scenarios {
+  with_tool(() => {
+    expect_digits("series -d 0 --ratio (6-n)/n --weight n", "80")
+    expect_digits(
+      "series --ratio (n-2001)/(2n) --float 9 --round down --max-extra-digits 1",
+      "0x1p-2000",
+    )
   })
 }
 
@@ -53,6 +85,7 @@ test "memory is unknown if the system won't say" with scenarios {
 test "a series that can't be bounded gets the reason and no digits" with scenarios {
   with_tool(() => {
     expect_complaint("series --ratio 1/(n-7)", 1, "term 7 divides by zero")
+    expect_complaint("series -q --first 1/0 --ratio 1/n", 1, "term 0 divides by zero")
     expect_complaint(
       "series --ratio n^2/(n+1)^2",
       1,
