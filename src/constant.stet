@@ -10,6 +10,7 @@ import ./pi
 import ./pieces { digits_per_piece }
 import ./product
 import ./rational { Rational }
+import ./report
 import ./series { Series }
 import ./stages { Stages }
 import ./summation
@@ -190,24 +191,20 @@ fn settle(attempt: Attempt, goal: Goal, edit stages: Stages) -> Answer? {
 fn settle_digits(expansion: Expansion, places: Size, edit stages: Stages) -> Answer? {
   require places <= expansion.places
 
-  if digits.settled(expansion, places) is some(text) {
-    stages.finish("digits", text.size, places.with_noun("certain place", "certain places"))
-    return Answer { text }
-  }
-
-  stages.finish("digits", 0, "the error bound straddles a digit boundary")
-  none
+  text = digits.settled(expansion, places)
+  report.finish_digits(edit stages, places, text?.size)
+  Answer { text: try take text }
 }
 
 fn settle_float(attempt: Attempt, question: Question, edit stages: Stages) -> Answer? {
-  if attempt.finding(question) is some(found) {
-    text = found.text()
-    stages.finish("round", text.size, "{question.format.bits.with_commas()} bits")
-    return Answer { text, finding: found }
+  answer: Answer? = if attempt.finding(question) is some(found) {
+    Answer { text: found.text(), finding: found }
+  } else {
+    none
   }
 
-  stages.finish("round", 0, "the error bound straddles a boundary")
-  none
+  report.finish_rounding(edit stages, question.format, answer?.text.size)
+  answer
 }
 
 // The expansion is tried first, since an exact fraction may be far longer.
@@ -255,7 +252,7 @@ fn expand(
     sum_to_accuracy(total.constant.series(), known_tail, places + 2, edit space, edit stages)
   if total.constant is :pi {
     fraction = pi.from_sum(fraction, places + 1, edit space)
-    finish_fraction(edit stages, "root", fraction)
+    report.finish_fraction(edit stages, :root, fraction)
   }
 
   fraction = fraction.plus(total.addend)
@@ -266,7 +263,7 @@ fn expand(
   }
 
   expansion = fraction.expanded(places, edit space)
-  stages.finish("divide", expansion.units.byte_size(), places.with_noun("place", "places"))
+  report.finish_division(edit stages, expansion)
   Attempt { expansion, exact_sum }
 }
 
@@ -282,19 +279,13 @@ fn sum_to_accuracy(
   claim succeeds or fails :fraction_too_large
 
   if telescoping.exact_sum(series) is some(exact) {
-    finish_fraction(edit stages, "telescope", exact)
+    report.finish_fraction(edit stages, :telescope, exact)
     return exact
   }
 
   count = summation.terms_needed(series, known_tail, accuracy)
-  stages.finish("bound", 0, count.with_noun("term", "terms"))
+  report.finish_bound(edit stages, count)
   sum = summation.partial_sum(series, known_tail, count, edit space)
-  finish_fraction(edit stages, "merge", sum)
+  report.finish_fraction(edit stages, :merge, sum)
   sum
-}
-
-fn finish_fraction(edit stages: Stages, name: Str, fraction: Approximation) {
-  (above, below) = (fraction.numerator.digit_count(), fraction.denominator.digit_count())
-  bytes = fraction.numerator.byte_size() + fraction.denominator.byte_size()
-  stages.finish(name, bytes, "{above.with_noun("digit", "digits")} over {below.with_commas()}")
 }

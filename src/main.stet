@@ -10,9 +10,10 @@ import ./formula { Ratio }
 import ./literal
 import ./rational { Rational }
 import ./refusal { Refusal, max_digits }
+import ./report
 import ./rounding { Mode }
 import ./series { Series }
-import ./stages { Stages, report }
+import ./stages { Stages }
 
 // Nothing is printed but what `compute` has settled, as it was asked to.
 claim before io.write_stdout(printed) {
@@ -172,7 +173,7 @@ fn run(options: Options) -> u8 {
   answer = constant.compute(total, goal, guard, edit stages)
   io.write_stdout(answer.text)
   io.write_stdout("\n")
-  if not options.quiet { io.print_error(report(stages.finished)) }
+  if not options.quiet { io.print_error(report.text(stages.finished)) }
   if goal is :float(question) and answer.finding is some(found) and found.rejects_value() {
     if format_hint(question.format) is some(hint) { return complain(5, hint) }
     return 5

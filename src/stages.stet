@@ -1,7 +1,5 @@
 // Measures the stages of a run, each of which begins where the one before it ended.
 import io
-import printf
-import unicode
 import unix { Process }
 
 // What this program holds, and the most that it has held, unless the system won't say.
@@ -91,23 +89,3 @@ pub fn Stages.finish(edit self, name: Str, result_bytes: Int, result: Str) {
 
   @last_end += time
 }
-
-pub fn report(stages: [Stage]) -> Text {
-  var rows: List<List<Text>> = [["stage", "time", "held", "peak memory", "result size", "result"]]
-  var total = 0s
-  for stage in stages {
-    (held, peak) = (size_text(stage.held_bytes), size_text(stage.peak_bytes))
-    size = size_text(stage.result_bytes)
-    rows.push([stage.name, milliseconds(stage.time), held, peak, size, stage.result])
-    total += stage.time
-  }
-
-  rows.push(["total", milliseconds(total)])
-  unicode.format_table(rows, [:left, :right, :right, :right, :right]).trim_end()
-}
-
-fn size_text(bytes: Int?) -> Text {
-  if bytes is some(count) { printf.format_size(count, :decimal) } else { "unknown" }
-}
-
-fn milliseconds(time: Duration) -> Text { "{(time.float_seconds() * 1000.0).to_fixed(2)} ms" }

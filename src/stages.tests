@@ -48,31 +48,3 @@ test "each figure is read from its own line of the status" {
 
 expect bytes_in_status(each("", "VmRSS:\t 1000 kB\n", "VmHWM:\t 2 MB\n"), "VmHWM:") is none
 expect bytes_in_status("VmRSS:23372036854775808kB", "VmRSS:") is none
-
-test "the report lines up its columns, and adds up the time" {
-  stages = [
-    Stage {
-      name: "merge",
-      time: 12_500us,
-      held_bytes: 1_200_000,
-      peak_bytes: 2_500_000,
-      result_bytes: 1_500,
-      result: "a",
-    },
-    Stage {
-      name: "divide",
-      time: 40us,
-      held_bytes: none,
-      peak_bytes: none,
-      result_bytes: 8,
-      result: "b",
-    },
-  ]
-
-  expect report(stages) == """
-    stage       time     held  peak memory  result size  result
-    merge   12.50 ms   1.2 MB       2.5 MB       1.5 kB  a
-    divide   0.04 ms  unknown      unknown          8 B  b
-    total   12.54 ms
-    """
-}
