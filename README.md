@@ -257,7 +257,7 @@ test/floats.py compares 600 floats, verdicts and errors with Python's fractions,
 Python's too, up to a million places.
 
 ## The code
-src/constant.stet runs the stages:
+src/search.stet runs the stages:
 - `tail` and `summation` bound the series, and `ratio_bound` its last term.
 - `splitting` walks the tree. `batch` sums its leaves in vector lanes, and `leaf_check` checks them.
   `merging` joins two runs, and `reduction` divides runs exactly by the factor that `common_factors`

@@ -3,22 +3,24 @@ import io
 import scan
 import system
 import unicode
-import ./constant { Constant, Goal, Guard, Total, Undecided }
+import ./constant { Constant, Total }
 import ./finding { Question }
 import ./float { Float, Format, max_bits }
 import ./formula { Ratio }
+import ./goal { Goal }
 import ./literal
 import ./rational { Rational }
 import ./refusal { Refusal, max_digits }
 import ./report
 import ./rounding { Mode }
+import ./search { Guard, Undecided }
 import ./series { Series }
 import ./stages { Stages }
 
 // Nothing is printed but what `compute` has settled, as it was asked to.
 claim before io.write_stdout(printed) {
   any cli.read<Options>(_, _, _, _, _) returned options {
-    any constant.compute(_, goal, guard, _) returned answer {
+    any search.compute(_, goal, guard, _) returned answer {
       options.asks_for(goal)
         and guard.most == options.max_extra_digits
         and (printed == answer.text or printed == "\n")
@@ -27,7 +29,7 @@ claim before io.write_stdout(printed) {
 }
 
 // The fraction only reaches the computation in lowest terms.
-claim before constant.compute(total, _, _, _) {
+claim before search.compute(total, _, _, _) {
   any Rational.reduced(_) returned addend { total.addend == addend }
 }
 
@@ -170,7 +172,7 @@ fn run(options: Options) -> u8 {
   goal = options.goal()
   var stages = Stages.start()
   guard = Guard { most: options.max_extra_digits }
-  answer = constant.compute(total, goal, guard, edit stages)
+  answer = search.compute(total, goal, guard, edit stages)
   io.write_stdout(answer.text)
   io.write_stdout("\n")
   if not options.quiet { io.print_error(report.text(stages.finished)) }

@@ -1,4 +1,5 @@
 import big { Integer }
+import ./constant { Constant, e }
 import ./fakes { FakeMemory }
 import ./float { Format, binary32, binary64 }
 import ./formula { Ratio }
