@@ -1,6 +1,7 @@
 import big { Integer }
 import ./constant { Constant, e }
 import ./fakes { FakeMemory }
+import ./finding { Question }
 import ./float { Format, binary32, binary64 }
 import ./formula { Ratio }
 import ./model { Description, plain_sum }
@@ -9,6 +10,7 @@ import ./rational { Rational }
 import ./refusal { Refusal }
 import ./rounding { Mode }
 import ./samples { power_of_ten, quotient }
+import ./series { Series }
 import ./stages { Memory }
 
 with Memory = FakeMemory {}

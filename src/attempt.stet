@@ -1,0 +1,159 @@
+// One attempt at an answer: runs the stages at one precision, and sees whether that settles it.
+import ./approximation { Approximation, Expansion }
+import ./cells { Cell }
+import ./constant { Total }
+import ./digits
+import ./division
+import ./finding { Finding, Question }
+import ./fraction { Fraction }
+import ./goal { Answer, Goal }
+import ./interval { Interval }
+import ./pi
+import ./pieces { digits_per_piece }
+import ./product
+import ./report
+import ./series { Series }
+import ./stages { Stages }
+import ./summation
+import ./tail { Tail }
+import ./telescoping
+
+// A float's boundaries may lie between an expansion's units, so for a float, an exact sum's
+// fraction is kept too.
+pub data Attempt { expansion: Expansion, exact_sum: Approximation? }
+
+// The constant may be x.
+spec fn Attempt.encloses(self, x: Fraction) -> Bool {
+  @expansion.encloses(x) and if @exact_sum is some(exact) { exact.is_near(x) }
+}
+
+// Wherever the attempt leaves room for the constant to be, the answer is true.
+pub spec fn Attempt.shows(self, answer: Answer, question: Question) -> Bool {
+  opaque
+  answer.finding is some(found) and answer.text == found.text() and every x: Fraction {
+    if @encloses(x) { found.answers(question, x) }
+  }
+}
+
+pub spec fn Attempt.is_certain(self, goal: Goal) -> Bool {
+  match goal {
+    :digits(places) => digits.is_certain(@expansion, places)
+    :float(question) => @finding(question) is not none
+  }
+}
+
+spec fn Attempt.is_exact_for(self, goal: Goal) -> Bool {
+  @expansion.is_exact and (goal is :digits(_) or @exact_sum is not none)
+}
+
+pub fn expand(
+  total: Total,
+  known_tail: Tail,
+  goal: Goal,
+  guard_digits: Size,
+  edit stages: Stages,
+) -> Attempt {
+  claim if succeeds and total.constant is :sum(_) and known_tail.shrinks_after is none {
+    result.is_exact_for(goal)
+  }
+
+  claim if total.constant is :sum(series) and telescoping.exact_sum(series) is not none {
+    succeeds and result.is_exact_for(goal)
+  }
+
+  claim succeeds or fails :fraction_too_large
+
+  // What's divided has had the addend added, just once.
+  claim Approximation.plus.calls.size <= 1
+  claim before Approximation.expanded(divided, _, _) {
+    any Approximation.plus(_, added) returned sum { added == total.addend and sum == divided }
+  }
+
+  places = goal.places() + guard_digits
+  var space = List<Cell>()
+  product.make_room(edit space, division.room_for(places / digits_per_piece))
+
+  // Making pi from the sum, and dividing, each take a digit of accuracy.
+  var fraction =
+    sum_to_accuracy(total.constant.series(), known_tail, places + 2, edit space, edit stages)
+  if total.constant is :pi {
+    fraction = pi.from_sum(fraction, places + 1, edit space)
+    report.finish_fraction(edit stages, :root, fraction)
+  }
+
+  fraction = fraction.plus(total.addend)
+  exact_sum: Approximation? = if goal is :float(_) and fraction.is_exact() {
+    fraction
+  } else {
+    none
+  }
+
+  expansion = fraction.expanded(places, edit space)
+  report.finish_division(edit stages, expansion)
+  Attempt { expansion, exact_sum }
+}
+
+fn sum_to_accuracy(
+  series: Series,
+  known_tail: Tail,
+  accuracy: Size,
+  edit space: List<Cell>,
+  edit stages: Stages,
+) -> Approximation {
+  claim if succeeds and known_tail.shrinks_after is none { result.is_exact() }
+  claim if telescoping.exact_sum(series) is not none { succeeds and result.is_exact() }
+  claim succeeds or fails :fraction_too_large
+
+  if telescoping.exact_sum(series) is some(exact) {
+    report.finish_fraction(edit stages, :telescope, exact)
+    return exact
+  }
+
+  count = summation.terms_needed(series, known_tail, accuracy)
+  report.finish_bound(edit stages, count)
+  sum = summation.partial_sum(series, known_tail, count, edit space)
+  report.finish_fraction(edit stages, :merge, sum)
+  sum
+}
+
+pub fn settle(attempt: Attempt, goal: Goal, edit stages: Stages) -> Answer? {
+  claim if goal is :digits(places) and result is some(answer) {
+    every x: Fraction {
+      if attempt.expansion.encloses(x) { answer.text == digits.cut_off(x, places) }
+    }
+  }
+
+  claim if goal is :float(question) and result is some(answer) { attempt.shows(answer, question) }
+  claim (result is not none) == attempt.is_certain(goal)
+  claim if attempt.is_exact_for(goal) { result is not none }
+
+  match goal {
+    :digits(places) => settle_digits(attempt.expansion, places, edit stages)
+    :float(question) => settle_float(attempt, question, edit stages)
+  }
+}
+
+fn settle_digits(expansion: Expansion, places: Size, edit stages: Stages) -> Answer? {
+  require places <= expansion.places
+
+  text = digits.settled(expansion, places)
+  report.finish_digits(edit stages, places, text?.size)
+  Answer { text: try take text }
+}
+
+fn settle_float(attempt: Attempt, question: Question, edit stages: Stages) -> Answer? {
+  answer: Answer? = if attempt.finding(question) is some(found) {
+    Answer { text: found.text(), finding: found }
+  } else {
+    none
+  }
+
+  report.finish_rounding(edit stages, question.format, answer?.text.size)
+  answer
+}
+
+// The expansion is tried first, since an exact fraction may be far longer.
+fn Attempt.finding(self, question: Question) -> Finding? {
+  finding.settled(Interval.around(@expansion), question)
+    else finding.settled(Interval.at(try @exact_sum), question)
+}
