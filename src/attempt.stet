@@ -1,7 +1,7 @@
 // One attempt at an answer: runs the stages at one precision, and sees whether that settles it.
 import ./approximation { Approximation, Expansion }
 import ./cells { Cell }
-import ./constant { Total }
+import ./constant { Constant, Total }
 import ./digits
 import ./division
 import ./finding { Finding, Question }
@@ -46,6 +46,7 @@ spec fn Attempt.is_exact_for(self, goal: Goal) -> Bool {
   @expansion.is_exact and (goal is :digits(_) or @exact_sum is not none)
 }
 
+// Runs the stages up to the division. They share one space, which is freed before the next stage.
 pub fn expand(
   total: Total,
   known_tail: Tail,
@@ -72,25 +73,30 @@ pub fn expand(
   places = goal.places() + guard_digits
   var space = List<Cell>()
   product.make_room(edit space, division.room_for(places / digits_per_piece))
+  fraction = approximate(total.constant, known_tail, places, edit space, edit stages)
+  divide(fraction.plus(total.addend), goal, places, edit space, edit stages)
+}
 
-  // Making pi from the sum, and dividing, each take a digit of accuracy.
-  var fraction =
-    sum_to_accuracy(total.constant.series(), known_tail, places + 2, edit space, edit stages)
-  if total.constant is :pi {
-    fraction = pi.from_sum(fraction, places + 1, edit space)
-    report.finish_fraction(edit stages, :root, fraction)
-  }
+// Dividing a fraction, and making pi from a sum, each take this many digits of its accuracy.
+const digits_lost_per_step = 1
 
-  fraction = fraction.plus(total.addend)
-  exact_sum: Approximation? = if goal is :float(_) and fraction.is_exact() {
-    fraction
-  } else {
-    none
-  }
+// Returns a fraction for the constant, which is accurate enough to be divided to `places`.
+fn approximate(
+  constant: Constant,
+  known_tail: Tail,
+  places: Size,
+  edit space: List<Cell>,
+  edit stages: Stages,
+) -> Approximation {
+  // Every sum allows for both steps, though only pi's takes them both.
+  accuracy = places + digits_lost_per_step
+  sum_accuracy = accuracy + digits_lost_per_step
+  sum = sum_to_accuracy(constant.series(), known_tail, sum_accuracy, edit space, edit stages)
+  if constant is not :pi { return sum }
 
-  expansion = fraction.expanded(places, edit space)
-  report.finish_division(edit stages, expansion)
-  Attempt { expansion, exact_sum }
+  near_pi = pi.from_sum(sum, accuracy, edit space)
+  report.finish_fraction(edit stages, :root, near_pi)
+  near_pi
 }
 
 fn sum_to_accuracy(
@@ -114,6 +120,24 @@ fn sum_to_accuracy(
   sum = summation.partial_sum(series, known_tail, count, edit space)
   report.finish_fraction(edit stages, :merge, sum)
   sum
+}
+
+fn divide(
+  take fraction: Approximation,
+  goal: Goal,
+  places: Size,
+  edit space: [Cell],
+  edit stages: Stages,
+) -> Attempt {
+  exact_sum: Approximation? = if goal is :float(_) and fraction.is_exact() {
+    fraction
+  } else {
+    none
+  }
+
+  expansion = fraction.expanded(places, edit space)
+  report.finish_division(edit stages, expansion)
+  Attempt { expansion, exact_sum }
 }
 
 pub fn settle(attempt: Attempt, goal: Goal, edit stages: Stages) -> Answer? {
