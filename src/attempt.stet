@@ -18,13 +18,19 @@ import ./summation
 import ./tail { Tail }
 import ./telescoping
 
-// A float's boundaries may lie between an expansion's units, so for a float, an exact sum's
-// fraction is kept too.
-pub data Attempt { expansion: Expansion, exact_sum: Approximation? }
+// What the stages have found for a goal. It's exact if its expansion is.
+pub type Attempt {
+  pub readonly goal: read Goal,
+  pub readonly expansion: Expansion,
+  undivided: Approximation?,
+}
+  // An exact expansion settles any digits. But a float's boundaries may lie between its units, so
+  // for a float, the fraction that it came from is kept too.
+  claim (@undivided is not none) == (@expansion.is_exact and @goal is :float(_))
 
 // The constant may be x.
 spec fn Attempt.encloses(self, x: Fraction) -> Bool {
-  @expansion.encloses(x) and if @exact_sum is some(exact) { exact.is_near(x) }
+  @expansion.encloses(x) and if @undivided is some(fraction) { fraction.is_near(x) }
 }
 
 // Wherever the attempt leaves room for the constant to be, the answer is true.
@@ -35,15 +41,11 @@ pub spec fn Attempt.shows(self, answer: Answer, question: Question) -> Bool {
   }
 }
 
-pub spec fn Attempt.is_certain(self, goal: Goal) -> Bool {
-  match goal {
+pub spec fn Attempt.is_certain(self) -> Bool {
+  match @goal {
     :digits(places) => digits.is_certain(@expansion, places)
     :float(question) => @finding(question) is not none
   }
-}
-
-spec fn Attempt.is_exact_for(self, goal: Goal) -> Bool {
-  @expansion.is_exact and (goal is :digits(_) or @exact_sum is not none)
 }
 
 // Runs the stages up to the division. They share one space, which is freed before the next stage.
@@ -54,12 +56,15 @@ pub fn expand(
   guard_digits: Size,
   edit stages: Stages,
 ) -> Attempt {
+  from goal
+
+  claim if succeeds { identical(result.goal, goal) }
   claim if succeeds and total.constant is :sum(_) and known_tail.shrinks_after is none {
-    result.is_exact_for(goal)
+    result.expansion.is_exact
   }
 
-  claim if total.constant is :sum(series) and telescoping.exact_sum(series) is not none {
-    succeeds and result.is_exact_for(goal)
+  claim if total.constant is :sum(series) and telescoping.closed_form(series) is not none {
+    succeeds and result.expansion.is_exact
   }
 
   claim succeeds or fails :fraction_too_large
@@ -107,12 +112,12 @@ fn sum_to_accuracy(
   edit stages: Stages,
 ) -> Approximation {
   claim if succeeds and known_tail.shrinks_after is none { result.is_exact() }
-  claim if telescoping.exact_sum(series) is not none { succeeds and result.is_exact() }
+  claim if telescoping.closed_form(series) is not none { succeeds and result.is_exact() }
   claim succeeds or fails :fraction_too_large
 
-  if telescoping.exact_sum(series) is some(exact) {
-    report.finish_fraction(edit stages, :telescope, exact)
-    return exact
+  if telescoping.closed_form(series) is some(sum) {
+    report.finish_fraction(edit stages, :telescope, sum)
+    return sum
   }
 
   count = summation.terms_needed(series, known_tail, accuracy)
@@ -129,7 +134,9 @@ fn divide(
   edit space: [Cell],
   edit stages: Stages,
 ) -> Attempt {
-  exact_sum: Approximation? = if goal is :float(_) and fraction.is_exact() {
+  from goal
+
+  undivided: Approximation? = if goal is :float(_) and fraction.is_exact() {
     fraction
   } else {
     none
@@ -137,21 +144,24 @@ fn divide(
 
   expansion = fraction.expanded(places, edit space)
   report.finish_division(edit stages, expansion)
-  Attempt { expansion, exact_sum }
+  Attempt { goal, expansion, undivided }
 }
 
-pub fn settle(attempt: Attempt, goal: Goal, edit stages: Stages) -> Answer? {
-  claim if goal is :digits(places) and result is some(answer) {
+pub fn settle(attempt: Attempt, edit stages: Stages) -> Answer? {
+  claim if attempt.goal is :digits(places) and result is some(answer) {
     every x: Fraction {
       if attempt.expansion.encloses(x) { answer.text == digits.cut_off(x, places) }
     }
   }
 
-  claim if goal is :float(question) and result is some(answer) { attempt.shows(answer, question) }
-  claim (result is not none) == attempt.is_certain(goal)
-  claim if attempt.is_exact_for(goal) { result is not none }
+  claim if attempt.goal is :float(question) and result is some(answer) {
+    attempt.shows(answer, question)
+  }
 
-  match goal {
+  claim (result is not none) == attempt.is_certain()
+  claim if attempt.expansion.is_exact { result is not none }
+
+  match attempt.goal {
     :digits(places) => settle_digits(attempt.expansion, places, edit stages)
     :float(question) => settle_float(attempt, question, edit stages)
   }
@@ -179,5 +189,5 @@ fn settle_float(attempt: Attempt, question: Question, edit stages: Stages) -> An
 // The expansion is tried first, since an exact fraction may be far longer.
 fn Attempt.finding(self, question: Question) -> Finding? {
   finding.settled(Interval.around(@expansion), question)
-    else finding.settled(Interval.at(try @exact_sum), question)
+    else finding.settled(Interval.at(try @undivided), question)
 }

@@ -1,5 +1,4 @@
 // Computes a constant's digits or its float, adding precision until the answer is certain.
-import ./approximation { Expansion }
 import ./attempt { Attempt, expand, settle }
 import ./constant { Total }
 import ./digits
@@ -22,8 +21,9 @@ pub type Limit = extra_digits | fraction_size
 // settle the answer.
 pub data Undecided { boundary: Text, closeness: Int, limit: Limit }
 
-fn Undecided.new(straddling: Expansion, goal: Goal, limit: Limit) -> Undecided {
-  boundary = match goal {
+fn Undecided.new(last: Attempt, limit: Limit) -> Undecided {
+  straddling = last.expansion
+  boundary = match last.goal {
     :digits(places) => digits.nearby_boundary(straddling, places)
     :float(question) => finding.nearby_boundary(Interval.around(straddling), question)
   }
@@ -57,7 +57,9 @@ pub fn compute(total: Total, goal: Goal, guard: Guard, edit stages: Stages) -> A
   // that it may, or before that if an attempt is too large.
   claim if fails Undecided { limit, .. } {
     any expand(_, _, _, tried, _) returned attempt {
-      (tried == guard.most) == (limit is :extra_digits) and not attempt.is_certain(goal)
+      identical(attempt.goal, goal)
+        and (tried == guard.most) == (limit is :extra_digits)
+        and not attempt.is_certain()
     }
   }
 
@@ -72,7 +74,7 @@ pub fn compute(total: Total, goal: Goal, guard: Guard, edit stages: Stages) -> A
 
   // A series with a closed form is answered in one attempt and with no terms, whether or not it
   // ends. Only the bound on its tail can refuse it.
-  claim if total.constant is :sum(series) and telescoping.exact_sum(series) is not none {
+  claim if total.constant is :sum(series) and telescoping.closed_form(series) is not none {
     (succeeds or tail.bound failed _)
       and expand.calls.size <= 1
       and summation.terms_needed never called
@@ -94,20 +96,25 @@ pub fn compute(total: Total, goal: Goal, guard: Guard, edit stages: Stages) -> A
       expanded == total and tried == guard_digits and identical(latest, attempt)
     }
 
-    if settle(attempt, goal, edit stages) is some(answer) { return answer }
+    invariant identical(attempt.goal, goal)
+    invariant if total.constant is :sum(series) and telescoping.closed_form(series) is not none {
+      attempt.expansion.is_exact
+    }
+
+    if settle(attempt, edit stages) is some(answer) { return answer }
     if guard_digits == guard.most {
       if expand_to_end(total, known_tail, goal, edit stages) is some(exact)
-          and settle(exact, goal, edit stages) is some(answer) {
+          and settle(exact, edit stages) is some(answer) {
         return answer
       }
 
-      fail Undecided(attempt.expansion, goal, :extra_digits)
+      fail Undecided(attempt, :extra_digits)
     }
 
     guard_digits = min(4 * guard_digits, guard.most)
     attempt = expand(total, known_tail, goal, guard_digits, edit stages) catch :fraction_too_large {
       // Summing a series to its end wouldn't help, since that takes at least as many terms.
-      fail Undecided(attempt.expansion, goal, :fraction_size)
+      fail Undecided(attempt, :fraction_size)
     }
   }
 }

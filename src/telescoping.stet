@@ -49,7 +49,7 @@ proof fn drops_add_up(sum: Approximation, series: Series, x: Polynomial, scale: 
 
 // Only looks for a closed form if the ratio's magnitude tends to less than 1. If the series divides
 // by zero, the result means nothing.
-pub fn exact_sum(series: Series) -> Approximation? {
+pub fn closed_form(series: Series) -> Approximation? {
   claim if result is some(sum) {
     any x: Polynomial {
       every count in 1..Int.max_value() { falls_short(sum, series, x, count) }
