@@ -8,12 +8,13 @@ import ./rounding { Mode }
 // `value` is a library's answer, if there's one to check.
 pub data Question { format: Format, mode: Mode, value: Float? = none }
 
-pub data Finding { float: Float, check: Check? }
+pub data Finding { format: Format, float: Float, check: Check? }
 
 // It's the true answer to the question, if the constant is x.
 pub spec fn Finding.answers(self, question: Question, x: Fraction) -> Bool {
   opaque
-  rounding.is_rounding(@float, x, question.format, question.mode)
+  @format == question.format
+    and rounding.is_rounding(@float, x, question.format, question.mode)
     and match (question.value, @check) {
       (some(value), some(checked)) => checked.is_true(value, @float, question.format, x)
       (none, none) => true
@@ -40,9 +41,10 @@ pub fn settled(interval: Interval, question: Question) -> Finding? {
   // An exact sum is never held back.
   claim if interval.low == interval.high { result is not none }
 
-  correct = try rounding.settled(interval, question.format, question.mode)
-  value = question.value else return Finding { float: correct, check: none }
-  Finding { float: correct, check: try check.settled(value, correct, question.format, interval) }
+  format = question.format
+  correct = try rounding.settled(interval, format, question.mode)
+  value = question.value else return Finding { format, float: correct, check: none }
+  Finding { format, float: correct, check: try check.settled(value, correct, format, interval) }
 }
 
 // Names a boundary in an unsettled interval. It's one of the error's only if the float is settled.

@@ -160,8 +160,10 @@ fn Options.goal(self) -> Goal {
   :float(Question { format, mode: @round else :nearest, value })
 }
 
-// Returns the exit code of a run that has an answer.
-fn run(options: Options) -> u8 {
+// The checked value is too high or too low. The answer has been printed by then.
+data WrongValue { format: Format }
+
+fn run(options: Options) {
   chosen: Constant = match options.command {
     :pi => :pi
     :e => constant.e
@@ -176,12 +178,9 @@ fn run(options: Options) -> u8 {
   io.write_stdout(answer.text)
   io.write_stdout("\n")
   if not options.quiet { io.print_error(report.text(stages.finished)) }
-  if goal is :float(question) and answer.finding is some(found) and found.rejects_value() {
-    if format_hint(question.format) is some(hint) { return complain(5, hint) }
-    return 5
+  if answer.finding is some(found) and found.rejects_value() {
+    fail WrongValue { format: found.format }
   }
-
-  0
 }
 
 // These counts of bits are easily taken for the formats that have them in their names.
@@ -202,18 +201,22 @@ fn undecided_message(undecided: Undecided, options: Options) -> Text {
     + "of {undecided.boundary}, and may be exactly that. {limit}"
 }
 
-fn complain(exit_code: u8, message: Str) -> u8 {
-  io.report(exit_code, "constants: {system.unquoted_line(message)}")
-}
+fn complain(message: Str) { Log.line("constants: {system.unquoted_line(message)}") }
 
 fn main() -> u8 {
   options = cli.read<Options>("constants", reject_repeats: true) catch e { return cli.report(e) }
   run(options) catch failure {
-    match failure {
-      Refusal(refusal) => complain(1, refusal.reason())
-      BadOption(bad) => complain(2, "{bad.option}: {bad.problem}")
-      Undecided(undecided) => complain(3, undecided_message(undecided, options))
-      io.Error(error) => complain(4, "the output is incomplete: {error.text()}")
+    (exit_code, message): (u8, Text?) = match failure {
+      Refusal(refusal) => (1, refusal.reason())
+      BadOption(bad) => (2, "{bad.option}: {bad.problem}")
+      Undecided(undecided) => (3, undecided_message(undecided, options))
+      io.Error(error) => (4, "the output is incomplete: {error.text()}")
+      WrongValue(wrong) => (5, format_hint(wrong.format))
     }
+
+    if message is some(text) { complain(text) }
+    return exit_code
   }
+
+  0
 }
