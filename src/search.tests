@@ -3,14 +3,13 @@ import ./constant { Constant, e }
 import ./fakes { FakeMemory }
 import ./finding { Question }
 import ./float { Format, binary32, binary64 }
-import ./formula { Ratio }
 import ./model { Description, plain_sum }
-import ./polynomial { Polynomial }
 import ./rational { Rational }
 import ./refusal { Refusal }
 import ./rounding { Mode }
 import ./samples { power_of_ten, quotient }
 import ./series { Series }
+import ./series_samples { End, ending_at, telescoped }
 import ./stages { Memory }
 
 with Memory = FakeMemory {}
@@ -116,17 +115,13 @@ test "a series that ends is settled, even if its last terms are beyond all the e
   expect digits_of(:sum(million), 5, usual) == "1000000.00000"
 }
 
-type End = Int where 1 <= it <= 80
-
 // One extra digit leaves many of these sums to the last resort.
 test "a series that ends gets the digits of its exact sum, however low the limit" (
   description: Description,
   end: End,
   places: Places,
 ) {
-  var series = description.series()
-  series.ratio.numerator = series.ratio.numerator.times(Polynomial([end, -1]))
-  series.ratio.denominator = series.ratio.denominator.times(Polynomial([0, 1_000_000]))
+  series = ending_at(description.series(), end, slope: 1_000_000)
   text = digits_of(:sum(series), places, Guard { most: 1 }) catch :divides_by_zero(_) { return }
   (sum, denominator) = plain_sum(series, end)
   units = quotient(sum.abs().mul(power_of_ten(places)), denominator.abs())
@@ -211,9 +206,7 @@ test "a series that ends gets the float of its exact sum, however low the limit"
   end: End,
   mode: Mode,
 ) {
-  var series = description.series()
-  series.ratio.numerator = series.ratio.numerator.times(Polynomial([end, -1]))
-  series.ratio.denominator = series.ratio.denominator.times(Polynomial([0, 1 << 20]))
+  series = ending_at(description.series(), end, slope: 1 << 20)
   text = float_of(:sum(series), binary32, mode, Guard { most: 1 }) catch :divides_by_zero(_) {
     return
   }
@@ -267,9 +260,7 @@ test "a series that ends gets its exact total, however low the limit" (
   thirds: i8,
   mode: Mode,
 ) {
-  var series = description.series()
-  series.ratio.numerator = series.ratio.numerator.times(Polynomial([end, -1]))
-  series.ratio.denominator = series.ratio.denominator.times(Polynomial([0, 1_000_000]))
+  series = ending_at(description.series(), end, slope: 1_000_000)
   (sum, denominator) = plain_sum(series, end)
   if denominator.is_zero() { return }
   (total, guard) = (fraction(thirds, 3), Guard { most: 1 })
@@ -283,20 +274,16 @@ test "a series that ends gets its exact total, however low the limit" (
 // Those up to 0 leave the series endless.
 type Root = Int where -9 <= it <= 4_000_000_000
 
-// The ratio tends to at most 9/10, and the terms are the drops in x(n)q(n)term(n).
+// The ratio tends to at most 9/10.
 test "a series that telescopes gets its exact total at once, wherever it ends" (
   description: Description,
   root: Root,
   thirds: i8,
   mode: Mode,
 ) {
-  var series = description.series()
-  p = series.ratio.numerator.times(Polynomial([root, -1]))
-  q = series.ratio.denominator.times(Polynomial([1, 10]))
+  series = telescoped(ending_at(description.series(), root, slope: 10, offset: 1))
+  (p, q) = (series.ratio.numerator, series.ratio.denominator)
   if p.degree() > q.degree() { return }
-  x = copy series.weight
-  series.ratio = Ratio { numerator: p, denominator: q }
-  series.weight = x.times(q).minus(x.times(p).shifted(1))
 
   sum = fraction(description.first * description.weight[0] * description.denominator[0], 7)
   (total, guard) = (fraction(thirds, 3), Guard { most: 1 })

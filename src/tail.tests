@@ -1,4 +1,5 @@
 import ./model { Description }
+import ./series_samples { ending_at }
 
 expect bound(Series.known("1/n")).shrinks_after == 1
 expect bound(Series.known("1000/n")).shrinks_after == 1_000
@@ -38,10 +39,7 @@ test "a series that's refused for ending late is told of the limit on terms" (
   description: Description,
   lateness: u32,
 ) {
-  var series = description.series()
-  series.ratio.numerator =
-    series.ratio.numerator.times(Polynomial([4_000_000_001 + Int(lateness), -1]))
-  series.ratio.denominator = series.ratio.denominator.times(Polynomial([0, 1]))
+  series = ending_at(description.series(), 4_000_000_001 + Int(lateness), slope: 1)
   _ = bound(series) catch refusal {
     expect refusal is :divides_by_zero(_) or refusal.reason().contains("first 4,000,000,000")
   }

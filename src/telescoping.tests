@@ -1,5 +1,6 @@
 import ./model { Description, plain_sum }
 import ./samples { power_of_ten, to_integer }
+import ./series_samples { End, ending_at, telescoped }
 import ./tail
 
 fn sums_to(series: Series, numerator: Int, denominator: Int) -> Bool {
@@ -16,12 +17,6 @@ expect sums_to(Series.known("1/(n+1)", weight: "n"), 1, 1)
 expect closed_form(Series.known("1/n", weight: each("1", "n", "n^2"))) is none
 expect closed_form(Series.known(each("2", "-1", "(n-1)/n", "3-n"), weight: "n+1")) is none
 
-// The new weight is made from the given one, so that the series does telescope.
-fn telescoped(given: Series) -> Series {
-  (p, q, x) = (given.ratio.numerator, given.ratio.denominator, given.weight)
-  Series { ..given, weight: x.times(q).minus(x.times(p).shifted(1)) }
-}
-
 test "a closed form agrees with a long sum" (description: Description) {
   series = telescoped(description.series())
   known = tail.bound(series) catch _ { return }
@@ -33,17 +28,12 @@ test "a closed form agrees with a long sum" (description: Description) {
   expect a.mul(d).sub(c.mul(b)).abs().mul(power_of_ten(20)).compare(b.mul(d).abs()) < 0
 }
 
-type End = Int where 1 <= it <= 80
-
 // The ratio's highest coefficients are at most 9 above, and at least 10 below.
 test "a series that ends has the sum of its terms for a closed form" (
   description: Description,
   end: End,
 ) {
-  var given = description.series()
-  given.ratio.numerator = given.ratio.numerator.times(Polynomial([end, -1]))
-  given.ratio.denominator = given.ratio.denominator.times(Polynomial([1, 10]))
-  series = telescoped(given)
+  series = telescoped(ending_at(description.series(), end, slope: 10, offset: 1))
   _ = tail.bound(series) catch :divides_by_zero(_) { return }
   closed = closed_form(series) else {
     expect series.ratio.numerator.degree() > series.ratio.denominator.degree()
