@@ -1,9 +1,6 @@
 import ./float { binary32 }
 import ./literal
-
-fn hundred_thousandths(count: Int) -> Rational {
-  Rational { above: Integer.from_int(count), below: Integer.from_int(100_000) }
-}
+import ./samples { small_fraction }
 
 // From 4 up to 8, an ulp is 1.
 const three_bits = Format { bits: 3 }
@@ -11,7 +8,7 @@ const three_bits = Format { bits: 3 }
 // The constant is from `low` to `high` hundred-thousandths.
 fn line(given: Str, rounded: Str, low: Int, high: Int, format: Format = three_bits) -> Text {
   (value, correct) = (literal.parse(given, format), literal.parse(rounded, format))
-  interval = Interval { low: hundred_thousandths(low), high: hundred_thousandths(high) }
+  interval = Interval { low: small_fraction(low, 100_000), high: small_fraction(high, 100_000) }
   if settled(value, correct, format, interval) is some(found) { return found.text() }
   "at {nearby_boundary(value, correct, format, interval)}"
 }

@@ -1,22 +1,27 @@
 import ./float { Exponents, binary32, binary64 }
-
-fn ratio(above: Int, below: Int = 1) -> Rational {
-  Rational { above: Integer.from_int(above), below: Integer.from_int(below) }
-}
+import ./samples { small_fraction }
 
 // In the order nearest, zero, up and down.
 fn in_each_mode(x: Rational, format: Format) -> Text {
   Mode.all.map(mode => rounded(x, format, mode).text()).join(" ")
 }
 
-expect in_each_mode(ratio(-1, 3), Format { bits: 4 }) == "-0x1.6p-2 -0x1.4p-2 -0x1.4p-2 -0x1.6p-2"
-expect in_each_mode(ratio(0), binary32) == "0x0p+0 0x0p+0 0x0p+0 0x0p+0"
-expect in_each_mode(ratio(-1).shifted(-150), binary32) == "-0x0p+0 -0x0p+0 -0x0p+0 -0x1p-149"
-expect in_each_mode(ratio(1).shifted(128), binary32) == "inf 0x1.fffffep+127 inf 0x1.fffffep+127"
+expect in_each_mode(small_fraction(-1, 3), Format { bits: 4 })
+  == "-0x1.6p-2 -0x1.4p-2 -0x1.4p-2 -0x1.6p-2"
+
+expect in_each_mode(small_fraction(0), binary32) == "0x0p+0 0x0p+0 0x0p+0 0x0p+0"
+
+expect in_each_mode(small_fraction(-1).shifted(-150), binary32)
+  == "-0x0p+0 -0x0p+0 -0x0p+0 -0x1p-149"
+
+expect in_each_mode(small_fraction(1).shifted(128), binary32)
+  == "inf 0x1.fffffep+127 inf 0x1.fffffep+127"
 
 test "a count of bits has no limit on the exponent" {
-  expect rounded(ratio(5).shifted(-99_999), Format { bits: 2 }, :up).text() == "0x1.8p-99997"
-  expect rounded(ratio(7).shifted(99_999), Format { bits: 2 }, :nearest).text() == "0x1p+100002"
+  expect rounded(small_fraction(5).shifted(-99_999), Format { bits: 2 }, :up).text()
+    == "0x1.8p-99997"
+  expect rounded(small_fraction(7).shifted(99_999), Format { bits: 2 }, :nearest).text()
+    == "0x1p+100002"
 }
 
 const toy = Format { bits: 3, exponents: Exponents { least: 0, most: 2 } }
@@ -46,7 +51,7 @@ fn toy_rounded(twelfths: Int, mode: Mode) -> Float {
 test "every tie, subnormal and overflow of a small format agrees with a list of its floats" {
   mode = each(Mode.all)
   for twelfths in -900..=900 {
-    expect rounded(ratio(twelfths, 12), toy, mode) == toy_rounded(twelfths, mode)
+    expect rounded(small_fraction(twelfths, 12), toy, mode) == toy_rounded(twelfths, mode)
   }
 }
 
@@ -57,7 +62,7 @@ test "the nearest binary64 is the one that the library finds" (
   below: u32,
   shift: Shift,
 ) {
-  x = ratio(above, Int(below) + 1).shifted(shift)
+  x = small_fraction(above, Int(below) + 1).shifted(shift)
   ours: Int? = match rounded(x, binary64, :nearest).magnitude {
     :finite(significand, exponent) => significand.add_int((exponent + 1_074) << 52).to_int()
     :infinite => none
@@ -68,7 +73,7 @@ test "the nearest binary64 is the one that the library finds" (
 
 // Returns the float between two numbers of twelfths, or the boundary that holds it back.
 fn outcome(low: Int, high: Int, mode: Mode, format: Format = toy) -> Text {
-  interval = Interval { low: ratio(low, 12), high: ratio(high, 12) }
+  interval = Interval { low: small_fraction(low, 12), high: small_fraction(high, 12) }
   if settled(interval, format, mode) is some(found) { return found.text() }
   "at {nearby_boundary(interval, format, mode).text()}"
 }

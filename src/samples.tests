@@ -1,6 +1,8 @@
-// Helpers for comparing Numbers with the library's integers, which share no code with them.
+// Numbers for tests, and helpers for comparing them with the library's integers, which share no
+// code with a Number.
 import big { Integer }
 import ./number { Number }
+import ./rational { Rational }
 
 // Carries and borrows go wrong in runs of nines and zeros, so those are made common.
 pub type Group = nines | zeros | one | mixed(u32)
@@ -35,6 +37,10 @@ pub fn to_integer(value: Number) -> Integer {
   digits = digits_of(value)
   magnitude = Integer.parse_decimal(digits, digits.size) else panic("a Number writes plain digits")
   if value.is_negative() { magnitude.neg() } else { magnitude }
+}
+
+pub fn small_fraction(above: Int, below: Int = 1) -> Rational {
+  Rational.over(Integer.from_int(above), Integer.from_int(below))
 }
 
 pub fn power_of_ten(places: Int) -> Integer { Integer.from_int(10).pow(places) }

@@ -7,7 +7,7 @@ import ./model { Description, plain_sum }
 import ./rational { Rational }
 import ./refusal { Refusal }
 import ./rounding { Mode }
-import ./samples { power_of_ten, quotient }
+import ./samples { power_of_ten, quotient, small_fraction }
 import ./series { Series }
 import ./series_samples { End, ending_at, telescoped }
 import ./stages { Memory }
@@ -19,11 +19,7 @@ const usual = Guard { most: 400 }
 // With one guard digit, a fifth of all runs straddle a boundary at first.
 const tight = Guard { first: 1, most: 400 }
 
-fn fraction(above: Int, below: Int = 1) -> Rational {
-  Rational.over(Integer.from_int(above), Integer.from_int(below))
-}
-
-const zero = fraction(0)
+const zero = small_fraction(0)
 
 fn digits_of(constant: Constant, places: Size, guard: Guard, addend: Rational = zero) -> Text {
   var stages = Stages.start()
@@ -52,6 +48,11 @@ fn machin_pi(places: Int) -> Text {
     .mul_int(16)
     .sub(arctan_of_inverse(239, places + 20).mul_int(4))
   "3.{scaled.decimal()[1..=places]}"
+}
+
+fn machin_fraction() -> Rational {
+  above = Integer.parse_decimal(machin_pi(100).replace(".", "")) else panic("they're digits")
+  Rational { above, below: power_of_ten(100) }
 }
 
 test "pi agrees with Machin's formula" { expect digits_of(:pi, 4_000, usual) == machin_pi(4_000) }
@@ -182,10 +183,9 @@ fn float_of(
 }
 
 test "pi's float is that of Machin's formula, however often precision is added" {
-  above = Integer.parse_decimal(machin_pi(100).replace(".", "")) else panic("they're digits")
-  near_pi = Rational { above, below: power_of_ten(100) }
   (format, mode) = (Format { bits: each(2..130) }, each(Mode.all))
-  expect float_of(:pi, format, mode, tight) == rounding.rounded(near_pi, format, mode).text()
+  expect float_of(:pi, format, mode, tight)
+    == rounding.rounded(machin_fraction(), format, mode).text()
 }
 
 // Rounding these to any fewer than 80 places first would make a tie of them.
@@ -244,9 +244,8 @@ test "a total with pi has the digits and the float that Machin's formula gives" 
   mode: Mode,
 ) {
   if below == 0 { return }
-  addend = fraction(above, below)
-  near_pi = Integer.parse_decimal(machin_pi(100).replace(".", "")) else panic("they're digits")
-  total = Rational.over(near_pi, power_of_ten(100)).minus(addend.scaled(-1))
+  addend = small_fraction(above, below)
+  total = machin_fraction().minus(addend.scaled(-1))
   units = quotient(total.above.abs().mul(power_of_ten(places)), total.below)
   expect digits_of(:pi, places, tight, addend) == numeral(total.is_negative(), units, places)
   expect float_of(:pi, binary64, mode, tight, addend)
@@ -263,7 +262,7 @@ test "a series that ends gets its exact total, however low the limit" (
   series = ending_at(description.series(), end, slope: 1_000_000)
   (sum, denominator) = plain_sum(series, end)
   if denominator.is_zero() { return }
-  (total, guard) = (fraction(thirds, 3), Guard { most: 1 })
+  (total, guard) = (small_fraction(thirds, 3), Guard { most: 1 })
   addend = total.minus(Rational.over(sum, denominator))
   text = digits_of(:sum(series), 2, guard, addend) catch :divides_by_zero(_) { return }
   expect text == numeral(thirds < 0, Integer.from_int(Int(thirds).abs() * 100 / 3), 2)
@@ -285,8 +284,8 @@ test "a series that telescopes gets its exact total at once, wherever it ends" (
   (p, q) = (series.ratio.numerator, series.ratio.denominator)
   if p.degree() > q.degree() { return }
 
-  sum = fraction(description.first * description.weight[0] * description.denominator[0], 7)
-  (total, guard) = (fraction(thirds, 3), Guard { most: 1 })
+  sum = small_fraction(description.first * description.weight[0] * description.denominator[0], 7)
+  (total, guard) = (small_fraction(thirds, 3), Guard { most: 1 })
   asked = Total { constant: :sum(series), addend: total.minus(sum) }
   var stages = Stages.start()
   answer = compute(asked, :digits(2), guard, edit stages) catch :divides_by_zero(term) {

@@ -1,10 +1,4 @@
-import random
-
-fn random_coefficients(size: Int, seed: u64) -> List<Piece> {
-  var rng = random.new(seed), coefficients = List<Piece>()
-  for _ in 0..size { coefficients.push(Piece(rng.below(1_000_001) - 500_000)) }
-  coefficients
-}
+import ./piece_samples { random_pieces }
 
 // The plain version, for one coefficient of the product modulo x^size + 1. It's exact in these
 // tests.
@@ -32,7 +26,7 @@ fn coefficient(shape: Shape, block: [Cell], power: Int) -> F64 {
 
 fn matches_plain_product(shape: Shape) -> Bool {
   size = shape.size()
-  (a, b) = (random_coefficients(size - 3, 1), random_coefficients(size / 3, 2))
+  (a, b) = (random_pieces(size - 3, 1), random_pieces(size / 3, 2))
   product = spectrum(shape, a, Steps { factor: spectrum(shape, b), goes_back: true })
   List.filled_by(40, i => i * (size - 1) / 39).all(power => {
     coefficient(shape, product, power).is_near(plain_coefficient(a, b, size, power), 0.03)
@@ -49,7 +43,7 @@ test "a product is close to the plain one, for every mix of passes" {
 
 test "two products are added before they go back" {
   shape = Shape.holding(300)
-  (a, b) = (random_coefficients(100, 1), random_coefficients(200, 2))
+  (a, b) = (random_pieces(100, 1), random_pieces(200, 2))
   first = spectrum(shape, a, Steps { factor: spectrum(shape, a) })
   sum = spectrum(shape, a, Steps { factor: spectrum(shape, b), addend: first, goes_back: true })
   for power in 0..shape.size() {
