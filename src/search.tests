@@ -26,7 +26,26 @@ fn digits_of(constant: Constant, places: Size, guard: Guard, addend: Rational = 
   compute(Total { constant, addend }, :digits(places), guard, edit stages).text
 }
 
+fn float_of(
+  constant: Constant,
+  format: Format,
+  mode: Mode,
+  guard: Guard = usual,
+  addend: Rational = zero,
+) -> Text {
+  var stages = Stages.start()
+  compute(Total { constant, addend }, :float(Question { format, mode }), guard, edit stages).text
+}
+
 fn sum_of(ratio: Str, first: Str = "1") -> Constant { :sum(Series.known(ratio, first)) }
+
+type Places = Int where 1 <= it <= 20
+
+fn numeral(is_negative: Bool, units: Integer, places: Places) -> Text {
+  text = units.decimal().pad_start(places + 1, '0')
+  sign = if is_negative { "-" } else { "" }
+  "{sign}{text[..text.size - places]}.{text[text.size - places..]}"
+}
 
 // Returns 10^places * arctan(1/x), to within the number of terms.
 fn arctan_of_inverse(x: Int, places: Int) -> Integer {
@@ -55,6 +74,8 @@ fn machin_fraction() -> Rational {
   Rational { above, below: power_of_ten(100) }
 }
 
+// ---- Pi and e
+
 test "pi agrees with Machin's formula" { expect digits_of(:pi, 4_000, usual) == machin_pi(4_000) }
 
 // Places 762 to 767 are all nines.
@@ -74,13 +95,28 @@ test "more digits of e never change the earlier ones" {
   for places in 1..200 { expect digits_of(e, places, tight) == longest[..places + 2] }
 }
 
-type Places = Int where 1 <= it <= 20
-
-fn numeral(is_negative: Bool, units: Integer, places: Places) -> Text {
-  text = units.decimal().pad_start(places + 1, '0')
-  sign = if is_negative { "-" } else { "" }
-  "{sign}{text[..text.size - places]}.{text[text.size - places..]}"
+test "pi's float is that of Machin's formula, however often precision is added" {
+  (format, mode) = (Format { bits: each(2..130) }, each(Mode.all))
+  expect float_of(:pi, format, mode, tight)
+    == rounding.rounded(machin_fraction(), format, mode).text()
 }
+
+test "a total with pi has the digits and the float that Machin's formula gives" (
+  above: i16,
+  below: i8,
+  places: Places,
+  mode: Mode,
+) {
+  if below == 0 { return }
+  addend = small_fraction(above, below)
+  total = machin_fraction().minus(addend.scaled(-1))
+  units = quotient(total.above.abs().mul(power_of_ten(places)), total.below)
+  expect digits_of(:pi, places, tight, addend) == numeral(total.is_negative(), units, places)
+  expect float_of(:pi, binary64, mode, tight, addend)
+    == rounding.rounded(total, binary64, mode).text()
+}
+
+// ---- Endless series
 
 // The slowest of these series shrinks by 8/9, so its first 1,100 terms give over 32 places. Their
 // sum is rounded to that many, since the series may reach a boundary that no partial sum does.
@@ -103,6 +139,20 @@ test "precision is added to see which side of a boundary a sum is on" {
   expect digits_of(sum_of("1/n", first: "-1/10^90"), 5, usual) == "-0.00000"
 }
 
+// Rounding these to any fewer than 80 places first would make a tie of them.
+test "a sum beside a midpoint is only rounded once" {
+  expect float_of(sum_of("1/(10^90n)", first: "16777217"), binary32, :nearest) == "0x1.000002p+24"
+  expect float_of(sum_of("-1/(10^90n)", first: "16777219"), binary32, :nearest) == "0x1.000002p+24"
+}
+
+test "a digit boundary doesn't hold a float back" {
+  expect float_of(sum_of("(n+1)/(2n)", first: "1/40"), binary64, :down) == "0x1.9999999999999p-4"
+}
+
+expect digits_of(sum_of("2"), 5, usual) fails Refusal.ratio_tends_above_one
+
+// ---- Series that end or telescope
+
 test "a series that ends is exact, even on a boundary" {
   expect digits_of(sum_of("(6-n)/(10n)"), 8, usual) == "1.61051000"  // 1.1^5
   expect digits_of(sum_of("(n-6)/n"), 2, usual) == "0.00"            // (1 - 1)^5
@@ -114,6 +164,20 @@ test "a series that ends is settled, even if its last terms are beyond all the e
   // Each term cancels part of the one before, which leaves exactly a million.
   million = Series.known("(200-n)/(10^6(n+1))", weight: "10^6(n+1)-(199-n)")
   expect digits_of(:sum(million), 5, usual) == "1000000.00000"
+}
+
+test "an exact sum is settled on a boundary, however few of its places were found" {
+  (format, mode, guard) = (Format { bits: 9 }, each(Mode.all), Guard { most: 1 })
+  expect float_of(sum_of("1/2", first: "-1/2^300"), format, mode, guard) == "-0x1p-299"
+  expect float_of(sum_of("(n-2001)/(2n)"), format, mode, guard) == "0x1p-2000"
+  expect float_of(sum_of("(n-6)/n", first: "-1"), format, mode, guard) == "0x0p+0"
+}
+
+test "a weight of zero ends a series before its ratio divides by zero" {
+  series = Series.known("n(n-4)/(3n^2(n-3))", first: "-1/7", weight: "0")
+  expect plain_sum(series, 4) == (Integer.from_int(0), Integer.from_int(7))
+  expect digits_of(:sum(series), 2, usual) == "0.00"
+  expect float_of(:sum(series), binary32, each(Mode.all)) == "0x0p+0"
 }
 
 // One extra digit leaves many of these sums to the last resort.
@@ -129,8 +193,72 @@ test "a series that ends gets the digits of its exact sum, however low the limit
   expect text == numeral(sum.mul(denominator).negative, units, places)
 }
 
+test "a series that ends gets the float of its exact sum, however low the limit" (
+  description: Description,
+  end: End,
+  mode: Mode,
+) {
+  series = ending_at(description.series(), end, slope: 1 << 20)
+  text = float_of(:sum(series), binary32, mode, Guard { most: 1 }) catch :divides_by_zero(_) {
+    return
+  }
+
+  (sum, denominator) = plain_sum(series, end)
+  exact = Rational { above: sum.mul_int(denominator.sign()), below: denominator.abs() }
+  expect text == rounding.rounded(exact, binary32, mode).text()
+}
+
+// The addend cancels the whole sum, and leaves a number that's on a boundary or well off one.
+test "a series that ends gets its exact total, however low the limit" (
+  description: Description,
+  end: End,
+  thirds: i8,
+  mode: Mode,
+) {
+  series = ending_at(description.series(), end, slope: 1_000_000)
+  (sum, denominator) = plain_sum(series, end)
+  if denominator.is_zero() { return }
+  (total, guard) = (small_fraction(thirds, 3), Guard { most: 1 })
+  addend = total.minus(Rational.over(sum, denominator))
+  text = digits_of(:sum(series), 2, guard, addend) catch :divides_by_zero(_) { return }
+  expect text == numeral(thirds < 0, Integer.from_int(Int(thirds).abs() * 100 / 3), 2)
+  expect float_of(:sum(series), binary32, mode, guard, addend)
+    == rounding.rounded(total, binary32, mode).text()
+}
+
 expect digits_of(sum_of("1/2"), 5, usual) == "2.00000"
 expect digits_of(sum_of("1/10", first: "-9/10"), 5, usual) == "-1.00000"
+
+// Those up to 0 leave the series endless.
+type Root = Int where -9 <= it <= 4_000_000_000
+
+// The ratio tends to at most 9/10.
+test "a series that telescopes gets its exact total at once, wherever it ends" (
+  description: Description,
+  root: Root,
+  thirds: i8,
+  mode: Mode,
+) {
+  series = telescoped(ending_at(description.series(), root, slope: 10, offset: 1))
+  (p, q) = (series.ratio.numerator, series.ratio.denominator)
+  if p.degree() > q.degree() { return }
+
+  sum = small_fraction(description.first * description.weight[0] * description.denominator[0], 7)
+  (total, guard) = (small_fraction(thirds, 3), Guard { most: 1 })
+  asked = Total { constant: :sum(series), addend: total.minus(sum) }
+  var stages = Stages.start()
+  answer = compute(asked, :digits(2), guard, edit stages) catch :divides_by_zero(term) {
+    expect q.at(term).is_zero() and (root <= 0 or term <= root)
+    return
+  }
+
+  expect stages.finished.map(stage => stage.name) == ["telescope", "divide", "digits"]
+  expect answer.text == numeral(thirds < 0, Integer.from_int(Int(thirds).abs() * 100 / 3), 2)
+  expect float_of(asked.constant, binary32, mode, guard, asked.addend)
+    == rounding.rounded(total, binary32, mode).text()
+}
+
+// ---- Giving up
 
 test "an endless sum that's on a boundary is given up" {
   // This is 1 / sqrt(1 - 3/4).
@@ -169,64 +297,6 @@ test "a series that ends is given up at the size limit too" {
   }
 }
 
-expect digits_of(sum_of("2"), 5, usual) fails Refusal.ratio_tends_above_one
-
-fn float_of(
-  constant: Constant,
-  format: Format,
-  mode: Mode,
-  guard: Guard = usual,
-  addend: Rational = zero,
-) -> Text {
-  var stages = Stages.start()
-  compute(Total { constant, addend }, :float(Question { format, mode }), guard, edit stages).text
-}
-
-test "pi's float is that of Machin's formula, however often precision is added" {
-  (format, mode) = (Format { bits: each(2..130) }, each(Mode.all))
-  expect float_of(:pi, format, mode, tight)
-    == rounding.rounded(machin_fraction(), format, mode).text()
-}
-
-// Rounding these to any fewer than 80 places first would make a tie of them.
-test "a sum beside a midpoint is only rounded once" {
-  expect float_of(sum_of("1/(10^90n)", first: "16777217"), binary32, :nearest) == "0x1.000002p+24"
-  expect float_of(sum_of("-1/(10^90n)", first: "16777219"), binary32, :nearest) == "0x1.000002p+24"
-}
-
-test "an exact sum is settled on a boundary, however few of its places were found" {
-  (format, mode, guard) = (Format { bits: 9 }, each(Mode.all), Guard { most: 1 })
-  expect float_of(sum_of("1/2", first: "-1/2^300"), format, mode, guard) == "-0x1p-299"
-  expect float_of(sum_of("(n-2001)/(2n)"), format, mode, guard) == "0x1p-2000"
-  expect float_of(sum_of("(n-6)/n", first: "-1"), format, mode, guard) == "0x0p+0"
-}
-
-test "a series that ends gets the float of its exact sum, however low the limit" (
-  description: Description,
-  end: End,
-  mode: Mode,
-) {
-  series = ending_at(description.series(), end, slope: 1 << 20)
-  text = float_of(:sum(series), binary32, mode, Guard { most: 1 }) catch :divides_by_zero(_) {
-    return
-  }
-
-  (sum, denominator) = plain_sum(series, end)
-  exact = Rational { above: sum.mul_int(denominator.sign()), below: denominator.abs() }
-  expect text == rounding.rounded(exact, binary32, mode).text()
-}
-
-test "a weight of zero ends a series before its ratio divides by zero" {
-  series = Series.known("n(n-4)/(3n^2(n-3))", first: "-1/7", weight: "0")
-  expect plain_sum(series, 4) == (Integer.from_int(0), Integer.from_int(7))
-  expect digits_of(:sum(series), 2, usual) == "0.00"
-  expect float_of(:sum(series), binary32, each(Mode.all)) == "0x0p+0"
-}
-
-test "a digit boundary doesn't hold a float back" {
-  expect float_of(sum_of("(n+1)/(2n)", first: "1/40"), binary64, :down) == "0x1.9999999999999p-4"
-}
-
 test "a float is given up at the size limit too" {
   plateau = sum_of("(10^8-1)(10^50(n-1)+1)/(10^58n)")
   expect float_of(plateau, binary32, :nearest) == "0x1p+0"
@@ -235,66 +305,4 @@ test "a float is given up at the size limit too" {
     closeness: 27,
     limit: :fraction_size,
   }
-}
-
-test "a total with pi has the digits and the float that Machin's formula gives" (
-  above: i16,
-  below: i8,
-  places: Places,
-  mode: Mode,
-) {
-  if below == 0 { return }
-  addend = small_fraction(above, below)
-  total = machin_fraction().minus(addend.scaled(-1))
-  units = quotient(total.above.abs().mul(power_of_ten(places)), total.below)
-  expect digits_of(:pi, places, tight, addend) == numeral(total.is_negative(), units, places)
-  expect float_of(:pi, binary64, mode, tight, addend)
-    == rounding.rounded(total, binary64, mode).text()
-}
-
-// The addend cancels the whole sum, and leaves a number that's on a boundary or well off one.
-test "a series that ends gets its exact total, however low the limit" (
-  description: Description,
-  end: End,
-  thirds: i8,
-  mode: Mode,
-) {
-  series = ending_at(description.series(), end, slope: 1_000_000)
-  (sum, denominator) = plain_sum(series, end)
-  if denominator.is_zero() { return }
-  (total, guard) = (small_fraction(thirds, 3), Guard { most: 1 })
-  addend = total.minus(Rational.over(sum, denominator))
-  text = digits_of(:sum(series), 2, guard, addend) catch :divides_by_zero(_) { return }
-  expect text == numeral(thirds < 0, Integer.from_int(Int(thirds).abs() * 100 / 3), 2)
-  expect float_of(:sum(series), binary32, mode, guard, addend)
-    == rounding.rounded(total, binary32, mode).text()
-}
-
-// Those up to 0 leave the series endless.
-type Root = Int where -9 <= it <= 4_000_000_000
-
-// The ratio tends to at most 9/10.
-test "a series that telescopes gets its exact total at once, wherever it ends" (
-  description: Description,
-  root: Root,
-  thirds: i8,
-  mode: Mode,
-) {
-  series = telescoped(ending_at(description.series(), root, slope: 10, offset: 1))
-  (p, q) = (series.ratio.numerator, series.ratio.denominator)
-  if p.degree() > q.degree() { return }
-
-  sum = small_fraction(description.first * description.weight[0] * description.denominator[0], 7)
-  (total, guard) = (small_fraction(thirds, 3), Guard { most: 1 })
-  asked = Total { constant: :sum(series), addend: total.minus(sum) }
-  var stages = Stages.start()
-  answer = compute(asked, :digits(2), guard, edit stages) catch :divides_by_zero(term) {
-    expect q.at(term).is_zero() and (root <= 0 or term <= root)
-    return
-  }
-
-  expect stages.finished.map(stage => stage.name) == ["telescope", "divide", "digits"]
-  expect answer.text == numeral(thirds < 0, Integer.from_int(Int(thirds).abs() * 100 / 3), 2)
-  expect float_of(asked.constant, binary32, mode, guard, asked.addend)
-    == rounding.rounded(total, binary32, mode).text()
 }
