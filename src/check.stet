@@ -35,7 +35,8 @@ pub spec fn Check.is_true(self, value: Float, correct: Float, format: Format, x:
     and if value.value() is some(given)
         and correct.magnitude is :finite(significand, exponent)
         and (significand.value() != 0 or format.exponents is not none) {
-          ulps = Fraction { above: x.gap(given), below: x.below * given.below }.shifted(-exponent)
+          ulps =
+            Fraction { above: x.gap(given), below: x.below * given.below }.times_two_to(-exponent)
           @error is some(error)
             and big.is_rounded_quotient(error.value(), 1_000 * ulps.above, ulps.below, :half_even)
         } else {
@@ -101,7 +102,7 @@ fn Scale.of(value: Float, correct: Float, format: Format) -> Scale? {
 fn Scale.reading(self, x: Rational) -> Integer {
   claim is_nearest(result.value(), @exact_reading(x.value()))
 
-  x.minus(@origin).shifted(-@exponent).scaled(1_000).rounded(:half_even)
+  x.minus(@origin).times_two_to(-@exponent).scaled(1_000).rounded(:half_even)
 }
 
 fn in_ulps(thousandths: Integer) -> Text {

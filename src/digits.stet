@@ -112,7 +112,7 @@ pub fn settled(expansion: Expansion, places: Size) -> Text? {
 // Returns the boundary that an unsettled expansion straddles, with no trailing zeros. The constant
 // is within 10^-(expansion.places - 1) of it.
 pub fn nearby_boundary(expansion: Expansion, places: Size) -> Text {
-  boundary = expansion.units.plus(Number(1)).shifted(places - expansion.places)
+  boundary = expansion.units.plus(Number(1)).times_ten_to(places - expansion.places)
   var text = written(expansion.is_negative and not boundary.is_zero(), boundary, places)
   while text.last() == '0' { _ = text.pop() }
   finished(text)

@@ -86,7 +86,7 @@ fn Reciprocal.guess(
     dividend.value() == below * low.value() - overshoot * base.power(low_size)
   }
 
-  guess = high.raised(low_size).minus(low)
+  guess = high.times_base_to(low_size).minus(low)
   prove if arithmetic.is_exact() {
     guess.value() == high.value() * base.power(low_size) - low.value()
   }
@@ -146,7 +146,7 @@ pub fn reciprocal(divisor: Number, precision: Int, edit space: [Cell]) -> Number
     factor.times(top, edit work).without_lowest(one + half - precision - dropped)
   })
 
-  rough.raised(precision - half).minus(step)
+  rough.times_base_to(precision - half).minus(step)
 }
 
 // Long division of a power of the base, a piece at a time.

@@ -42,7 +42,7 @@ pub data Float { is_negative: Bool, magnitude: Magnitude }
 // It's none if the magnitude is infinite.
 spec fn Magnitude.value(self) -> Fraction? {
   :finite(significand, exponent) = self else return none
-  Fraction { above: significand.value(), below: 1 }.shifted(exponent)
+  Fraction { above: significand.value(), below: 1 }.times_two_to(exponent)
 }
 
 pub spec fn Float.value(self) -> Fraction? {
@@ -79,7 +79,7 @@ pub fn Float.rational(self) -> Rational? {
   claim if result is some(exact) { @value() == some(exact.value()) } else { @value() is none }
 
   :finite(significand, exponent) = @magnitude else return none
-  Rational(if @is_negative { significand.neg() } else { significand }).shifted(exponent)
+  Rational(if @is_negative { significand.neg() } else { significand }).times_two_to(exponent)
 }
 
 // Returns -1, 0 or 1 as this float is below the other, the same or above it. Minus zero is below

@@ -32,14 +32,14 @@ pub spec fn Fraction.plus(self, other: Fraction) -> Fraction {
 }
 
 // The fraction times 2^exponent.
-pub spec fn Fraction.shifted(self, exponent: Int) -> Fraction {
+pub spec fn Fraction.times_two_to(self, exponent: Int) -> Fraction {
   Fraction { above: @above * two_to(exponent), below: @below * two_to(-exponent) }
 }
 
 // Has the sign of self - count * 2^exponent.
 pub spec fn Fraction.excess(self, count: Int, exponent: Int) -> Int {
   opaque
-  @shifted(-exponent).above - count * @shifted(-exponent).below
+  @times_two_to(-exponent).above - count * @times_two_to(-exponent).below
 }
 
 pub proof fn over_keeps_gaps(a: Int, b: Int, c: Int, d: Int) {

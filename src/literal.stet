@@ -51,7 +51,7 @@ fn parse_hexadecimal(edit input: Scanner, format: Format) -> Magnitude {
 
   // A float's raw bits, such as 0x40490fdb, mustn't be taken for a whole number.
   if input.is_at_end() { fail Mistake.missing_exponent }
-  exact = Rational(digits).shifted(parse_ending(edit input, "p") - 4 * places)
+  exact = Rational(digits).times_two_to(parse_ending(edit input, "p") - 4 * places)
   nearest = rounding.rounded(exact, format, :nearest)
   if nearest.rational() is some(kept) and kept.compare(exact) == 0 { return nearest.magnitude }
   fail Mistake.does_not_fit

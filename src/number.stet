@@ -239,7 +239,7 @@ pub fn Number.compare_magnitudes(self, other: Number) -> Int {
 }
 
 // Multiplies by base^shift, and leaves room for a carry.
-pub fn Number.raised(self, shift: Size) -> Number {
+pub fn Number.times_base_to(self, shift: Size) -> Number {
   claim result.value() == @value() * base.power(shift)
 
   var list = pieces.zeros(shift + @size() + 1)
@@ -255,9 +255,9 @@ pub fn Number.raised(self, shift: Size) -> Number {
 
 // Adds factor * other * base^shift. The factor is at most a million in magnitude.
 pub fn Number.plus(take self, other: Number, factor: Int = 1, shift: Size = 0) -> Number {
-  claim result.residue == @residue.plus(other.residue.times(Residue(factor)).shifted(shift))
+  claim result.residue == @residue.plus(other.residue.times(Residue(factor)).times_base_to(shift))
 
-  expected = @residue.plus(other.residue.times(Residue(factor)).shifted(shift))
+  expected = @residue.plus(other.residue.times(Residue(factor)).times_base_to(shift))
   var list = take @pieces
   list.grow_to(max(list.size, shift + other.size()), 0)
   carry = pieces.add(edit list[shift..], other.pieces, factor)
@@ -292,10 +292,10 @@ pub fn Number.times(self, other: Number) -> Number {
 }
 
 // Multiplies by 10^places. If `places` is negative, the result is cut toward zero.
-pub fn Number.shifted(take self, places: Int) -> Number {
+pub fn Number.times_ten_to(take self, places: Int) -> Number {
   count = places.floor_div(digits_per_piece)
   scaled = @scaled(10.pow(places.floor_mod(digits_per_piece)))
-  if count >= 0 { return scaled.raised(count) }
+  if count >= 0 { return scaled.times_base_to(count) }
 
   sign = pieces.sign(scaled.pieces)
   was_rounded_away = pieces.sign(scaled.pieces.first_items(-count)) == -sign

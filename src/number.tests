@@ -47,8 +47,11 @@ test "sums, differences and products match the library's" (first: Sample, second
 
 test "a shift multiplies or divides by a power of ten" (sample: Sample, places: u8) {
   value = sample.integer()
-  expect is_exactly(to_number(value).shifted(places), value.mul(power_of_ten(places)))
-  expect is_exactly(to_number(value).shifted(-Int(places)), quotient(value, power_of_ten(places)))
+  expect is_exactly(to_number(value).times_ten_to(places), value.mul(power_of_ten(places)))
+  expect is_exactly(
+    to_number(value).times_ten_to(-Int(places)),
+    quotient(value, power_of_ten(places)),
+  )
 }
 
 expect digits_of(Number(42), width: 5) == "00042"

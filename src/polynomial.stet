@@ -164,7 +164,7 @@ pub fn Polynomial.scaled(self, factor: Integer) -> Polynomial {
 }
 
 // Returns constant + n * self, which is one step of Horner's rule.
-fn Polynomial.raised(self, constant: Integer) -> Polynomial {
+fn Polynomial.times_n_plus(self, constant: Integer) -> Polynomial {
   claim every n: Int { result.value(n) == constant.value() + n * @value(n) }
   claim every at: Int, k: Size {
     result.taylor(at, k)
@@ -198,7 +198,7 @@ pub fn Polynomial.times(self, other: Polynomial) -> Polynomial {
       product.taylor(at, k) == convolved(@coefficients[i..], other.coefficients, at, k, k + 1)
     }
 
-    product = product.raised(Integer.from_int(0)).plus_multiple(c, other)
+    product = product.times_n_plus(Integer.from_int(0)).plus_multiple(c, other)
     prove every at: Int, k: Size {
       product.taylor(at, k) == convolved(@coefficients[i..], other.coefficients, at, k, k + 1)
     } by {
@@ -220,7 +220,7 @@ pub fn Polynomial.shifted(self, offset: Int) -> Polynomial {
       moved.taylor(at, k) == taylor(@coefficients[i..], at + offset, k)
     }
 
-    moved = moved.raised(c).plus_multiple(Integer.from_int(offset), moved)
+    moved = moved.times_n_plus(c).plus_multiple(Integer.from_int(offset), moved)
   }
 
   moved

@@ -82,15 +82,15 @@ pub fn Factor.times(self, other: Span, edit space: [Cell]) -> Number {
 // Returns self * other - target * base^shift, which has to fit the shape with two pieces to spare.
 // So the product may wrap around, and only needs half of the usual size. The residue confirms that.
 pub fn Factor.excess(self, other: Span, target: Number, shift: Size, edit space: [Cell]) -> Number {
-  claim result.residue
-    == @span.residue.times(other.residue).plus(target.residue.times(Residue(-1)).shifted(shift))
+  claim result.residue == @span.residue.times(other.residue)
+    .plus(target.residue.times(Residue(-1)).times_base_to(shift))
 
   if @is_short(other) {
     return multiply(@span, other, edit space).plus(target, -1, shift)
   }
 
   expected =
-    @span.residue.times(other.residue).plus(target.residue.times(Residue(-1)).shifted(shift))
+    @span.residue.times(other.residue).plus(target.residue.times(Residue(-1)).times_base_to(shift))
   @checked_product(other, @shape.size(), expected, edit space, (edit product) => {
     var done = 0
     while done < target.size() {

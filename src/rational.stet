@@ -58,8 +58,8 @@ pub fn Rational.scaled(self, factor: Int) -> Rational {
 }
 
 // Multiplies by 2^exponent.
-pub fn Rational.shifted(self, exponent: Int) -> Rational {
-  claim result.value() == @value().shifted(exponent)
+pub fn Rational.times_two_to(self, exponent: Int) -> Rational {
+  claim result.value() == @value().times_two_to(exponent)
 
   Rational { above: @above.shl(max(exponent, 0)), below: @below.shl(max(-exponent, 0)) }
 }
@@ -84,7 +84,7 @@ pub fn Rational.floor_log2(self) -> Int {
     @above.magnitude.bit_length(),
     @below.magnitude.bit_length(),
   )
-  scaled = @shifted(-guess)
+  scaled = @times_two_to(-guess)
   if scaled.above.compare(scaled.below) < 0 { guess - 1 } else { guess }
 }
 

@@ -35,7 +35,7 @@ pub fn Residue.times(self, other: Residue) -> Residue {
 }
 
 // Multiplies by base^count.
-pub fn Residue.shifted(self, count: Size) -> Residue {
+pub fn Residue.times_base_to(self, count: Size) -> Residue {
   var power = Residue(1)
   for bit in reverse 0..u64(count).bit_width() {
     power = power.times(power)
@@ -57,7 +57,7 @@ pub fn of(pieces: [Piece]) -> Residue {
   total
 }
 
-const chunk_weight = Residue(1).shifted(chunk_size)
+const chunk_weight = Residue(1).times_base_to(chunk_size)
 
 // Each lane sums every 16th piece. It has room for this many before it has to be reduced.
 const width = 16
@@ -66,7 +66,7 @@ const rows_per_block = 64
 // The powers of base^step, as the remainders that are nearest to zero.
 fn weights(step: Size, count: Size) -> List<(F64, F64)> {
   List.filled_by(count, i => {
-    power = Residue(1).shifted(step * i)
+    power = Residue(1).times_base_to(step * i)
     (reduced(F64(power.first), first_prime), reduced(F64(power.second), second_prime))
   })
 }

@@ -14,7 +14,7 @@ fn plain_residue(list: [Piece]) -> Residue {
 test "a residue matches the plain version" (kinds: List<Kind>, shift: u8) {
   list = from_kinds(kinds)
   expect of(list) == plain_residue(list)
-  expect of(list).shifted(shift) == plain_residue(List.filled(shift, Piece(0)) + list)
+  expect of(list).times_base_to(shift) == plain_residue(List.filled(shift, Piece(0)) + list)
 }
 
 test "sizes around a block, and one that's shared between cores" {

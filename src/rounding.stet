@@ -182,7 +182,7 @@ fn without_overflow(x: Rational, format: Format, direction: Direction) -> (Integ
   claim is_around(x.value(), result.0.value(), result.1, format, direction)
 
   exponent = last_bit(x, format)
-  significand = x.shifted(-exponent).rounded(direction.rounding)
+  significand = x.times_two_to(-exponent).rounded(direction.rounding)
   proof quotient_is_around(x.value(), significand.value(), exponent, format, direction)
   if significand.compare(power_of_two(format.bits)) < 0 { return (significand, exponent) }
 

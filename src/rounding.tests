@@ -11,16 +11,16 @@ expect in_each_mode(small_fraction(-1, 3), Format { bits: 4 })
 
 expect in_each_mode(small_fraction(0), binary32) == "0x0p+0 0x0p+0 0x0p+0 0x0p+0"
 
-expect in_each_mode(small_fraction(-1).shifted(-150), binary32)
+expect in_each_mode(small_fraction(-1).times_two_to(-150), binary32)
   == "-0x0p+0 -0x0p+0 -0x0p+0 -0x1p-149"
 
-expect in_each_mode(small_fraction(1).shifted(128), binary32)
+expect in_each_mode(small_fraction(1).times_two_to(128), binary32)
   == "inf 0x1.fffffep+127 inf 0x1.fffffep+127"
 
 test "a count of bits has no limit on the exponent" {
-  expect rounded(small_fraction(5).shifted(-99_999), Format { bits: 2 }, :up).text()
+  expect rounded(small_fraction(5).times_two_to(-99_999), Format { bits: 2 }, :up).text()
     == "0x1.8p-99997"
-  expect rounded(small_fraction(7).shifted(99_999), Format { bits: 2 }, :nearest).text()
+  expect rounded(small_fraction(7).times_two_to(99_999), Format { bits: 2 }, :nearest).text()
     == "0x1p+100002"
 }
 
@@ -62,7 +62,7 @@ test "the nearest binary64 is the one that the library finds" (
   below: u32,
   shift: Shift,
 ) {
-  x = small_fraction(above, Int(below) + 1).shifted(shift)
+  x = small_fraction(above, Int(below) + 1).times_two_to(shift)
   ours: Int? = match rounded(x, binary64, :nearest).magnitude {
     :finite(significand, exponent) => significand.add_int((exponent + 1_074) << 52).to_int()
     :infinite => none

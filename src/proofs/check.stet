@@ -7,7 +7,7 @@ spec fn is_nearest(whole: Int, x: Fraction) -> Bool {
 spec fn Scale.exact_reading(self, x: Fraction) -> Fraction {
   origin = @origin.value()
   above = x.above * origin.below - origin.above * x.below
-  ulps = Fraction { above, below: x.below * origin.below }.shifted(-@exponent)
+  ulps = Fraction { above, below: x.below * origin.below }.times_two_to(-@exponent)
   Fraction { above: 1_000 * ulps.above, below: ulps.below }
 }
 
@@ -33,7 +33,7 @@ proof fn reads_like_both_ends(
 ) {
   spec origin = scale.origin.value()
   spec ulps =
-    Fraction { above: x.gap(origin), below: x.below * origin.below }.shifted(-scale.exponent)
+    Fraction { above: x.gap(origin), below: x.below * origin.below }.times_two_to(-scale.exponent)
 
   require low.is_at_most(x), x.is_at_most(high)
   require is_nearest(reading, scale.exact_reading(low)),

@@ -25,7 +25,7 @@ proof fn excess_falls(x: Fraction, count: Int, more: Int, exponent: Int) {
 }
 
 proof fn quotient_is_between(x: Fraction, ulps: Int, exponent: Int, direction: Direction) {
-  spec scaled = x.shifted(-exponent)
+  spec scaled = x.times_two_to(-exponent)
 
   require x.above > 0, big.is_rounded_quotient(ulps, scaled.above, scaled.below, direction.rounding)
 
@@ -46,7 +46,7 @@ proof fn quotient_is_around(
   format: Format,
   direction: Direction,
 ) {
-  spec (scaled, leading_bit) = (x.shifted(-exponent), two_to(format.bits - 1))
+  spec (scaled, leading_bit) = (x.times_two_to(-exponent), two_to(format.bits - 1))
 
   require x.above > 0, is_last_bit(exponent, x, format)
   require big.is_rounded_quotient(ulps, scaled.above, scaled.below, direction.rounding)
