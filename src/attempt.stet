@@ -53,7 +53,7 @@ pub fn expand(
   total: Total,
   known_tail: Tail,
   goal: Goal,
-  guard_digits: Size,
+  extra_digits: Size,
   edit stages: Stages,
 ) -> Attempt {
   from goal
@@ -75,7 +75,7 @@ pub fn expand(
     any Approximation.plus(_, added) returned sum { added == total.addend and sum == divided }
   }
 
-  places = goal.places() + guard_digits
+  places = goal.places() + extra_digits
   var space = List<Cell>()
   product.make_room(edit space, division.room_for(places / digits_per_piece))
   fraction = approximate(total.constant, known_tail, places, edit space, edit stages)

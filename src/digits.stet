@@ -60,10 +60,10 @@ fn straddles_boundary(digits: [u8], kept: Size) -> Bool {
   require kept <= digits.size
   claim if are_digits(digits) { result == not error_fits(digits, kept) }
 
-  guard = digits[kept..]
+  extra = digits[kept..]
   proof splits(digits, kept)
-  proof if are_digits(digits) { extremes(guard) }
-  guard.all(digit => digit == '0') or guard.all(digit => digit == '9')
+  proof if are_digits(digits) { extremes(extra) }
+  extra.all(digit => digit == '0') or extra.all(digit => digit == '9')
 }
 
 // Dropping this many digits leaves the same of every number from units - 1 up to units + 2.

@@ -13,16 +13,16 @@ import ./rational { Rational }
 import ./refusal { Refusal, max_digits }
 import ./report
 import ./rounding { Mode }
-import ./search { Guard, Undecided }
+import ./search { ExtraDigits, Undecided }
 import ./series { Series }
 import ./stages { Stages }
 
 // Nothing is printed but what `compute` has settled, as it was asked to.
 claim before io.write_stdout(printed) {
   any cli.read<Options>(_, _, _, _, _) returned options {
-    any search.compute(_, goal, guard, _) returned answer {
+    any search.compute(_, goal, extra, _) returned answer {
       options.asks_for(goal)
-        and guard.most == options.max_extra_digits
+        and extra.most == options.max_extra_digits
         and (printed == answer.text or printed == "\n")
     }
   }
@@ -173,8 +173,8 @@ fn run(options: Options) {
   total = Total { constant: chosen, addend: options.addend() }
   goal = options.goal()
   var stages = Stages.start()
-  guard = Guard { most: options.max_extra_digits }
-  answer = search.compute(total, goal, guard, edit stages)
+  extra = ExtraDigits { most: options.max_extra_digits }
+  answer = search.compute(total, goal, extra, edit stages)
   io.write_stdout(answer.text)
   io.write_stdout("\n")
   if not options.quiet { io.print_error(report.text(stages.finished)) }

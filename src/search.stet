@@ -12,9 +12,9 @@ import ./tail { Tail }
 import ./telescoping
 
 // How many places to compute beyond the goal's own: at first, and at most.
-pub data Guard { first: Size = 20, most: Size }
+pub data ExtraDigits { first: Size = 20, most: Size }
 
-// What ended the search for more precision: `Guard.most`, or `refusal.max_digits`.
+// What ended the search for more precision: `ExtraDigits.most`, or `refusal.max_digits`.
 pub type Limit = extra_digits | fraction_size
 
 // The constant is within 10^-closeness of `boundary`. If it's exactly that, no precision would
@@ -31,8 +31,8 @@ fn Undecided.new(last: Attempt, limit: Limit) -> Undecided {
   Undecided { boundary, closeness: straddling.places - 1, limit }
 }
 
-pub fn compute(total: Total, goal: Goal, guard: Guard, edit stages: Stages) -> Answer {
-  require guard.first >= 1
+pub fn compute(total: Total, goal: Goal, extra: ExtraDigits, edit stages: Stages) -> Answer {
+  require extra.first >= 1
 
   // Digits only come from an expansion of this total, and hold throughout its error bound.
   claim if succeeds and goal is :digits(places) {
@@ -58,7 +58,7 @@ pub fn compute(total: Total, goal: Goal, guard: Guard, edit stages: Stages) -> A
   claim if fails Undecided { limit, .. } {
     any expand(_, _, _, tried, _) returned attempt {
       identical(attempt.goal, goal)
-        and (tried == guard.most) == (limit is :extra_digits)
+        and (tried == extra.most) == (limit is :extra_digits)
         and not attempt.is_certain()
     }
   }
@@ -89,11 +89,11 @@ pub fn compute(total: Total, goal: Goal, guard: Guard, edit stages: Stages) -> A
   }
 
   known_tail = tail.bound(total.constant.series())
-  var guard_digits = min(guard.first, guard.most)
-  var attempt = expand(total, known_tail, goal, guard_digits, edit stages)
+  var extra_digits = min(extra.first, extra.most)
+  var attempt = expand(total, known_tail, goal, extra_digits, edit stages)
   loop {
     invariant any expand(expanded, _, _, tried, _) returned latest {
-      expanded == total and tried == guard_digits and identical(latest, attempt)
+      expanded == total and tried == extra_digits and identical(latest, attempt)
     }
 
     invariant identical(attempt.goal, goal)
@@ -102,7 +102,7 @@ pub fn compute(total: Total, goal: Goal, guard: Guard, edit stages: Stages) -> A
     }
 
     if settle(attempt, edit stages) is some(answer) { return answer }
-    if guard_digits == guard.most {
+    if extra_digits == extra.most {
       if expand_to_end(total, known_tail, goal, edit stages) is some(exact)
           and settle(exact, edit stages) is some(answer) {
         return answer
@@ -111,8 +111,8 @@ pub fn compute(total: Total, goal: Goal, guard: Guard, edit stages: Stages) -> A
       fail Undecided(attempt, :extra_digits)
     }
 
-    guard_digits = min(4 * guard_digits, guard.most)
-    attempt = expand(total, known_tail, goal, guard_digits, edit stages) catch :fraction_too_large {
+    extra_digits = min(4 * extra_digits, extra.most)
+    attempt = expand(total, known_tail, goal, extra_digits, edit stages) catch :fraction_too_large {
       // Summing a series to its end wouldn't help, since that takes at least as many terms.
       fail Undecided(attempt, :fraction_size)
     }

@@ -14,27 +14,32 @@ import ./stages { Memory }
 
 with Memory = FakeMemory {}
 
-const usual = Guard { most: 400 }
+const usual = ExtraDigits { most: 400 }
 
-// With one guard digit, a fifth of all runs straddle a boundary at first.
-const tight = Guard { first: 1, most: 400 }
+// With one extra digit, a fifth of all runs straddle a boundary at first.
+const tight = ExtraDigits { first: 1, most: 400 }
 
 const zero = small_fraction(0)
 
-fn digits_of(constant: Constant, places: Size, guard: Guard, addend: Rational = zero) -> Text {
+fn digits_of(
+  constant: Constant,
+  places: Size,
+  extra: ExtraDigits,
+  addend: Rational = zero,
+) -> Text {
   var stages = Stages.start()
-  compute(Total { constant, addend }, :digits(places), guard, edit stages).text
+  compute(Total { constant, addend }, :digits(places), extra, edit stages).text
 }
 
 fn float_of(
   constant: Constant,
   format: Format,
   mode: Mode,
-  guard: Guard = usual,
+  extra: ExtraDigits = usual,
   addend: Rational = zero,
 ) -> Text {
   var stages = Stages.start()
-  compute(Total { constant, addend }, :float(Question { format, mode }), guard, edit stages).text
+  compute(Total { constant, addend }, :float(Question { format, mode }), extra, edit stages).text
 }
 
 fn sum_of(ratio: Str, first: Str = "1") -> Constant { :sum(Series.known(ratio, first)) }
@@ -85,7 +90,7 @@ test "more digits of pi never change the earlier ones" {
   expect digits_of(:pi, places, tight) == longest[..places + 2]
 }
 
-expect digits_of(:pi, 761, Guard { most: 5 }) fails Undecided { closeness: 765, .. }
+expect digits_of(:pi, 761, ExtraDigits { most: 5 }) fails Undecided { closeness: 765, .. }
 expect digits_of(:pi, 0, usual) == "3"
 expect digits_of(e, 50, usual) == "2.71828182845904523536028747135266249775724709369995"
 expect digits_of(e, 0, usual) == "2"
@@ -125,7 +130,7 @@ test "the digits are those of a long sum, taken a term at a time" (
   places: Places,
 ) {
   series = description.series()
-  text = digits_of(:sum(series), places, Guard { first: 1, most: 8 }) catch _ { return }
+  text = digits_of(:sum(series), places, ExtraDigits { first: 1, most: 8 }) catch _ { return }
   (sum, denominator) = plain_sum(series, 1_100)
   rounded =
     sum.mul(power_of_ten(32)).div_rounded(denominator, :half_even) else panic("it's bounded")
@@ -167,10 +172,10 @@ test "a series that ends is settled, even if its last terms are beyond all the e
 }
 
 test "an exact sum is settled on a boundary, however few of its places were found" {
-  (format, mode, guard) = (Format { bits: 9 }, each(Mode.all), Guard { most: 1 })
-  expect float_of(sum_of("1/2", first: "-1/2^300"), format, mode, guard) == "-0x1p-299"
-  expect float_of(sum_of("(n-2001)/(2n)"), format, mode, guard) == "0x1p-2000"
-  expect float_of(sum_of("(n-6)/n", first: "-1"), format, mode, guard) == "0x0p+0"
+  (format, mode, extra) = (Format { bits: 9 }, each(Mode.all), ExtraDigits { most: 1 })
+  expect float_of(sum_of("1/2", first: "-1/2^300"), format, mode, extra) == "-0x1p-299"
+  expect float_of(sum_of("(n-2001)/(2n)"), format, mode, extra) == "0x1p-2000"
+  expect float_of(sum_of("(n-6)/n", first: "-1"), format, mode, extra) == "0x0p+0"
 }
 
 test "a weight of zero ends a series before its ratio divides by zero" {
@@ -187,7 +192,10 @@ test "a series that ends gets the digits of its exact sum, however low the limit
   places: Places,
 ) {
   series = ending_at(description.series(), end, slope: 1_000_000)
-  text = digits_of(:sum(series), places, Guard { most: 1 }) catch :divides_by_zero(_) { return }
+  text = digits_of(:sum(series), places, ExtraDigits { most: 1 }) catch :divides_by_zero(_) {
+    return
+  }
+
   (sum, denominator) = plain_sum(series, end)
   units = quotient(sum.abs().mul(power_of_ten(places)), denominator.abs())
   expect text == numeral(sum.mul(denominator).negative, units, places)
@@ -199,7 +207,7 @@ test "a series that ends gets the float of its exact sum, however low the limit"
   mode: Mode,
 ) {
   series = ending_at(description.series(), end, slope: 1 << 20)
-  text = float_of(:sum(series), binary32, mode, Guard { most: 1 }) catch :divides_by_zero(_) {
+  text = float_of(:sum(series), binary32, mode, ExtraDigits { most: 1 }) catch :divides_by_zero(_) {
     return
   }
 
@@ -218,11 +226,11 @@ test "a series that ends gets its exact total, however low the limit" (
   series = ending_at(description.series(), end, slope: 1_000_000)
   (sum, denominator) = plain_sum(series, end)
   if denominator.is_zero() { return }
-  (total, guard) = (small_fraction(thirds, 3), Guard { most: 1 })
+  (total, extra) = (small_fraction(thirds, 3), ExtraDigits { most: 1 })
   addend = total.minus(Rational.over(sum, denominator))
-  text = digits_of(:sum(series), 2, guard, addend) catch :divides_by_zero(_) { return }
+  text = digits_of(:sum(series), 2, extra, addend) catch :divides_by_zero(_) { return }
   expect text == numeral(thirds < 0, Integer.from_int(Int(thirds).abs() * 100 / 3), 2)
-  expect float_of(:sum(series), binary32, mode, guard, addend)
+  expect float_of(:sum(series), binary32, mode, extra, addend)
     == rounding.rounded(total, binary32, mode).text()
 }
 
@@ -244,17 +252,17 @@ test "a series that telescopes gets its exact total at once, wherever it ends" (
   if p.degree() > q.degree() { return }
 
   sum = small_fraction(description.first * description.weight[0] * description.denominator[0], 7)
-  (total, guard) = (small_fraction(thirds, 3), Guard { most: 1 })
+  (total, extra) = (small_fraction(thirds, 3), ExtraDigits { most: 1 })
   asked = Total { constant: :sum(series), addend: total.minus(sum) }
   var stages = Stages.start()
-  answer = compute(asked, :digits(2), guard, edit stages) catch :divides_by_zero(term) {
+  answer = compute(asked, :digits(2), extra, edit stages) catch :divides_by_zero(term) {
     expect q.at(term).is_zero() and (root <= 0 or term <= root)
     return
   }
 
   expect stages.finished.map(stage => stage.name) == ["telescope", "divide", "digits"]
   expect answer.text == numeral(thirds < 0, Integer.from_int(Int(thirds).abs() * 100 / 3), 2)
-  expect float_of(asked.constant, binary32, mode, guard, asked.addend)
+  expect float_of(asked.constant, binary32, mode, extra, asked.addend)
     == rounding.rounded(total, binary32, mode).text()
 }
 
@@ -262,7 +270,7 @@ test "a series that telescopes gets its exact total at once, wherever it ends" (
 
 test "an endless sum that's on a boundary is given up" {
   // This is 1 / sqrt(1 - 3/4).
-  expect digits_of(sum_of("3(2n-1)/(8n)"), 5, Guard { most: 50 }) fails Undecided {
+  expect digits_of(sum_of("3(2n-1)/(8n)"), 5, ExtraDigits { most: 50 }) fails Undecided {
     boundary: "2",
     closeness: 54,
     limit: :extra_digits,
@@ -273,19 +281,22 @@ test "an endless sum that's on a boundary is given up" {
 // digits straddle a boundary, and one with 50 or 64 is too large.
 test "a search that's given up tells of its last attempt, and of the limit that stopped it" {
   plateau = sum_of("(10^8-1)(10^50(n-1)+1)/(10^58n)")
-  expect digits_of(plateau, 5, Guard { first: 1, most: 16 }) fails Undecided {
+  expect digits_of(plateau, 5, ExtraDigits { first: 1, most: 16 }) fails Undecided {
     closeness: 20,
     limit: :extra_digits,
     ..,
   }
 
-  expect digits_of(plateau, 5, Guard { first: 1, most: each(50, 64, 400) }) fails Undecided {
+  expect digits_of(plateau, 5, ExtraDigits { first: 1, most: each(50, 64, 400) }) fails Undecided {
     boundary: "1",
     closeness: 20,
     limit: :fraction_size,
   }
 
-  expect digits_of(plateau, 5, Guard { first: 64, most: 400 }) fails Refusal.fraction_too_large
+  expect digits_of(plateau, 5, ExtraDigits {
+    first: 64,
+    most: 400,
+  }) fails Refusal.fraction_too_large
 }
 
 test "a series that ends is given up at the size limit too" {
