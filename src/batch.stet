@@ -6,6 +6,7 @@ import ./merging { Run }
 import ./number { Number }
 import ./pieces { base, max_height, max_piece, split }
 import ./polynomial { Polynomial }
+import ./refusal
 import ./series { Series }
 
 pub const levels = 5
@@ -14,10 +15,14 @@ pub const width = 1 << levels
 // A leaf's sum adds up two products in its columns, so each may only be half of the height.
 const max_pieces = max_height / 2
 
-// Horner's rule multiplies a piece by a term's number, and adds a piece and a carry.
-const max_term = 1 << 32
+// A lane evaluates a polynomial exactly up to this n. Horner's rule multiplies a piece by n, and
+// adds a piece and a carry.
+const max_exact_n = 1 << 32
 
-claim max_piece * max_term + max_piece + (1 << 53) / base + 1 < 1 << 53
+claim max_piece * max_exact_n + max_piece + (1 << 53) / base + 1 < 1 << 53
+
+// That has to cover every term of a series that isn't refused.
+claim refusal.max_terms <= max_exact_n
 
 type Lanes = [F64; width]
 const zeros: Lanes = [0.0; width]
@@ -53,7 +58,7 @@ fn coefficients(polynomial: Polynomial) -> Coefficients {
 // Returns the runs from each bound up to the next, which start at term 1 or later. Their lengths
 // may differ by one.
 pub fn Terms.runs(self, bounds: [Int]) -> List<Run> {
-  require bounds.size == width + 1, bounds[width] <= max_term
+  require bounds.size == width + 1, bounds[width] <= max_exact_n
   claim @check.passes(result)
 
   var starts = zeros, ends = zeros, longest = 1

@@ -118,7 +118,8 @@ pub fn nearby_boundary(expansion: Expansion, places: Size) -> Text {
   finished(text)
 }
 
-// The digits are written where they'll stay, except those in front of it.
+// Writes units * 10^-places, with a point even if nothing follows it. The digits go straight to
+// where they'll stay, except those in front of the point, which move left to make room for it.
 fn written(is_negative: Bool, units: Number, places: Size) -> List<u8> {
   claim result == numeral(is_negative, magnitude(units.value()), places)
 

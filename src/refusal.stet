@@ -1,7 +1,8 @@
 // Any number stays well within what a multiplication can handle exactly (product.with_both_cut).
 pub const max_digits = 1_000_000_000
 
-// More terms than this would make a fraction of over `max_digits`, even at one bit each.
+// More terms than this would make a fraction of over `max_digits`, even at one bit each. So no sum
+// has more, and `batch.max_exact_n` has to cover them all.
 pub const max_terms = 4_000_000_000
 
 // Why a series can't be summed.
