@@ -14,6 +14,19 @@ const digits = ascii_set("0123456789")
 
 pub data Ratio { numerator: Polynomial, denominator: Polynomial }
 
+// Where a ratio's magnitude tends as n grows.
+pub type Trend = below_one | to_one | above_one | unbounded
+
+pub fn Ratio.trend(self) -> Trend {
+  degree = @denominator.degree()
+  if @numerator.degree() > degree { return :unbounded }
+  match @numerator.coefficient(degree).abs().compare(@denominator.leading().abs()) {
+    1 => :above_one
+    0 => :to_one
+    else => :below_one
+  }
+}
+
 pub fn parse_polynomial(text: Str) -> Polynomial {
   var input = scan.new(text)
   start = parse_signed_product(edit input)

@@ -75,3 +75,10 @@ test "the limits on size are exact" {
   expect complaint("10^100") == "7: a coefficient has more than 100 digits"
   expect parse_ratio("(".repeat(200)) fails TooDeep {}
 }
+
+test "a ratio's trend goes by the magnitudes of its highest powers" {
+  expect parse_ratio(each("0", "99/n", "-1/2", "(n+99)/(-2n)")).trend() == :below_one
+  expect parse_ratio(each("-1", "(1-n)/(n+99)")).trend() == :to_one
+  expect parse_ratio(each("-3/2", "3n/(99-2n)")).trend() == :above_one
+  expect parse_ratio(each("n/99", "-n^2/(99n)")).trend() == :unbounded
+}

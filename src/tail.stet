@@ -7,7 +7,7 @@ part proofs/tail
 
 import big { Integer }
 import ./exact { magnitude, magnitudes_multiply, products_are_ordered, sign_of, ten_to }
-import ./formula { Ratio }
+import ./formula { Ratio, Trend }
 import ./polynomial { Polynomial, convolved }
 import ./refusal { Refusal, max_terms }
 import ./runs { ExactRun, exact_run }
@@ -125,7 +125,7 @@ pub fn bound(series: Series) -> Tail {
 
   weight_bound = series.weight.envelope()
   shrinks_after = start_of_shrinking(series.ratio, weight_bound)
-  if ends_at is none and shrinks_after is none { fail why_unbounded(series.ratio) }
+  if ends_at is none and shrinks_after is none { fail why_unbounded(series.ratio.trend()) }
   Tail { ends_at, shrinks_after, weight_bound }
 }
 
@@ -207,12 +207,9 @@ fn first_safe_term(margin: Polynomial) -> Int? {
   safe
 }
 
-fn why_unbounded(ratio: Ratio) -> Refusal {
-  degree = ratio.denominator.degree()
-  if ratio.numerator.degree() > degree { return :ratio_is_unbounded }
-  match ratio.numerator.coefficient(degree).abs().compare(ratio.denominator.leading().abs()) {
-    1 => :ratio_tends_above_one
-    0 => :ratio_tends_to_one
-    else => :shrinks_too_late
-  }
+table why_unbounded(trend: Trend) -> Refusal {
+  :unbounded => :ratio_is_unbounded
+  :above_one => :ratio_tends_above_one
+  :to_one    => :ratio_tends_to_one
+  :below_one => :shrinks_too_late
 }

@@ -66,10 +66,8 @@ pub fn closed_form(series: Series) -> Approximation? {
     }
   }
 
+  if series.ratio.trend() is not :below_one { return none }
   (p, q) = (series.ratio.numerator, series.ratio.denominator)
-  if p.degree() > q.degree() or p.coefficient(q.degree()).abs().compare(q.leading().abs()) >= 0 {
-    return none
-  }
 
   // This is long division, scaled to stay in whole numbers. Each step removes the highest power
   // from `rest`.
