@@ -115,6 +115,8 @@ fn read_fraction(option: Str, text: Str) -> Ratio {
   fraction
 }
 
+// This is written as --first is, but it's no term of the series. So a zero denominator is a mistake
+// in the option, and what's left is a plain number (see `Series` for why `first` isn't).
 fn Options.addend(self) -> Rational {
   fraction = read_fraction("--plus", @plus?.text() else "0")
   (above, below) = (fraction.numerator.at(0), fraction.denominator.at(0))
