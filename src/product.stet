@@ -135,9 +135,12 @@ fn Factor.whole_product(self, other: Span, edit space: [Cell]) -> Number {
   @checked_product(other, product_size(@span, other), expected, edit space, (edit _) => {})
 }
 
+// How many of the factors have their pieces cut in two. Each cut doubles the work and makes the
+// rounding errors smaller, so they're tried in this order.
+type Method = uncut | one_cut | both_cut
+
 // Finds the lowest `size` pieces of the product modulo base^shape.size() + 1, and lets `adjust`
-// change them. It cuts the pieces of neither factor, then one, then both, until the residue is
-// right.
+// change them. It tries each method until the residue is right.
 fn Factor.checked_product(
   self,
   other: Span,
@@ -148,11 +151,13 @@ fn Factor.checked_product(
 ) -> Number {
   claim result.residue == expected
 
-  for cuts in Int(column_height(@span, other, @shape) > max_column_height)..=2 {
-    var proposed = match cuts {
-      0 => rounded(@shape, other.pieces, Steps { factor: @spectrum }, size, edit space)
-      1 => with_one_cut(@shape, @spectrum, other.pieces, edit space)
-      else => with_both_cut(@shape, @span.pieces, other.pieces, edit space)
+  is_uncut_likely_wrong = column_height(@span, other, @shape) > max_column_height
+  for method in Method.all {
+    if method is :uncut and is_uncut_likely_wrong { continue }
+    var proposed = match method {
+      :uncut => rounded(@shape, other.pieces, Steps { factor: @spectrum }, size, edit space)
+      :one_cut => with_one_cut(@shape, @spectrum, other.pieces, edit space)
+      :both_cut => with_both_cut(@shape, @span.pieces, other.pieces, edit space)
     }
 
     adjust(edit proposed)
@@ -195,28 +200,30 @@ fn with_both_cut(shape: Shape, a: [Piece], b: [Piece], edit space: [Cell]) -> Li
 }
 
 fn by_cutting(list: [Piece], multiplied: fn([Piece]) -> List<Piece>) -> List<Piece> {
-  var total = multiplied(three_digits(list, 1))
-  thousands = multiplied(three_digits(list, 1_000))
+  var total = multiplied(three_digits(list, :units))
+  thousands = multiplied(three_digits(list, :thousands))
   pieces.wrap_around(edit total, pieces.add(edit total, thousands, 1_000))
   total
 }
 
-// Returns each piece's units if the weight is 1, and otherwise its thousands.
-fn three_digits(list: [Piece], weight: Int) -> List<Piece> {
+// A piece is its units plus 1,000 times its thousands.
+type Half = units | thousands
+
+fn three_digits(list: [Piece], half: Half) -> List<Piece> {
   var parts = pieces.zeros(list.size)
   parts.parallel_chunks(pieces.chunk_size, (start, edit chunk) => {
-    copy_three_digits(list[start..start + chunk.size], weight, edit chunk)
+    copy_three_digits(list[start..start + chunk.size], half, edit chunk)
   })
 
   parts
 }
 
-simd fn copy_three_digits(list: [Piece], weight: Int, edit parts: [Piece]) {
+simd fn copy_three_digits(list: [Piece], half: Half, edit parts: [Piece]) {
   require list.size == parts.size
 
   for i, piece in list {
     thousands = nearest(F64(piece), 0.001)
     parts[i] =
-      pieces.from_float(if weight == 1 { F64(piece) - 1_000.0 * thousands } else { thousands })
+      pieces.from_float(if half is :units { F64(piece) - 1_000.0 * thousands } else { thousands })
   }
 }
