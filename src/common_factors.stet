@@ -223,16 +223,23 @@ fn primes_to(limit: Int) -> List<Int> {
   primes
 }
 
-// Returns the common factor of a run of at least `length` terms, if it's made of `parts` runs that
-// have each been divided by the one for `part_length` already.
+// Returns the common factor of a run of at least `length` terms.
+pub fn CommonFactors.whole(self, length: Int) -> Number {
+  product_of_powers(primes_to(length / 2).map(prime => (prime, @exponent(prime, length))))
+}
+
+// Returns what's left of that, if the run is made of `parts` runs that have each been divided by
+// the whole factor for `part_length` already.
 pub fn CommonFactors.remaining(self, length: Int, parts: Int, part_length: Int) -> Number {
   require parts * part_length <= length
 
-  powers = primes_to(length / 2).map(prime => {
+  product_of_powers(primes_to(length / 2).map(prime => {
     (prime, @exponent(prime, length) - parts * @exponent(prime, part_length))
-  })
+  }))
+}
 
-  // All of the primes are raised to their powers together, a bit of the exponents at a time.
+// All of the primes are raised to their powers together, a bit of the exponents at a time.
+fn product_of_powers(powers: [(Int, Int)]) -> Number {
   highest = powers.map(power => power.1).max() else 0
   by_bit = parallel.filled_by(u64(highest).bit_width(), bit => {
     product_of(powers.filter_map(((prime, exponent)) => if (exponent >> bit) & 1 == 1 {

@@ -27,7 +27,7 @@ test "the common factor divides all three numbers of any run" (
   length: Length,
 ) {
   ratio = Ratio { numerator: from_factors(above), denominator: from_factors(below) }
-  factor = to_integer(CommonFactors(ratio).remaining(length, 0, 0))
+  factor = to_integer(CommonFactors(ratio).whole(length))
   run = plain_run(Series { ..Series.known("1"), ratio }, start, Int(start) + length)
   for number in [run.0, run.1, run.2] {
     expect (number.div_rem_truncated(factor) else panic("it isn't zero")).remainder.is_zero()
@@ -36,14 +36,14 @@ test "the common factor divides all three numbers of any run" (
 
 test "what remains makes up the whole with what was taken from the parts" {
   common = CommonFactors(Series.known("-n/(8n+4)").ratio)
-  (whole, part) = (common.remaining(2_003, 0, 0), common.remaining(500, 0, 0))
+  (whole, part) = (common.whole(2_003), common.whole(500))
   expect to_integer(common.remaining(2_003, 4, 500)).mul(to_integer(part).pow(4))
     == to_integer(whole)
 }
 
 test "the estimate of its digits is close" {
   common = CommonFactors(Series.known(each("-n/(8n+4)", "(6n-5)(2n-1)(6n-1)/(72n^3)")).ratio)
-  digits = F64(common.remaining(2_000, 0, 0).digit_count())
+  digits = F64(common.whole(2_000).digit_count())
   expect common.digits(2_000).is_near(digits, digits / 50.0)
 }
 

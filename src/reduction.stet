@@ -29,7 +29,7 @@ pub fn plan(common: CommonFactors, count: Int, sizes: [Int]) -> List<Reduction> 
   parallel.filled_by(depths.size, i => {
     depth = depths[i]
     divisor = if i == 0 {
-      common.remaining(count >> depth, 0, 0)
+      common.whole(count >> depth)
     } else {
       common.remaining(count >> depth, 1 << (depths[i - 1] - depth), count >> depths[i - 1])
     }
