@@ -15,8 +15,17 @@ pub const guard_pieces = 2
 // How many more pieces a transform has than a remainder that's found by it.
 const spare_pieces = 4
 
+// A division holds the spectra of the reciprocal and the divisor, and works out products in a
+// third.
+const spectra = 3
+
+// The transforms are a little longer than the quotient's places. They also hold its whole part, the
+// guard and spare pieces, and the few that trimming leaves on the divisor. If this isn't enough, as
+// for a huge whole part, they allocate their own room.
+const room_margin_pieces = 24
+
 // Returns how many cells it takes to find a quotient of this many pieces, by a divisor as long.
-pub fn room_for(size: Int) -> Int { 3 * Shape.holding(size + 24).cells() }
+pub fn room_for(size: Int) -> Int { spectra * Shape.holding(size + room_margin_pieces).cells() }
 
 // `quotient` is dividend / divisor, rounded down.
 pub spec fn is_quotient(quotient: Int, dividend: Int, divisor: Int) -> Bool {

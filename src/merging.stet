@@ -110,7 +110,7 @@ pub fn merged(take left: Run, take right: Run, is_last: Bool, edit space: [Cell]
   height =
     column_height(left.sum.whole(), below, shape) + column_height(above, right.sum.whole(), shape)
   is_balanced =
-    3 * above_size > 2 * below_size and suits_transform(above) and suits_transform(below)
+    fills_enough(above_size, below_size) and suits_transform(above) and suits_transform(below)
   run = if is_balanced and height <= max_column_height and space.size >= spectra * shape.cells() {
     in_one_shape(left, right, shape, edit space)
   } else {
@@ -130,6 +130,11 @@ pub fn merged(take left: Run, take right: Run, is_last: Bool, edit space: [Cell]
 
   both
 }
+
+// Merging in one shape saves a transform, but the products by the left product then take a shape
+// that holds those by the right denominator. They have to fill over two thirds of that, which is
+// where `product.pays_to_start_afresh` draws the line too.
+fn fills_enough(above_size: Int, below_size: Int) -> Bool { 3 * above_size > 2 * below_size }
 
 // Adds the sum's two products as spectra, which saves transforming one of them back.
 fn in_one_shape(left: Run, right: Run, shape: Shape, edit space: [Cell]) -> Run {

@@ -64,15 +64,20 @@ pub inline fn with_factor<R: Owned>(
   }))
 }
 
+// A product takes two transforms if a factor's spectrum is ready, and otherwise three. So leaving
+// that spectrum unused only pays if the product needs a much smaller shape.
+pub fn pays_to_start_afresh(needed: Shape, ready: Shape) -> Bool {
+  3 * needed.size() < 2 * ready.size()
+}
+
 pub fn Factor.times(self, other: Span, edit space: [Cell]) -> Number {
   claim result.residue == @span.residue.times(other.residue)
 
-  // Starting afresh takes three transforms in place of two, which pays if they're much smaller.
   size = product_size(@span, other)
   if @spectrum.is_empty()
       or @is_short(other)
       or size > @shape.size()
-      or 3 * Shape.holding(size).size() < 2 * @shape.size() {
+      or pays_to_start_afresh(Shape.holding(size), @shape) {
     return multiply(@span, other, edit space)
   }
 

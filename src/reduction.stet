@@ -9,7 +9,7 @@ import ./number { Number }
 import ./pieces { digits_per_piece }
 import ./product { Factor, max_column_height }
 import ./series { Series }
-import ./transform { Steps }
+import ./transform { Shape, Steps }
 
 // All runs at a depth are divided by one number, so its reciprocal is found and transformed once.
 pub type Reduction {
@@ -76,9 +76,20 @@ fn best_depths(sizes: [F64], removed: [F64]) -> List<Int> {
   best[0].1
 }
 
+// No transform is smaller than this, however few pieces it's given.
+const min_transform_pieces = F64(Shape.holding(1).size())
+
+// A transform passes over its pieces once for each time that its cells can be halved.
+const log2_pieces_per_cell = F64(2 * cells.lanes).log2()
+
+// Two factors that each fill half of a transform make columns a quarter of its size high. So beyond
+// this size one of them is cut in two, which doubles the work.
+const max_uncut_pieces = 4.0 * F64(max_column_height)
+
 fn transform_cost(size: F64) -> F64 {
-  repeats = if size > 4.0 * F64(max_column_height) { 2.0 } else { 1.0 }
-  repeats * max(size, 128.0) * (max(size, 128.0).log2() - 4.0)
+  repeats = if size > max_uncut_pieces { 2.0 } else { 1.0 }
+  padded = max(size, min_transform_pieces)
+  repeats * padded * (padded.log2() - log2_pieces_per_cell)
 }
 
 fn Reduction.new(depth: Int, take divisor: Number, precision: Int) -> Reduction {
@@ -130,7 +141,7 @@ fn Reduction.quotient(self, multiple: Number, edit space: [Cell]) -> Number {
   }
 
   shape = estimate_shape(@precision)
-  reciprocal = if 3 * estimate_shape(needed).size() < 2 * shape.size() {
+  reciprocal = if product.pays_to_start_afresh(estimate_shape(needed), shape) {
     span = @inverse.leading(@inverse.size() - (@precision - needed))
     Reciprocal { factor: Factor { span, shape, spectrum: [] }, precision: needed, divisor_size }
   } else {

@@ -24,3 +24,7 @@ test "a run that isn't a multiple stops the program" {
     _ = Reduction(1, copy divisor, 300).quotient(almost, edit no_space)
   })
 }
+
+expect transform_cost(each(1.0, 128.0)) == 128.0 * 3.0
+expect transform_cost(F64(1 << 23)) == F64(19 << 23)
+expect transform_cost(F64(1 << 24)) == F64(40 << 24)

@@ -101,16 +101,29 @@ fn Growth.new(series: Series) -> Growth {
   }
 }
 
+// A ratio's digits grow with log n. So if n more than doubles along a run, they're averaged over
+// this many terms, and otherwise the middle one stands for all.
+const long_run_samples = 16
+
+// A term counts as one bit at least. That keeps the estimate finite, and growing with the run, even
+// if both parts of the ratio are 0 or 1.
+const min_digits_per_term = 0.3
+
+// These allow for rounding the estimate down, and for carries. It only plans the work, so being a
+// few pieces out changes no answer.
+const spare_pieces = 4
+
 fn Growth.pieces(self, start: Int, end: Int) -> Int {
-  samples = if start < end / 2 { 16 } else { 1 }
+  samples = if start < end / 2 { long_run_samples } else { 1 }
   var per_term = 0.0
   for i in 0..samples {
     n = start + ((end - start) * (2 * i + 1)).ceil_div(2 * samples)
-    per_term += max(max(@numerator.log10_at(n), @denominator.log10_at(n)), 0.3) / F64(samples)
+    longer_part = max(@numerator.log10_at(n), @denominator.log10_at(n))
+    per_term += max(longer_part, min_digits_per_term) / F64(samples)
   }
 
   digits = per_term * F64(end - start) + max(@weight.log10_at(end), 0.0)
-  ((digits / F64(digits_per_piece)).to_int() else panic("it's finite")) + 4
+  ((digits / F64(digits_per_piece)).to_int() else panic("it's finite")) + spare_pieces
 }
 
 // Returns about how many cells a spectrum has, in a merge that makes a run at this depth.
