@@ -28,10 +28,10 @@ spec fn lower_parts(coefficients: [Integer], degree: Int, n: Int) -> Int {
 
 // The magnitude of its part in n^degree.
 pub spec fn Polynomial.part(self, degree: Int, n: Int) -> Int {
-  magnitude(coefficient(@coefficients, degree)) * n.power(degree)
+  magnitude(coefficient_of(@coefficients, degree)) * n.power(degree)
 }
 
-spec fn coefficient(coefficients: [Integer], power: Int) -> Int {
+pub spec fn coefficient_of(coefficients: [Integer], power: Int) -> Int {
   if 0 <= power < coefficients.size { coefficients[power].value() } else { 0 }
 }
 
@@ -41,7 +41,7 @@ spec fn after_first(coefficients: [Integer]) -> [Integer] {
 
 proof fn horner_is_linear(sum: [Integer], a: [Integer], factor: Int, b: [Integer], n: Int) {
   require every i in 0..sum.size + a.size + b.size {
-    coefficient(sum, i) == coefficient(a, i) + factor * coefficient(b, i)
+    coefficient_of(sum, i) == coefficient_of(a, i) + factor * coefficient_of(b, i)
   }
 
   claim horner(sum, n) == horner(a, n) + factor * horner(b, n)
@@ -93,7 +93,7 @@ pub fn Polynomial.degree(self) -> Int { @coefficients.size - 1 }
 
 // Returns the coefficient of n^power.
 pub fn Polynomial.coefficient(self, power: Int) -> Integer {
-  claim result.value() == coefficient(@coefficients, power)
+  claim result.value() == coefficient_of(@coefficients, power)
 
   if 0 <= power < @coefficients.size { @coefficients[power] } else { Integer.from_int(0) }
 }
@@ -124,7 +124,7 @@ pub fn Polynomial.plus_multiple(self, factor: Integer, other: Polynomial) -> Pol
     invariant sum.size == i
     invariant every j in 0..i {
       sum[j].value()
-        == coefficient(@coefficients, j) + factor.value() * coefficient(other.coefficients, j)
+        == coefficient_of(@coefficients, j) + factor.value() * coefficient_of(other.coefficients, j)
     }
 
     sum.push(@coefficient(i).add(factor.mul(other.coefficient(i))))
@@ -226,56 +226,9 @@ pub fn Polynomial.shifted(self, offset: Int) -> Polynomial {
   moved
 }
 
-proof fn horner_is_nonnegative(coefficients: [Integer], n: Int) {
+pub proof fn horner_is_nonnegative(coefficients: [Integer], n: Int) {
   require every c in coefficients { c.value() >= 0 }
   claim if n >= 0 { horner(coefficients, n) >= 0 }
-}
-
-// If it's zero anywhere after the start, it's zero all the way.
-pub spec fn Polynomial.has_no_lone_root_after(self, start: Int) -> Bool {
-  never_zero = every n: Int {
-    if n > start { @value(n) != 0 }
-  }
-
-  always_zero = every n: Int {
-    if n > start { @value(n) == 0 }
-  }
-
-  never_zero or always_zero
-}
-
-// Returns true only if the value is at least 0 at `start` and at every n after it. It may miss that
-// for a start that's close to a root.
-pub fn Polynomial.is_nonnegative_from(self, start: Size) -> Bool {
-  claim if result {
-    every n: Int {
-      if n >= start { @value(n) >= 0 }
-    }
-  }
-
-  claim if result { @has_no_lone_root_after(start) }
-
-  claim if every k: Size { @taylor(start, k) >= 0 } { result }
-
-  moved = @shifted(start)
-  if moved.coefficients.find_where(c => c.compare(Integer.from_int(0)) < 0) is some(power) {
-    prove @taylor(start, power) < 0 by { taylor_at_zero(moved.coefficients, power) }
-    return false
-  }
-
-  prove every n: Int {
-    if n >= start { @value(n) >= 0 }
-  } by {
-    horner_is_nonnegative(moved.coefficients, n - start)
-  }
-
-  prove every n: Int {
-    if n > start { @value(n) > 0 or moved.is_zero() }
-  } by {
-    if not moved.is_zero() { horner_is_positive(moved.coefficients, n - start) }
-  }
-
-  true
 }
 
 proof fn horner_is_enveloped(coefficients: [Integer], magnitudes: [Integer], n: Int) {
@@ -315,80 +268,4 @@ pub fn Polynomial.envelope(self) -> Polynomial {
   }
 
   trimmed(magnitudes)
-}
-
-// Returns the first whole number from `low + 1` to `high` at which the value is zero.
-pub fn Polynomial.first_root(self, low: Size, high: Size) -> Int? {
-  require low < high
-  claim if result is some(root) { low < root <= high and @value(root) == 0 }
-  claim every n in low + 1..(result else high + 1) { @value(n) != 0 }
-
-  if @at(low + 1).is_zero() { return low + 1 }
-  if high == low + 1 or @keeps_its_sign(low + 1, high) { return none }
-  middle = low + (high - low) / 2
-  @first_root(low, middle) else @first_root(middle, high)
-}
-
-// Returns true only if there's no root from `low` to `high`. This is Descartes' rule of signs for a
-// range, which only misses that if there's a complex root nearby.
-fn Polynomial.keeps_its_sign(self, low: Size, high: Size) -> Bool {
-  require low < high
-  claim if result {
-    every n in low..=high { @value(n) != 0 }
-  }
-
-  weights = @shifted(low).blended(high - low)
-  first = weights.first() else return false
-  sign = first.sign()
-  if sign == 0 or weights.any(weight => weight.sign() != sign) { return false }
-  prove every n in low..=high { @value(n) != 0 } by {
-    blend_has_their_sign(weights, weights.size, sign, n - low, high - n)
-  }
-
-  true
-}
-
-// Writes the polynomial, times a power of the width, as a sum of weights[i] * n^i * (width - n)^j,
-// where i + j is its degree. No such product is negative from 0 to `width`.
-fn Polynomial.blended(self, width: Int) -> List<Integer> {
-  claim every n: Int {
-    width * blend(result, result.size, n, width - n) == width.power(result.size) * @value(n)
-  }
-
-  var weights = List<Integer>(), scale = Integer.from_int(1)
-  for count, c in @coefficients {
-    invariant weights.size == count and scale.value() == width.power(count)
-    invariant every n: Int {
-      width * blend(weights, count, n, width - n)
-        == scale.value() * horner(@coefficients[..count], n)
-    }
-
-    next = with_neighbors(weights, c.mul(scale))
-    prove every n: Int {
-      width * blend(next, count + 1, n, width - n)
-        == width * scale.value() * horner(@coefficients[..count + 1], n)
-    } by {
-      blend_grows(next, weights, c.value() * scale.value(), n, width - n)
-      horner_pushes(@coefficients, count, n)
-    }
-
-    (weights, scale) = (next, scale.mul_int(width))
-  }
-
-  weights
-}
-
-// Puts `top` after the weights, and adds to each the one before it.
-fn with_neighbors(weights: [Integer], top: Integer) -> List<Integer> {
-  claim result.size == weights.size + 1
-  claim every i in 0..weights.size {
-    coefficient(result, i) == coefficient(weights, i) + coefficient(weights, i - 1)
-  }
-
-  claim coefficient(result, weights.size) == top.value() + coefficient(weights, weights.size - 1)
-
-  List.filled_by(weights.size + 1, i => {
-    own = if i < weights.size { weights[i] } else { top }
-    if i > 0 { own.add(weights[i - 1]) } else { own }
-  })
 }

@@ -10,6 +10,7 @@ import ./exact { magnitude, magnitudes_multiply, products_are_ordered, sign_of, 
 import ./formula { Ratio, Trend }
 import ./polynomial { Polynomial, convolved }
 import ./refusal { Refusal, max_terms }
+import ./roots
 import ./runs { ExactRun, exact_run }
 import ./series { Series }
 
@@ -115,11 +116,11 @@ pub fn bound(series: Series) -> Tail {
   ends_at = if series.first.numerator.at(0).is_zero() or series.weight.is_zero() {
     1
   } else {
-    series.ratio.numerator.first_root(0, max_terms)
+    roots.first_root(series.ratio.numerator, 0, max_terms)
   }
 
   // A root beyond this search is a place where the terms don't shrink, so it's refused below.
-  if series.ratio.denominator.first_root(0, ends_at else max_terms + 1) is some(term) {
+  if roots.first_root(series.ratio.denominator, 0, ends_at else max_terms + 1) is some(term) {
     fail Refusal.divides_by_zero(term)
   }
 
@@ -187,21 +188,21 @@ fn first_safe_term(margin: Polynomial) -> Int? {
   }
 
   claim if result is some(start) {
-    start <= max_terms and margin.has_no_lone_root_after(max_terms)
+    start <= max_terms and roots.has_no_lone_root_after(margin, max_terms)
   }
 
   claim if every k: Size { margin.taylor(max_terms, k) >= 0 } { result is not none }
 
   // Most series are safe from the start, so the range is found by doubling.
   var too_early = 0, safe = 1
-  while not margin.is_nonnegative_from(safe) {
+  while not roots.is_nonnegative_from(margin, safe) {
     if safe == max_terms { return none }
     (too_early, safe) = (safe, min(2 * safe, max_terms))
   }
 
   while too_early + 1 < safe {
     middle = (too_early + safe) / 2
-    if margin.is_nonnegative_from(middle) { safe = middle } else { too_early = middle }
+    if roots.is_nonnegative_from(margin, middle) { safe = middle } else { too_early = middle }
   }
 
   safe

@@ -1,6 +1,6 @@
 part of polynomial
 
-proof fn horner_pushes(coefficients: [Integer], count: Int, n: Int) {
+pub proof fn horner_pushes(coefficients: [Integer], count: Int, n: Int) {
   require 0 <= count < coefficients.size
   claim horner(coefficients[..count + 1], n)
     == horner(coefficients[..count], n) + coefficients[count].value() * n.power(count)
@@ -8,57 +8,9 @@ proof fn horner_pushes(coefficients: [Integer], count: Int, n: Int) {
   if count > 0 { horner_pushes(coefficients[1..], count - 1, n) }
 }
 
-// The sum of weights[i] * u^i * v^(count - 1 - i), over the first `count` weights.
-spec fn blend(weights: [Integer], count: Int, u: Int, v: Int) -> Int {
-  decreases count
-
-  if count <= 0 { return 0 }
-  v * blend(weights, count - 1, u, v) + coefficient(weights, count - 1) * u.power(count - 1)
-}
-
-proof fn neighbors_add_up(next: [Integer], weights: [Integer], count: Int, u: Int, v: Int) {
-  require count >= 0
-  require every i in 0..count {
-    coefficient(next, i) == coefficient(weights, i) + coefficient(weights, i - 1)
-  }
-
-  claim blend(next, count, u, v)
-    == blend(weights, count, u, v) + u * blend(weights, count - 1, u, v)
-  decreases count
-
-  if count > 0 { neighbors_add_up(next, weights, count - 1, u, v) }
-}
-
-proof fn blend_grows(next: [Integer], weights: [Integer], top: Int, u: Int, v: Int) {
-  spec count = weights.size
-
-  require every i in 0..count {
-    coefficient(next, i) == coefficient(weights, i) + coefficient(weights, i - 1)
-  }
-
-  require coefficient(next, count) == top + coefficient(weights, count - 1)
-
-  claim blend(next, count + 1, u, v) == (u + v) * blend(weights, count, u, v) + top * u.power(count)
-
-  neighbors_add_up(next, weights, count, u, v)
-}
-
-proof fn blend_has_their_sign(weights: [Integer], count: Int, sign: Int, u: Int, v: Int) {
-  require 1 <= count <= weights.size, u >= 0, v >= 0
-  require every weight in weights { sign * weight.value() > 0 }
-  claim sign * blend(weights, count, u, v) >= 0
-  claim if u + v > 0 { sign * blend(weights, count, u, v) > 0 }
-  decreases count
-
-  prove sign * weights[count - 1].value() > 0
-
-  power_grows_with_base(0, u, count - 1)
-  if count > 1 { blend_has_their_sign(weights, count - 1, sign, u, v) }
-}
-
-proof fn horner_is_positive(coefficients: [Integer], n: Int) {
+pub proof fn horner_is_positive(coefficients: [Integer], n: Int) {
   require n > 0, every c in coefficients { c.value() >= 0 }
-  require coefficient(coefficients, coefficients.size - 1) != 0
+  require coefficient_of(coefficients, coefficients.size - 1) != 0
   claim horner(coefficients, n) > 0
 
   if coefficients.size > 1 { horner_is_positive(coefficients[1..], n) }

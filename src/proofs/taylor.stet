@@ -18,8 +18,8 @@ pub spec fn convolved(a: [Integer], b: [Integer], at: Int, power: Int, count: In
     + taylor(a, at, count - 1) * taylor(b, at, power - count + 1)
 }
 
-proof fn taylor_at_zero(coefficients: [Integer], power: Int) {
-  claim taylor(coefficients, 0, power) == coefficient(coefficients, power)
+pub proof fn taylor_at_zero(coefficients: [Integer], power: Int) {
+  claim taylor(coefficients, 0, power) == coefficient_of(coefficients, power)
 
   if not coefficients.is_empty() { taylor_at_zero(coefficients[1..], power - 1) }
 }
@@ -33,7 +33,7 @@ proof fn taylor_is_linear(
   power: Int,
 ) {
   require every i in 0..sum.size + a.size + b.size {
-    coefficient(sum, i) == coefficient(a, i) + factor * coefficient(b, i)
+    coefficient_of(sum, i) == coefficient_of(a, i) + factor * coefficient_of(b, i)
   }
 
   claim taylor(sum, at, power) == taylor(a, at, power) + factor * taylor(b, at, power)
@@ -81,7 +81,7 @@ proof fn lower_parts_fade(coefficients: [Integer], degree: Int, at: Size, power:
 
   require degree >= 0, coefficients.size <= degree + 1
 
-  claim magnitude(taylor(coefficients, at, power) - coefficient(coefficients, degree) * share)
+  claim magnitude(taylor(coefficients, at, power) - coefficient_of(coefficients, degree) * share)
       * Int(at).power(degree)
     <= lower_parts(coefficients, degree, at) * share
 
@@ -89,7 +89,7 @@ proof fn lower_parts_fade(coefficients: [Integer], degree: Int, at: Size, power:
 
   if degree > 0 and not coefficients.is_empty() and power >= 0 {
     (rest, top, scale) =
-      (coefficients[1..], coefficient(coefficients, degree), Int(at).power(degree - 1))
+      (coefficients[1..], coefficient_of(coefficients, degree), Int(at).power(degree - 1))
     lower_parts_fade(rest, degree - 1, at, power)
     lower_parts_fade(rest, degree - 1, at, power - 1)
     (same, before) =
@@ -144,14 +144,14 @@ pub proof fn outweighs_throughout(p: Polynomial, q: Polynomial, sign: Int, at: S
   lower_parts_fade(q.coefficients, degree, at, power)
   is_bracketed(
     p.taylor(at, power),
-    coefficient(p.coefficients, degree),
+    coefficient_of(p.coefficients, degree),
     share,
     scale,
     p.lower_parts(degree, at),
   )
   is_bracketed(
     q.taylor(at, power),
-    coefficient(q.coefficients, degree),
+    coefficient_of(q.coefficients, degree),
     share,
     scale,
     q.lower_parts(degree, at),
