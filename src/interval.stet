@@ -1,4 +1,6 @@
 // Says between which two exact fractions a constant is.
+part proofs/interval
+
 import big { Integer, Nat }
 import ./approximation { Approximation, Expansion }
 import ./exact { magnitude, ten_to }
@@ -47,17 +49,4 @@ fn to_integer(number: Number) -> Integer {
   text = digits.utf8() else panic("digits are text")
   size = Nat.parse_decimal(text, text.size) else panic("a Number writes plain digits")
   Integer.from_sign_and_magnitude(number.is_negative(), size)
-}
-
-proof fn reads_back(n: Int, count: Int) {
-  require count >= 0, 0 <= n < ten_to(count)
-  claim value_of_digits(last_digits(n, count), 10) == n
-  decreases count
-
-  if count > 0 { reads_back(n / 10, count - 1) }
-}
-
-proof fn powers_agree(n: Int) {
-  require n >= 0
-  claim big.power(10, n) == ten_to(n)
 }

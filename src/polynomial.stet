@@ -35,23 +35,6 @@ pub spec fn coefficient_of(coefficients: [Integer], power: Int) -> Int {
   if 0 <= power < coefficients.size { coefficients[power].value() } else { 0 }
 }
 
-spec fn after_first(coefficients: [Integer]) -> [Integer] {
-  if coefficients.is_empty() { coefficients } else { coefficients[1..] }
-}
-
-proof fn horner_is_linear(sum: [Integer], a: [Integer], factor: Int, b: [Integer], n: Int) {
-  require every i in 0..sum.size + a.size + b.size {
-    coefficient_of(sum, i) == coefficient_of(a, i) + factor * coefficient_of(b, i)
-  }
-
-  claim horner(sum, n) == horner(a, n) + factor * horner(b, n)
-  decreases sum.size + a.size + b.size
-
-  if sum.size + a.size + b.size > 0 {
-    horner_is_linear(after_first(sum), after_first(a), factor, after_first(b), n)
-  }
-}
-
 fn trimmed(coefficients: [Integer]) -> Polynomial {
   claim every n: Int { result.value(n) == horner(coefficients, n) }
   claim result.coefficients.is_prefix_of(coefficients)
@@ -224,22 +207,6 @@ pub fn Polynomial.shifted(self, offset: Int) -> Polynomial {
   }
 
   moved
-}
-
-pub proof fn horner_is_nonnegative(coefficients: [Integer], n: Int) {
-  require every c in coefficients { c.value() >= 0 }
-  claim if n >= 0 { horner(coefficients, n) >= 0 }
-}
-
-proof fn horner_is_enveloped(coefficients: [Integer], magnitudes: [Integer], n: Int) {
-  require n >= 0, magnitudes.size == coefficients.size
-  require every i in 0..coefficients.size {
-    magnitudes[i].value() == max(coefficients[i].value(), -coefficients[i].value())
-  }
-
-  claim -horner(magnitudes, n) <= horner(coefficients, n) <= horner(magnitudes, n)
-
-  if not coefficients.is_empty() { horner_is_enveloped(coefficients[1..], magnitudes[1..], n) }
 }
 
 // Returns a polynomial that's at least as large in magnitude, and has no roots above 0.

@@ -1,4 +1,6 @@
 // An upper bound on the magnitude of a ratio of huge numbers, from their leading pieces.
+part proofs/ratio_bound
+
 import big { Integer }
 import ./exact { magnitude, products_are_ordered, ten_to }
 import ./number { Number }
@@ -56,14 +58,6 @@ fn Rough.digit_count(self) -> Int {
   digits + digits_per_piece * @shift
 }
 
-proof fn decimal_is_as_long(n: Int) {
-  require n >= 0
-  claim n < ten_to(decimal(n).size) and (n == 0 or n >= ten_to(decimal(n).size - 1))
-  decreases n
-
-  if n >= 10 { decimal_is_as_long(n / 10) }
-}
-
 pub type RatioBound { pub readonly above: Rough, pub readonly below: Rough }
 
 // The magnitude of numerator / denominator is no more than this bound.
@@ -90,33 +84,6 @@ pub spec fn RatioBound.is_product(self, a: RatioBound, b: RatioBound) -> Bool {
     and @below.value() == a.below.value() * b.below.value()
 }
 
-pub proof fn covers_product(
-  both: RatioBound,
-  first: RatioBound,
-  second: RatioBound,
-  a: Int,
-  b: Int,
-  c: Int,
-  d: Int,
-) {
-  require both.is_product(first, second), first.covers(a, b), second.covers(c, d)
-  claim both.covers(a * c, b * d)
-
-  products_are_ordered(
-    magnitude(a) * first.below.value(),
-    first.above.value() * magnitude(b),
-    magnitude(c) * second.below.value(),
-    second.above.value() * magnitude(d),
-  )
-}
-
-pub proof fn covers_equal_ratio(bound: RatioBound, a: Int, b: Int, c: Int, d: Int) {
-  require bound.covers(a, b), b != 0, a * d == c * b
-  claim bound.covers(c, d)
-
-  exact.magnitudes_multiply(a, d)
-}
-
 // Returns a number of places for which the bound times |weight| is at most 10^-places, unless it's
 // negative. It's two short at worst.
 pub fn RatioBound.leading_zeros(self, weight: Integer) -> Int {
@@ -131,13 +98,4 @@ pub fn RatioBound.leading_zeros(self, weight: Integer) -> Int {
 
 pub spec fn RatioBound.is_small(self, weight: Int, places: Int) -> Bool {
   @below.value() == 0 or @above.value() * magnitude(weight) * ten_to(places) <= @below.value()
-}
-
-pub proof fn covers_small_ratio(bound: RatioBound, a: Int, b: Int, weight: Int, places: Int) {
-  require bound.covers(a, b), bound.is_small(weight, places)
-  claim magnitude(a) * magnitude(weight) * ten_to(places) <= magnitude(b)
-
-  (above, below, scale) =
-    (bound.above.value(), bound.below.value(), magnitude(weight) * ten_to(places))
-  mul_monotonic(above * scale, below, magnitude(b))
 }

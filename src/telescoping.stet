@@ -4,6 +4,8 @@
 // With the ratio p/q, suppose that weight(n) = x(n)q(n) - x(n+1)p(n+1) for some polynomial x. Then
 // each weighted term is the drop in x(n)q(n)term(n) from n to n + 1, and they add up to its value
 // at 0, as long as the terms shrink geometrically or end.
+part proofs/telescoping
+
 import big { Integer }
 import ./approximation { Approximation }
 import ./number { Number }
@@ -23,28 +25,6 @@ spec fn falls_short(sum: Approximation, series: Series, x: Polynomial, count: In
 spec fn drop(x: Polynomial, series: Series, n: Int) -> Int {
   x.value(n) * series.ratio.denominator.value(n)
     - x.value(n + 1) * series.ratio.numerator.value(n + 1)
-}
-
-proof fn drops_add_up(sum: Approximation, series: Series, x: Polynomial, scale: Int, count: Int) {
-  require count >= 1, every n in 0..count { scale * series.weight.value(n) == drop(x, series, n) }
-  require sum.numerator.value()
-    == series.first.numerator.value(0) * x.value(0) * series.ratio.denominator.value(0)
-  require sum.denominator.value() == series.first.denominator.value(0) * scale
-  claim falls_short(sum, series, x, count)
-  decreases count
-
-  prove scale * series.weight.value(count - 1) == drop(x, series, count - 1)
-
-  if count > 1 {
-    drops_add_up(sum, series, x, scale, count - 1)
-
-    // The last term makes up its drop of what the others lack.
-    (n, run, earlier) = (count - 1, exact_run(series, 0, count), exact_run(series, 0, count - 1))
-    (above, below) = (sum.numerator.value(), sum.denominator.value())
-    prove above * run.denominator - run.sum * below
-      == (above * earlier.denominator - earlier.sum * below) * series.ratio.denominator.value(n)
-        - series.first.denominator.value(0) * run.product * drop(x, series, n)
-  }
 }
 
 // Only looks for a closed form if the ratio's magnitude tends to less than 1. If the series divides
