@@ -1,4 +1,6 @@
 // What a series' terms add up to, for claims.
+part proofs/runs
+
 import ./fraction { Fraction, over }
 import ./series { Series }
 
@@ -33,13 +35,4 @@ pub spec fn ExactRun.then(self, next: ExactRun) -> ExactRun {
     sum: @sum * next.denominator + @product * next.sum,
     denominator: @denominator * next.denominator,
   }
-}
-
-pub proof fn runs_join(series: Series, start: Int, middle: Int, end: Int) {
-  require start <= middle <= end
-  claim exact_run(series, start, end)
-    == exact_run(series, start, middle).then(exact_run(series, middle, end))
-  decreases end - middle
-
-  if middle < end { runs_join(series, start, middle, end - 1) }
 }
