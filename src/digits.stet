@@ -39,10 +39,7 @@ pub proof fn more_digits_keep_the_earlier(x: Fraction, places: Int, more: Int) {
   numeral_shortens(x.above < 0, units_of(x, more), places, more - places)
 }
 
-spec fn value(digits: [u8]) -> Int {
-  last = digits.last() else return 0
-  10 * value(digits[..digits.size - 1]) + (last - '0')
-}
+spec fn value(digits: [u8]) -> Int { value_of_digits(digits, 10) }
 
 spec fn are_digits(digits: [u8]) -> Bool {
   every digit in digits { '0' <= digit <= '9' }

@@ -6,7 +6,7 @@ import ./approximation { Approximation, Expansion }
 import ./exact { magnitude, ten_to }
 import ./fraction { Fraction }
 import ./number { Number }
-import ./numerals { last_digits }
+import ./numerals
 import ./rational { Rational }
 
 // Both ends are included.
@@ -45,7 +45,7 @@ fn to_integer(number: Number) -> Integer {
 
   var digits = List<u8>.filled(max(number.digit_count(), 1), 0)
   number.write_digits(edit digits)
-  proof reads_back(magnitude(number.value()), digits.size)
+  proof numerals.reads_back(magnitude(number.value()), digits.size)
   text = digits.utf8() else panic("digits are text")
   size = Nat.parse_decimal(text, text.size) else panic("a Number writes plain digits")
   Integer.from_sign_and_magnitude(number.is_negative(), size)

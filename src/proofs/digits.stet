@@ -16,17 +16,6 @@ proof fn splits(digits: [u8], kept: Int) {
   if kept < digits.size { splits(digits[..digits.size - 1], kept) }
 }
 
-proof fn reads_back(n: Int, count: Int) {
-  require n >= 0, count >= 0
-  claim n == n / ten_to(count) * ten_to(count) + value(last_digits(n, count))
-  decreases count
-
-  if count > 0 {
-    reads_back(n / 10, count - 1)
-    numerals.divides_twice(n, 10, ten_to(count - 1))
-  }
-}
-
 proof fn has_no_leading_zero(n: Int, count: Int) {
   require count >= 1, 0 <= n < ten_to(count), count == 1 or n >= ten_to(count - 1)
   claim last_digits(n, count) == decimal(n)
@@ -85,7 +74,7 @@ proof fn fits_as_a_number(units: Int, places: Int, dropped: Int) {
   text = last_digits(units, places + dropped)
   numerals.digits_split(units, places, dropped)
   splits(text, places)
-  reads_back(units, dropped)
+  numerals.reads_back(units, dropped)
 }
 
 proof fn kept_digits_are_certain(expansion: Expansion, places: Int, x: Fraction) {

@@ -22,3 +22,14 @@ pub proof fn drops_digits(n: Int, first: Int, second: Int) {
 
   power_of_sum(10, first, second)
 }
+
+pub proof fn reads_back(n: Int, count: Int) {
+  require n >= 0, count >= 0
+  claim n == n / ten_to(count) * ten_to(count) + value_of_digits(last_digits(n, count), 10)
+  decreases count
+
+  if count > 0 {
+    reads_back(n / 10, count - 1)
+    divides_twice(n, 10, ten_to(count - 1))
+  }
+}
