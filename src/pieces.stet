@@ -62,7 +62,6 @@ pub fn sign(pieces: [Piece]) -> Int {
   claim result == sign_of(value(pieces))
 
   trimmed = significant(pieces)
-  proof top_has_the_sign(trimmed)
   Int(trimmed.last() else 0).sign()
 }
 

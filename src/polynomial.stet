@@ -173,10 +173,6 @@ pub fn Polynomial.times(self, other: Polynomial) -> Polynomial {
   }
 
   for i, c in reverse @coefficients {
-    invariant every n: Int {
-      product.value(n) == horner(@coefficients[i..], n) * other.value(n)
-    }
-
     invariant every at: Int, k: Size {
       product.taylor(at, k) == convolved(@coefficients[i..], other.coefficients, at, k, k + 1)
     }

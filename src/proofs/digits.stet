@@ -55,8 +55,6 @@ proof fn cuts_sooner(x: Fraction, places: Int, dropped: Int, kept: Int) {
   require places >= 0, dropped >= 0, kept * unit * x.below <= scaled < (kept + 1) * unit * x.below
 
   claim units_of(x, places) == kept
-
-  power_of_sum(10, places, dropped)
 }
 
 proof fn units_shorten(x: Fraction, places: Int, dropped: Int) {

@@ -61,6 +61,4 @@ pub proof fn excess_doubles(x: Fraction, count: Int, exponent: Int) {
 pub proof fn excess_keeps_order(x: Fraction, y: Fraction, count: Int, exponent: Int) {
   require x.is_at_most(y)
   claim sign_of(x.excess(count, exponent)) <= sign_of(y.excess(count, exponent))
-
-  prove x.excess(count, exponent) * y.below <= y.excess(count, exponent) * x.below
 }

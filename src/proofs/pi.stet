@@ -68,7 +68,6 @@ proof fn parts_are_small(root: Fraction, sum: Fraction, r: Fraction, s: Fraction
   claim multiplier * weighted_gaps(root, sum, r, s) * scale
     <= root.below * sum.above * (r.below * s.above)
 
-  mul_monotonic(root.gap(r) * scale, root.below * r.below, s.above * sum.below)
   mul_monotonic(r.above, 101 * r.below, sum.below * s.below * root.below)
   mul_monotonic(101 * s.below, s.above, sum.below * r.below * root.below)
 }

@@ -31,8 +31,6 @@ pub proof fn covers_product(
 pub proof fn covers_equal_ratio(bound: RatioBound, a: Int, b: Int, c: Int, d: Int) {
   require bound.covers(a, b), b != 0, a * d == c * b
   claim bound.covers(c, d)
-
-  exact.magnitudes_multiply(a, d)
 }
 
 pub proof fn covers_small_ratio(bound: RatioBound, a: Int, b: Int, weight: Int, places: Int) {

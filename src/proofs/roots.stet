@@ -42,8 +42,6 @@ proof fn blend_has_their_sign(weights: [Integer], count: Int, sign: Int, u: Int,
   claim if u + v > 0 { sign * blend(weights, count, u, v) > 0 }
   decreases count
 
-  prove sign * weights[count - 1].value() > 0
-
   power_grows_with_base(0, u, count - 1)
   if count > 1 { blend_has_their_sign(weights, count - 1, sign, u, v) }
 }

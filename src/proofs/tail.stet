@@ -18,7 +18,6 @@ proof fn shrinking_terms_add_up(series: Series, known: Tail, start: Int, end: In
     (p, q) = (series.ratio.numerator.value(start), series.ratio.denominator.value(start))
     shrinking_terms_add_up(series, known, start + 1, end)
     runs.runs_join(series, start, start + 1, end)
-    prove run.sum == p * (series.weight.value(start) * rest.denominator + rest.sum)
     one_more_term(p, q, series.weight.value(start), bound, earlier_bound, rest)
   }
 }
