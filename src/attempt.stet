@@ -48,7 +48,7 @@ pub spec fn Attempt.is_certain(self) -> Bool {
   }
 }
 
-// Runs the stages up to the division. They share one space, which is freed before the next stage.
+// Runs the stages up to the division. They share one space to work in.
 pub fn expand(
   total: Total,
   known_tail: Tail,
@@ -79,7 +79,11 @@ pub fn expand(
   var space = List<Cell>()
   product.make_room(edit space, division.room_for(places / digits_per_piece))
   fraction = approximate(total.constant, known_tail, places, edit space, edit stages)
-  divide(fraction.plus(total.addend), goal, places, edit space, edit stages)
+  attempt = divide(fraction.plus(total.addend), goal, places, edit space)
+
+  // The space is freed after its last use, so this stage doesn't report it as held.
+  report.finish_division(edit stages, attempt.expansion)
+  attempt
 }
 
 // Dividing a fraction, and making pi from a sum, each take this many digits of its accuracy.
@@ -127,13 +131,7 @@ fn sum_to_accuracy(
   sum
 }
 
-fn divide(
-  take fraction: Approximation,
-  goal: Goal,
-  places: Size,
-  edit space: [Cell],
-  edit stages: Stages,
-) -> Attempt {
+fn divide(take fraction: Approximation, goal: Goal, places: Size, edit space: [Cell]) -> Attempt {
   from goal
 
   undivided: Approximation? = if goal is :float(_) and fraction.is_exact() {
@@ -142,9 +140,7 @@ fn divide(
     none
   }
 
-  expansion = fraction.expanded(places, edit space)
-  report.finish_division(edit stages, expansion)
-  Attempt { goal, expansion, undivided }
+  Attempt { goal, expansion: fraction.expanded(places, edit space), undivided }
 }
 
 pub fn settle(attempt: Attempt, edit stages: Stages) -> Answer? {
