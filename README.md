@@ -1,10 +1,30 @@
 # constants
 
-Prints many certain digits of pi, e or a series that you describe. It bounds how many terms are
-needed, merges them by halves into one exact fraction, and divides once by a Newton reciprocal.
-It can also give the correctly rounded float, and check a library's answer against that.
+This command prints many digits of pi, e or a series that you describe, and only prints those that
+are certain. It's for someone who needs trustworthy values to test a numerical library. It can also
+give the correctly rounded float, and check a library's answer against that.
 
-Build it with `stet build -o constants`.
+Build it, and ask for 50 places of pi:
+
+    $ stet build -o constants
+    $ ./constants pi -q -d 50
+    3.14159265358979323846264338327950288419716939937510
+
+`-d` counts places after the point. They're cut off and never rounded, so a longer answer always
+begins with a shorter one. An option that takes a value may be given only once. A second use exits
+with 2, even if the value is the same.
+
+## How it works, and the report
+The command first bounds the series' *tail*, which is all the terms that it will leave out. That
+tells it how many terms it needs. It merges those by halves into one exact fraction, and divides just
+once, by a Newton reciprocal. Together, these stages are one *attempt*.
+
+An attempt works out some extra digits, and knows how large its error can be. A *boundary* is a value
+at which the answer would change, as it does between 1.999… and 2.000…. If the error bound straddles
+one, nothing is printed, and another attempt is made with more extra digits.
+
+The digits go to standard output. Unless you pass `-q`, a report on each stage goes to standard error.
+Its times and memory differ from run to run.
 
     $ ./constants pi -d 100000 > pi.txt
     stage      time    held  peak memory  result size  result
@@ -15,17 +35,13 @@ Build it with `stet build -o constants`.
     digits  0.14 ms  5.8 MB       5.8 MB     100.0 kB  100,000 certain places
     total   5.35 ms
 
-The digits go to standard output, and the report to standard error unless you pass `-q`. `held` is
-the memory that the command holds as that stage ends, as the system measures it. It's `unknown` where
-the system won't say, as on any but Linux. Peak memory is the most that the command has held, up to
-the end of that stage. On four cores with AVX-512, a million places of pi take 0.06 s, 20 million
-about a second and 210 MB, and 100 million 7 s and 1.2 GB.
+Only pi has the `root` stage, for the square root in its formula. `held` is the memory that the
+command holds as that stage ends, as the system measures it, and the peak is the most that it has
+held up to then. `held` is `unknown` where the system won't say, as on any but Linux. On Linux, both
+are `unknown` if /proc/self/status can't be read.
 
-`-d` counts places after the point. They're cut off and never rounded, so a longer answer always
-begins with a shorter one.
-
-An option that takes a value may be given only once. A second use exits with 2, even if the value is
-the same.
+On four cores with AVX-512, a million places of pi take 0.06 s, 20 million about a second and 210 MB,
+and 100 million 7 s and 1.2 GB.
 
 ## Your own series
 The sum is of `weight(n) * term(n)` for n = 0, 1, 2 and so on. `term(0)` is `--first`, and each later
@@ -115,14 +131,15 @@ prints 4.333…, though that series alone exits with 3.
 
 - `-d` takes up to a billion, but the limit on the fraction comes first. With the other options left
   out, pi goes to 382,972,840 places and e to 999,999,963. Beyond that, they exit with 1.
-- A sum that's exactly on a boundary exits with 3, unless it ends or is seen to telescope. One
-  that ends is summed exactly if extra digits don't settle it, unless that fraction would pass a
-  billion digits.
-- Geometric series and others that are seen to telescope are summed exactly, so `--ratio 1/2` prints
+- A series *telescopes* if its terms can be written as differences that cancel, as a geometric
+  series' can. One that's seen to is summed exactly, by a closed form, so `--ratio 1/2` prints
   2.000…. That takes no terms, and goes for one that ends too, if its ratio's magnitude tends to less
   than 1. Ratios aren't factored to find more that telescope. So cancel the ratio's common factors,
   and put a polynomial factor in the weight: `--ratio 1/2 --weight n+1` prints 4.000…, where the same
   series as `--ratio '(n+1)/(2n)'` exits with 3.
+- A sum that's exactly on a boundary exits with 3, unless it ends or is seen to telescope. One
+  that ends is summed exactly if extra digits don't settle it, unless that fraction would pass a
+  billion digits.
 - A sum as tiny as that of `-24000/n` needs a higher `--max-extra-digits` to settle its sign. For
   that one, 11,000 will do.
 - Every term before the tail bound starts is summed, however small. So 30 places of `(10^8-n)/10^8`
