@@ -16,15 +16,15 @@ with 2, even if the value is the same.
 
 ## How it works, and the report
 The command first bounds the series' *tail*, which is all the terms that it will leave out. That
-tells it how many terms it needs. It merges those by halves into one exact fraction, and divides just
-once, by a Newton reciprocal. Together, these stages are one *attempt*.
+tells it how many terms it needs. It merges those by halves into one exact fraction, and divides
+just once, by a Newton reciprocal. Together, these stages are one *attempt*.
 
-An attempt works out some extra digits, and knows how large its error can be. A *boundary* is a value
-at which the answer would change, as it does between 1.999… and 2.000…. If the error bound straddles
-one, nothing is printed, and another attempt is made with more extra digits.
+An attempt works out some extra digits, and knows how large its error can be. A *boundary* is a
+value at which the answer would change, as it does between 1.999… and 2.000…. If the error bound
+straddles one, nothing is printed, and another attempt is made with more extra digits.
 
-The digits go to standard output. Unless you pass `-q`, a report on each stage goes to standard error.
-Its times and memory differ from run to run.
+The digits go to standard output. Unless you pass `-q`, a report on each stage goes to standard
+error. Its times and memory differ from run to run.
 
     $ ./constants pi -d 100000 > pi.txt
     stage      time    held  peak memory  result size  result
@@ -40,8 +40,8 @@ command holds as that stage ends, as the system measures it, and the peak is the
 held up to then. `held` is `unknown` where the system won't say, as on any but Linux. On Linux, both
 are `unknown` if /proc/self/status can't be read.
 
-On four cores with AVX-512, a million places of pi take 0.06 s, 20 million about a second and 210 MB,
-and 100 million 7 s and 1.2 GB.
+On four cores with AVX-512, a million places of pi take 0.06 s, 20 million about a second and 210
+MB, and 100 million 7 s and 1.2 GB.
 
 ## Your own series
 The sum is of `weight(n) * term(n)` for n = 0, 1, 2 and so on. `term(0)` is `--first`, and each later
@@ -150,141 +150,112 @@ prints 4.333…, though that series alone exits with 3.
   refused.
 
 ## How sure the answers are
-An attempt bounds the series' tail, merges runs of terms in a tree to get one fraction, and divides.
-The error bound is proved for each of those stages by itself. Three gaps apply throughout:
-- Passing one stage's result to the next is only tested, so there's no one proof from a series to its
-  answer.
-- The arithmetic on huge numbers works in floats, which the prover can't follow, so it's checked on
-  every run instead. A proof marked † supposes that no wrong answer got past that check.
-- The proofs are about runs that finish. That no check stops a valid run is only tested.
+You can rely on the command to print nothing rather than guess. It's proved that the digits, float,
+verdict and error that it gives are true wherever the constant is within the error bound, and that
+there are none unless the tail was bounded. The error bound is proved for each stage by itself.
 
-Proofs about terms cover those whose number fits in 64 bits.
+That leaves three gaps, which apply to all that follows:
+- Passing one stage's result to the next is only tested, so there's no one proof from a series to
+  its answer.
+- The arithmetic on huge numbers works in floats, which the prover can't follow, so it's checked
+  every time instead. A proof marked † supposes that no wrong answer got past that check.
+- The proofs are about commands that finish, and terms whose number fits in 64 bits. That no check
+  stops a valid command is only tested.
 
 ### Proved
-**Which series are accepted**
-- A series that divides by zero, up to its end, is always refused. Beyond four billion terms, it's
-  given another reason. A term that's said to divide by zero really does.
-- Any other series gets a tail bound if it ends within four billion terms.
-- It also gets one if its ratio has clearly settled below 1 by then. That means that the numerator's
-  degree is no higher than the denominator's, and that at n = four billion, the denominator's highest
-  power outweighs all the rest of the ratio, with a millionth to spare. A series with a tail bound may
-  still be refused as too large.
-- A series is only taken to end where its ratio is zero, or if all its terms are zero.
+- **Digits.** They're held back exactly when the error bound straddles a boundary, and no others go
+  to standard output. More places begin with the same sign and digits.
+- **Floats.** A float is the constant rounded once as you asked, including ties, subnormals,
+  overflow and the sign of zero. A finite one is never on the wrong side under `up`, `down` or
+  `zero`, or over half an ulp away under `nearest`.
+- **Checking a value.** The verdict is `correct` exactly when the value that was read is that float,
+  and otherwise tells which side it's on. The error is its distance from the constant, rounded to a
+  thousandth of an ulp, and is only left out for an infinity or a zero that has no ulp.
+- **Giving up.** After a straddle, you get an answer or a named boundary, and never a refusal. The
+  search only stops at `--max-extra-digits`, or when the next attempt is estimated to be too large.
+  Only such an estimate can stop it for a series that ends within four billion terms.
+- **Refusals.** A series that divides by zero, up to its end, is always refused, though with another
+  reason beyond four billion terms. A term that's said to divide by zero really does. Any other
+  series gets a tail bound if it ends by term four billion, or if its ratio has clearly settled
+  below 1 there. That means that the numerator's degree is no higher than the denominator's, whose
+  highest power outweighs all the rest of the ratio with a millionth to spare. It may still be
+  refused as too large.
+- **The tail.** Once the tail bound starts, each term's bound is at most 0.999999999 of the one
+  before, so it never fades and then grows. If the merged fraction is right, no further terms take
+  the sum outside its error bound. A series is only taken to end where its ratio is zero, or if all
+  its terms are zero, and the sum of all its terms is then exact.
+- **Closed forms.** If one is found and the tail is bounded, one attempt gives the answer, with no
+  terms summed. It's exactly the sum of a series that ends at a zero ratio. Otherwise it differs
+  from each partial sum by the last term times a fixed polynomial, but that this goes to zero isn't
+  proved.
+- **The stages.** Merging gives the same sum as adding the terms one at a time, and taking out a
+  common factor keeps it. † Each prime power that's chosen for that factor really is common. Pi's
+  bound covers the errors of its square root and its series, given that the series' sum is above
+  10^7. † Dropping unneeded digits keeps the error bound. A quotient that passes its check is rounded
+  down exactly, and the constant is between one below it and two above, in its last place. †
+- **`--plus`.** Each attempt adds the fraction once, before it divides. That keeps the error bound,
+  and keeps an exact sum exact. † Adding zero changes nothing, and equal fractions are reduced to
+  the same numerator and denominator.
+- **Huge numbers.** Their signs, digits and comparisons are exact. Their sums and short products
+  need no value of 2^53 or more, but that the floats are then exact is only checked.
+- **The report.** The peak that's recorded never falls, and is never below what any stage so far
+  held.
 
-**The sum**
-- Once the tail bound starts, the bound on each term is at most 0.999999999 of the one before. So it
-  never fades and then grows.
-- Merging two runs of terms gives the same sum as adding them one at a time. So does dividing a run by
-  a common factor. †
-- Each prime power that's chosen for a common factor divides every run of that length after the first
-  term.
-- If the tree's fraction is right, no number of further terms takes the sum outside its error bound.
-  The sum of a series that has ended is exact.
-- A closed form differs from each partial sum by the last term times a fixed polynomial. That this
-  goes to zero as the terms shrink isn't part of the proof. But if the series ends where its ratio is
-  zero, the closed form is exactly the sum of its terms.
-- If a closed form is found and the tail is bounded, there's an answer after one attempt, and no terms
-  are summed, whether or not the series ends. Which series have one found is only tested.
-
-**The fraction that's added**
-- Adding it leaves the total as close to its true value as the constant was, and an exact sum
-  exact. † Each attempt adds it just once, before it divides.
-- Adding zero leaves the constant's fraction and its error bound exactly as they were.
-- It's reduced before it's used. That keeps its value, and gives equal fractions the same numerator
-  and denominator.
-
-**The digits**
-- Pi's square root of 10005 is within its error bound. Pi's own bound covers the errors of that root
-  and of its series, given that the series' sum is above 10^7. †
-- Dropping a fraction's unneeded low digits keeps the constant within the error bound.
-- A quotient that passes its check is rounded down exactly. The constant is then between one below it
-  and two above, in its last place. † That's called its range here.
-- The sign and the digits are true wherever the constant is in that range. They're held back exactly
-  when the range straddles a boundary.
-- Once an attempt has straddled a boundary, the sum is never refused. It's settled, or else given up
-  with a boundary named. It's only given up at `--max-extra-digits`, or when the next attempt is
-  estimated to be too large.
-- A series that ends within four billion terms is never given up, unless the fraction of some or all
-  of its terms is estimated to be too large.
-- A number that's cut off after more places begins with the same sign and digits.
-- No other digits go to standard output, and none unless the tail was bounded.
-
-**The float, and the check**
-
-These hold wherever the constant is in the quotient's range, or for an exact sum, at its fraction.
-- The float is the constant rounded once, to the format and in the mode that were asked for. That
-  covers ties, subnormals, overflow and the sign of zero.
-- A finite float is never below the constant under `up`, above it under `down`, or larger in
-  magnitude under `zero`. Under `nearest`, it's at most half an ulp away.
-- The verdict is `correct` exactly when the value that was read is that float. Otherwise it tells
-  which side of that float the value is on.
-- The error is that value's distance from the constant, rounded to a thousandth of an ulp with ties
-  to even. It's left out only for an infinity, or for a zero that has no ulp.
-- A float is only given up at the same two limits as digits are, and a series that ends has the same
-  promise. That it's really a boundary that holds the answer back is only tested.
-
-**The huge numbers**
-- A number is stored in pieces of six digits. Each is a whole number in its range, and the highest
-  isn't zero.
-- A number's sign, digit count and written digits are those of its value, and comparisons are exact.
-- The limits on sizes are small enough that sums, short products and the tree's leaves need no value
-  of 2^53 or more. That the floats are then exact is only checked.
-
-**The report**
-- The peak that's recorded for a stage is never below an earlier peak, or below what that stage or an
-  earlier one held, whatever the system says.
-
-### Checked on every run
-- Each sum, multiple and product of huge numbers, and each division by a common factor, by its
-  remainders modulo two primes. It's proved that none of them skips this check. A wrong answer has
-  about one chance in 10^16 of passing. The transform's rounding errors aren't proved to be small, so
-  a product that fails there is done again with smaller pieces.
-- Each leaf that's summed in vector lanes, against the remainders of its terms, taken one at a time.
-  Its columns' height is checked too.
-- That each merge joins neighboring runs, and that the tree's result has all of the terms.
-- That each fraction is as accurate as the next stage needs, so that enough terms were summed.
-- The quotient, by its remainder.
-
-A check that still fails stops the program before it prints.
+### Checked every time
+If one of these checks fails for good, the command stops before it prints.
+- Each sum and product of huge numbers, and each division by a common factor, is checked by its
+  remainders modulo two primes. It's proved that none skips this. A wrong answer has about one
+  chance in 10^16 of passing. Long products' rounding errors aren't proved to be small, so one that
+  fails is done again more carefully.
+- The first, short sums of terms are checked against remainders that are found a term at a time.
+- It's checked that the merges take every term once, and that each fraction is as accurate as the
+  next stage needs. The quotient is checked by its remainder.
 
 ### Only tested
-- The walk over the tree, since the prover can't follow calls that cores share, and `expand`, which
-  hands each stage's result to the next. That includes what `--plus` is added to, and that an exact
-  sum's float is rounded from the total.
-- The code that finds remainders, and the code that finds the primes and multiplies their powers.
-- That no check fails on a valid series: the count of terms, Newton's reciprocal and the transform.
-- The estimate that a fraction would pass a billion digits.
-- That the constant which is computed is the one that you named, and that its digits get printed.
-- Reading the FRACTION of `--plus`, and that it's 0 if left out. So it's tested from end to end, and
-  proved only in the steps above, that `--plus 0` or another way of writing a fraction changes nothing.
-- That the formulas for pi and e are the right ones, reading formulas, the reason that's given for an
-  unbounded tail, the exit codes, and the boundary and closeness that code 3 names.
-- Reading FORMAT and VALUE, the named formats' limits, and writing a float, a verdict and an error
-  as text.
-- That nothing but a boundary holds a float or its error back, and that a closed form settles them.
-- That the report's figures are the system's own, and writing them out.
+- Tests show that the constant is the one that you named, that the formulas for pi and e are right,
+  and that the answer gets printed.
+- They cover the code that links the stages and shares the merges among cores. That includes what
+  `--plus` is added to, and that an exact sum's float is rounded from the total. So from end to end,
+  it's only tested that `--plus 0`, or another way of writing a fraction, changes nothing.
+- They cover reading formulas and options, the named formats' limits, writing floats, verdicts,
+  errors and the report, and that the report's figures are the system's own. They also cover the
+  exit codes, the reason given for an unbounded tail, and the boundary and closeness that code 3
+  names.
+- They show which series have a closed form found, that a closed form settles a float, and that
+  nothing but a boundary holds a float or its error back.
+- They cover the estimate that a fraction is too large, finding remainders, and finding primes and
+  multiplying their powers. They also show that the count of terms, Newton's reciprocal and long
+  products pass their checks on valid series.
 
-The tests compare with plain versions, and feed wrong answers to the checks of remainders.
-test/reference.py checks 100,000 places of pi, e and the square root of 2, and 40,000 of ln 2 and
-zeta(3), against other methods. test/long.sh and slow/millions.sh check up to 20 million against an
-earlier version that multiplied exactly, and slow/large.sh checks 100 million of pi.
-slow/limits.sh runs pi and e to their limits, and only compares their start with a shorter run.
-test/floats.py compares 600 floats, verdicts and errors with Python's fractions, 200 of them with
-`--plus`, and checks ten million bits of the square root of 2. Totals' digits are compared with
-Python's too, up to a million places.
+The tests compare with plain versions, and feed wrong answers to the checks of remainders. Scripts
+compare 100,000 places of pi, e and the square root of 2, and 40,000 of ln 2 and zeta(3), with other
+methods. They compare 600 floats, verdicts and errors with Python's fractions, and totals of up to a
+million places, and check ten million bits of the square root of 2. Up to 20 million places are
+compared with an earlier version that multiplied exactly, and slow/large.sh checks 100 million of
+pi. slow/limits.sh runs pi and e to their limits, but only compares their start with a shorter run.
 
 ## The code
-src/search.stet runs the stages:
-- `tail` and `summation` bound the series, and `ratio_bound` its last term.
-- `splitting` walks the tree. `batch` sums its leaves in vector lanes, and `leaf_check` checks them.
-  `merging` joins two runs, and `reduction` divides runs exactly by the factor that `common_factors`
-  finds.
-- `approximation` adds the fraction of `--plus`. It and `division` divide, and `digits` decides.
+`stet prove --thorough` proves the claims, and `stet test --thorough --scripts` runs the tests and
+the scripts in test/. The scripts in slow/ are run by hand. The modules are in src/:
+- `main` reads the options into a `constant` and a `goal`, and `formula` reads the parts of a
+  `series`.
+- `search` makes one `attempt` after another, until the answer is certain. `stages` measures each
+  stage of an attempt, and `report` words what it found.
+- `tail` bounds the series or gives a `refusal`, by way of `polynomial` and `roots`. `telescoping`
+  looks for a closed form. Otherwise `summation` counts the terms, and `ratio_bound` bounds the last
+  one.
+- `splitting` merges the terms in a tree. Each node is a *run* of neighboring terms, and the
+  shortest runs are its *leaves*. `batch` sums 32 leaves at once, one in each *lane* of a vector,
+  and `leaf_check` checks them. `merging` joins two runs, and `reduction` divides runs exactly by
+  the factor that `common_factors` finds.
+- `pi` makes pi from its series' sum. `approximation` adds the fraction of `--plus`. It and
+  `division` divide, and `digits` decides whether the digits are certain.
 - For a `float`, `finding` decides instead. `interval` turns the error bound into two `rational`
   ends, `rounding` rounds them, and `check` judges the value that `literal` reads.
+- `number` is the huge integer, made of `pieces` in base 10^6. `product` multiplies it by the
+  Fourier `transform`, and checks the answer by its `residue`.
 
-`number` is the huge integer, made of `pieces` in base 10^6. `product` multiplies it by the Fourier
-`transform`, and checks the answer by its `residue`.
-
-`exact`, `fraction`, `numerals`, `divisors` and `runs` only define words for claims, and `arithmetic`
-says what † supposes. The longer lemmas are in src/proofs/.
+`exact`, `fraction`, `numerals`, `divisors` and `runs` only define words for claims, and
+`arithmetic` says what † supposes. Each module's lemmas are in src/proofs/, under its name, and
+`polynomial` has more in `taylor` there. A proof function only stays beside the code if it's a
+promise to users.
