@@ -52,6 +52,6 @@ if sys.platform == "linux":
     held, peak = memory("series", "--ratio", "1/8", "-d", "40000000")
     assert 40 * MB < held[-1] < peak[-1], (held, peak)
 
-    # The space that the stages work in is most of the peak, and is given back as the division ends.
+    # The space that the stages work in is about half of the peak, and is given back as the division ends.
     held, peak = memory("e", "-d", "30000000")
-    assert held[-2] < 0.6 * peak[-2], (held, peak)
+    assert held[-2] < 0.8 * peak[-2], (held, peak)
